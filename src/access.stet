@@ -1,0 +1,60 @@
+// Who is calling, and which rows they may reach. The service keeps one cellar, which everyone who
+// is signed in may see. The library's `Staff` is the cellar master.
+
+import json { Json }
+import keys
+import sql { Row }
+import server/auth
+import server/http { MaybeStaff, SignedIn, Staff }
+import server/tables
+
+// ## Callers
+
+// In order of rank, since the library knows a role by its number.
+pub type Role = worker | master
+pub Role is Json
+pub Role is Row
+
+// The first migration adds this account, which is a cellar master.
+const admin_id: Str = "1"
+
+data TokenOwner is Row { id: Int, role: Role }
+
+// The admin's token is a setting. Every other is stored, as its hash.
+pub fn sign_in(request: http.SignInRequest, admin_token: keys.Key) -> auth.SignIn<Text> {
+  proof = auth.verify_key("ADMIN_TOKEN", request.bearer(), admin_token) catch e {
+    return auth.key_unavailable(e)
+  }
+
+  if proof is not none {
+    return auth.by_proof_lookup(proof, _ => :found(copy admin_id, Int(Role.master)))
+  }
+
+  auth.by_hash(request.bearer(), hash => {
+    owner = Accounts.whole().find_by_token<TokenOwner>("token_hash", hash) else return :unknown
+    :found("{owner.id}", Int(owner.role))
+  })
+}
+
+// ## Tables
+// A statement takes each table from a function here, whose parameter says who may reach it.
+
+pub type Accounts {}
+
+Accounts is tables.OfMember {
+  name = "account"
+  member_column = "id"
+}
+
+pub fn accounts_for_master(master: Staff<Text>) -> sql.Writable<Accounts, sql.Everyone> {
+  Accounts.whole().for_staff(master)
+}
+
+pub type Barrels {}
+
+Barrels is tables.Shared {
+  name = "barrel"
+  fixed = ["number"]
+}
+
+pub fn barrels_for_master(_: Staff<Text>) -> sql.Writable<Barrels, sql.Everyone> { Barrels.rows() }
