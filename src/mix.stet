@@ -1,0 +1,165 @@
+// A body of vinegar, as the harvests that it's made of.
+import json { Json }
+import time { Date }
+
+// Workers measure to the millilitre.
+pub type Litres = Decimal(3)
+pub type Volume = Litres where it >= 0
+
+// Portions are kept to the microlitre, so that even a small draw has the mix of its barrel.
+pub type FineLitres = Decimal(6)
+pub type FineVolume = FineLitres where it >= 0
+
+// A portion of no litres is a trace: too little to count, but still present.
+pub data Portion { harvest: Date, litres: FineVolume }
+
+pub type Mix { pub readonly litres: Volume = 0, pub readonly portions: List<Portion> = [] }
+  // The portions add up exactly to the volume.
+  claim @portions.sum(portion => portion.litres.units) == @litres.units * 1000
+
+  // Each harvest is listed once, oldest first.
+  claim every i in 1..@portions.size { @portions[i - 1].harvest < @portions[i].harvest }
+
+  claim @portions.is_empty() == (@litres == 0)
+
+pub Mix is Json { is_saved = true }
+
+pub fn Mix.empty() -> Mix { Mix {} }
+
+pub fn Mix.of_harvest(harvest: Date, litres: Volume) -> Mix {
+  require litres > 0
+  claim result.litres == litres
+  claim result.portions.size == 1 and result.portions[0].harvest == harvest
+
+  Mix { litres, portions: [Portion { harvest, litres: FineLitres.units(litres.units * 1000) }] }
+}
+
+spec fn total(portions: [Portion]) -> Int { portions.sum(portion => portion.litres.units) }
+
+spec fn is_in_order(portions: [Portion]) -> Bool {
+  every i in 1..portions.size { portions[i - 1].harvest < portions[i].harvest }
+}
+
+pub spec fn is_in(portions: [Portion], harvest: Date) -> Bool {
+  any portion in portions { portion.harvest == harvest }
+}
+
+pub spec fn microlitres_of(portions: [Portion], harvest: Date) -> Int {
+  portions.sum(portion => if portion.harvest == harvest { portion.litres.units } else { 0 })
+}
+
+pub fn Mix.youngest(self) -> Date? {
+  claim (result is none) == (@litres == 0)
+  claim if result is some(youngest) {
+    is_in(@portions, youngest) and every portion in @portions { portion.harvest <= youngest }
+  }
+
+  @portions.last()?.harvest
+}
+
+// Takes some out, and returns it.
+pub fn Mix.draw(edit self, litres: Volume) -> Mix {
+  require 0 < litres <= @litres
+  spec before = old self
+  claim result.litres == litres and @litres == before.litres - litres
+
+  // Every harvest is drawn, and within a microlitre of its exact share.
+  claim result.portions.size == before.portions.size
+  claim every i, drawn in result.portions {
+    drawn.harvest == before.portions[i].harvest
+      and is_share(
+        drawn.litres.units,
+        before.portions[i].litres.units,
+        litres.units,
+        before.litres.units,
+      )
+  }
+
+  // Unless that empties it, every harvest stays, less just what was drawn.
+  claim if @litres > 0 { @portions.size == before.portions.size }
+  claim every i, kept in @portions {
+    kept.harvest == before.portions[i].harvest
+      and kept.litres + result.portions[i].litres == before.portions[i].litres
+  }
+
+  // What one share loses by rounding is carried to the next, so that the shares add up.
+  (part, whole) = (litres.units, @litres.units)
+  var drawn = List<Portion>(), kept = List<Portion>(), carry = i128(0)
+  for at, portion in @portions {
+    invariant 0 <= carry < whole and drawn.size == at and kept.size == at
+    invariant total(drawn) * whole + carry == total(@portions[..at]) * part
+    invariant total(drawn) + total(kept) == total(@portions[..at])
+    invariant every i in 0..at {
+      drawn[i].harvest == @portions[i].harvest
+        and kept[i].harvest == @portions[i].harvest
+        and kept[i].litres + drawn[i].litres == @portions[i].litres
+        and is_share(drawn[i].litres.units, @portions[i].litres.units, part, whole)
+    }
+
+    due = i128(portion.litres.units) * part + carry
+    share = FineLitres.units(Int(due / whole))
+    carry = due % whole
+    drawn.push(Portion { harvest: portion.harvest, litres: share })
+    kept.push(Portion { harvest: portion.harvest, litres: portion.litres - share })
+  }
+
+  prove total(drawn) == part * 1000
+  left = @litres - litres
+  self = if left == 0 { Mix {} } else { Mix { litres: left, portions: kept } }
+  Mix { litres, portions: drawn }
+}
+
+// Whether `share` is less than 1 away from `amount * part / whole`.
+pub spec fn is_share(share: Int, amount: Int, part: Int, whole: Int) -> Bool {
+  (share - 1) * whole < amount * part < (share + 1) * whole
+}
+
+pub fn Mix.add(edit self, other: Mix) {
+  spec before = old self
+  claim @litres == before.litres + other.litres
+
+  // No harvest grows, shrinks, appears or vanishes by being mixed.
+  claim every harvest: Date {
+    is_joined(@portions, before.portions, other.portions, harvest)
+  }
+
+  self = Mix { litres: @litres + other.litres, portions: merge(@portions, other.portions) }
+}
+
+spec fn is_joined(both: [Portion], left: [Portion], right: [Portion], harvest: Date) -> Bool {
+  microlitres_of(both, harvest) == microlitres_of(left, harvest) + microlitres_of(right, harvest)
+    and is_in(both, harvest) == (is_in(left, harvest) or is_in(right, harvest))
+}
+
+fn merge(left: [Portion], right: [Portion]) -> List<Portion> {
+  proved require is_in_order(left) and is_in_order(right)
+  claim is_in_order(result) and total(result) == total(left) + total(right)
+  claim result.is_empty() == (left.is_empty() and right.is_empty())
+  claim every harvest: Date { is_joined(result, left, right, harvest) }
+
+  var merged = List<Portion>(), i = 0, j = 0
+  while i < left.size or j < right.size {
+    invariant 0 <= i <= left.size and 0 <= j <= right.size and merged.is_empty() == (i + j == 0)
+    invariant is_in_order(merged) and total(merged) == total(left[..i]) + total(right[..j])
+    invariant if merged.last() is some(last) {
+      (i == left.size or last.harvest < left[i].harvest)
+        and (j == right.size or last.harvest < right[j].harvest)
+    }
+
+    invariant every harvest: Date { is_joined(merged, left[..i], right[..j], harvest) }
+
+    if j == right.size or (i < left.size and left[i].harvest < right[j].harvest) {
+      merged.push(left[i])
+      i += 1
+    } else if i == left.size or right[j].harvest < left[i].harvest {
+      merged.push(right[j])
+      j += 1
+    } else {
+      merged.push(Portion { harvest: left[i].harvest, litres: left[i].litres + right[j].litres })
+      i += 1
+      j += 1
+    }
+  }
+
+  merged
+}
