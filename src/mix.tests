@@ -1,10 +1,4 @@
-import ./helpers { date }
-
-fn blend(parts: [(Str, Volume)]) -> Mix {
-  var mix = Mix.empty()
-  for (harvest, litres) in parts { mix.add(Mix.of_harvest(date(harvest), litres)) }
-  mix
-}
+import ./helpers { blend, date }
 
 test "a draw takes each harvest in proportion" {
   var mix = blend([("2020-10-01", 10), ("2010-10-01", 20), ("2020-10-01", 10), ("2015-10-01", 60)])

@@ -1,0 +1,75 @@
+// How old a mix is. Ages are rounded down, so that none is overstated.
+import json { Json }
+import time { Date }
+import ./mix { Mix }
+
+pub type Years = Decimal(2)
+
+// The age on a label, in whole years.
+pub type ClaimedYears = Int where 0 <= it <= 1_000
+
+pub data Ages is Json { average_years: Years, youngest_years: Years, youngest_harvest: Date }
+
+// Whether a harvest has reached that anniversary by that day.
+pub spec fn has_turned(harvest: Date, years: Int, on: Date) -> Bool {
+  (harvest.year + years) * 10_000 + harvest.month * 100 + harvest.day
+    <= on.year * 10_000 + on.month * 100 + on.day
+}
+
+fn whole_years(harvest: Date, on: Date) -> Int {
+  claim has_turned(harvest, result, on) and not has_turned(harvest, result + 1, on)
+
+  is_early = on.month < harvest.month or (on.month == harvest.month and on.day < harvest.day)
+  on.year - harvest.year - if is_early { 1 } else { 0 }
+}
+
+pub fn is_old_enough(contents: Mix, years: ClaimedYears, on: Date) -> Bool {
+  claim result == every portion in contents.portions { has_turned(portion.harvest, years, on) }
+
+  youngest = contents.youngest() else return true
+  whole_years(youngest, on) >= years
+}
+
+// A harvest of February 29 has its anniversary on March 1 in other years.
+fn anniversary(harvest: Date, years: Int) -> Date {
+  year = harvest.year + years
+  Date.of(year, harvest.month, harvest.day)
+    else Date.of(year, 3, 1)
+    else panic("dates are checked to be well within the calendar")
+}
+
+const million = 1_000_000
+type PartOfYear = Int where 0 <= it < million
+
+// The age in millionths of a year. It's a whole number of years on each anniversary.
+fn fine_age(harvest: Date, on: Date) -> Int {
+  claim whole_years(harvest, on) * million <= result < (whole_years(harvest, on) + 1) * million
+
+  years = whole_years(harvest, on)
+  (last, next) = (anniversary(harvest, years), anniversary(harvest, years + 1))
+  part: PartOfYear = time.days_between(last, on) * million / time.days_between(last, next)
+  years * million + part
+}
+
+fn in_years(fine: Int) -> Years { Years.units(fine.floor_div(million / 100)) }
+
+// Returns none if there's no vinegar.
+pub fn ages(contents: Mix, on: Date) -> Ages? {
+  claim (result is none) == (contents.litres == 0)
+
+  // No portion is short of the years that are given as the youngest age.
+  claim if result is some(found) {
+    every portion in contents.portions {
+      has_turned(portion.harvest, found.youngest_years.units.floor_div(100), on)
+    }
+  }
+
+  youngest = try contents.youngest()
+  weighted =
+    contents.portions.sum(portion => i128(portion.litres.units) * fine_age(portion.harvest, on))
+  Ages {
+    average_years: in_years(Int(weighted / (i128(contents.litres.units) * 1000))),
+    youngest_years: in_years(fine_age(youngest, on)),
+    youngest_harvest: youngest,
+  }
+}
