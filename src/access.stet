@@ -57,4 +57,6 @@ Barrels is tables.Shared {
   fixed = ["number"]
 }
 
+pub fn barrels(_: SignedIn<Text>) -> sql.Rows<Barrels> { Barrels.rows().read_only() }
+
 pub fn barrels_for_master(_: Staff<Text>) -> sql.Writable<Barrels, sql.Everyone> { Barrels.rows() }

@@ -1,5 +1,6 @@
 // The tables, and the rules that the database itself keeps.
 import server/db
+import server/db_rules
 import server/idempotency_sql
 
 pub type Migrations {}
@@ -32,6 +33,26 @@ pub Migrations is db.Schema {
           capacity numeric(10, 3) not null,
           floor numeric(10, 3) not null,
           constraint floor_fits check (floor between 0 and capacity))
+        """,
+    ),
+
+    // A barrel's portions are always read and written together, so they're one value: a `Mix`.
+    db.step(
+      "add_contents",
+      """
+        alter table barrel
+          add contents jsonb not null,
+          add as_of date not null,
+          add constraint within_capacity check ((contents->>'litres')::numeric between 0 and capacity)
+        """,
+    ),
+    db_rules.always(
+      "portions_add_up",
+      "barrel",
+      """
+        (contents->>'litres')::numeric = (
+          select coalesce(sum((portion->>'litres')::numeric), 0)
+          from jsonb_array_elements(barrel.contents->'portions') portion)
         """,
     ),
   ]

@@ -10,12 +10,12 @@ import server/db { Db, Tx }
 import server/http
 import ./access { Role }
 import ./accounts
-import ./barrels
+import ./barrel_routes
 import ./database
 
 fn add_routes(edit router: http.Router<Text>) {
   accounts.add_routes(edit router)
-  barrels.add_routes(edit router)
+  barrel_routes.add_routes(edit router)
   router.health("/healthz", () => true)
 }
 

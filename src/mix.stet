@@ -126,7 +126,7 @@ pub fn Mix.add(edit self, other: Mix) {
   self = Mix { litres: @litres + other.litres, portions: merge(@portions, other.portions) }
 }
 
-spec fn is_joined(both: [Portion], left: [Portion], right: [Portion], harvest: Date) -> Bool {
+pub spec fn is_joined(both: [Portion], left: [Portion], right: [Portion], harvest: Date) -> Bool {
   microlitres_of(both, harvest) == microlitres_of(left, harvest) + microlitres_of(right, harvest)
     and is_in(both, harvest) == (is_in(left, harvest) or is_in(right, harvest))
 }

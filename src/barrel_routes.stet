@@ -1,0 +1,93 @@
+// The routes for setting up barrels and looking into them.
+import error
+import json { Json }
+import time { Date }
+import server/db { Page, Tx }
+import server/http { Created, SignedIn, Staff }
+import server/owned
+import server/verbs { Verbs }
+import ./access
+import ./age { Ages }
+import ./barrel { Amount, Barrel, Day, Level, Number, Setup, Tier }
+import ./barrel_rows { BarrelRow }
+import ./mix { Mix, Volume }
+import ./refusals
+import ./shares { Share }
+
+pub fn add_routes(edit router: http.Router<Text>) {
+  router.change("POST /barrels", add_barrel)
+  router.query("GET /barrels", list_barrels)
+  router.query("GET /barrels/:number", show_barrel)
+}
+
+// The ages are today's. A list leaves the portions out.
+data BarrelView is Json {
+  number: Number,
+  tier: Tier,
+  capacity: Level,
+  floor: Level,
+  litres: Volume,
+  as_of: Date,
+  ages: Ages?,
+  portions: List<Share>? = none,
+}
+
+fn summary(stored: BarrelRow) -> BarrelView {
+  BarrelView {
+    number: stored.number,
+    tier: stored.tier,
+    capacity: stored.capacity,
+    floor: stored.floor,
+    litres: stored.contents.value.litres,
+    as_of: stored.as_of,
+    ages: age.ages(stored.contents.value, refusals.today()),
+  }
+}
+
+fn in_full(stored: BarrelRow) -> BarrelView {
+  BarrelView { ..summary(stored), portions: shares.of(stored.contents.value) }
+}
+
+data Opening is Json { harvest: Day, litres: Amount }
+
+data NewBarrel is Json {
+  number: Number,
+  tier: Tier,
+  capacity: Level,
+  floor: Level,
+  portions: List<Opening> = [],
+  on: Day? = none,
+}
+
+fn add_barrel(master: Staff<Text>, edit tx: Tx, new: NewBarrel) -> Created<BarrelView> {
+  var contents = Mix.empty()
+  for portion in new.portions {
+    contents.add(Mix.of_harvest(portion.harvest, portion.litres))
+  }
+
+  setup = Setup { tier: new.tier, capacity: new.capacity, floor: new.floor }
+  on = refusals.day_done(new.on)
+  added = Barrel(new.number, setup, contents, on) catch e { fail refusals.as_error(e) }
+
+  barrels = access.barrels_for_master(master)
+  if tx.find<BarrelRow>(barrels, new.number) is not none {
+    fail error.conflict("Another barrel has that number.", "number_taken")
+  }
+
+  stored = BarrelRow.of(added)
+  tx.insert(barrels, stored)
+  Created(in_full(stored))
+}
+
+fn list_barrels(
+  caller: SignedIn<Text>,
+  edit tx: Tx,
+  paging: owned.Wanted<100>,
+) -> Page<BarrelView> {
+  page = tx.page<BarrelRow>(access.barrels(caller), "number", paging.page())
+  Page { items: page.items.map(stored => summary(stored)), next: page.next }
+}
+
+fn show_barrel(caller: SignedIn<Text>, edit tx: Tx, number: Number) -> BarrelView {
+  in_full(error.found(tx.find<BarrelRow>(access.barrels(caller), number)))
+}
