@@ -60,3 +60,15 @@ Barrels is tables.Shared {
 pub fn barrels(_: SignedIn<Text>) -> sql.Rows<Barrels> { Barrels.rows().read_only() }
 
 pub fn barrels_for_master(_: Staff<Text>) -> sql.Writable<Barrels, sql.Everyone> { Barrels.rows() }
+
+// Workers change what's in a barrel, by recording an entry.
+pub fn barrels_to_work(_: SignedIn<Text>) -> sql.Writable<Barrels, sql.Everyone> { Barrels.rows() }
+
+pub type Entries {}
+
+Entries is tables.Shared {
+  name = "entry"
+  fixed = ["done_on", "recorded_by", "action", "moved"]
+}
+
+pub fn entries(_: SignedIn<Text>) -> sql.Writable<Entries, sql.Everyone> { Entries.rows() }

@@ -55,5 +55,18 @@ pub Migrations is db.Schema {
           from jsonb_array_elements(barrel.contents->'portions') portion)
         """,
     ),
+    db.step(
+      "create_entry",
+      """
+        create table entry (
+          id bigserial primary key,
+          done_on date not null,
+          recorded_by bigint not null references account,
+          action jsonb not null,
+          moved jsonb not null);
+        create index barrel_by_tier on barrel (tier) where capacity > 0;
+        create index entry_by_kind on entry ((action->>'kind'), id)
+        """,
+    ),
   ]
 }

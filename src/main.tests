@@ -101,3 +101,116 @@ test "the database refuses portions that don't add up, and a level above capacit
     }
   })
 }
+
+// ## Entries
+
+// Barrel 1 is bottled, 2 refills it, and 3 takes new stock.
+fn add_solera() {
+  for at, harvest in ["2012-03-01", "2019-03-01", "2024-03-01"] {
+    add_barrel(at + 1, at + 1, harvest, 80)
+  }
+}
+
+fn transfer(client: TestClient, from: Int, to: Int, litres: Int) -> Reply {
+  body =
+    json.object().text("kind", "transfer").int("from", from).int("to", to).int("litres", litres)
+  client.post("/entries", body.finish())
+}
+
+fn bottle(client: TestClient, litres: Int, min_age_years: Int) -> Reply {
+  client.post(
+    "/entries",
+    """
+      \{"kind":"bottling","draws":[\{"barrel":1,"litres":{litres}}],"min_age_years":{min_age_years}}
+      """,
+  )
+}
+
+fn level(number: Int) -> Text { master().get("/barrels/{number}").json_at("litres") }
+
+test "a worker measures, bottles, refills and adds stock, and it outlasts a kill" {
+  with_server(() => {
+    add_solera()
+    ann = add_worker("ann")
+    measured =
+      ann.post("/entries", `{"kind":"measurement","barrel":1,"level":75,"on":"2027-02-01"}`)
+    expect measured.json_at("moved.litres") == "5.000" and measured.int_at("recorded_by") == 2
+    expect bottle(ann, 15, 15).json_at("moved.ages.youngest_years") == "15.00"
+    expect transfer(ann, 2, 1, 20).status() == 201 and transfer(ann, 3, 2, 20).status() == 201
+    expect ann.post("/entries", `{"kind":"fill","barrel":3,"harvest":"2026-10-01","litres":20}`)
+        .status()
+      == 201
+
+    kill()
+    start([])
+    expect bottle(ann, 4, 9).text_at("code") == "too_young"
+    id = bottle(ann, 4, 8).int_at("id")
+    shown = ann.get("/entries/{id}")
+    expect shown.json_at("moved.ages")
+      == `{"average_years":13.25,"youngest_years":8.00,"youngest_harvest":"2019-03-01"}`
+    expect shown.json_at("moved.portions.1")
+      == `{"harvest":"2019-03-01","litres":1.000000,"percent":25.0000}`
+    expect [level(1), level(2), level(3)] == ["76.000", "80.000", "80.000"]
+
+    bottlings = ann.get("/entries?kind=bottling")
+    expect bottlings.int_at("items.size") == 2 and bottlings.int_at("items.0.id") == id
+    expect ann.get("/entries").int_at("items.size") == 6
+  })
+}
+
+test "an entry that's refused changes nothing" {
+  with_server(() => {
+    add_solera()
+    ann = add_worker("ann")
+    for (body, status, code) in [
+      (`{"kind":"transfer","from":2,"to":1,"litres":21}`, 409, "over_capacity"),
+      (`{"kind":"transfer","from":2,"to":9,"litres":1}`, 404, "unknown_barrel"),
+      (`{"kind":"transfer","from":2,"to":1,"litres":1,"on":"2027-03-02"}`, 400, "in_the_future"),
+      (
+        `{"kind":"transfer","from":2,"to":1,"litres":1,"on":"2026-12-31"}`,
+        409,
+        "before_last_entry",
+      ),
+      (`{"kind":"fill","barrel":2,"harvest":"2026-10-01","litres":1}`, 409, "not_youngest_tier"),
+      (`{"kind":"measurement","barrel":2,"level":81}`, 409, "level_rose"),
+      (
+        `{"kind":"bottling","draws":[{"barrel":1,"litres":1},{"barrel":2,"litres":1}]}`,
+        409,
+        "not_bottling_tier",
+      ),
+    ] {
+      reply = ann.post("/entries", body)
+      expect reply.status() == status and reply.text_at("code") == code
+    }
+
+    expect transfer(ann, 2, 1, 0).status() == 400 and transfer(ann, 2, 1, -1).status() == 400
+    expect ann.post("/entries", `{"kind":"bottling","draws":[]}`).status() == 400
+
+    // A misspelled claim mustn't pass as no claim.
+    misspelled = `{"kind":"bottling","draws":[{"barrel":1,"litres":1}],"min_age":99}`
+    expect ann.post("/entries", misspelled).status() == 400
+    expect transfer(anonymous(), 2, 1, 1).status() == 401
+    expect [level(1), level(2), level(3)] == ["80.000", "80.000", "80.000"]
+    expect ann.get("/entries").int_at("items.size") == 0
+  })
+}
+
+test "workers who pour at once can't overfill a barrel, or lose a litre" {
+  with_server(() => {
+    add_solera()
+    workers = [add_worker("ann"), add_worker("bo"), add_worker("cy")]
+    statuses = tasks.map_index(3, i => transfer(workers[i], 2, 1, 8).status())
+    expect statuses.sorted() == [201, 201, 409]
+    expect [level(1), level(2)] == ["96.000", "64.000"]
+  })
+}
+
+test "a retry doesn't pour twice, even if a reply is lost" {
+  with_server(() => {
+    add_solera()
+    ann = add_worker("ann").with_header("idempotency-key", "k")
+    _ = simulate(only: [:lost_reply], () => transfer(ann, 2, 1, 5))
+    expect transfer(ann, 2, 1, 5).status() == 201
+    expect [level(1), level(2)] == ["85.000", "75.000"]
+  })
+}

@@ -1,0 +1,95 @@
+// The cellar book: workers record what they've done, and each entry changes the barrels it names.
+import error
+import format { Flat }
+import json { Json }
+import sql { Row }
+import time { Date }
+import server/db { Page, Tx }
+import server/http { Created, SignedIn }
+import server/owned
+import server/row
+import server/verbs { Verbs }
+import ./access
+import ./age { Ages }
+import ./barrel { Day }
+import ./barrel_rows { BarrelRow }
+import ./cellar { Action }
+import ./mix { Mix, Volume }
+import ./refusals
+import ./shares { Share }
+
+pub fn add_routes(edit router: http.Router<Text>) {
+  router.change("POST /entries", record)
+  router.query("GET /entries", list_entries)
+  router.query("GET /entries/:id", show_entry)
+}
+
+data Entry is Row {
+  id: Int,
+  done_on: Date,
+  recorded_by: Int,
+  action: json.AsText<Action>,
+  moved: json.AsText<Mix>,
+}
+
+// What was added, transferred, lost or bottled, with its ages on that day. A list leaves the
+// portions out.
+data Moved { litres: Volume, ages: Ages?, portions: List<Share>? }
+data EntryView is Json { id: Int, on: Date, recorded_by: Int, action: Flat<Action>, moved: Moved }
+
+fn Entry.view(self, has_portions: Bool) -> EntryView {
+  moved = @moved.value
+  EntryView {
+    id: @id,
+    on: @done_on,
+    recorded_by: @recorded_by,
+    action: Flat(@action.value),
+    moved: Moved {
+      litres: moved.litres,
+      ages: age.ages(moved, @done_on),
+      portions: if has_portions { shares.of(moved) } else { none },
+    },
+  }
+}
+
+data NewEntry is Json { on: Day? = none, action: Flat<Action> }
+
+fn record(worker: SignedIn<Text>, edit tx: Tx, new: NewEntry) -> Created<EntryView> {
+  (action, on) = (new.action.value, refusals.day_done(new.on))
+  barrels = access.barrels_to_work(worker)
+  loaded = tx.all<BarrelRow>(
+    "select * from {barrels} where number = any({action.barrels()}) order by number"
+  )
+
+  var named = barrel_rows.cellar_of(edit tx, barrels.read_only(), loaded)
+  moved = named.apply(action, on) catch e { fail refusals.as_error(e) }
+  for before in loaded {
+    tx.save(barrels, before, BarrelRow.of(named.barrels[before.number]))
+  }
+
+  account = worker.id.to_int() else panic("a caller's id is their account's")
+  entry = row.required(tx.execute_one<Entry>("""
+    insert into {access.entries(worker)} (done_on, recorded_by, action, moved)
+    values ({on}, {account}, {json.AsText(action)}, {json.AsText(moved)}) returning *
+    """))
+  Created(entry.view(has_portions: true))
+}
+
+type Kind = fill | transfer | measurement | bottling
+data Filter is http.Query { kind: Kind? = none }
+
+fn list_entries(
+  caller: SignedIn<Text>,
+  edit tx: Tx,
+  filter: Filter,
+  paging: owned.Wanted<100>,
+) -> Page<EntryView> {
+  var rows = access.entries(caller).read_only()
+  if filter.kind is some(kind) { rows = rows.where("action->>'kind' = {kind.name}") }
+  page = tx.page<Entry>(rows, "id desc", paging.page())
+  Page { items: page.items.map(entry => entry.view(has_portions: false)), next: page.next }
+}
+
+fn show_entry(caller: SignedIn<Text>, edit tx: Tx, id: Int) -> EntryView {
+  error.found(tx.find<Entry>(access.entries(caller), id)).view(has_portions: true)
+}
