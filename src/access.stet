@@ -71,4 +71,19 @@ Entries is tables.Shared {
   fixed = ["done_on", "recorded_by", "action", "moved"]
 }
 
-pub fn entries(_: SignedIn<Text>) -> sql.Writable<Entries, sql.Everyone> { Entries.rows() }
+// Workers can't undo an entry.
+pub fn entries_to_add(_: SignedIn<Text>) -> sql.Writable<Entries, sql.Everyone> {
+  Entries.rows().restrict_to("not is_undone")
+}
+
+pub fn entries(_: SignedIn<Text>) -> sql.Rows<Entries> { Entries.rows().read_only() }
+
+pub fn entries_for_master(_: Staff<Text>) -> sql.Writable<Entries, sql.Everyone> { Entries.rows() }
+
+// For each barrel that an entry names, what it held just before.
+pub type Snapshots {}
+Snapshots is tables.Shared { name = "snapshot" }
+
+pub fn snapshots(_: SignedIn<Text>) -> sql.Writable<Snapshots, sql.Everyone> { Snapshots.rows() }
+
+pub fn snapshots_for_master(_: Staff<Text>) -> sql.Rows<Snapshots> { Snapshots.rows().read_only() }

@@ -68,5 +68,18 @@ pub Migrations is db.Schema {
         create index entry_by_kind on entry ((action->>'kind'), id)
         """,
     ),
+    db.step(
+      "add_undo",
+      """
+        alter table entry add is_undone boolean not null default false;
+        create table snapshot (
+          entry_id bigint not null references entry,
+          barrel bigint not null references barrel,
+          contents jsonb not null,
+          as_of date not null,
+          primary key (entry_id, barrel));
+        create index snapshot_by_barrel on snapshot (barrel, entry_id)
+        """,
+    ),
   ]
 }

@@ -5,13 +5,13 @@ import json { Json }
 import sql { Row }
 import time { Date }
 import server/db { Page, Tx }
-import server/http { Created, SignedIn }
+import server/http { Created, SignedIn, Staff }
 import server/owned
 import server/row
 import server/verbs { Verbs }
 import ./access
 import ./age { Ages }
-import ./barrel { Day }
+import ./barrel { Barrel, Day, Number }
 import ./barrel_rows { BarrelRow }
 import ./cellar { Action }
 import ./mix { Mix, Volume }
@@ -22,6 +22,7 @@ pub fn add_routes(edit router: http.Router<Text>) {
   router.change("POST /entries", record)
   router.query("GET /entries", list_entries)
   router.query("GET /entries/:id", show_entry)
+  router.change("POST /entries/:id/undo", undo)
 }
 
 data Entry is Row {
@@ -30,12 +31,21 @@ data Entry is Row {
   recorded_by: Int,
   action: json.AsText<Action>,
   moved: json.AsText<Mix>,
+  is_undone: Bool,
 }
 
 // What was added, transferred, lost or bottled, with its ages on that day. A list leaves the
 // portions out.
 data Moved { litres: Volume, ages: Ages?, portions: List<Share>? }
-data EntryView is Json { id: Int, on: Date, recorded_by: Int, action: Flat<Action>, moved: Moved }
+
+data EntryView is Json {
+  id: Int,
+  on: Date,
+  recorded_by: Int,
+  action: Flat<Action>,
+  moved: Moved,
+  is_undone: Bool,
+}
 
 fn Entry.view(self, has_portions: Bool) -> EntryView {
   moved = @moved.value
@@ -49,8 +59,11 @@ fn Entry.view(self, has_portions: Bool) -> EntryView {
       ages: age.ages(moved, @done_on),
       portions: if has_portions { shares.of(moved) } else { none },
     },
+    is_undone: @is_undone,
   }
 }
+
+data Snapshot is Row { entry_id: Int, barrel: Number, contents: json.AsText<Mix>, as_of: Date }
 
 data NewEntry is Json { on: Day? = none, action: Flat<Action> }
 
@@ -69,10 +82,58 @@ fn record(worker: SignedIn<Text>, edit tx: Tx, new: NewEntry) -> Created<EntryVi
 
   account = worker.id.to_int() else panic("a caller's id is their account's")
   entry = row.required(tx.execute_one<Entry>("""
-    insert into {access.entries(worker)} (done_on, recorded_by, action, moved)
+    insert into {access.entries_to_add(worker)} (done_on, recorded_by, action, moved)
     values ({on}, {account}, {json.AsText(action)}, {json.AsText(moved)}) returning *
     """))
+  snapshots = loaded.map(before => Snapshot {
+    entry_id: entry.id,
+    barrel: before.number,
+    contents: before.contents,
+    as_of: before.as_of,
+  })
+
+  _ = tx.insert_all(access.snapshots(worker), snapshots)
   Created(entry.view(has_portions: true))
+}
+
+// Puts the barrels back as they were before a mistaken entry. It stays in the book, marked as
+// undone.
+fn undo(master: Staff<Text>, edit tx: Tx, id: Int) -> EntryView {
+  (entries, snapshots) = (access.entries_for_master(master), access.snapshots_for_master(master))
+  entry = error.found(tx.find<Entry>(entries, id))
+  if entry.is_undone {
+    fail error.conflict("That entry is already undone.", "already_undone")
+  }
+
+  later = tx.one<Int>("""
+    select entry.id from {snapshots} join {entries} on entry.id = snapshot.entry_id
+    where snapshot.barrel = any({entry.action.value.barrels()}) and snapshot.entry_id > {id} and not entry.is_undone
+    order by entry.id desc limit 1
+    """)
+  if later is some(later_id) {
+    fail error.conflict("Entry {later_id} builds on that one, so undo it first.", "has_later_entry")
+  }
+
+  barrels = access.barrels_for_master(master)
+  for snapshot in tx.all<Snapshot>(
+    "select * from {snapshots} where entry_id = {id} order by barrel"
+  ) {
+    stored = row.required(tx.find<BarrelRow>(barrels, snapshot.barrel))
+    restored = Barrel(
+      stored.number,
+      stored.setup(),
+      snapshot.contents.value,
+      snapshot.as_of,
+    ) catch e {
+      fail refusals.as_error(e)
+    }
+
+    tx.save(barrels, stored, BarrelRow.of(restored))
+  }
+
+  undone = Entry { ..entry, is_undone: true }
+  tx.save(entries, entry, undone)
+  undone.view(has_portions: true)
 }
 
 type Kind = fill | transfer | measurement | bottling
@@ -84,7 +145,7 @@ fn list_entries(
   filter: Filter,
   paging: owned.Wanted<100>,
 ) -> Page<EntryView> {
-  var rows = access.entries(caller).read_only()
+  var rows = access.entries(caller)
   if filter.kind is some(kind) { rows = rows.where("action->>'kind' = {kind.name}") }
   page = tx.page<Entry>(rows, "id desc", paging.page())
   Page { items: page.items.map(entry => entry.view(has_portions: false)), next: page.next }

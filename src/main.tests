@@ -214,3 +214,39 @@ test "a retry doesn't pour twice, even if a reply is lost" {
     expect [level(1), level(2)] == ["85.000", "75.000"]
   })
 }
+
+fn undo(client: TestClient, id: Int) -> Reply { client.post("/entries/{id}/undo", "") }
+
+test "the master undoes entries, last first, and no trace is left in the barrels" {
+  with_server(() => {
+    add_solera()
+    (ann, before) =
+      (add_worker("ann"), [1, 2].map(number => master().get("/barrels/{number}").body))
+    (poured, bottled) = (transfer(ann, 2, 1, 7).int_at("id"), bottle(ann, 11, 0).int_at("id"))
+    expect ann.post("/entries", `{"kind":"measurement","barrel":3,"level":8}`).status() == 201
+
+    expect undo(ann, bottled).status() == 403 and undo(master(), 99).status() == 404
+    expect undo(master(), poured).text_at("code") == "has_later_entry"
+    expect undo(master(), bottled).status() == 200 and undo(master(), poured).status() == 200
+    expect undo(master(), poured).text_at("code") == "already_undone"
+
+    expect [1, 2].map(number => master().get("/barrels/{number}").body) == before
+    expect level(3) == "8.000" and ann.get("/entries/{poured}").json_at("is_undone") == "true"
+  })
+}
+
+test "an undo that races a worker never loses the worker's entry" {
+  with_server(() => {
+    add_solera()
+    ann = add_worker("ann")
+    id = transfer(ann, 2, 1, 7).int_at("id")
+    statuses = tasks.map_index(2, i => if i == 0 {
+      undo(master(), id).status()
+    } else {
+      bottle(ann, 5, 0).status()
+    })
+
+    expect (statuses, level(1), level(2)) is ([200, 201], "75.000", "80.000")
+      | ([409, 201], "82.000", "73.000")
+  })
+}
