@@ -18,6 +18,8 @@ pub fn add_routes(edit router: http.Router<Text>) {
   router.change("POST /barrels", add_barrel)
   router.query("GET /barrels", list_barrels)
   router.query("GET /barrels/:number", show_barrel)
+  router.change("PATCH /barrels/:number", change_setup)
+  router.change("DELETE /barrels/:number", remove_barrel)
 }
 
 // The ages are today's. A list leaves the portions out.
@@ -90,4 +92,35 @@ fn list_barrels(
 
 fn show_barrel(caller: SignedIn<Text>, edit tx: Tx, number: Number) -> BarrelView {
   in_full(error.found(tx.find<BarrelRow>(access.barrels(caller), number)))
+}
+
+fn change_setup(
+  master: Staff<Text>,
+  edit tx: Tx,
+  number: Number,
+  patch: http.Patch<Setup>,
+) -> BarrelView {
+  barrels = access.barrels_for_master(master)
+  stored = error.found(tx.find<BarrelRow>(barrels, number))
+  setup = patch.applied_to(stored.setup())
+  changed = Barrel(number, setup, stored.contents.value, stored.as_of) catch e {
+    fail refusals.as_error(e)
+  }
+
+  saved = BarrelRow.of(changed)
+  tx.save(barrels, stored, saved)
+  in_full(saved)
+}
+
+// This is for a barrel that was added by mistake. One that's in the book has to stay.
+fn remove_barrel(master: Staff<Text>, edit tx: Tx, number: Number) {
+  snapshots = access.snapshots_for_master(master)
+  if tx.one<Int>("select entry_id from {snapshots} where barrel = {number} limit 1") is not none {
+    fail error.conflict(
+      "That barrel has entries. To retire it, set its capacity to 0.",
+      "has_entries",
+    )
+  }
+
+  tx.must_change("delete from {access.barrels_for_master(master)} where number = {number}")
 }

@@ -250,3 +250,39 @@ test "an undo that races a worker never loses the worker's entry" {
       | ([409, 201], "82.000", "73.000")
   })
 }
+
+// ## Changing a barrel
+
+test "the master changes a barrel's setup, as far as its contents allow" {
+  with_server(() => {
+    add_solera()
+    expect add_worker("ann").patch("/barrels/1", `{"floor":0}`).status() == 403
+    expect master().patch("/barrels/1", `{"floor":90}`).json_at("floor") == "90.000"
+    expect master().patch("/barrels/1", `{"capacity":85}`).text_at("code") == "floor_above_capacity"
+    expect master().patch("/barrels/2", `{"capacity":79}`).text_at("code") == "over_capacity"
+    expect master().patch("/barrels/2", `{"tier":0}`).status() == 400
+
+    // Nor can an undo put back more than the barrel now takes.
+    id = transfer(master(), 2, 1, 10).int_at("id")
+    expect master().patch("/barrels/2", `{"capacity":70}`).status() == 200
+    expect undo(master(), id).text_at("code") == "over_capacity"
+    expect [level(1), level(2)] == ["90.000", "70.000"]
+  })
+}
+
+test "a barrel with entries can't be removed, but once it's retired it isn't the youngest" {
+  with_server(() => {
+    add_solera()
+    expect master().post("/entries", `{"kind":"measurement","barrel":3,"level":0}`).status() == 201
+    expect master().delete("/barrels/3").text_at("code") == "has_entries"
+    expect master().patch("/barrels/3", `{"capacity":0,"floor":0}`).status() == 200
+    expect master()
+        .post("/entries", `{"kind":"fill","barrel":2,"harvest":"2026-10-01","litres":1}`)
+        .status()
+      == 201
+
+    expect add_worker("ann").delete("/barrels/1").status() == 403
+    expect master().delete("/barrels/1").status() == 204
+      and master().get("/barrels/1").status() == 404
+  })
+}
