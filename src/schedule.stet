@@ -1,0 +1,38 @@
+// The cellar master's sales targets, carried on into the years after them.
+import json { Json }
+import time { Date }
+import ./barrel { Day }
+import ./mix { Litres }
+
+pub type Quantity = Litres where 0 <= it <= 1_000_000_000
+
+// On that day, bottle `litres`. `new_stock` is how much there is to add, counted as that day's
+// harvest.
+pub data Target is Json { on: Day, litres: Quantity, new_stock: Quantity = 0 }
+
+pub type Targets = List<Target>
+  where it.size >= 1 and every i in 1..it.size { it[i - 1].on < it[i].on },
+    "needs one or more, each later than the last"
+
+// After the last target, those of the twelve months up to it come round again each year.
+pub type Schedule { targets: Targets, yearly: Targets }
+
+pub fn Schedule.new(targets: Targets) -> Schedule {
+  last = targets[targets.size - 1].on
+  Schedule { targets, yearly: targets.filter(target => years_after(target.on, 1) > last) }
+}
+
+fn years_after(day: Date, years: Int) -> Date {
+  day.plus_months(12 * years) else panic("dates are checked to be well within the calendar")
+}
+
+// How many rounds there are, up to that many years after the last target.
+pub fn Schedule.size(self, more_years: Size) -> Size { @targets.size + @yearly.size * more_years }
+
+pub fn Schedule.target(self, round: Size) -> Target {
+  if round < @targets.size { return @targets[round] }
+
+  past = round - @targets.size
+  repeated = @yearly[past % @yearly.size]
+  Target { ..repeated, on: years_after(repeated.on, past / @yearly.size + 1) }
+}

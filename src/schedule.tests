@@ -1,0 +1,32 @@
+import ./helpers { date }
+
+fn days_of(given: [Str], more_years: Size) -> List<Text> {
+  schedule = Schedule(given.map(on => Target { on: date(on), litres: 1 }))
+  List.filled_by(schedule.size(more_years), round => "{schedule.target(round).on}")
+}
+
+test "the last twelve months come round again" {
+  expect days_of(["2027-04-01"], 2) == ["2027-04-01", "2028-04-01", "2029-04-01"]
+  expect days_of(["2027-10-01", "2028-04-01", "2028-10-01"], 1)[3..] == ["2029-04-01", "2029-10-01"]
+}
+
+test "a leap day doesn't double a sale" {
+  expect days_of(["2028-02-29", "2029-02-28"], 1) == ["2028-02-29", "2029-02-28", "2030-02-28"]
+  expect days_of(["2028-02-29"], 4)[3..] == ["2031-02-28", "2032-02-29"]
+}
+
+// More gaps than this could pass the year 2999, and a target there is refused.
+type Gaps = List<u8> where it.size <= 1_000
+
+test "rounds never go back in time" (first: u16, gaps: Gaps) {
+  var on = 20_000 + Int(first), targets = List<Target>()
+  for gap in gaps + [0] {
+    on += Int(gap) + 1
+    targets.push(Target { on: Date.from_day_number(on), litres: 1 })
+  }
+
+  schedule = Schedule(targets)
+  for round in 1..schedule.size(5) {
+    expect schedule.target(round - 1).on <= schedule.target(round).on
+  }
+}
