@@ -1,0 +1,49 @@
+import ./barrel { Setup }
+import ./draft { Terms }
+import ./helpers { blend, date }
+
+// Each barrel is its tier, its harvest's year and its litres. All take 100 and have a floor of 60.
+fn draft_of(barrels: [(Tier, Int, Volume)], min_age_years: age.ClaimedYears) -> Draft {
+  terms = Terms { on: date("2027-03-01"), next_sale: date("2028-03-01"), min_age_years }
+  var start = Cellar { barrels: Map(), youngest_tier: 1 }
+  for at, (tier, year, litres) in barrels {
+    setup = Setup { tier, capacity: 100, floor: 60 }
+    start.barrels[at + 1] = Barrel(at + 1, setup, blend([("{year}-03-01", litres)]), terms.on)
+    start.youngest_tier = max(start.youngest_tier, tier)
+  }
+
+  Draft(start, terms)
+}
+
+fn levels(work: Draft) -> List<Litres> {
+  work.cellar.barrels.map((_, cask) => cask.contents.litres)
+}
+
+test "a bottling is spread over the barrels that are old enough, and stops at their floors" {
+  barrels: List<(Tier, Int, Volume)> = [
+    (1, 2015, 90),
+    (1, 2010, 70),
+    (1, 2016, 100),
+    (1, 2000, 50),
+    (2, 2000, 100),
+  ]
+  var some_of_it = draft_of(barrels, 12)
+  var all_of_it = draft_of(barrels, 12)
+  var none_of_it = draft_of(barrels, 30)
+  expect bottle(edit some_of_it, 20).litres == 20 and levels(some_of_it) == [75, 65, 100, 50, 100]
+  expect bottle(edit all_of_it, 99).litres == 40 and levels(all_of_it) == [60, 60, 100, 50, 100]
+  expect bottle(edit none_of_it, 1).litres == 0 and none_of_it.steps.is_empty()
+}
+
+test "shares that don't divide evenly still reach the total" {
+  var work = draft_of([(1, 2010, 70), (1, 2010, 70), (1, 2010, 70)], 0)
+  expect bottle(edit work, 10).litres == 10 and bottle(edit work, 0.001).litres == 0.001
+}
+
+test "evaporation compounds, and can take a barrel below its floor" {
+  var forecast = copy draft_of([(1, 2010, 100), (2, 2020, 60)], 0).cellar
+  expect draft.evaporate(edit forecast, 100, date("2027-03-01"), date("2027-03-01")) == 0
+  expect draft.evaporate(edit forecast, 10, date("2027-03-01"), date("2031-03-01")) == 55.024
+  expect forecast.barrels[1].contents.litres == 65.61
+    and forecast.barrels[2].contents.litres == 39.366
+}
