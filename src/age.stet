@@ -23,11 +23,17 @@ fn whole_years(harvest: Date, on: Date) -> Int {
   on.year - harvest.year - if is_early { 1 } else { 0 }
 }
 
+pub fn has_aged(harvest: Date, years: ClaimedYears, on: Date) -> Bool {
+  claim result == has_turned(harvest, years, on)
+
+  whole_years(harvest, on) >= years
+}
+
 pub fn is_old_enough(contents: Mix, years: ClaimedYears, on: Date) -> Bool {
   claim result == every portion in contents.portions { has_turned(portion.harvest, years, on) }
 
   youngest = contents.youngest() else return true
-  whole_years(youngest, on) >= years
+  has_aged(youngest, years, on)
 }
 
 // A harvest of February 29 has its anniversary on March 1 in other years.

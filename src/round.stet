@@ -2,8 +2,9 @@
 //
 // One young drop resets a barrel's youngest age, so the hard part is knowing when not to refill.
 // The choices here are greedy. They're safe, by draft.stet's rules, but may not sell the most.
+import time { Date }
 import ./age
-import ./barrel { Barrel, Tier, bottling_tier }
+import ./barrel { Barrel, Number, Setup, Tier, bottling_tier }
 import ./cellar { Bottling, Cellar, Draw, Fill, Transfer, millilitres_of }
 import ./draft { Draft }
 import ./mix { Litres, Mix, Volume }
@@ -49,4 +50,109 @@ pub fn bottle(edit work: Draft, wanted: Volume) -> Mix {
   }
 
   work.perform(:bottling(Bottling { draws, min_age_years: work.terms.min_age_years }))
+}
+
+// Returns the numbers of the barrels in a tier, the one that's furthest below its floor first.
+fn lowest_first(work: Draft, tier: Int) -> List<Int> {
+  ranked = work.cellar.barrels.filter_map((number, cask) => {
+    if cask.setup.tier == tier { (cask.contents.litres - cask.setup.floor, number) } else { none }
+  })
+
+  ranked.sorted().map(((_, number)) => number)
+}
+
+// Returns the numbers of the barrels in a tier that have something to spare, oldest first.
+fn oldest_first(work: Draft, tier: Int) -> List<Int> {
+  ranked = work.cellar.barrels.filter_map((number, cask) => {
+    if cask.setup.tier != tier or cask.spare() == 0 { return none }
+    (try cask.contents.youngest(), mean_harvest_day(cask.contents), number)
+  })
+
+  ranked.sorted().map(((_, _, number)) => number)
+}
+
+fn mean_harvest_day(contents: Mix) -> i128 {
+  require contents.litres > 0
+
+  weighted =
+    contents.portions.sum(portion => i128(portion.litres.units) * portion.harvest.day_number())
+  weighted / (i128(contents.litres.units) * 1000)
+}
+
+// Whether a barrel may be given vinegar whose youngest harvest is `harvest`, if what's poured into
+// its tier today could be bottled as soon as `due`.
+fn may_take(work: Draft, cask: Barrel, harvest: Date, due: Date) -> Bool {
+  is_no_younger = cask.contents.youngest() is some(youngest) and harvest <= youngest
+  if is_no_younger { return true }
+
+  years = work.terms.min_age_years
+  if cask.setup.tier == bottling_tier { return age.has_aged(harvest, years, work.terms.next_sale) }
+
+  // A barrel with nothing to spare has nothing to spoil, so it's where young vinegar can wait.
+  age.has_aged(harvest, years, due) or cask.spare() == 0
+}
+
+// Pours as much as the floor and the capacity allow, up to `most`, unless the source is too young.
+fn pour(edit work: Draft, from: Number, to: Number, most: Litres, due: Date) {
+  (source, target) = (work.cellar.barrels[from], work.cellar.barrels[to])
+  litres = min(most, min(source.spare(), target.room()))
+  if litres <= 0 { return }
+
+  harvest = source.contents.youngest() else panic("it has something to spare")
+  if may_take(work, target, harvest, due) {
+    _ = work.perform(:transfer(Transfer { from, to, litres }))
+  }
+}
+
+// If the bottling barrels can't spare `wanted`, makes it up from whatever else is old enough today.
+pub fn top_up(edit work: Draft, wanted: Volume) {
+  var short = wanted - ready_to_bottle(work)
+  if short <= 0 { return }
+
+  (years, on) = (work.terms.min_age_years, work.terms.on)
+  sources = tiers(work.cellar)
+    .filter(tier => tier != bottling_tier)
+    .flat_map(tier => oldest_first(work, tier))
+    .filter(number => age.is_old_enough(work.cellar.barrels[number].contents, years, on))
+
+  // Fullest first, since what it takes to reach a floor can't be bottled.
+  for to in reverse lowest_first(work, bottling_tier) {
+    Setup { floor, capacity, .. } = work.cellar.barrels[to].setup
+    if floor == capacity or not can_be_bottled(work, work.cellar.barrels[to]) { continue }
+
+    held = work.cellar.barrels[to].contents.litres
+    goal = max(held, floor) + short
+    for from in sources {
+      pour(edit work, from, to, goal - work.cellar.barrels[to].contents.litres, on)
+    }
+
+    short = goal - max(work.cellar.barrels[to].contents.litres, floor)
+    if short == 0 { return }
+  }
+}
+
+// Refills one tier from a younger one.
+pub fn refill(edit work: Draft, tier: Tier, younger: Tier, due: Date) {
+  sources = oldest_first(work, younger)
+  for to in lowest_first(work, tier) {
+    for from in sources {
+      pour(edit work, from, to, work.cellar.barrels[to].room(), due)
+    }
+  }
+}
+
+// Adds what it can of today's harvest to the youngest tier, and returns how much.
+pub fn add_stock(edit work: Draft, stock: Volume, due: Date) -> Litres {
+  harvest = work.terms.on
+  var left = stock
+  for number in lowest_first(work, work.cellar.youngest_tier) {
+    cask = work.cellar.barrels[number]
+    litres = min(left, cask.room())
+    if litres == 0 or not may_take(work, cask, harvest, due) { continue }
+
+    _ = work.perform(:fill(Fill { barrel: number, harvest, litres }))
+    left -= litres
+  }
+
+  stock - left
 }

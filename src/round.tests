@@ -1,4 +1,3 @@
-import ./barrel { Setup }
 import ./draft { Terms }
 import ./helpers { blend, date }
 
@@ -46,4 +45,36 @@ test "evaporation compounds, and can take a barrel below its floor" {
   expect draft.evaporate(edit forecast, 10, date("2027-03-01"), date("2031-03-01")) == 55.024
   expect forecast.barrels[1].contents.litres == 65.61
     and forecast.barrels[2].contents.litres == 39.366
+}
+
+test "a refill takes the oldest first, and nothing that would be too young at the next sale" {
+  var work =
+    draft_of([(1, 2010, 60), (1, 2010, 50), (2, 2017, 100), (2, 2016, 90), (2, 2012, 90)], 12)
+  refill(edit work, 1, 2, work.terms.next_sale)
+  expect levels(work) == [70, 100, 100, 60, 60]
+  expect work.steps[0] == :transfer(Transfer { from: 5, to: 2, litres: 30 })
+}
+
+test "young vinegar only goes where it spoils nothing" {
+  // Barrel 1 has old vinegar to spare, 2 has none, and 3 is already as young as the source.
+  var work =
+    draft_of([(2, 2010, 61), (2, 2010, 60), (2, 2025, 95), (3, 2025, 100), (3, 2025, 100)], 12)
+  refill(edit work, 2, 3, date("2029-03-01"))
+  expect levels(work) == [61, 100, 100, 60, 95]
+  expect add_stock(edit work, 99, date("2030-03-01")) == 40
+  expect levels(work) == [61, 100, 100, 100, 95]
+}
+
+test "a cellar of one tier takes new stock only if it will be old enough to sell" {
+  var young = draft_of([(1, 2010, 60)], 1), older = draft_of([(1, 2010, 60)], 2)
+  expect add_stock(edit young, 25, date("2028-03-01")) == 25
+  expect add_stock(edit older, 25, date("2028-03-01")) == 0
+}
+
+test "a top-up brings just what's missing, from any tier that's old enough today" {
+  var work =
+    draft_of([(1, 2010, 50), (1, 2010, 65), (2, 2016, 100), (3, 2015, 100), (3, 2014, 100)], 12)
+  top_up(edit work, 45)
+  expect levels(work) == [65, 100, 100, 90, 60]
+  expect bottle(edit work, 45).litres == 45
 }
