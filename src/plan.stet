@@ -1,0 +1,112 @@
+// Plays the sales targets through a copy of the cellar, a round for each.
+import json { Json }
+import time { Date }
+import ./age { Ages, ClaimedYears }
+import ./barrel { Number, Tier }
+import ./cellar { Action, Cellar }
+import ./draft { Draft, Evaporation, Terms }
+import ./mix { Litres, Mix, Volume }
+import ./round
+import ./schedule { Schedule, Targets }
+
+pub type MoreYears = Int where 0 <= it <= 100
+
+// What the cellar master asks for.
+pub data Brief is Json {
+  targets: Targets,
+  min_age_years: ClaimedYears,
+  evaporation_percent: Evaporation,
+  more_years: MoreYears = 10,
+}
+
+pub data ExpectedLevel { barrel: Number, litres: Volume }
+
+// The steps for the first target, which keep to the floors and capacities if the barrels start at
+// `levels`. Later targets get orders of their own, from later plans and fresh measurements.
+pub data Order { on: Date, levels: List<ExpectedLevel>, steps: List<Action> }
+
+pub data TierOutlook { tier: Tier, litres: Volume, ages: Ages? }
+
+// One round of the projection. `tiers` is the cellar at the end of that day.
+pub data Outlook {
+  on: Date,
+  evaporated: Litres,
+  bottled: Volume,
+  shortfall: Litres,
+  ages: Ages?,
+  stock_added: Litres,
+  stock_unused: Litres,
+  tiers: List<TierOutlook>,
+}
+
+pub data Plan { order: Order, projection: List<Outlook> }
+pub Plan is Json { is_saved = true }
+
+pub fn Brief.rounds(self) -> Size { Schedule(@targets).size(@more_years) }
+
+// The cellar's levels are taken to be today's.
+pub fn make(take start: Cellar, brief: Brief, today: Date) -> Plan {
+  require today <= brief.targets[0].on
+
+  sales = Schedule(brief.targets)
+  var forecast = start, since = today, order: Order? = none, projection = List<Outlook>()
+  for at in 0..brief.rounds() {
+    target = sales.target(at)
+    evaporated = draft.evaporate(edit forecast, brief.evaporation_percent, since, target.on)
+    levels = forecast.barrels.map((_, cask) => ExpectedLevel {
+      barrel: cask.number,
+      litres: cask.contents.litres,
+    })
+
+    terms = Terms {
+      on: target.on,
+      next_sale: sales.target(at + 1).on,
+      min_age_years: brief.min_age_years,
+    }
+
+    var work = Draft(forecast, terms)
+    (bottled, stock_added) = play(edit work, sales, at)
+
+    if at == 0 { order = Order { on: target.on, levels, steps: work.steps } }
+    projection.push(Outlook {
+      on: target.on,
+      evaporated,
+      bottled: bottled.litres,
+      shortfall: target.litres - bottled.litres,
+      ages: age.ages(bottled, target.on),
+      stock_added,
+      stock_unused: target.new_stock - stock_added,
+      tiers: round.tiers(work.cellar).map(tier => tier_outlook(work, tier)),
+    })
+
+    forecast = work.cellar
+    since = target.on
+  }
+
+  Plan { order: order else panic("there's a first target"), projection }
+}
+
+// Returns what was bottled, and how much new stock was added.
+fn play(edit work: Draft, sales: Schedule, at: Size) -> (Mix, Litres) {
+  target = sales.target(at)
+  round.top_up(edit work, target.litres)
+  bottled = round.bottle(edit work, target.litres)
+
+  // Vinegar moves down a tier each round, so what goes into the tier at `depth` today is bottled
+  // `depth + 1` rounds from now. Refilling from the oldest tier up keeps it from moving faster.
+  tiers = round.tiers(work.cellar)
+  for depth in 0..tiers.size - 1 {
+    round.refill(edit work, tiers[depth], tiers[depth + 1], sales.target(at + depth + 1).on)
+  }
+
+  (bottled, round.add_stock(edit work, target.new_stock, sales.target(at + tiers.size).on))
+}
+
+fn tier_outlook(work: Draft, tier: Tier) -> TierOutlook {
+  var all = Mix.empty()
+  for _, cask in work.cellar.barrels {
+    if cask.setup.tier == tier { all.add(cask.contents) }
+  }
+
+  TierOutlook { tier, litres: all.litres, ages: age.ages(all, work.terms.on) }
+}

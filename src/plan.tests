@@ -1,0 +1,160 @@
+import ./barrel { Barrel, Setup }
+import ./helpers { blend, date }
+import ./schedule { Quantity, Target }
+
+fn today() -> Date { date("2027-03-01") }
+
+// Each tier has the same number of full barrels, of 100 litres with a floor of 60.
+fn solera(harvests: [Str], width: Int) -> Cellar {
+  var barrels = Map<Int, Barrel>()
+  for at, harvest in harvests {
+    for _ in 0..width {
+      (number, setup) = (barrels.size + 1, Setup { tier: at + 1, capacity: 100, floor: 60 })
+      barrels[number] = Barrel(number, setup, blend([(harvest, 100)]), today())
+    }
+  }
+
+  Cellar { barrels, youngest_tier: harvests.size }
+}
+
+fn yearly(
+  litres: Quantity,
+  min_age_years: ClaimedYears,
+  evaporation_percent: Evaporation,
+) -> Brief {
+  targets: List<Target> = [Target { on: today(), litres, new_stock: 200 }]
+  Brief { targets, min_age_years, evaporation_percent, more_years: 100 }
+}
+
+// With a part p of each of n tiers moved on each year, the bottled age tends to n / p years.
+test "a steady solera drifts to the age that theory gives" {
+  made = make(solera(["2007-03-01", "2017-03-01", "2026-03-01"], 1), yearly(25, 3, 0), today())
+  expect made.projection.all(year => year.shortfall == 0 and year.stock_added == 25)
+  expect made.projection[0].ages?.average_years == 20
+  expect made.projection[100].ages is some(last)
+    and last.youngest_years == 3
+    and 11.99 <= last.average_years <= 12
+}
+
+test "a claim of more years than there are tiers is kept up, by letting barrels rest" {
+  made = make(
+    solera(["2007-03-01", "2015-03-01", "2021-03-01", "2026-03-01"], 4),
+    yearly(10, 12, 1),
+    today(),
+  )
+  for year in made.projection {
+    expect year.shortfall == 0 and year.ages is some(found) and found.youngest_years >= 12
+  }
+}
+
+test "a target that can't be met old enough falls short, until the vinegar has aged" {
+  made = make(solera(["2017-03-01", "2026-03-01"], 1), yearly(25, 12, 0), today())
+  expect made.projection[..5].map(year => year.shortfall) == [25, 25, 0, 10, 25]
+}
+
+test "an empty cellar has nothing to do" {
+  made = make(Cellar { barrels: Map(), youngest_tier: 1 }, yearly(25, 3, 5), today())
+  expect made.order.steps.is_empty() and made.projection.all(year => year.shortfall == 25)
+}
+
+// ## Any cellar
+
+type Small = Int where 0 <= it <= 15
+data AnyBarrel { tier: Small, floor: Small, headroom: Small, portions: List<(Small, u16)> }
+data AnyTarget { gap: u8, litres: u16, new_stock: u16 }
+type AnyBarrels = List<AnyBarrel> where it.size <= 12
+type AnyTargets = List<AnyTarget> where 1 <= it.size <= 8
+
+fn any_cellar(shapes: AnyBarrels) -> Cellar {
+  var barrels = Map<Int, Barrel>()
+  for at, shape in shapes {
+    var contents = Mix.empty()
+    for (years, size) in shape.portions.first_items(3) {
+      contents.add(Mix.of_harvest(date("{2026 - years}-09-01"), Litres.units(Int(size) + 1)))
+    }
+
+    capacity = contents.litres + Litres(shape.headroom)
+    setup = Setup {
+      tier: shape.tier % 4 + 1,
+      capacity,
+      floor: Litres.units(capacity.units * shape.floor / 15),
+    }
+
+    barrels[at + 1] = Barrel(at + 1, setup, contents, today())
+  }
+
+  var made = Cellar { barrels, youngest_tier: 1 }
+  made.youngest_tier = round.tiers(made).last() else 1
+  made
+}
+
+fn any_targets(shapes: AnyTargets) -> List<Target> {
+  var targets = List<Target>(), day = Int(today().day_number())
+  for shape in shapes {
+    day += 3 * Int(shape.gap)
+    targets.push(Target {
+      on: Date.from_day_number(day),
+      litres: Litres.units(shape.litres),
+      new_stock: Litres.units(shape.new_stock),
+    })
+
+    day += 1
+  }
+
+  targets
+}
+
+fn total(of: Cellar) -> Litres { of.barrels.map((_, cask) => cask.contents.litres).sum() }
+
+test "any plan's order can be carried out, and its projection adds up" (
+  barrels: AnyBarrels,
+  targets: AnyTargets,
+  years: Small,
+  rate: Small,
+) {
+  var real = any_cellar(barrels)
+  brief = Brief {
+    targets: any_targets(targets),
+    min_age_years: years,
+    evaporation_percent: Evaporation(rate),
+    more_years: 2,
+  }
+
+  made = make(real, brief, today())
+
+  var held = total(real)
+  for outlook in made.projection {
+    held += outlook.stock_added - outlook.evaporated - outlook.bottled
+    expect held == outlook.tiers.sum(tier => tier.litres)
+    expect outlook.shortfall >= 0 and outlook.stock_unused >= 0
+    if outlook.ages is some(found) { expect found.youngest_years >= age.Years(years) }
+  }
+
+  on = made.order.on
+  for expected in made.order.levels {
+    _ = real.apply(
+      :measurement(cellar.Measurement { barrel: expected.barrel, level: expected.litres }),
+      on,
+    )
+  }
+
+  var bottled = Mix.empty()
+  for step in made.order.steps {
+    before = copy real
+    moved = real.apply(step, on)
+    if step is :bottling(_) { bottled.add(moved) }
+
+    for number, cask in real.barrels {
+      was = before.barrels[number].contents
+      expect cask.contents.litres >= min(was.litres, cask.setup.floor)
+
+      next_sale = made.projection[1].on
+      if cask.setup.tier == 1 and age.is_old_enough(was, years, next_sale) {
+        expect age.is_old_enough(cask.contents, years, next_sale)
+      }
+    }
+  }
+
+  expect bottled.litres == made.projection[0].bottled
+    and age.ages(bottled, on) == made.projection[0].ages
+}
