@@ -87,3 +87,10 @@ Snapshots is tables.Shared { name = "snapshot" }
 pub fn snapshots(_: SignedIn<Text>) -> sql.Writable<Snapshots, sql.Everyone> { Snapshots.rows() }
 
 pub fn snapshots_for_master(_: Staff<Text>) -> sql.Rows<Snapshots> { Snapshots.rows().read_only() }
+
+pub type Plans {}
+Plans is tables.Shared { name = "plan" }
+
+pub fn plans(_: SignedIn<Text>) -> sql.Rows<Plans> { Plans.rows().read_only() }
+
+pub fn plans_for_master(_: Staff<Text>) -> sql.Writable<Plans, sql.Everyone> { Plans.rows() }

@@ -81,5 +81,15 @@ pub Migrations is db.Schema {
         create index snapshot_by_barrel on snapshot (barrel, entry_id)
         """,
     ),
+    db.step(
+      "create_plan",
+      """
+        create table plan (
+          id bigserial primary key,
+          made_on date not null,
+          brief jsonb not null,
+          plan jsonb not null)
+        """,
+    ),
   ]
 }

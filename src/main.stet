@@ -13,11 +13,13 @@ import ./accounts
 import ./barrel_routes
 import ./database
 import ./entry_routes
+import ./plan_routes
 
 fn add_routes(edit router: http.Router<Text>) {
   accounts.add_routes(edit router)
   barrel_routes.add_routes(edit router)
   entry_routes.add_routes(edit router)
+  plan_routes.add_routes(edit router)
   router.health("/healthz", () => true)
 }
 

@@ -286,3 +286,56 @@ test "a barrel with entries can't be removed, but once it's retired it isn't the
       and master().get("/barrels/1").status() == 404
   })
 }
+
+// ## Plans
+
+const brief: Str = `{"min_age_years":8,"evaporation_percent":3,"targets":[{"on":"2027-03-01","litres":25,"new_stock":90}]}`
+
+test "a worker carries out the master's plan, and the bottling is as projected" {
+  with_server(() => {
+    add_solera()
+    ann = add_worker("ann")
+    made = master().post("/plans", brief)
+    expect made.status() == 201 and made.int_at("projection.size") == 11
+    expect [level(1), level(2), level(3)] == ["80.000", "80.000", "80.000"]
+
+    shown = ann.get("/plans/{made.int_at("id")}")
+    expect shown.body == made.body and ann.get("/plans").int_at("items.0.brief.min_age_years") == 8
+    for at in 0..shown.int_at("order.steps.size") {
+      expect ann.post("/entries", shown.json_at("order.steps.{at}")).status() == 201
+    }
+
+    bottled = ann.get("/entries?kind=bottling")
+    expect bottled.json_at("items.0.moved.litres") == "25.000"
+    expect bottled.json_at("items.0.moved.ages") == shown.json_at("projection.0.ages")
+    expect [level(1), level(2), level(3)] == ["75.000", "80.000", "100.000"]
+    for at in 0..3 {
+      expect level(at + 1) == shown.json_at("projection.0.tiers.{at}.litres")
+    }
+  })
+}
+
+test "only the master gets a plan, and only for targets that make sense" {
+  with_server(() => {
+    expect add_worker("ann").post("/plans", brief).status() == 403
+    expect anonymous().get("/plans").status() == 401 and master().get("/plans/1").status() == 404
+    expect master().post("/plans", brief.replace("03-01", "02-28")).text_at("code") == "in_the_past"
+
+    more = `},{"on":"2027-04-01","litres":1},{"on":"2027-05-01","litres":1}]`
+    expect master().post("/plans", brief.replace("}]", more + `,"more_years":80`)).text_at("code")
+      == "too_many_rounds"
+    expect master().post("/plans", brief.replace("}]", more.replace("05", "04"))).status() == 400
+    expect master()
+        .post("/plans", `{"min_age_years":8,"evaporation_percent":3,"targets":[]}`)
+        .status()
+      == 400
+    expect master().post("/plans", brief.replace(`"min_age_years":8,`, "")).status() == 400
+    expect master().get("/plans").int_at("items.size") == 0
+
+    add_solera()
+    far = brief.replace("2027-03-01", "2999-12-31").replace("}]", `}],"more_years":100`)
+    expect master().post("/plans", far).text_at("code") == "too_far_ahead"
+    expect master().post("/plans", far.replace("2999", "2127")).text_at("projection.100.on")
+      == "2227-12-31"
+  })
+}
