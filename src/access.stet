@@ -94,3 +94,9 @@ Plans is tables.Shared { name = "plan" }
 pub fn plans(_: SignedIn<Text>) -> sql.Rows<Plans> { Plans.rows().read_only() }
 
 pub fn plans_for_master(_: Staff<Text>) -> sql.Writable<Plans, sql.Everyone> { Plans.rows() }
+
+// Every harvest that has been in the cellar.
+pub type Harvests {}
+Harvests is tables.Shared { name = "harvest" }
+
+pub fn harvests() -> sql.Writable<Harvests, sql.Everyone> { Harvests.rows() }

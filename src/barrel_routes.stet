@@ -11,6 +11,7 @@ import ./age { Ages }
 import ./barrel { Amount, Barrel, Day, Level, Number, Setup, Tier }
 import ./barrel_rows { BarrelRow }
 import ./mix { Mix, Volume }
+import ./quotas
 import ./refusals
 import ./shares { Share }
 
@@ -78,6 +79,8 @@ fn add_barrel(master: Staff<Text>, edit tx: Tx, new: NewBarrel) -> Created<Barre
 
   stored = BarrelRow.of(added)
   tx.insert(barrels, stored)
+  quotas.check_barrels(edit tx, barrels.read_only())
+  quotas.admit_harvests(edit tx, contents.portions.map(portion => portion.harvest))
   Created(in_full(stored))
 }
 

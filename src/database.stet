@@ -91,5 +91,6 @@ pub Migrations is db.Schema {
           plan jsonb not null)
         """,
     ),
+    db.step("create_harvest", "create table harvest (day date primary key)"),
   ]
 }

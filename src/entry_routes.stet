@@ -15,14 +15,19 @@ import ./barrel { Barrel, Day, Number }
 import ./barrel_rows { BarrelRow }
 import ./cellar { Action }
 import ./mix { Mix, Volume }
+import ./quotas
 import ./refusals
 import ./shares { Share }
 
 pub fn add_routes(edit router: http.Router<Text>) {
-  router.change("POST /entries", record)
+  // At the quotas, a bottling from every barrel rewrites 20 MB of portions.
+  router.with(http.Options { cpu: 2s }, slow => {
+    slow.change("POST /entries", record)
+    slow.change("POST /entries/:id/undo", undo)
+  })
+
   router.query("GET /entries", list_entries)
   router.query("GET /entries/:id", show_entry)
-  router.change("POST /entries/:id/undo", undo)
 }
 
 data Entry is Row {
@@ -76,6 +81,7 @@ fn record(worker: SignedIn<Text>, edit tx: Tx, new: NewEntry) -> Created<EntryVi
 
   var named = barrel_rows.cellar_of(edit tx, barrels.read_only(), loaded)
   moved = named.apply(action, on) catch e { fail refusals.as_error(e) }
+  if action is :fill(fill) { quotas.admit_harvests(edit tx, [fill.harvest]) }
   for before in loaded {
     tx.save(barrels, before, BarrelRow.of(named.barrels[before.number]))
   }

@@ -15,7 +15,12 @@ import ./plan { Brief, Plan }
 import ./refusals
 
 pub fn add_routes(edit router: http.Router<Text>) {
-  router.change_after("POST /plans", make_plan, save_plan)
+  // At the quotas, a plan loads 20 MB of portions and takes several seconds.
+  router.with(
+    http.Options { cpu: 2s, time_limit: 120s },
+    slow => slow.change_after("POST /plans", make_plan, save_plan),
+  )
+
   router.query("GET /plans", list_plans)
   router.query("GET /plans/:id", show_plan)
 }
