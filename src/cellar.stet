@@ -120,6 +120,12 @@ fn Cellar.transfer(edit self, transfer: Transfer, on: Date) -> Mix {
   moved
 }
 
+spec fn has_all_of(blend: Mix, part: Mix) -> Bool {
+  every harvest: Date {
+    if mix.is_in(part.portions, harvest) { mix.is_in(blend.portions, harvest) }
+  }
+}
+
 fn Cellar.bottle(edit self, bottling: Bottling, on: Date) -> Mix {
   claim if succeeds {
     result.litres.units == bottling.draws.sum(draw => draw.litres.units)
@@ -128,6 +134,13 @@ fn Cellar.bottle(edit self, bottling: Bottling, on: Date) -> Mix {
   claim if succeeds {
     every number, before in old @barrels {
       has_moved(before, @barrels.get(number), -millilitres_of(bottling.draws, number))
+    }
+  }
+
+  // The bottles have every harvest of each barrel that's drawn, even a trace.
+  claim if succeeds {
+    every draw in bottling.draws {
+      (old @barrels).get(draw.barrel) is some(before) and has_all_of(result, before.contents)
     }
   }
 
@@ -149,6 +162,15 @@ fn Cellar.bottle(edit self, bottling: Bottling, on: Date) -> Mix {
       if mix.is_in(bottled.portions, harvest) {
         age.has_turned(harvest, bottling.min_age_years, on)
       }
+    }
+
+    invariant every number, cask in @barrels {
+      (old @barrels).get(number) is some(before)
+        and (cask == before or has_all_of(bottled, before.contents))
+    }
+
+    invariant every done in bottling.draws[..at] {
+      (old @barrels).get(done.barrel) is some(before) and has_all_of(bottled, before.contents)
     }
 
     edit cask = @barrel(draw.barrel)
