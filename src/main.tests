@@ -3,6 +3,7 @@ import error
 import json
 import keys { FakeKeys }
 import tasks
+import server/access_test { Customer }
 import server/db { Schema }
 import server/scenarios {
   Reply, TestClient, anonymous, as_user, becomes_true, day, kill, start, wait,
@@ -338,4 +339,48 @@ test "only the master gets a plan, and only for targets that make sense" {
     expect master().post("/plans", far.replace("2999", "2127")).text_at("projection.100.on")
       == "2227-12-31"
   })
+}
+
+// ## Every route
+
+test "whatever fails during a transfer, it's saved in full or not at all" {
+  set_time_limit(120s)
+  with_server(() => {
+    add_solera()
+    reply = simulate(() => transfer(master(), 2, 1, 5))
+    entries = master().get("/entries").int_at("items.size")
+    expect (entries, level(1), level(2)) is (0, "80.000", "80.000") | (1, "85.000", "75.000")
+    if reply.end is :status(201) { expect entries == 1 }
+  })
+}
+
+fn with_solera(scene: fn()) {
+  with_server(() => {
+    add_solera()
+    scene()
+  })
+}
+
+fn set_up_worker(name: Str) -> Customer {
+  worker = add_worker(name)
+  _ = transfer(worker, 2, 1, 1)
+  _ = master().post("/plans", brief)
+  Customer {
+    people: [worker],
+    staff: [master()],
+    staff_only: [
+      "/accounts/*",
+      "POST /barrels",
+      "PATCH DELETE /barrels/:number",
+      "/entries/:id/undo",
+      "POST /plans",
+    ],
+    refused: [(worker, "POST PUT PATCH DELETE /* except /entries")],
+  }
+}
+
+// This finds each route by itself, including any that's added later. Everyone shares one cellar.
+test "the only write that a worker may make is an entry" {
+  set_time_limit(5m)
+  access_test.run(with_solera, set_up_worker, [:shared("/*")])
 }
