@@ -7,6 +7,7 @@ Each was decided as follows, and the owner may want otherwise.
 - **Does the floor bind the workers too?** No, only plans. A record says what happened, and a barrel may have to be emptied for repair.
 - **What if a level is measured above the books?** It's refused, since the extra liquid has no known harvest. Record the missing transfer, or undo the wrong entry.
 - **What if a sales target and the minimum age conflict?** The age wins, and the plan reports the shortfall.
+- **How much will evaporate?** The master gives one yearly rate with each plan, and it isn't estimated from the measurements. It's counted from the day of the plan, so the recorded levels are taken to be that day's.
 
 ## What must always hold
 1. Each barrel's harvest portions add up exactly to its volume.
@@ -16,3 +17,18 @@ Each was decided as follows, and the owner may want otherwise.
 5. A plan never spoils a bottling barrel with vinegar that's too young for the next sale.
 6. An entry counts once and in full, even if it's sent twice or workers act at the same time.
 7. Only the cellar master sets up barrels, undoes entries and makes plans.
+
+## Other rules
+- One server keeps one cellar, and everyone who's signed in sees all of it.
+- Days are in UTC. An entry can't be dated in the future, or before its barrels' last entry or the day that they were added `on`.
+- New stock goes only into the highest tier, and only tier 1 is bottled. A transfer goes to an older tier or within a tier, and never to a younger one.
+- A barrel with a capacity of 0 is retired, and doesn't count toward its tier.
+- Evaporation takes the harvests in proportion, as a draw does.
+- Ages are in years, rounded down to two places, and the average goes by volume. A harvest of February 29 has its anniversary on March 1 in other years.
+- A trace is shown as a portion of 0 litres.
+- An undone entry stays in the book, with `is_undone`. Its harvest still counts toward the quota.
+- A plan is never updated, and has one minimum age for all its targets. Those are in order of date, from today to a century ahead.
+- A plan spreads a bottling over the barrels that are old enough, by what each has above its floor. If that's too little, it first tops them up from any tier that's old enough.
+- Above tier 1, a plan pours only what will be old enough by the round in which it could be bottled, unless the barrel is already that young or has nothing above its floor.
+- A plan counts `new_stock` as harvested on its target's day. What it can't place is reported as `stock_unused`, and isn't carried over.
+- Volumes are at most 1,000,000 litres for a barrel, tiers go up to 100, and dates start in 1500.

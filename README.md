@@ -1,3 +1,63 @@
 # The Age in the Barrel
 
-An HTTP service on Postgres that tracks the mix of harvests in vinegar barrels, and plans draws that keep the product old enough.
+An HTTP service on Postgres for a cellar of vinegar barrels that are topped up from one another. Workers record what they pour, measure and bottle. The service tracks each harvest's share of each barrel, and gives each bottling its average and youngest age. The cellar master enters sales targets, and gets a transfer order and a projection of the ages over the years.
+
+## Running it
+Build it with `stet build`, which writes tmp/main. It needs `ADMIN_TOKEN`, which is the first cellar master's token, and `DATABASE_URL`. It listens on `HOST` and `PORT`, or else 127.0.0.1:8080. To try it on a development database, with Postgres 14 or later installed:
+
+    export ADMIN_TOKEN=$(openssl rand -hex 16)
+    kit/bin/with-database tmp/main &
+
+Then set up a barrel to bottle from and a younger one, record some work, and ask for a plan:
+
+    api() { curl -s "127.0.0.1:8080$1" -H "Authorization: Bearer $ADMIN_TOKEN" --json "$2"; echo; }
+    api /barrels '{"number":1,"tier":1,"capacity":100,"floor":60,"portions":[{"harvest":"2010-10-01","litres":90}]}'
+    api /barrels '{"number":2,"tier":2,"capacity":100,"floor":60,"portions":[{"harvest":"2020-10-01","litres":95}]}'
+    api /entries '{"kind":"measurement","barrel":1,"level":87.5}'
+    api /entries '{"kind":"transfer","from":2,"to":1,"litres":12.5}'
+    api /entries '{"kind":"bottling","draws":[{"barrel":1,"litres":10}],"min_age_years":5}'
+    api /entries '{"kind":"fill","barrel":2,"harvest":"2026-10-01","litres":15}'
+    api /plans '{"min_age_years":3,"evaporation_percent":3,"targets":[{"on":"'$(date -u +%F)'","litres":8,"new_stock":40}]}'
+
+## The API
+Volumes are in litres, to three places. Tier 1 is the oldest, and a higher tier is younger. Every route but `GET /healthz` needs a bearer token. A write that's repeated with the same `idempotency-key` header is done once. A list takes `limit`, and `after` with the last page's `next`.
+
+| Route | Who | What it does |
+|-|-|-|
+| `POST /accounts` | master | Adds an account, with a `name` and a `role` of `worker` or `master` |
+| `POST /accounts/:id/token` | master | Gives it a new token, which ends the last one |
+| `POST /barrels` | master | Adds a barrel, with the `portions` that it held `on` a day |
+| `PATCH /barrels/:number` | master | Changes its `tier`, `capacity` or `floor` |
+| `DELETE /barrels/:number` | master | Removes one that has no entries |
+| `GET /barrels`, `GET /barrels/:number` | all | Levels and today's ages, and for one barrel, each harvest's share |
+| `POST /entries` | all | Records one of the four kinds above, done today or `on` an earlier day |
+| `GET /entries`, `GET /entries/:id` | all | The cellar book, newest first, with the ages of what `moved`. Filter as in `?kind=bottling` |
+| `POST /entries/:id/undo` | master | Takes back an entry, if its barrels have no later one |
+| `POST /plans` | master | Makes and saves a plan. It changes no barrel |
+| `GET /plans`, `GET /plans/:id` | all | The plans, newest first |
+
+A refusal has an `error` to read and usually a `code`, such as `too_young` or `over_capacity`.
+
+### Plans
+Each target is one round of work: bottle `litres`, refill each tier from the next younger, and add up to `new_stock`. The last twelve months of targets then repeat for `more_years`, which is 10 unless you say.
+- `order` has the `steps` for the first target. Once a step is done, post it to `/entries` as it is. They assume the order's `levels`, so measure first, and plan again if those are off.
+- `projection` has a row for each round, with what's `bottled`, its `ages`, any `shortfall`, and the litres and ages of each tier.
+
+The planner holds a refill back if it would make the product too young. It's greedy, so a shortfall doesn't show that no plan could do better.
+
+## What's proved and what's tested
+**Proved,** for every input:
+- A barrel's portions add up exactly to its volume, and it never holds more than its capacity. The database checks both again at each write.
+- A draw takes every harvest, each within a microlitre of its exact share, and leaves the rest. Mixing changes no harvest's amount. A transfer, fill or bottling changes each level by just what it says.
+- A bottling has every harvest of the barrels that it's drawn from, even a trace. If it's accepted, none of them is younger than its claim. Its youngest age, in whole years, is never overstated.
+- No step of a plan draws a barrel below its floor or fills it past capacity, starting from the levels that the plan expects.
+- If a bottling barrel is old enough for the next sale, no step of a plan pours in anything that isn't.
+
+**Checked on every call:** that the cellar would accept each planned step as an entry.
+
+**Only tested:**
+- Average ages, percentages, and that good entries are accepted. Runs of entries are compared with a plain model.
+- The forecast of evaporation, the date of the next sale, how much a plan sells, and that the order and the projection report the steps that were planned.
+- Saving, loading and undo. That includes retries, workers who act at once, and crashes during a transfer.
+- Who may call each route.
+- The quotas: 500 barrels, 1,000 harvests and 240 rounds in a plan. At all three at once, a plan takes about 6 seconds.
