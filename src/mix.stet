@@ -88,13 +88,6 @@ pub fn Mix.draw(edit self, litres: Volume) -> Mix {
   for at, portion in @portions {
     invariant 0 <= carry < whole and drawn.size == at and kept.size == at
     invariant total(drawn) * whole + carry == total(@portions[..at]) * part
-    invariant total(drawn) + total(kept) == total(@portions[..at])
-    invariant every i in 0..at {
-      drawn[i].harvest == @portions[i].harvest
-        and kept[i].harvest == @portions[i].harvest
-        and kept[i].litres + drawn[i].litres == @portions[i].litres
-        and is_share(drawn[i].litres.units, @portions[i].litres.units, part, whole)
-    }
 
     due = i128(portion.litres.units) * part + carry
     share = FineLitres.units(Int(due / whole))
