@@ -17,7 +17,7 @@ Then set up a barrel to bottle from and a younger one, record some work, and ask
     api /entries '{"kind":"transfer","from":2,"to":1,"litres":12.5}'
     api /entries '{"kind":"bottling","draws":[{"barrel":1,"litres":10}],"min_age_years":5}'
     api /entries '{"kind":"fill","barrel":2,"harvest":"2026-10-01","litres":15}'
-    api /plans '{"min_age_years":3,"evaporation_percent":3,"targets":[{"on":"'$(date -u +%F)'","litres":8,"new_stock":40}]}'
+    api /plans '{"min_age_years":1,"evaporation_percent":3,"targets":[{"on":"'$(date -u +%F)'","litres":8,"new_stock":40}]}'
 
 ## The API
 Volumes are in litres, to three places. Tier 1 is the oldest, and a higher tier is younger. Every route but `GET /healthz` needs a bearer token. A write that's repeated with the same `idempotency-key` header is done once. A list takes `limit`, and `after` with the last page's `next`.
