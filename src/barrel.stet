@@ -69,11 +69,9 @@ pub fn Barrel.draw(edit self, litres: Amount, on: Date) -> Mix {
     result.litres == litres and @contents.litres == old @contents.litres - litres
   }
 
-  // What's drawn has every harvest that the barrel had, and no other.
+  // What's drawn and what stays each have the barrel's harvests, in its proportions.
   claim if succeeds {
-    every harvest: Date {
-      mix.is_in(result.portions, harvest) == mix.is_in(old @contents.portions, harvest)
-    }
+    mix.is_split(old @contents, result, @contents) and @as_of == on
   }
 
   @refuse_if(on < @as_of, :before_last_entry)
@@ -85,11 +83,8 @@ pub fn Barrel.draw(edit self, litres: Amount, on: Date) -> Mix {
 pub fn Barrel.pour(edit self, added: Mix, on: Date) {
   claim fails == (on < old @as_of or old @contents.litres + added.litres > @setup.capacity)
   claim @number == old @number and @setup == old @setup
-  claim if succeeds { @contents.litres == old @contents.litres + added.litres }
   claim if succeeds {
-    every harvest: Date {
-      mix.is_joined(@contents.portions, old @contents.portions, added.portions, harvest)
-    }
+    mix.is_blend(@contents, old @contents, added) and @as_of == on
   }
 
   @refuse_if(on < @as_of, :before_last_entry)
@@ -105,6 +100,13 @@ pub fn Barrel.measure(edit self, level: Level, on: Date) -> Mix {
   claim if succeeds {
     @contents.litres == level and result.litres == old @contents.litres - level
   }
+
+  claim if succeeds {
+    mix.is_split(old @contents, result, @contents) and @as_of == on
+  }
+
+  // Evaporation never raises a barrel's youngest age, however little is left.
+  claim if succeeds and level > 0 { @contents.youngest() == (old @contents).youngest() }
 
   @refuse_if(on < @as_of, :before_last_entry)
   @refuse_if(level > @contents.litres, :level_rose)

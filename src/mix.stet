@@ -57,6 +57,34 @@ pub fn Mix.youngest(self) -> Date? {
   @portions.last()?.harvest
 }
 
+pub spec fn has_share(part: Mix, whole: Mix, harvest: Date) -> Bool {
+  is_in(part.portions, harvest) == is_in(whole.portions, harvest)
+    and is_share(
+      microlitres_of(part.portions, harvest),
+      microlitres_of(whole.portions, harvest),
+      part.litres.units,
+      whole.litres.units,
+    )
+}
+
+// Whether `part` has every harvest of `whole` and no other, each within a microlitre of its exact
+// share. Only an empty part may lack one.
+pub spec fn is_sample(part: Mix, whole: Mix) -> Bool {
+  part.litres == 0 or every harvest: Date { has_share(part, whole, harvest) }
+}
+
+// Whether `both` has just what the other two have between them, harvest by harvest.
+pub spec fn is_blend(both: Mix, left: Mix, right: Mix) -> Bool {
+  both.litres == left.litres + right.litres and every harvest: Date {
+    is_joined(both.portions, left.portions, right.portions, harvest)
+  }
+}
+
+// Whether `whole` was divided in proportion, with nothing made or lost.
+pub spec fn is_split(whole: Mix, taken: Mix, left: Mix) -> Bool {
+  is_blend(whole, taken, left) and is_sample(taken, whole) and is_sample(left, whole)
+}
+
 // Takes some out, and returns it.
 pub fn Mix.draw(edit self, litres: Volume) -> Mix {
   require 0 < litres <= @litres
@@ -82,12 +110,19 @@ pub fn Mix.draw(edit self, litres: Volume) -> Mix {
       and kept.litres + result.portions[i].litres == before.portions[i].litres
   }
 
+  // Those two again, by harvest and not by position, which is how callers need them.
+  claim is_split(before, result, self) by { split_by_position(before, result, self) }
+
   // What one share loses by rounding is carried to the next, so that the shares add up.
   (part, whole) = (litres.units, @litres.units)
   var drawn = List<Portion>(), kept = List<Portion>(), carry = i128(0)
   for at, portion in @portions {
     invariant 0 <= carry < whole and drawn.size == at and kept.size == at
     invariant total(drawn) * whole + carry == total(@portions[..at]) * part
+    invariant every i in 0..at {
+      drawn[i].harvest == @portions[i].harvest
+        and is_share(drawn[i].litres.units, @portions[i].litres.units, part, whole)
+    }
 
     due = i128(portion.litres.units) * part + carry
     share = FineLitres.units(Int(due / whole))
@@ -105,6 +140,57 @@ pub fn Mix.draw(edit self, litres: Volume) -> Mix {
 // Whether `share` is less than 1 away from `amount * part / whole`.
 pub spec fn is_share(share: Int, amount: Int, part: Int, whole: Int) -> Bool {
   (share - 1) * whole < amount * part < (share + 1) * whole
+}
+
+// In a list that's in order, a harvest's amount is that of its one portion.
+proof fn one_portion_each(portions: [Portion], harvest: Date) {
+  require is_in_order(portions)
+  claim every portion in portions { portion.harvest <= portions[portions.size - 1].harvest }
+  claim is_in(portions, harvest) or microlitres_of(portions, harvest) == 0
+  claim every portion in portions {
+    if portion.harvest == harvest { microlitres_of(portions, harvest) == portion.litres.units }
+  }
+
+  if not portions.is_empty() { one_portion_each(portions[..portions.size - 1], harvest) }
+}
+
+// What holds of each position in the lists holds of each harvest.
+proof fn split_by_position(whole: Mix, taken: Mix, left: Mix) {
+  require taken.litres > 0 and whole.litres == taken.litres + left.litres
+  require taken.portions.size == whole.portions.size
+  require left.litres == 0 or left.portions.size == whole.portions.size
+  require every i, drawn in taken.portions {
+    drawn.harvest == whole.portions[i].harvest
+      and is_share(
+        drawn.litres.units,
+        whole.portions[i].litres.units,
+        taken.litres.units,
+        whole.litres.units,
+      )
+  }
+
+  require every i, kept in left.portions {
+    kept.harvest == whole.portions[i].harvest
+      and kept.litres + taken.portions[i].litres == whole.portions[i].litres
+  }
+
+  claim is_split(whole, taken, left)
+
+  prove every harvest: Date {
+    is_joined(whole.portions, taken.portions, left.portions, harvest)
+      and has_share(taken, whole, harvest)
+      and (left.litres == 0 or has_share(left, whole, harvest))
+  } by {
+    one_portion_each(whole.portions, harvest)
+    one_portion_each(taken.portions, harvest)
+    one_portion_each(left.portions, harvest)
+    prove is_in(taken.portions, harvest) == is_in(whole.portions, harvest)
+    prove is_in(left.portions, harvest) == (left.litres > 0 and is_in(whole.portions, harvest))
+    prove has_share(taken, whole, harvest)
+    prove is_joined(whole.portions, taken.portions, left.portions, harvest) by {
+      cases left.litres == 0
+    }
+  }
 }
 
 pub fn Mix.add(edit self, other: Mix) {
