@@ -65,6 +65,36 @@ spec fn has_moved(before: Barrel, after: Barrel?, change: Int) -> Bool {
     and cask.contents.litres.units == before.contents.litres.units + change
 }
 
+spec fn times_drawn(draws: [Draw], number: Int) -> Int {
+  draws.count(draw => draw.barrel == number)
+}
+
+// Whether a barrel's harvests went from `before` to `after` as they should, if the action added,
+// moved, lost or bottled `moved`.
+pub spec fn has_effect(action: Action, moved: Mix, number: Int, before: Mix, after: Mix) -> Bool {
+  match action {
+    :fill(fill) if fill.barrel == number => mix.is_blend(after, before, moved)
+    :transfer(transfer) if transfer.to == number => mix.is_blend(after, before, moved)
+    :transfer(transfer) if transfer.from == number => mix.is_split(before, moved, after)
+    :measurement(measurement) if measurement.barrel == number =>
+      mix.is_split(before, moved, after) and after.litres == measurement.level
+    :bottling(bottling) if times_drawn(bottling.draws, number) > 0 =>
+      mix.is_left_of(after, before, times_drawn(bottling.draws, number))
+    else => after == before
+  }
+}
+
+spec fn microlitres_in(barrels: Map<Int, Barrel>, harvest: Date) -> Int {
+  barrels.entry_list().sum(entry => mix.microlitres_of(entry.value.contents.portions, harvest))
+}
+
+spec fn have_lost(before: Map<Int, Barrel>, after: Map<Int, Barrel>, lost: Mix) -> Bool {
+  every harvest: Date {
+    microlitres_in(before, harvest) - microlitres_in(after, harvest)
+      == mix.microlitres_of(lost.portions, harvest)
+  }
+}
+
 // Returns the vinegar that was added, moved, lost or bottled. If it fails, the action may be half
 // done, so discard the cellar.
 pub fn Cellar.apply(edit self, action: Action, on: Date) -> Mix {
@@ -77,6 +107,33 @@ pub fn Cellar.apply(edit self, action: Action, on: Date) -> Mix {
         poured_into(action, number) - drawn_from(action, number),
       )
     }
+  }
+
+  // Every action takes the harvests in proportion, and leaves the other barrels alone.
+  claim if succeeds {
+    every number, before in old @barrels {
+      @barrels.get(number) is some(after)
+        and after.number == before.number
+        and after.setup == before.setup
+        and has_effect(action, result, number, before.contents, after.contents)
+    }
+  }
+
+  claim if succeeds {
+    every number: Int { @barrels.has(number) == (old @barrels).has(number) }
+  }
+
+  // New stock is all of the harvest that's named.
+  claim if succeeds and action is :fill(fill) {
+    result.portions.size == 1 and result.portions[0].harvest == fill.harvest
+  }
+
+  // The bottles have just as much of each harvest as the barrels lost.
+  claim if succeeds and action is :bottling(_) { have_lost(old @barrels, @barrels, result) }
+
+  // No portion in the bottles is younger than the label says.
+  claim if succeeds and action is :bottling(bottling) {
+    every portion in result.portions { age.has_turned(portion.harvest, bottling.min_age_years, on) }
   }
 
   match action {
@@ -126,6 +183,13 @@ spec fn has_all_of(blend: Mix, part: Mix) -> Bool {
   }
 }
 
+spec fn keeps_its_mix(before: Barrel, after: Barrel?, draws: Int) -> Bool {
+  after is some(cask)
+    and cask.number == before.number
+    and mix.is_left_of(cask.contents, before.contents, draws)
+    and (draws > 0 or cask == before)
+}
+
 fn Cellar.bottle(edit self, bottling: Bottling, on: Date) -> Mix {
   claim if succeeds {
     result.litres.units == bottling.draws.sum(draw => draw.litres.units)
@@ -134,6 +198,17 @@ fn Cellar.bottle(edit self, bottling: Bottling, on: Date) -> Mix {
   claim if succeeds {
     every number, before in old @barrels {
       has_moved(before, @barrels.get(number), -millilitres_of(bottling.draws, number))
+    }
+  }
+
+  claim if succeeds { have_lost(old @barrels, @barrels, result) }
+  claim if succeeds {
+    every number: Int { @barrels.has(number) == (old @barrels).has(number) }
+  }
+
+  claim if succeeds {
+    every number, before in old @barrels {
+      keeps_its_mix(before, @barrels.get(number), times_drawn(bottling.draws, number))
     }
   }
 
@@ -173,10 +248,22 @@ fn Cellar.bottle(edit self, bottling: Bottling, on: Date) -> Mix {
       (old @barrels).get(done.barrel) is some(before) and has_all_of(bottled, before.contents)
     }
 
+    invariant have_lost(old @barrels, @barrels, bottled)
+    invariant every number, before in old @barrels {
+      keeps_its_mix(before, @barrels.get(number), times_drawn(bottling.draws[..at], number))
+    }
+
     edit cask = @barrel(draw.barrel)
     cask.refuse_if(cask.setup.tier != bottling_tier, :not_bottling_tier)
     cask.refuse_if(not age.is_old_enough(cask.contents, bottling.min_age_years, on), :too_young)
+    spec held = cask.contents
     bottled.add(cask.draw(draw.litres, on))
+    proof mix.one_more_draw(
+      (old @barrels)[draw.barrel].contents,
+      held,
+      cask.contents,
+      times_drawn(bottling.draws[..at], draw.barrel),
+    )
   }
 
   bottled

@@ -40,6 +40,14 @@ test "a bottling blends its barrels, and is judged by the youngest portion" {
   expect cellar.apply(bottling([2, 1], 8), today()) fails Refused { barrel: 1, why: :too_young }
 }
 
+test "a bottling may draw from one barrel twice" {
+  var cellar = solera()
+  _ = cellar.apply(transfer(3, 1, 20), today())
+  expect cellar.apply(bottling([1, 2, 1], 7), today())
+    == blend([("2010-03-01", 16), ("2015-03-01", 10), ("2020-03-01", 4)])
+  expect cellar.barrels[1].contents == blend([("2010-03-01", 64), ("2020-03-01", 16)])
+}
+
 test "what a cellar refuses" {
   cases: List<(Action, Int, barrel.Refusal)> = [
     (fill(3, "2026-10-01"), 3, :not_youngest_tier),
