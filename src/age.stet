@@ -16,6 +16,10 @@ pub spec fn has_turned(harvest: Date, years: Int, on: Date) -> Bool {
     <= on.year * 10_000 + on.month * 100 + on.day
 }
 
+pub spec fn has_all_turned(contents: Mix, years: Int, on: Date) -> Bool {
+  every portion in contents.portions { has_turned(portion.harvest, years, on) }
+}
+
 fn whole_years(harvest: Date, on: Date) -> Int {
   claim has_turned(harvest, result, on) and not has_turned(harvest, result + 1, on)
 

@@ -95,9 +95,48 @@ spec fn have_lost(before: Map<Int, Barrel>, after: Map<Int, Barrel>, lost: Mix) 
   }
 }
 
+spec fn is_fit_to_bottle(cask: Barrel, years: Int, on: Date) -> Bool {
+  cask.as_of <= on
+    and cask.setup.tier == bottling_tier
+    and age.has_all_turned(cask.contents, years, on)
+}
+
+spec fn can_bottle(barrels: Map<Int, Barrel>, bottling: Bottling, on: Date) -> Bool {
+  every draw in bottling.draws {
+    barrels.get(draw.barrel) is some(cask)
+      and is_fit_to_bottle(cask, bottling.min_age_years, on)
+      and millilitres_of(bottling.draws, draw.barrel) <= cask.contents.litres.units
+  }
+}
+
+// All that an entry needs.
+spec fn allows(cellar: Cellar, action: Action, on: Date) -> Bool {
+  match action {
+    :fill(fill) => cellar.barrels.get(fill.barrel) is some(cask)
+      and cask.as_of <= on
+      and cask.setup.tier == cellar.youngest_tier
+      and fill.harvest <= on
+      and cask.contents.litres + fill.litres <= cask.setup.capacity
+    :transfer(transfer) => cellar.barrels.get(transfer.from) is some(source)
+      and cellar.barrels.get(transfer.to) is some(target)
+      and source.as_of <= on
+      and target.as_of <= on
+      and transfer.from != transfer.to
+      and source.setup.tier >= target.setup.tier
+      and transfer.litres <= source.contents.litres
+      and target.contents.litres + transfer.litres <= target.setup.capacity
+    :measurement(measurement) => cellar.barrels.get(measurement.barrel) is some(cask)
+      and cask.as_of <= on
+      and measurement.level <= cask.contents.litres
+    :bottling(bottling) => can_bottle(cellar.barrels, bottling, on)
+  }
+}
+
 // Returns the vinegar that was added, moved, lost or bottled. If it fails, the action may be half
 // done, so discard the cellar.
 pub fn Cellar.apply(edit self, action: Action, on: Date) -> Mix {
+  claim succeeds == allows(old self, action, on)
+
   // Each barrel's level changes by just what the action says.
   claim if succeeds and action is not :measurement(_) {
     every number, before in old @barrels {
@@ -190,7 +229,17 @@ spec fn keeps_its_mix(before: Barrel, after: Barrel?, draws: Int) -> Bool {
     and (draws > 0 or cask == before)
 }
 
+fn draw_to_bottle(edit cask: Barrel, litres: Amount, years: ClaimedYears, on: Date) -> Mix {
+  claim succeeds == (is_fit_to_bottle(old cask, years, on) and litres <= old cask.contents.litres)
+  claim if succeeds { is_fit_to_bottle(cask, years, on) }
+
+  cask.refuse_if(cask.setup.tier != bottling_tier, :not_bottling_tier)
+  cask.refuse_if(not age.is_old_enough(cask.contents, years, on), :too_young)
+  cask.draw(litres, on)
+}
+
 fn Cellar.bottle(edit self, bottling: Bottling, on: Date) -> Mix {
+  claim succeeds == can_bottle(old @barrels, bottling, on)
   claim if succeeds {
     result.litres.units == bottling.draws.sum(draw => draw.litres.units)
   }
@@ -248,16 +297,23 @@ fn Cellar.bottle(edit self, bottling: Bottling, on: Date) -> Mix {
       (old @barrels).get(done.barrel) is some(before) and has_all_of(bottled, before.contents)
     }
 
+    invariant every number, cask in @barrels {
+      if times_drawn(bottling.draws[..at], number) > 0 {
+        is_fit_to_bottle(cask, bottling.min_age_years, on)
+          and is_fit_to_bottle((old @barrels)[number], bottling.min_age_years, on)
+      }
+    }
+
     invariant have_lost(old @barrels, @barrels, bottled)
     invariant every number, before in old @barrels {
       keeps_its_mix(before, @barrels.get(number), times_drawn(bottling.draws[..at], number))
     }
 
+    prove millilitres_of(bottling.draws[..at], draw.barrel) + draw.litres.units
+      <= millilitres_of(bottling.draws, draw.barrel)
     edit cask = @barrel(draw.barrel)
-    cask.refuse_if(cask.setup.tier != bottling_tier, :not_bottling_tier)
-    cask.refuse_if(not age.is_old_enough(cask.contents, bottling.min_age_years, on), :too_young)
     spec held = cask.contents
-    bottled.add(cask.draw(draw.litres, on))
+    bottled.add(draw_to_bottle(edit cask, draw.litres, bottling.min_age_years, on))
     proof mix.one_more_draw(
       (old @barrels)[draw.barrel].contents,
       held,

@@ -200,6 +200,7 @@ spec fn is_near(share: Int, amount: Int, part: Int, whole: Int, error: Int) -> B
 
 // Like `is_sample`, for what's left after several draws, each of which may round by a microlitre.
 pub spec fn is_left_of(left: Mix, whole: Mix, draws: Int) -> Bool {
+  opaque
   left.litres == 0 or every harvest: Date {
     is_in(left.portions, harvest) == is_in(whole.portions, harvest)
       and is_near(
