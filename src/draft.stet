@@ -2,20 +2,67 @@
 // here, and a step is only added by `perform`, so its rules cover whatever the planner decides.
 import time { Date }
 import ./age { ClaimedYears }
-import ./barrel { Barrel, Level, bottling_tier }
+import ./barrel { Barrel, Level, Setup, bottling_tier }
 import ./cellar { Action, Cellar, Measurement, drawn_from, poured_into }
-import ./mix { Litres, Mix }
+import ./mix { Litres, Mix, Volume }
 
 // What the day's work has to protect: the age on the label, today and at the next sale.
 pub data Terms { on: Date, next_sale: Date, min_age_years: ClaimedYears } where on <= next_sale
 
 pub type Draft {
+  pub readonly start: ProofOnly<Cellar>,
   pub readonly cellar: Cellar,
   pub readonly terms: Terms,
   pub readonly steps: List<Action> = [],
 }
+  // The steps are all that has happened to the levels since the start of the day.
+  claim every number, first in @start.barrels {
+    @cellar.barrels.get(number) is some(cask)
+      and cask.setup == first.setup
+      and cask.contents.litres.units == first.contents.litres.units + gain(@steps, number)
+  }
 
-pub fn Draft.new(take start: Cellar, terms: Terms) -> Draft { Draft { cellar: start, terms } }
+  claim every number, first in @start.barrels {
+    keeps_limits(@steps, number, first.setup, first.contents.litres)
+  }
+
+  claim every step in @steps { is_planned(step, @terms.min_age_years) }
+
+  // A bottling barrel that began the day old enough for the next sale still is.
+  claim every number, first in @start.barrels {
+    if is_protected(first, @terms) { is_protected(@cellar.barrels.get(number), @terms) }
+  }
+
+pub fn Draft.new(take start: Cellar, terms: Terms) -> Draft {
+  Draft { start: proof_only(start), cellar: start, terms }
+}
+
+// How many millilitres the steps add to a barrel, less those that they take out.
+spec fn gain(steps: [Action], number: Int) -> Int {
+  steps.sum(step => poured_into(step, number) - drawn_from(step, number))
+}
+
+// Whether no step draws a barrel below its floor or fills it past capacity, if it starts at
+// `first`.
+pub spec fn keeps_limits(steps: [Action], number: Int, setup: Setup, first: Volume) -> Bool {
+  every at, step in steps {
+    is_within(step, number, setup, first.units + gain(steps[..at], number))
+  }
+}
+
+spec fn is_within(step: Action, number: Int, setup: Setup, level: Int) -> Bool {
+  (drawn_from(step, number) == 0 or level - drawn_from(step, number) >= setup.floor.units)
+    and level + poured_into(step, number) <= setup.capacity.units
+}
+
+// A plan has no measurements, and labels each bottling with its minimum age.
+pub spec fn is_planned(step: Action, min_age_years: Int) -> Bool {
+  match step {
+    :fill(_) | :transfer(_) => true
+    :bottling(bottling) => bottling.min_age_years == min_age_years
+    :measurement(_) => false
+  }
+}
 
 pub spec fn is_ready(contents: Mix, terms: Terms) -> Bool {
   every portion in contents.portions {
@@ -39,6 +86,40 @@ spec fn spoils_nothing(action: Action, barrels: Map<Int, Barrel>, terms: Terms) 
   }
 }
 
+proof fn stays_protected(action: Action, moved: Mix, before: Cellar, after: Cellar, terms: Terms) {
+  require spoils_nothing(action, before.barrels, terms)
+  require if action is :transfer(transfer) { transfer.from != transfer.to }
+  require if action is :fill(fill) {
+    every portion in moved.portions { portion.harvest == fill.harvest }
+  }
+
+  require every number, was in before.barrels {
+    after.barrels.get(number) is some(cask)
+      and cask.setup == was.setup
+      and cellar.has_effect(action, moved, number, was.contents, cask.contents)
+  }
+
+  claim every number, was in before.barrels {
+    if is_protected(was, terms) { is_protected(after.barrels.get(number), terms) }
+  } by {
+    cask = after.barrels[number]
+    ready_by_harvest(was.contents, terms)
+    ready_by_harvest(cask.contents, terms)
+    ready_by_harvest(moved, terms)
+    if action is :transfer(transfer) and before.barrels.get(transfer.from) is some(source) {
+      ready_by_harvest(source.contents, terms)
+    }
+  }
+}
+
+proof fn ready_by_harvest(contents: Mix, terms: Terms) {
+  claim is_ready(contents, terms) == every harvest: Date {
+    if mix.is_in(contents.portions, harvest) {
+      age.has_turned(harvest, terms.min_age_years, terms.next_sale)
+    }
+  }
+}
+
 pub fn Draft.perform(edit self, action: Action) -> Mix {
   proved require every number, cask in @cellar.barrels {
     drawn_from(action, number) <= cask.spare().units
@@ -58,6 +139,7 @@ pub fn Draft.perform(edit self, action: Action) -> Mix {
   }
 
   moved = @cellar.apply(action, @terms.on) catch _ { panic("the cellar accepts a planned step") }
+  proof stays_protected(action, moved, old @cellar, @cellar, @terms)
   @steps.push(action)
   moved
 }
@@ -65,13 +147,30 @@ pub fn Draft.perform(edit self, action: Action) -> Mix {
 // The percentage of a barrel's contents that evaporates in a year.
 pub type Evaporation = Decimal(2) where 0 <= it <= 100
 
+// Whether a barrel is no fuller than it was, and has the same harvests unless it's empty.
+spec fn has_dried(before: Barrel, after: Barrel?) -> Bool {
+  after is some(cask)
+    and cask.setup == before.setup
+    and cask.contents.litres <= before.contents.litres
+    and (cask.contents.litres == 0 or every harvest: Date {
+      mix.is_in(cask.contents.portions, harvest) == mix.is_in(before.contents.portions, harvest)
+    })
+}
+
 // Lowers each level by what's expected to evaporate between the two days, and returns the total.
 pub fn evaporate(edit forecast: Cellar, rate: Evaporation, since: Date, until: Date) -> Litres {
   require since <= until
+  claim every number, before in old forecast.barrels {
+    has_dried(before, forecast.barrels.get(number))
+  }
 
   kept = (1 - F64(rate) / 100).pow(F64(time.days_between(since, until)) / 365.25)
   var lost = Litres(0)
   for number in forecast.barrels.keys() {
+    invariant every each, before in old forecast.barrels {
+      has_dried(before, forecast.barrels.get(each))
+    }
+
     held = forecast.barrels[number].contents.litres.units
     level: Level =
       Litres.units((F64(held) * kept).round().to_int() else panic("it's at most what was held"))

@@ -44,20 +44,39 @@ pub Plan is Json { is_saved = true }
 
 pub fn Brief.rounds(self) -> Size { Schedule(@targets).size(@more_years) }
 
+// Whether the order expects each barrel at a level that's no higher than today's, and from there
+// never draws it below its floor or fills it past capacity.
+spec fn is_safe(order: Order, today: Cellar) -> Bool {
+  every number, cask in today.barrels {
+    (any level in order.levels { level.barrel == number }) and every level in order.levels {
+      if level.barrel == number {
+        level.litres <= cask.contents.litres
+          and draft.keeps_limits(order.steps, number, cask.setup, level.litres)
+      }
+    }
+  }
+}
+
 // The cellar's levels are taken to be today's.
 pub fn make(take start: Cellar, brief: Brief, today: Date) -> Plan {
   require today <= brief.targets[0].on
+  claim result.order.on == brief.targets[0].on
+  claim is_safe(result.order, start)
+  claim every step in result.order.steps { draft.is_planned(step, brief.min_age_years) }
 
   sales = Schedule(brief.targets)
   var forecast = start, since = today, order: Order? = none, projection = List<Outlook>()
   for at in 0..brief.rounds() {
+    invariant if at == 0 { identical(forecast, old start) and order is none }
+    invariant if order is some(first) {
+      first.on == brief.targets[0].on
+        and is_safe(first, old start)
+        and every step in first.steps { draft.is_planned(step, brief.min_age_years) }
+    }
+
     target = sales.target(at)
     evaporated = draft.evaporate(edit forecast, brief.evaporation_percent, since, target.on)
-    levels = forecast.barrels.map((_, cask) => ExpectedLevel {
-      barrel: cask.number,
-      litres: cask.contents.litres,
-    })
-
+    levels = levels_of(forecast)
     terms = Terms {
       on: target.on,
       next_sale: sales.target(at + 1).on,
@@ -84,6 +103,21 @@ pub fn make(take start: Cellar, brief: Brief, today: Date) -> Plan {
   }
 
   Plan { order: order else panic("there's a first target"), projection }
+}
+
+fn levels_of(forecast: Cellar) -> List<ExpectedLevel> {
+  claim every number, _ in forecast.barrels {
+    any level in result { level.barrel == number }
+  }
+
+  claim every level in result {
+    forecast.barrels.get(level.barrel)?.contents.litres == level.litres
+  }
+
+  forecast.barrels.map((number, cask) => ExpectedLevel {
+    barrel: number,
+    litres: cask.contents.litres,
+  })
 }
 
 // Returns what was bottled, and how much new stock was added.
