@@ -74,6 +74,12 @@ pub fn ages(contents: Mix, on: Date) -> Ages? {
     }
   }
 
+  // Nor is it understated by a year, and the harvest that's named is the youngest.
+  claim if result is some(found) {
+    contents.youngest() == found.youngest_harvest
+      and not has_turned(found.youngest_harvest, found.youngest_years.units.floor_div(100) + 1, on)
+  }
+
   youngest = try contents.youngest()
   weighted =
     contents.portions.sum(portion => i128(portion.litres.units) * fine_age(portion.harvest, on))

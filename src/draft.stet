@@ -55,6 +55,15 @@ spec fn is_within(step: Action, number: Int, setup: Setup, level: Int) -> Bool {
     and level + poured_into(step, number) <= setup.capacity.units
 }
 
+// How many millilitres the steps bottle.
+pub spec fn bottled_by(steps: [Action]) -> Int {
+  steps.sum(step => if step is :bottling(bottling) {
+    bottling.draws.sum(draw => draw.litres.units)
+  } else {
+    0
+  })
+}
+
 // A plan has no measurements, and labels each bottling with its minimum age.
 pub spec fn is_planned(step: Action, min_age_years: Int) -> Bool {
   match step {
@@ -129,6 +138,9 @@ pub fn Draft.perform(edit self, action: Action) -> Mix {
   proved require spoils_nothing(action, @cellar.barrels, @terms)
 
   claim @steps == old @steps + [action] and @terms == old @terms
+  claim bottled_by(@steps)
+    == bottled_by(old @steps) + if action is :bottling(_) { result.litres.units } else { 0 }
+  claim if action is :bottling(_) { age.has_all_turned(result, @terms.min_age_years, @terms.on) }
 
   // A barrel ends at or above its floor, or if it was already below that, no lower than it was.
   claim every number, before in old @cellar.barrels {

@@ -7,7 +7,7 @@ import ./cellar { Action, Cellar }
 import ./draft { Draft, Evaporation, Terms }
 import ./mix { Litres, Mix, Volume }
 import ./round
-import ./schedule { Schedule, Targets }
+import ./schedule { Schedule, Target, Targets }
 
 pub type MoreYears = Int where 0 <= it <= 100
 
@@ -57,12 +57,38 @@ spec fn is_safe(order: Order, today: Cellar) -> Bool {
   }
 }
 
+// Whether all that's bottled in a round has ages, and its youngest portion has that many years.
+spec fn meets_age(outlook: Outlook, years: Int) -> Bool {
+  found = outlook.ages else return outlook.bottled == 0
+  age.has_turned(found.youngest_harvest, years, outlook.on)
+    and found.youngest_years.units >= 100 * years
+}
+
+// Whether a round is on its target's day, and reports all that it doesn't sell or use.
+spec fn accounts_for(outlook: Outlook, target: Target) -> Bool {
+  outlook.on == target.on
+    and outlook.bottled + outlook.shortfall == target.litres
+    and outlook.stock_added + outlook.stock_unused == target.new_stock
+    and outlook.shortfall >= 0
+    and outlook.stock_unused >= 0
+}
+
 // The cellar's levels are taken to be today's.
 pub fn make(take start: Cellar, brief: Brief, today: Date) -> Plan {
   require today <= brief.targets[0].on
   claim result.order.on == brief.targets[0].on
   claim is_safe(result.order, start)
   claim every step in result.order.steps { draft.is_planned(step, brief.min_age_years) }
+
+  // Every projected bottling is old enough, including those after the last target.
+  claim result.projection.size == brief.rounds()
+  claim every outlook in result.projection { meets_age(outlook, brief.min_age_years) }
+  claim every i, target in brief.targets {
+    result.projection.get(i) is some(outlook) and accounts_for(outlook, target)
+  }
+
+  // The order bottles as much as the projection says.
+  claim result.projection[0].bottled.units == draft.bottled_by(result.order.steps)
 
   sales = Schedule(brief.targets)
   var forecast = start, since = today, order: Order? = none, projection = List<Outlook>()
@@ -72,6 +98,16 @@ pub fn make(take start: Cellar, brief: Brief, today: Date) -> Plan {
       first.on == brief.targets[0].on
         and is_safe(first, old start)
         and every step in first.steps { draft.is_planned(step, brief.min_age_years) }
+    }
+
+    invariant projection.size == at
+    invariant if order is some(first) {
+      projection[0].bottled.units == draft.bottled_by(first.steps)
+    }
+
+    invariant every outlook in projection { meets_age(outlook, brief.min_age_years) }
+    invariant every i, outlook in projection {
+      if brief.targets.get(i) is some(given) { accounts_for(outlook, given) }
     }
 
     target = sales.target(at)
@@ -122,6 +158,10 @@ fn levels_of(forecast: Cellar) -> List<ExpectedLevel> {
 
 // Returns what was bottled, and how much new stock was added.
 fn play(edit work: Draft, sales: Schedule, at: Size) -> (Mix, Litres) {
+  claim age.has_all_turned(result.0, work.terms.min_age_years, work.terms.on)
+  claim draft.bottled_by(work.steps) == draft.bottled_by(old work.steps) + result.0.litres.units
+  claim result.0.litres <= sales.target(at).litres and result.1 <= sales.target(at).new_stock
+
   target = sales.target(at)
   round.top_up(edit work, target.litres)
   bottled = round.bottle(edit work, target.litres)

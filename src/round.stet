@@ -6,7 +6,7 @@ import time { Date }
 import ./age
 import ./barrel { Barrel, Number, Setup, Tier, bottling_tier }
 import ./cellar { Bottling, Cellar, Draw, Fill, Transfer, millilitres_of }
-import ./draft { Draft }
+import ./draft { Draft, bottled_by }
 import ./mix { Litres, Mix, Volume }
 
 // The tiers that have a barrel in use, oldest first.
@@ -30,6 +30,8 @@ fn ready_to_bottle(work: Draft) -> Volume {
 // Bottles as much of `wanted` as is old enough, from each barrel in proportion to what it can
 // spare.
 pub fn bottle(edit work: Draft, wanted: Volume) -> Mix {
+  claim result.litres <= wanted
+
   ready = ready_to_bottle(work)
   litres = min(wanted, ready)
   if litres == 0 { return Mix.empty() }
@@ -39,6 +41,8 @@ pub fn bottle(edit work: Draft, wanted: Volume) -> Mix {
     invariant every each, other in work.cellar.barrels {
       millilitres_of(draws, each) <= if _rest.has(each) { 0 } else { other.spare().units }
     }
+
+    invariant left >= 0 and draws.sum(draw => draw.litres.units) + left.units == litres.units
 
     if not can_be_bottled(work, cask) { continue }
 
@@ -94,6 +98,8 @@ fn may_take(work: Draft, cask: Barrel, harvest: Date, due: Date) -> Bool {
 
 // Pours as much as the floor and the capacity allow, up to `most`, unless the source is too young.
 fn pour(edit work: Draft, from: Number, to: Number, most: Litres, due: Date) {
+  claim bottled_by(work.steps) == bottled_by(old work.steps)
+
   (source, target) = (work.cellar.barrels[from], work.cellar.barrels[to])
   litres = min(most, min(source.spare(), target.room()))
   if litres <= 0 { return }
@@ -106,6 +112,8 @@ fn pour(edit work: Draft, from: Number, to: Number, most: Litres, due: Date) {
 
 // If the bottling barrels can't spare `wanted`, makes it up from whatever else is old enough today.
 pub fn top_up(edit work: Draft, wanted: Volume) {
+  claim bottled_by(work.steps) == bottled_by(old work.steps)
+
   var short = wanted - ready_to_bottle(work)
   if short <= 0 { return }
 
@@ -133,6 +141,8 @@ pub fn top_up(edit work: Draft, wanted: Volume) {
 
 // Refills one tier from a younger one.
 pub fn refill(edit work: Draft, tier: Tier, younger: Tier, due: Date) {
+  claim bottled_by(work.steps) == bottled_by(old work.steps)
+
   sources = oldest_first(work, younger)
   for to in lowest_first(work, tier) {
     for from in sources {
@@ -143,6 +153,9 @@ pub fn refill(edit work: Draft, tier: Tier, younger: Tier, due: Date) {
 
 // Adds what it can of today's harvest to the youngest tier, and returns how much.
 pub fn add_stock(edit work: Draft, stock: Volume, due: Date) -> Litres {
+  claim bottled_by(work.steps) == bottled_by(old work.steps)
+  claim 0 <= result <= stock
+
   harvest = work.terms.on
   var left = stock
   for number in lowest_first(work, work.cellar.youngest_tier) {
