@@ -341,7 +341,7 @@ test "only the master gets a plan, and only for targets that make sense" {
   })
 }
 
-// ## Every route
+// ## Every fault
 
 test "whatever fails during a transfer, it's saved in full or not at all" {
   set_time_limit(120s)
@@ -353,6 +353,67 @@ test "whatever fails during a transfer, it's saved in full or not at all" {
     if reply.end is :status(201) { expect entries == 1 }
   })
 }
+
+// Each barrel's litres of each harvest, oldest first.
+fn portions(numbers: [Int]) -> List<Text> {
+  numbers.map(number => {
+    shown = master().get("/barrels/{number}")
+    List
+      .filled_by(
+        shown.int_at("portions.size"),
+        at => shown.json_at("portions.{at}.litres").replace(".000000", ""),
+      )
+      .join("+")
+  })
+}
+
+fn add_bottling_barrels() {
+  for at, harvest in ["2012-03-01", "2015-03-01", "2019-03-01"] {
+    add_barrel(at + 1, 1, harvest, 80)
+  }
+
+  expect transfer(master(), 3, 1, 20).status() == 201
+}
+
+const from_three: Str = `{"kind":"bottling","draws":[{"barrel":1,"litres":10},{"barrel":2,"litres":5},{"barrel":3,"litres":60}]}`
+
+// Returns whether `from_three` counts, and expects the book and all three barrels to agree on that.
+fn is_bottled() -> Bool {
+  book = master().get("/entries?kind=bottling")
+  expect book.int_at("items.size") <= 1
+  counts = book.int_at("items.size") == 1 and book.json_at("items.0.is_undone") == "false"
+  expect portions([1, 2, 3]) == if counts { ["72+18", "75", ""] } else { ["80+20", "80", "60"] }
+  counts
+}
+
+test "whatever fails during a bottling from several barrels, it counts in full or not at all" {
+  set_time_limit(120s)
+  with_server(() => {
+    add_bottling_barrels()
+    client = master().with_header("idempotency-key", "k")
+    reply = simulate(() => client.post("/entries", from_three))
+    expect is_bottled() or reply.end is not :status(201)
+
+    // A retry makes it count once, and all that an undo needs was saved with it.
+    id = client.post("/entries", from_three).int_at("id")
+    expect is_bottled()
+    expect undo(master(), id).status() == 200 and not is_bottled()
+  })
+}
+
+test "whatever fails during an undo, it counts in full or not at all" {
+  set_time_limit(120s)
+  with_server(() => {
+    add_bottling_barrels()
+    id = master().post("/entries", from_three).int_at("id")
+    client = master().with_header("idempotency-key", "k")
+    reply = simulate(() => undo(client, id))
+    expect not is_bottled() or reply.end is not :status(200)
+    expect undo(client, id).status() == 200 and not is_bottled()
+  })
+}
+
+// ## Every route
 
 fn with_solera(scene: fn()) {
   with_server(() => {
