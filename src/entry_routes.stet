@@ -75,8 +75,11 @@ data NewEntry is Json { on: Day? = none, action: Flat<Action> }
 fn record(worker: SignedIn<Text>, edit tx: Tx, new: NewEntry) -> Created<EntryView> {
   (action, on) = (new.action.value, refusals.day_done(new.on))
   barrels = access.barrels_to_work(worker)
+
+  // Undo relies on a barrel's entries being numbered in the order that they took effect. Being
+  // serializable isn't enough for that, since an entry that changes nothing writes no barrel.
   loaded = tx.all<BarrelRow>(
-    "select * from {barrels} where number = any({action.barrels()}) order by number"
+    "select * from {barrels} where number = any({action.barrels()}) order by number for update"
   )
 
   var named = barrel_rows.cellar_of(edit tx, barrels.read_only(), loaded)

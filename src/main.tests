@@ -252,6 +252,27 @@ test "an undo that races a worker never loses the worker's entry" {
   })
 }
 
+test "a measurement that changes nothing keeps its place in the book, if it races a transfer" {
+  with_server(() => {
+    add_solera()
+    same = `{"kind":"measurement","barrel":1,"level":80,"on":"2027-01-01"}`
+    replies = simulate(only: [], () => tasks.map_index(2, i => if i == 0 {
+      transfer(master(), 2, 1, 7)
+    } else {
+      master().post("/entries", same)
+    }))
+
+    expect replies[0].status() == 201
+    if replies[1].status() == 201 {
+      undone = undo(master(), replies[1].int_at("id"))
+      expect [level(1), level(2)] == ["87.000", "73.000"]
+      expect undone.text_at("code") == "has_later_entry"
+    } else {
+      expect replies[1].text_at("code") == "before_last_entry"
+    }
+  })
+}
+
 // ## Changing a barrel
 
 test "the master changes a barrel's setup, as far as its contents allow" {
