@@ -54,7 +54,7 @@ pub type Barrels {}
 
 Barrels is tables.Shared {
   name = "barrel"
-  fixed = ["number"]
+  fixed = ["number", "opening"]
 }
 
 pub fn barrels(_: SignedIn<Text>) -> sql.Rows<Barrels> { Barrels.rows().read_only() }
@@ -80,13 +80,16 @@ pub fn entries(_: SignedIn<Text>) -> sql.Rows<Entries> { Entries.rows().read_onl
 
 pub fn entries_for_master(_: Staff<Text>) -> sql.Writable<Entries, sql.Everyone> { Entries.rows() }
 
-// For each barrel that an entry names, what it held just before.
+// For each barrel that an entry names, what it held just before, and a digest of what it held just
+// after.
 pub type Snapshots {}
 Snapshots is tables.Shared { name = "snapshot" }
 
 pub fn snapshots(_: SignedIn<Text>) -> sql.Writable<Snapshots, sql.Everyone> { Snapshots.rows() }
 
-pub fn snapshots_for_master(_: Staff<Text>) -> sql.Rows<Snapshots> { Snapshots.rows().read_only() }
+pub fn snapshots_for_master(_: Staff<Text>) -> sql.Writable<Snapshots, sql.Everyone> {
+  Snapshots.rows()
+}
 
 pub type Plans {}
 Plans is tables.Shared { name = "plan" }

@@ -1,6 +1,7 @@
 // The routes for setting up barrels and looking into them.
 import error
 import json { Json }
+import sql { Row }
 import time { Date }
 import server/db { Page, Tx }
 import server/http { Created, SignedIn, Staff }
@@ -62,6 +63,9 @@ data NewBarrel is Json {
   on: Day? = none,
 }
 
+// Only the database's rules read `opening`.
+data NewRow is Row { stored: BarrelRow, opening: json.AsText<Mix> }
+
 fn add_barrel(master: Staff<Text>, edit tx: Tx, new: NewBarrel) -> Created<BarrelView> {
   var contents = Mix.empty()
   for portion in new.portions {
@@ -78,7 +82,7 @@ fn add_barrel(master: Staff<Text>, edit tx: Tx, new: NewBarrel) -> Created<Barre
   }
 
   stored = BarrelRow.of(added)
-  tx.insert(barrels, stored)
+  tx.insert(barrels, NewRow { stored, opening: stored.contents })
   quotas.check_barrels(edit tx, barrels.read_only())
   quotas.admit_harvests(edit tx, contents.portions.map(portion => portion.harvest))
   Created(in_full(stored))

@@ -92,5 +92,101 @@ pub Migrations is db.Schema {
         """,
     ),
     db.step("create_harvest", "create table harvest (day date primary key)"),
+
+    // A barrel's history is a chain: its opening portions, and then what it held before and after
+    // each entry that isn't undone. The rules compare digests, since whole mixes made the largest
+    // entries four times slower. So a change to how a `Mix` is written needs a migration.
+    //
+    // An older build keeps no chain, so stop it first.
+    db.step(
+      "add_opening",
+      """
+        alter table barrel
+          add opening jsonb,
+          add opening_digest text generated always as (md5(opening::text)) stored,
+          add digest text not null generated always as (md5(contents::text)) stored;
+        update barrel set opening = coalesce(
+          (select snapshot.contents from snapshot join entry on entry.id = snapshot.entry_id
+            where snapshot.barrel = barrel.number and not entry.is_undone
+            order by snapshot.entry_id limit 1),
+          contents)
+        """,
+    ).block_rollback(),
+
+    // An undo takes a snapshot out of the chain, by clearing its `digest_after`.
+    db.step(
+      "add_digest_after",
+      """
+        alter table snapshot
+          add digest text generated always as (md5(contents::text)) stored,
+          add digest_after text;
+        update snapshot set digest_after = coalesce(
+          (select later.digest from snapshot later join entry on entry.id = later.entry_id
+            where later.barrel = snapshot.barrel and later.entry_id > snapshot.entry_id
+              and not entry.is_undone
+            order by later.entry_id limit 1),
+          (select barrel.digest from barrel where barrel.number = snapshot.barrel))
+        where entry_id in (select id from entry where not is_undone)
+        """,
+    ),
+    db_rules.always(
+      "barrel_follows_book",
+      "barrel",
+      """
+        digest = coalesce(
+          (select digest_after from snapshot
+            where snapshot.barrel = barrel.number and digest_after is not null
+            order by entry_id desc limit 1),
+          opening_digest)
+        """,
+    ),
+    db_rules.on_insert(
+      "entry_follows_last",
+      "snapshot",
+      """
+        new.digest_after is not null
+        and not exists (
+          select 1 from snapshot where snapshot.barrel = new.barrel and entry_id > new.entry_id)
+        and new.digest = coalesce(
+          (select digest_after from snapshot
+            where snapshot.barrel = new.barrel and entry_id < new.entry_id and digest_after is not null
+            order by entry_id desc limit 1),
+          (select opening_digest from barrel where barrel.number = new.barrel))
+        """,
+    ),
+
+    // The only change to the past is to undo a whole entry that's the last of all its barrels.
+    db_rules.on_update("opening_is_final", "barrel", "new.opening_digest = old.opening_digest"),
+    db_rules.on_delete("snapshot_is_kept", "snapshot", "false"),
+    db_rules.on_update(
+      "entry_is_undone_whole",
+      "entry",
+      """
+        new.is_undone
+        and (new.done_on, new.recorded_by, new.action, new.moved)
+          = (old.done_on, old.recorded_by, old.action, old.moved)
+        and not exists (
+          select 1 from snapshot where snapshot.entry_id = new.id and digest_after is not null)
+        """,
+    ),
+    db_rules.on_update(
+      "only_the_last_is_undone",
+      "snapshot",
+      """
+        new.digest_after is null
+        and (new.entry_id, new.barrel, new.digest, new.as_of)
+          = (old.entry_id, old.barrel, old.digest, old.as_of)
+        and not exists (
+          select 1 from snapshot
+          where snapshot.barrel = new.barrel and entry_id > new.entry_id and digest_after is not null)
+        """,
+    ),
+
+    // As part of the last rule, this would make every entry wait for every other.
+    db_rules.on_update(
+      "undo_is_in_the_book",
+      "snapshot",
+      "exists (select 1 from entry where entry.id = new.entry_id and is_undone)",
+    ),
   ]
 }

@@ -70,6 +70,10 @@ fn Entry.view(self, has_portions: Bool) -> EntryView {
 
 data Snapshot is Row { entry_id: Int, barrel: Number, contents: json.AsText<Mix>, as_of: Date }
 
+// Only the database's rules read `digest_after`.
+data NewSnapshot is Row { before: Snapshot, digest_after: Text }
+data Digest is Row { number: Int, digest: Text }
+
 data NewEntry is Json { on: Day? = none, action: Flat<Action> }
 
 fn record(worker: SignedIn<Text>, edit tx: Tx, new: NewEntry) -> Created<EntryView> {
@@ -94,11 +98,17 @@ fn record(worker: SignedIn<Text>, edit tx: Tx, new: NewEntry) -> Created<EntryVi
     insert into {access.entries_to_add(worker)} (done_on, recorded_by, action, moved)
     values ({on}, {account}, {json.AsText(action)}, {json.AsText(moved)}) returning *
     """))
-  snapshots = loaded.map(before => Snapshot {
-    entry_id: entry.id,
-    barrel: before.number,
-    contents: before.contents,
-    as_of: before.as_of,
+  saved =
+    tx.all<Digest>("select number, digest from {barrels} where number = any({action.barrels()})")
+  digests = Map.of(saved, each => (each.number, each.digest))
+  snapshots = loaded.map(before => NewSnapshot {
+    before: Snapshot {
+      entry_id: entry.id,
+      barrel: before.number,
+      contents: before.contents,
+      as_of: before.as_of,
+    },
+    digest_after: digests[before.number],
   })
 
   _ = tx.insert_all(access.snapshots(worker), snapshots)
@@ -140,6 +150,7 @@ fn undo(master: Staff<Text>, edit tx: Tx, id: Int) -> EntryView {
     tx.save(barrels, stored, BarrelRow.of(restored))
   }
 
+  tx.execute("update {snapshots} set digest_after = null where entry_id = {id}")
   undone = Entry { ..entry, is_undone: true }
   tx.save(entries, entry, undone)
   undone.view(has_portions: true)

@@ -2,6 +2,7 @@
 import error
 import json
 import keys { FakeKeys }
+import sql
 import tasks
 import server/access_test { Customer }
 import server/db { Schema }
@@ -309,6 +310,113 @@ test "a barrel with entries can't be removed, but once it's retired it isn't the
   })
 }
 
+// ## The barrels and the book
+
+// Sends one transaction straight to the database, as a faulty route might, and returns the rule
+// that it broke.
+fn rule_broken_by(statements: [Sql]) -> Text? {
+  with db.Pool = db.new_pool(), db.Db = test_db.of_scene() {
+    db.transaction(
+      tx => for statement in statements { tx.execute(db.unchecked(statement)) }
+    ) catch e {
+      return "{e}".replace("it broke the rule ", "")
+    }
+  }
+
+  none
+}
+
+test "the database refuses a barrel that doesn't hold what the book gives it" {
+  with_server(() => {
+    add_solera()
+    for _ in 0..3 { expect transfer(master(), 2, 1, 5).status() == 201 }
+    expect undo(master(), 3).status() == 200
+
+    cases: List<(Sql, Str)> = [
+      ("update barrel set contents = opening where number = 1", "barrel_follows_book"),
+      (
+        "update barrel set contents = replace(contents::text, '2024', '2004')::jsonb",
+        "barrel_follows_book",
+      ),
+      ("update entry set is_undone = true where id = 2", "entry_is_undone_whole"),
+      ("update barrel set opening = contents", "opening_is_final"),
+      ("update snapshot set digest_after = null where entry_id = 1", "only_the_last_is_undone"),
+      ("update snapshot set as_of = as_of - 1 where entry_id = 3", "only_the_last_is_undone"),
+      ("delete from snapshot where entry_id = 1", "snapshot_is_kept"),
+      ("update entry set is_undone = false where id = 3", "entry_is_undone_whole"),
+      (
+        "update entry set action = jsonb_set(action, array['litres'], '6') where id = 3",
+        "entry_is_undone_whole",
+      ),
+    ]
+
+    for (statement, rule) in cases { expect rule_broken_by([statement]) == rule }
+
+    // An undo has to be of the last entry, and to put the barrels back.
+    for (id, rule) in [(1, "only_the_last_is_undone"), (2, "barrel_follows_book")] {
+      broken = rule_broken_by([
+        "update entry set is_undone = true where id = {id}",
+        "update snapshot set digest_after = null where entry_id = {id}",
+      ])
+      expect broken == rule
+    }
+
+    unrecorded: List<Sql> = [
+      "update snapshot set digest_after = null where entry_id <= 2",
+      "update barrel set contents = opening",
+    ]
+    expect rule_broken_by(unrecorded) == "undo_is_in_the_book"
+
+    // A measurement that finds a barrel as it opened fits only one that has no other entries.
+    for (id, number) in [(0, 1), (99, 1), (99, 3)] {
+      broken = rule_broken_by([
+        """
+          insert into entry values ({id}, '2027-03-01', 1,
+            jsonb_build_object('kind', 'measurement', 'barrel', {number}, 'level', 80),
+            jsonb_build_object('litres', 0, 'portions', jsonb_build_array()))
+          """,
+        """
+          insert into snapshot (entry_id, barrel, contents, as_of, digest_after)
+          select {id}, number, opening, as_of, opening_digest from barrel where number = {number}
+          """,
+        "update barrel set contents = opening where number = {number} and {id} = (select max(id) from entry)",
+      ])
+      expect broken == if number == 1 { "entry_follows_last" } else { none }
+    }
+  })
+}
+
+test "a cellar that was saved before those rules is brought under them" {
+  mix_of: Sql = """
+    create function mix_of(litres int) returns jsonb language sql return jsonb_build_object(
+      'litres', round(litres, 3),
+      'portions', jsonb_build_array(jsonb_build_object('harvest', '2010-10-01', 'litres', round(litres, 6))))
+    """
+
+  // Barrel 1 opened with 80 litres, and was measured at 70, by mistake at 7, and then at 65.
+  inserts: List<Sql> = [
+    mix_of,
+    "insert into barrel values (1, 1, 100, 0, mix_of(65), '2027-01-01'), (2, 1, 100, 0, mix_of(50), '2027-01-01')",
+    """
+      insert into entry (done_on, recorded_by, action, moved, is_undone)
+      select '2027-01-01', 1, jsonb_build_object('kind', 'measurement', 'barrel', 1, 'level', level),
+        mix_of(lost), level = 7
+      from (values (70, 10), (7, 63), (65, 5)) measured (level, lost)
+      """,
+    """
+      insert into snapshot
+      select id, 1, mix_of((action->>'level')::int + (moved->'litres')::int), done_on from entry
+      """,
+  ]
+
+  test_db.run(main, database.Migrations.steps[..10], inserts: inserts, () => {
+    expect transfer(master(), 2, 1, 1).int_at("id") == 4
+    for (id, litres) in [(4, "65.000"), (3, "70.000"), (1, "80.000")] {
+      expect undo(master(), id).status() == 200 and level(1) == litres
+    }
+  })
+}
+
 // ## Plans
 
 const brief: Str = `{"min_age_years":8,"evaporation_percent":3,"targets":[{"on":"2027-03-01","litres":25,"new_stock":90}]}`
@@ -369,22 +477,10 @@ test "whatever fails during a transfer, it's saved in full or not at all" {
   with_server(() => {
     add_solera()
     reply = simulate(() => transfer(master(), 2, 1, 5))
+    wait(1m)  // If its client was cut off, it could otherwise commit between these reads.
     entries = master().get("/entries").int_at("items.size")
     expect (entries, level(1), level(2)) is (0, "80.000", "80.000") | (1, "85.000", "75.000")
     if reply.end is :status(201) { expect entries == 1 }
-  })
-}
-
-// Each barrel's litres of each harvest, oldest first.
-fn portions(numbers: [Int]) -> List<Text> {
-  numbers.map(number => {
-    shown = master().get("/barrels/{number}")
-    List
-      .filled_by(
-        shown.int_at("portions.size"),
-        at => shown.json_at("portions.{at}.litres").replace(".000000", ""),
-      )
-      .join("+")
   })
 }
 
@@ -398,13 +494,19 @@ fn add_bottling_barrels() {
 
 const from_three: Str = `{"kind":"bottling","draws":[{"barrel":1,"litres":10},{"barrel":2,"litres":5},{"barrel":3,"litres":60}]}`
 
-// Returns whether `from_three` counts, and expects the book and all three barrels to agree on that.
+// Returns whether `from_three` counts, and expects the book and each barrel's portions to agree on
+// that. It's one query, since a write whose client was cut off may still commit between two.
 fn is_bottled() -> Bool {
-  book = master().get("/entries?kind=bottling")
-  expect book.int_at("items.size") <= 1
-  counts = book.int_at("items.size") == 1 and book.json_at("items.0.is_undone") == "false"
-  expect portions([1, 2, 3]) == if counts { ["72+18", "75", ""] } else { ["80+20", "80", "60"] }
-  counts
+  found = test_db.rows("""
+    select concat(
+      (select count(*) from entry where action->>'kind' = 'bottling' and not is_undone),
+      ': ',
+      string_agg(jsonb_path_query_array(contents, '$.portions.litres')::text, ' ' order by number))
+    from barrel
+    """)
+  state = (found[0][0] else panic("concat gives no null")).replace(".000000", "")
+  expect state is "0: [80, 20] [80] [60]" | "1: [72, 18] [75] []"
+  state.starts_with("1")
 }
 
 test "whatever fails during a bottling from several barrels, it counts in full or not at all" {
