@@ -188,5 +188,54 @@ pub Migrations is db.Schema {
       "snapshot",
       "exists (select 1 from entry where entry.id = new.entry_id and is_undone)",
     ),
+
+    // The last two rules check each link of the chain as it's added, by comparing an entry's
+    // snapshots with its barrels. So a transaction can record only one entry for a barrel.
+    db_rules.on_insert(
+      "entry_moves_its_litres",
+      "entry",
+      """
+        (select jsonb_object_agg(barrel.number, case
+            when new.action->>'kind' = 'measurement' then (barrel.contents->'litres')::numeric
+            else (barrel.contents->'litres')::numeric - (snapshot.contents->'litres')::numeric end)
+          from snapshot join barrel on barrel.number = snapshot.barrel
+          where snapshot.entry_id = new.id)
+        = case new.action->>'kind'
+          when 'measurement' then jsonb_build_object(new.action->>'barrel', new.action->'level')
+          when 'fill' then jsonb_build_object(new.action->>'barrel', new.action->'litres')
+          when 'transfer' then jsonb_build_object(
+            new.action->>'to', new.action->'litres',
+            new.action->>'from', -(new.action->'litres')::numeric)
+          when 'bottling' then (
+            select jsonb_object_agg(drawn.number, -drawn.litres) from (
+              select draw->>'barrel' as number, sum((draw->'litres')::numeric) as litres
+              from jsonb_array_elements(new.action->'draws') draw group by 1) drawn)
+        end
+        """,
+    ),
+
+    // Of each harvest, the barrel that's filled gains what was moved, and those that are drawn
+    // lose it between them.
+    db_rules.on_insert(
+      "entry_moves_its_harvests",
+      "entry",
+      """
+        not exists (
+          select 1
+          from (
+            select barrel.contents->'litres' > snapshot.contents->'litres' as is_filled,
+              snapshot.contents as was, barrel.contents as now,
+              row_number() over (partition by barrel.contents->'litres' > snapshot.contents->'litres') as place
+            from snapshot join barrel on barrel.number = snapshot.barrel
+            where snapshot.entry_id = new.id) link,
+            lateral (values
+              (1, case when link.is_filled then link.now else link.was end),
+              (-1, case when link.is_filled then link.was else link.now end),
+              (-1, case when link.place = 1 then new.moved end)) term (sign, mix),
+            jsonb_to_recordset(term.mix->'portions') portion (harvest text, litres numeric)
+          group by link.is_filled, portion.harvest
+          having sum(term.sign * portion.litres) <> 0 or min(term.sign) = max(term.sign))
+        """,
+    ),
   ]
 }

@@ -386,6 +386,66 @@ test "the database refuses a barrel that doesn't hold what the book gives it" {
   })
 }
 
+// Records the one undone entry again. `mistake` may change it, as `redo`, or the barrels.
+fn rule_broken_by_redo(mistake: Sql) -> Text? {
+  rule_broken_by([
+    "create temp table redo on commit drop as select * from entry where is_undone",
+    "update barrel set contents = done.contents from done where done.number = barrel.number",
+    mistake,
+    "insert into entry select 99, done_on, recorded_by, action, moved from redo",
+    """
+      insert into snapshot (entry_id, barrel, contents, as_of, digest_after)
+      select 99, number, snapshot.contents, snapshot.as_of, barrel.digest
+      from redo join snapshot on entry_id = redo.id join barrel on number = snapshot.barrel
+      """,
+  ])
+}
+
+test "the database refuses an entry that doesn't say what happened to its barrels" {
+  entry = each(
+    `{"kind":"fill","barrel":3,"harvest":"2019-03-01","litres":10}`,
+    `{"kind":"transfer","from":1,"to":2,"litres":10}`,
+    `{"kind":"measurement","barrel":1,"level":10}`,
+    from_three,
+  )
+
+  with_server(() => {
+    add_bottling_barrels()
+    id = master().post("/entries", entry).int_at("id")
+    expect rule_broken_by(["create table done as select * from barrel"]) is none
+    expect undo(master(), id).status() == 200
+
+    cases: List<(Sql, Str)> = [
+      (
+        "update redo set action = replace(action::text, '10.000', '10.001')::jsonb",
+        "entry_moves_its_litres",
+      ),
+      (
+        "update redo set moved = replace(moved::text, '2019', '2018')::jsonb",
+        "entry_moves_its_harvests",
+      ),
+      (
+        """
+          update redo set moved = jsonb_insert(moved, array['portions', '9'],
+            jsonb_build_object('harvest', '2026-03-01', 'litres', 0))
+          """,
+        "entry_moves_its_harvests",
+      ),
+    ]
+
+    for (mistake, rule) in cases { expect rule_broken_by_redo(mistake) == rule }
+    expect rule_broken_by_redo(
+      "update redo set moved = jsonb_set(moved, array['portions', '0', 'litres'], '1')"
+    ) == "entry_moves_its_harvests"
+
+    // This one changes no barrel at all.
+    expect rule_broken_by([
+      "insert into entry select 99, done_on, recorded_by, action, moved from entry where is_undone",
+    ]) == "entry_moves_its_litres"
+    expect rule_broken_by_redo("update redo set id = id") is none
+  })
+}
+
 test "a cellar that was saved before those rules is brought under them" {
   mix_of: Sql = """
     create function mix_of(litres int) returns jsonb language sql return jsonb_build_object(
