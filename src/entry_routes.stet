@@ -21,7 +21,7 @@ import ./shares { Share }
 
 pub fn add_routes(edit router: http.Router<Text>) {
   // At the quotas, a bottling from every barrel rewrites 20 MB of portions.
-  router.with(http.Options { cpu: 2s }, slow => {
+  router.with(http.Options { cpu: 2s, time_limit: 120s }, slow => {
     slow.change("POST /entries", record)
     slow.change("POST /entries/:id/undo", undo)
   })

@@ -43,6 +43,9 @@ fn main() {
   var opened = db.open_from_settings(db.all_serializable())
   opened.migrate<database.Migrations>()
 
+  // The largest bottling takes several seconds. If it keeps conflicting, other writes wait for it.
+  opened.max_write_pause = 20s
+
   // Up to four cores serve requests. They share what's created above, and the database's
   // connections.
   cores.each(config.core_count(port), _ => {

@@ -68,6 +68,14 @@ def check():
         assert sum(portion["litres"] for portion in shown["portions"]) == shown["litres"] == Decimal(litres)
     assert len(timed("GET", "/entries?limit=100")["items"]) == 100
 
+    # A worker who keeps pouring doesn't hold off a bottling from all the other barrels.
+    with ThreadPoolExecutor(1) as bottler:
+        long_entry = bottler.submit(timed, "POST", "/entries", {"kind": "bottling", "draws": draws[2:]}, 201)
+        while not long_entry.done():
+            call("POST", "/entries", {"kind": "transfer", "from": 1, "to": 2, "litres": 0.001}, 201)
+            time.sleep(0.2)
+        long_entry.result()
+
     for number in range(1, BARRELS + 1):
         call("PATCH", f"/barrels/{number}", {"tier": (number - 1) // 5 + 1})
     targets = [{"on": day(1 + 30 * n), "litres": 1_000_000, "new_stock": 5_000_000} for n in range(ROUNDS)]
