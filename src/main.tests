@@ -10,6 +10,11 @@ import server/scenarios {
   Reply, TestClient, anonymous, as_user, becomes_true, day, kill, start, wait,
 }
 import server/test_db
+import ./barrel { Barrel, Setup }
+import ./cellar
+import ./helpers { blend, date }
+import ./mix { Litres }
+import ./shares
 
 with scenarios
 
@@ -475,6 +480,97 @@ test "a cellar that was saved before those rules is brought under them" {
       expect undo(master(), id).status() == 200 and level(1) == litres
     }
   })
+}
+
+// ## The server against a replay of its book
+
+type Place = Int where 1 <= it <= 3
+type Dose = Int where 1 <= it <= 30
+
+type Step =
+  | fill(Place, Dose)
+  | pour(Place, Place, Dose)
+  | measure(Place, Dose)
+  | sell(Place, Place, Dose)
+  | undo_from_end(Place)
+  | set_floor(Place, Dose)
+  | crash
+
+type Steps = List<Step> where it.size <= 16
+data Line { id: Int, action: cellar.Action }
+
+// What the opening portions and the entries give, with no database and no undo.
+fn replay(book: [Line]) -> cellar.Cellar {
+  var made = cellar.Cellar { barrels: Map(), youngest_tier: 1 }
+  for number in 1..=3 {
+    setup = Setup { tier: 1, capacity: 100, floor: 60 }
+    made.barrels[number] =
+      Barrel(number, setup, blend([("201{number}-03-01", 70)]), date("2027-01-01"))
+  }
+
+  for line in book { _ = made.apply(line.action, date("2027-03-01")) }
+  made
+}
+
+fn record_in_both(edit book: List<Line>, action: cellar.Action) {
+  reply = master().post("/entries", json.encode(action))
+  _ = replay(book + [Line { id: 0, action }]) catch e {
+    expect reply.text_at("code") == e.why.name
+    return
+  }
+
+  book.push(Line { id: reply.int_at("id"), action })
+}
+
+fn undo_in_both(edit book: List<Line>, at: Int) {
+  named = book[at].action.barrels()
+  is_built_on = book[at + 1..].any(later => later.action.barrels().any(number => named.has(number)))
+  expect undo(master(), book[at].id).status() == if is_built_on { 409 } else { 200 }
+  if not is_built_on { _ = book.remove(at) }
+}
+
+fn expect_replay_agrees(steps: [Step]) {
+  for number in 1..=3 { add_barrel(number, 1, "201{number}-03-01", 70) }
+  var book = List<Line>()
+  for step in steps {
+    match step {
+      :fill(number, dose) => record_in_both(edit book, :fill(cellar.Fill {
+        barrel: number,
+        harvest: date("{1995 + dose}-03-01"),
+        litres: Litres(dose),
+      }))
+      :pour(from, to, dose) =>
+        record_in_both(edit book, :transfer(cellar.Transfer { from, to, litres: Litres(dose) }))
+      :measure(number, dose) => record_in_both(edit book, :measurement(cellar.Measurement {
+        barrel: number,
+        level: Litres(90 - 3 * dose),
+      }))
+      :sell(first, second, dose) => {
+        draws = [first, second].map(number => cellar.Draw { barrel: number, litres: Litres(dose) })
+        record_in_both(edit book, :bottling(cellar.Bottling { draws }))
+      }
+      :undo_from_end(back) => if back <= book.size { undo_in_both(edit book, book.size - back) }
+      :set_floor(number, floor) => expect master()
+          .patch("/barrels/{number}", json.object().int("floor", floor).finish())
+          .status()
+        == 200
+      :crash => {
+        kill()
+        start([])
+      }
+    }
+
+    for number, cask in replay(book).barrels {
+      shown = master().get("/barrels/{number}")
+      expect shown.json_at("portions") == json.encode(shares.of(cask.contents))
+      expect shown.text_at("as_of") == "{cask.as_of}"
+    }
+  }
+}
+
+test "after any requests, the barrels hold what a replay of the book gives" (steps: Steps) {
+  set_time_limit(120s)
+  with_server(() => expect_replay_agrees(steps))
 }
 
 // ## Plans
