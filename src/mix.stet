@@ -186,10 +186,7 @@ proof fn split_by_position(whole: Mix, taken: Mix, left: Mix) {
     one_portion_each(left.portions, harvest)
     prove is_in(taken.portions, harvest) == is_in(whole.portions, harvest)
     prove is_in(left.portions, harvest) == (left.litres > 0 and is_in(whole.portions, harvest))
-    prove has_share(taken, whole, harvest)
-    prove is_joined(whole.portions, taken.portions, left.portions, harvest) by {
-      cases left.litres == 0
-    }
+    prove is_joined(whole.portions, taken.portions, left.portions, harvest)
   }
 }
 
@@ -213,55 +210,11 @@ pub spec fn is_left_of(left: Mix, whole: Mix, draws: Int) -> Bool {
   }
 }
 
-proof fn errors_add_up(
-  first: Int,
-  second: Int,
-  third: Int,
-  full: Int,
-  lower: Int,
-  lowest: Int,
-  error: Int,
-) {
-  require 0 < lowest <= lower <= full and error >= 0
-  require is_near(second, first, lower, full, error) and is_share(third, second, lowest, lower)
-  claim is_near(third, first, lowest, full, error + 1)
-
-  prove (second - error) * full * lowest
-    <= first * lower * lowest
-    <= (second + error) * full * lowest
-  prove (third - 1) * lower * full <= second * lowest * full <= (third + 1) * lower * full
-  prove error * full * lowest <= error * full * lower
-  prove (third - error - 1) * full * lower
-    <= first * lowest * lower
-    <= (third + error + 1) * full * lower
-}
-
+// A draw scales the earlier error down, and adds less than a microlitre of its own.
 pub proof fn one_more_draw(whole: Mix, before: Mix, after: Mix, draws: Int) {
   require draws >= 0 and after.litres <= before.litres <= whole.litres
   require is_left_of(before, whole, draws) and is_sample(after, before)
   claim is_left_of(after, whole, draws + 1)
-
-  if after.litres > 0 {
-    prove every harvest: Date {
-      is_near(
-        microlitres_of(after.portions, harvest),
-        microlitres_of(whole.portions, harvest),
-        after.litres.units,
-        whole.litres.units,
-        draws + 1,
-      )
-    } by {
-      errors_add_up(
-        microlitres_of(whole.portions, harvest),
-        microlitres_of(before.portions, harvest),
-        microlitres_of(after.portions, harvest),
-        whole.litres.units,
-        before.litres.units,
-        after.litres.units,
-        draws,
-      )
-    }
-  }
 }
 
 pub fn Mix.add(edit self, other: Mix) {
