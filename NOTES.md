@@ -17,6 +17,8 @@ Each was decided as follows, and the owner may want otherwise.
 5. A plan never spoils a bottling barrel with vinegar that's too young for the next sale.
 6. An entry counts once and in full, even if it's sent twice or workers act at the same time.
 7. Only the cellar master sets up barrels, undoes entries and makes plans.
+8. A barrel holds just what its opening portions and the entries that aren't undone give it.
+9. Every bottling that a plan orders or projects meets the plan's minimum age.
 
 ## Other rules
 - One server keeps one cellar, and everyone who's signed in sees all of it.
@@ -27,6 +29,7 @@ Each was decided as follows, and the owner may want otherwise.
 - Ages are in years, rounded down to two places, and the average goes by volume. A harvest of February 29 has its anniversary on March 1 in other years.
 - A trace is shown as a portion of 0 litres.
 - An undone entry stays in the book, with `is_undone`. Its harvest still counts toward the quota.
+- If a very large entry keeps conflicting with other writes, they wait for it, for up to 20 seconds.
 - A plan is never updated, and has one minimum age for all its targets. Those are in order of date, from today to a century ahead.
 - A plan spreads a bottling over the barrels that are old enough, by what each has above its floor. If that's too little, it first tops them up from any tier that's old enough.
 - Above tier 1, a plan pours only what will be old enough by the round in which it could be bottled, unless the barrel is already that young or has nothing above its floor.

@@ -19,6 +19,8 @@ Then set up a barrel to bottle from and a younger one, record some work, and ask
     api /entries '{"kind":"fill","barrel":2,"harvest":"2026-10-01","litres":15}'
     api /plans '{"min_age_years":1,"evaporation_percent":3,"targets":[{"on":"'$(date -u +%F)'","litres":8,"new_stock":40}]}'
 
+To upgrade from a build that lacks the migration `add_opening`, stop that build first. It can't be started again afterwards. The entries that it recorded are taken as they stand, and aren't checked.
+
 ## The API
 Volumes are in litres, to three places. Tier 1 is the oldest, and a higher tier is younger. Every route but `GET /healthz` needs a bearer token. A write that's repeated with the same `idempotency-key` header is done once. A list takes `limit`, and `after` with the last page's `next`.
 
@@ -46,18 +48,32 @@ Each target is one round of work: bottle `litres`, refill each tier from the nex
 The planner holds a refill back if it would make the product too young. It's greedy, so a shortfall doesn't show that no plan could do better.
 
 ## What's proved and what's tested
-**Proved,** for every input:
-- A barrel's portions add up exactly to its volume, and it never holds more than its capacity. The database checks both again at each write.
-- A draw takes every harvest, each within a microlitre of its exact share, and leaves the rest. Mixing changes no harvest's amount. A transfer, fill or bottling changes each level by just what it says.
-- A bottling has every harvest of the barrels that it's drawn from, even a trace. If it's accepted, none of them is younger than its claim. Its youngest age, in whole years, is never overstated.
-- No step of a plan draws a barrel below its floor or fills it past capacity, starting from the levels that the plan expects.
-- If a bottling barrel is old enough for the next sale, no step of a plan pours in anything that isn't.
+**Proved of an entry,** for every cellar. These proofs stop at the cellar in memory, and don't cover loading, saving or replies.
+- A barrel's portions add up exactly to its volume, and it never holds more than its capacity.
+- A transfer or a measurement takes every harvest, each within a microlitre of its exact share, and leaves the rest. A barrel that's filled gains just what was moved, harvest by harvest. Each level changes by just what the entry says, and no other barrel's contents change.
+- A bottling leaves each barrel in its old proportions, to a microlitre for each draw from it. The bottles have just as much of each harvest as the barrels lost.
+- No draw or evaporation removes a harvest from a barrel without emptying it, even a trace. So a measurement never raises a barrel's youngest age.
+- A bottling has every harvest of the barrels that it's drawn from. If it's accepted, none of them is younger than its claim. Its youngest age is right in whole years.
+- The cellar accepts an entry exactly when its barrels exist, and its dates, tiers, volumes and age claim allow it. The route's own refusals, such as a quota or a future day, are only tested.
+
+**Proved of a plan,** whenever one is returned:
+- Its order expects a level for every barrel, no higher than today's. From those levels, no step draws a barrel below its floor or fills it past capacity. Nor does any step behind a later round of the projection.
+- Every projected bottling meets the minimum age by its youngest harvest, and a bottling in the order carries that age as its claim. The forecast of evaporation drops no harvest from a barrel that it doesn't empty.
+- Each target that was given has a round on its day, where what's bottled and the shortfall add up to the target. The order bottles as many litres as the first round shows.
+- If a bottling barrel is old enough for the next sale, no step of a plan pours in anything that isn't. Finding the date of that sale is only tested.
+
+**Checked by the database at each commit,** whichever route wrote, and not proved:
+- A barrel's portions add up, and fit its capacity.
+- A barrel holds what its last entry that isn't undone left in it, or else its opening portions. Each entry starts from what the one before it left. These compare MD5 digests, so they catch mistakes and not forgery.
+- A new entry changes the levels that it says, and its barrels gain or lose just what it `moved` of each harvest. The database doesn't check proportions, or that a drawn barrel keeps its traces, which are proved above.
+- Opening portions and entries can't be edited. An undo covers a whole entry, and only one that's the last of all its barrels.
 
 **Checked on every call:** that the cellar would accept each planned step as an entry.
 
 **Only tested:**
-- Average ages, percentages, and that good entries are accepted. Runs of entries are compared with a plain model.
-- The forecast of evaporation, the date of the next sale, how much a plan sells, and that the order and the projection report the steps that were planned.
-- Saving, loading and undo. That includes retries, workers who act at once, and crashes during a transfer.
+- Average ages, the fractions of a year in an age, and percentages. Runs of entries are compared with a plain model.
+- How much evaporates in a forecast, how much a plan sells, the days of the repeated targets, each tier's outlook, and that the order's bottling has the ages that were projected.
+- That the routes accept good requests and show what's saved. Runs of requests are compared with a replay of the book.
+- Retries, and workers who act at once. A transfer, a bottling from several barrels and an undo each count in full or not at all, under every kind of simulated fault.
 - Who may call each route.
-- The quotas: 500 barrels, 1,000 harvests and 240 rounds in a plan. At all three at once, a plan takes about 6 seconds.
+- The quotas: 500 barrels, 1,000 harvests and 240 rounds in a plan. At all three at once, a plan takes about 8 seconds, and a bottling from every barrel about 5.
