@@ -47,6 +47,28 @@ test "only the master hands out tokens, and a new token ends the last one" {
   })
 }
 
+// Sends a request with account 2's token, which the master replaces while the body is on its way.
+// The library only signs a caller in again if their body takes several seconds.
+fn outlast_token(method: Str, path: Str, body: Str) -> Reply {
+  token = master().post("/accounts/2/token", "").text_at("token")
+  replies = tasks.map_index(2, i => if i == 0 {
+    with_token("leaver", token).with_slow_body(1s).call(method, path, body)
+  } else {
+    wait(500ms)
+    master().post("/accounts/2/token", "")
+  })
+
+  expect replies[1].status() == 201
+  replies[0]
+}
+
+test "a master whose token was replaced can't get another, by a request that began earlier" {
+  with_server(() => {
+    expect master().post("/accounts", `{"name":"bo","role":"master"}`).int_at("id") == 2
+    expect outlast_token("POST", "/accounts/2/token", "        ").status() == 401
+  })
+}
+
 // ## Barrels
 
 test "only the master adds a barrel, under a number of its own" {
