@@ -741,6 +741,32 @@ fn set_up_worker(name: Str) -> Customer {
   }
 }
 
+test "a request does nothing once its token has been replaced, whichever route it's for" {
+  (method, path, body) = each(
+    ("POST", "/accounts", `{"name":"cy","role":"master"}`),
+    ("POST", "/barrels", `{"number":4,"tier":1,"capacity":50,"floor":30}`),
+    ("PATCH", "/barrels/1", `{"floor":0}`),
+    ("DELETE", "/barrels/3", "        "),
+    ("POST", "/entries", `{"kind":"measurement","barrel":1,"level":0}`),
+    ("POST", "/entries/1/undo", "        "),
+    ("POST", "/plans", brief),
+    ("GET", "/entries", "        "),
+  )
+
+  with_solera(() => {
+    expect master().post("/accounts", `{"name":"bo","role":"master"}`).int_at("id") == 2
+    expect transfer(master(), 2, 1, 1).status() == 201
+    shown = ["/barrels", "/entries", "/plans"]
+    before = shown.map(list => master().get(list).body)
+    expect outlast_token(method, path, body).status() == 401
+    expect shown.map(list => master().get(list).body) == before
+
+    // It's just as slow with a token that's still good, and works.
+    token = master().post("/accounts/2/token", "").text_at("token")
+    expect with_token("bo", token).with_slow_body(1s).call(method, path, body).status() < 300
+  })
+}
+
 // This finds each route by itself, including any that's added later. Everyone shares one cellar.
 test "the only write that a worker may make is an entry" {
   set_time_limit(5m)
