@@ -19,6 +19,7 @@ Each was decided as follows, and the owner may want otherwise.
 7. Only the cellar master sets up barrels, undoes entries and makes plans.
 8. A barrel holds just what its opening portions and the entries that aren't undone give it.
 9. Every bottling that a plan orders or projects meets the plan's minimum age.
+10. A token that has been replaced does nothing more, even in a request that's still arriving.
 
 ## Other rules
 - One server keeps one cellar, and everyone who's signed in sees all of it.

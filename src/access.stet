@@ -1,12 +1,15 @@
 // Who is calling, and which rows they may reach. The service keeps one cellar, which everyone who
-// is signed in may see. The library's `Staff` is the cellar master.
+// is signed in may see.
 
+import error
 import json { Json }
 import keys
 import sql { Row }
 import server/auth
-import server/http { MaybeStaff, SignedIn, Staff }
+import server/db { Tx }
+import server/http { SignedIn, Staff }
 import server/tables
+import server/verbs
 
 // ## Callers
 
@@ -16,24 +19,61 @@ pub Role is Json
 pub Role is Row
 
 // The first migration adds this account, which is a cellar master.
-const admin_id: Str = "1"
+const admin_id = 1
+
+// Whose token a request came with. The admin's is a setting, and every other is stored as its hash.
+pub type Bearer { account: Int, token_hash: [u8; 32]? }
+
+fn Bearer.name(self) -> Text { "{@account}" }
 
 data TokenOwner is Row { id: Int, role: Role }
 
-// The admin's token is a setting. Every other is stored, as its hash.
-pub fn sign_in(request: http.SignInRequest, admin_token: keys.Key) -> auth.SignIn<Text> {
+pub fn sign_in(request: http.SignInRequest, admin_token: keys.Key) -> auth.SignIn<Bearer> {
   proof = auth.verify_key("ADMIN_TOKEN", request.bearer(), admin_token) catch e {
     return auth.key_unavailable(e)
   }
 
   if proof is not none {
-    return auth.by_proof_lookup(proof, _ => :found(copy admin_id, Int(Role.master)))
+    admin = Bearer { account: admin_id, token_hash: none }
+    return auth.by_proof_lookup_with_id(proof, _ => :found(admin, Int(Role.master)), Bearer.name)
   }
 
-  auth.by_hash(request.bearer(), hash => {
-    owner = Accounts.whole().find_by_token<TokenOwner>("token_hash", hash) else return :unknown
-    :found("{owner.id}", Int(owner.role))
-  })
+  auth.by_hash_with_id(request.bearer(), find_bearer, Bearer.name)
+}
+
+fn find_bearer(take hash: [u8; 32]) -> auth.LookupResult<Bearer> {
+  owner = Accounts.whole().find_by_token<TokenOwner>("token_hash", hash) else return :unknown
+  :found(Bearer { account: owner.id, token_hash: hash }, Int(owner.role))
+}
+
+// A token may be replaced while its request is still arriving, so each transaction looks again.
+fn check_token(edit tx: Tx, caller: SignedIn<Bearer>) {
+  hash = caller.id.token_hash else return
+  own = Accounts.readable(caller.owner())
+  if tx.one<Int>("select id from {own} where token_hash = {hash}") is none {
+    fail error.new(401, "That token has been replaced.", "token_replaced")
+  }
+}
+
+// Anyone who has an account, including a master.
+pub check Worker { pub readonly account: Int }
+
+pub Worker is verbs.Caller<Bearer> {
+  checks = ["current_token"]
+  fn admit(take by: SignedIn<Bearer>, _given: (), edit tx: Tx) -> Worker {
+    check_token(edit tx, by)
+    Worker { account: by.id.account }
+  }
+}
+
+pub check Master { staff: Staff<Bearer> }
+
+pub Master is verbs.Caller<Bearer> {
+  checks = ["current_token"]
+  fn admit(take by: Staff<Bearer>, _given: (), edit tx: Tx) -> Master {
+    check_token(edit tx, http.caller_of_staff(by))
+    Master { staff: by }
+  }
 }
 
 // ## Tables
@@ -46,8 +86,8 @@ Accounts is tables.OfMember {
   member_column = "id"
 }
 
-pub fn accounts_for_master(master: Staff<Text>) -> sql.Writable<Accounts, sql.Everyone> {
-  Accounts.whole().for_staff(master)
+pub fn accounts_for_master(master: Master) -> sql.Writable<Accounts, sql.Everyone> {
+  Accounts.whole().for_staff(master.staff)
 }
 
 pub type Barrels {}
@@ -57,12 +97,12 @@ Barrels is tables.Shared {
   fixed = ["number", "opening"]
 }
 
-pub fn barrels(_: SignedIn<Text>) -> sql.Rows<Barrels> { Barrels.rows().read_only() }
+pub fn barrels(_: Worker) -> sql.Rows<Barrels> { Barrels.rows().read_only() }
 
-pub fn barrels_for_master(_: Staff<Text>) -> sql.Writable<Barrels, sql.Everyone> { Barrels.rows() }
+pub fn barrels_for_master(_: Master) -> sql.Writable<Barrels, sql.Everyone> { Barrels.rows() }
 
 // Workers change what's in a barrel, by recording an entry.
-pub fn barrels_to_work(_: SignedIn<Text>) -> sql.Writable<Barrels, sql.Everyone> { Barrels.rows() }
+pub fn barrels_to_work(_: Worker) -> sql.Writable<Barrels, sql.Everyone> { Barrels.rows() }
 
 pub type Entries {}
 
@@ -72,31 +112,29 @@ Entries is tables.Shared {
 }
 
 // Workers can't undo an entry.
-pub fn entries_to_add(_: SignedIn<Text>) -> sql.Writable<Entries, sql.Everyone> {
+pub fn entries_to_add(_: Worker) -> sql.Writable<Entries, sql.Everyone> {
   Entries.rows().restrict_to("not is_undone")
 }
 
-pub fn entries(_: SignedIn<Text>) -> sql.Rows<Entries> { Entries.rows().read_only() }
+pub fn entries(_: Worker) -> sql.Rows<Entries> { Entries.rows().read_only() }
 
-pub fn entries_for_master(_: Staff<Text>) -> sql.Writable<Entries, sql.Everyone> { Entries.rows() }
+pub fn entries_for_master(_: Master) -> sql.Writable<Entries, sql.Everyone> { Entries.rows() }
 
 // For each barrel that an entry names, what it held just before, and a digest of what it held just
 // after.
 pub type Snapshots {}
 Snapshots is tables.Shared { name = "snapshot" }
 
-pub fn snapshots(_: SignedIn<Text>) -> sql.Writable<Snapshots, sql.Everyone> { Snapshots.rows() }
+pub fn snapshots(_: Worker) -> sql.Writable<Snapshots, sql.Everyone> { Snapshots.rows() }
 
-pub fn snapshots_for_master(_: Staff<Text>) -> sql.Writable<Snapshots, sql.Everyone> {
-  Snapshots.rows()
-}
+pub fn snapshots_for_master(_: Master) -> sql.Writable<Snapshots, sql.Everyone> { Snapshots.rows() }
 
 pub type Plans {}
 Plans is tables.Shared { name = "plan" }
 
-pub fn plans(_: SignedIn<Text>) -> sql.Rows<Plans> { Plans.rows().read_only() }
+pub fn plans(_: Worker) -> sql.Rows<Plans> { Plans.rows().read_only() }
 
-pub fn plans_for_master(_: Staff<Text>) -> sql.Writable<Plans, sql.Everyone> { Plans.rows() }
+pub fn plans_for_master(_: Master) -> sql.Writable<Plans, sql.Everyone> { Plans.rows() }
 
 // Every harvest that has been in the cellar.
 pub type Harvests {}

@@ -4,10 +4,10 @@ import json { Json }
 import sql { Row }
 import time { Date }
 import server/db { Page, Tx }
-import server/http { Created, SignedIn, Staff }
+import server/http { Created }
 import server/owned
 import server/verbs { Verbs }
-import ./access
+import ./access { Bearer, Master, Worker }
 import ./age { Ages }
 import ./barrel { Amount, Barrel, Day, Level, Number, Setup, Tier }
 import ./barrel_rows { BarrelRow }
@@ -16,7 +16,7 @@ import ./quotas
 import ./refusals
 import ./shares { Share }
 
-pub fn add_routes(edit router: http.Router<Text>) {
+pub fn add_routes(edit router: http.Router<Bearer>) {
   router.change("POST /barrels", add_barrel)
   router.query("GET /barrels", list_barrels)
   router.query("GET /barrels/:number", show_barrel)
@@ -66,7 +66,7 @@ data NewBarrel is Json {
 // Only the database's rules read `opening`.
 data NewRow is Row { stored: BarrelRow, opening: json.AsText<Mix> }
 
-fn add_barrel(master: Staff<Text>, edit tx: Tx, new: NewBarrel) -> Created<BarrelView> {
+fn add_barrel(master: Master, edit tx: Tx, new: NewBarrel) -> Created<BarrelView> {
   var contents = Mix.empty()
   for portion in new.portions {
     contents.add(Mix.of_harvest(portion.harvest, portion.litres))
@@ -88,21 +88,17 @@ fn add_barrel(master: Staff<Text>, edit tx: Tx, new: NewBarrel) -> Created<Barre
   Created(in_full(stored))
 }
 
-fn list_barrels(
-  caller: SignedIn<Text>,
-  edit tx: Tx,
-  paging: owned.Wanted<100>,
-) -> Page<BarrelView> {
+fn list_barrels(caller: Worker, edit tx: Tx, paging: owned.Wanted<100>) -> Page<BarrelView> {
   page = tx.page<BarrelRow>(access.barrels(caller), "number", paging.page())
   Page { items: page.items.map(stored => summary(stored)), next: page.next }
 }
 
-fn show_barrel(caller: SignedIn<Text>, edit tx: Tx, number: Number) -> BarrelView {
+fn show_barrel(caller: Worker, edit tx: Tx, number: Number) -> BarrelView {
   in_full(error.found(tx.find<BarrelRow>(access.barrels(caller), number)))
 }
 
 fn change_setup(
-  master: Staff<Text>,
+  master: Master,
   edit tx: Tx,
   number: Number,
   patch: http.Patch<Setup>,
@@ -120,7 +116,7 @@ fn change_setup(
 }
 
 // This is for a barrel that was added by mistake. One that's in the book has to stay.
-fn remove_barrel(master: Staff<Text>, edit tx: Tx, number: Number) {
+fn remove_barrel(master: Master, edit tx: Tx, number: Number) {
   snapshots = access.snapshots_for_master(master)
   if tx.one<Int>("select entry_id from {snapshots} where barrel = {number} limit 1") is not none {
     fail error.conflict(

@@ -5,11 +5,11 @@ import json { Json }
 import sql { Row }
 import time { Date }
 import server/db { Page, Tx }
-import server/http { Created, SignedIn, Staff }
+import server/http { Created }
 import server/owned
 import server/row
 import server/verbs { Verbs }
-import ./access
+import ./access { Bearer, Master, Worker }
 import ./age { Ages }
 import ./barrel { Barrel, Day, Number }
 import ./barrel_rows { BarrelRow }
@@ -19,7 +19,7 @@ import ./quotas
 import ./refusals
 import ./shares { Share }
 
-pub fn add_routes(edit router: http.Router<Text>) {
+pub fn add_routes(edit router: http.Router<Bearer>) {
   // At the quotas, a bottling from every barrel rewrites 20 MB of portions.
   router.with(http.Options { cpu: 2s, time_limit: 120s }, slow => {
     slow.change("POST /entries", record)
@@ -76,7 +76,7 @@ data Digest is Row { number: Int, digest: Text }
 
 data NewEntry is Json { on: Day? = none, action: Flat<Action> }
 
-fn record(worker: SignedIn<Text>, edit tx: Tx, new: NewEntry) -> Created<EntryView> {
+fn record(worker: Worker, edit tx: Tx, new: NewEntry) -> Created<EntryView> {
   (action, on) = (new.action.value, refusals.day_done(new.on))
   barrels = access.barrels_to_work(worker)
 
@@ -93,10 +93,9 @@ fn record(worker: SignedIn<Text>, edit tx: Tx, new: NewEntry) -> Created<EntryVi
     tx.save(barrels, before, BarrelRow.of(named.barrels[before.number]))
   }
 
-  account = worker.id.to_int() else panic("a caller's id is their account's")
   entry = row.required(tx.execute_one<Entry>("""
     insert into {access.entries_to_add(worker)} (done_on, recorded_by, action, moved)
-    values ({on}, {account}, {json.AsText(action)}, {json.AsText(moved)}) returning *
+    values ({on}, {worker.account}, {json.AsText(action)}, {json.AsText(moved)}) returning *
     """))
   saved =
     tx.all<Digest>("select number, digest from {barrels} where number = any({action.barrels()})")
@@ -117,7 +116,7 @@ fn record(worker: SignedIn<Text>, edit tx: Tx, new: NewEntry) -> Created<EntryVi
 
 // Puts the barrels back as they were before a mistaken entry. It stays in the book, marked as
 // undone.
-fn undo(master: Staff<Text>, edit tx: Tx, id: Int) -> EntryView {
+fn undo(master: Master, edit tx: Tx, id: Int) -> EntryView {
   (entries, snapshots) = (access.entries_for_master(master), access.snapshots_for_master(master))
   entry = error.found(tx.find<Entry>(entries, id))
   if entry.is_undone {
@@ -160,7 +159,7 @@ type Kind = fill | transfer | measurement | bottling
 data Filter is http.Query { kind: Kind? = none }
 
 fn list_entries(
-  caller: SignedIn<Text>,
+  caller: Worker,
   edit tx: Tx,
   filter: Filter,
   paging: owned.Wanted<100>,
@@ -171,6 +170,6 @@ fn list_entries(
   Page { items: page.items.map(entry => entry.view(has_portions: false)), next: page.next }
 }
 
-fn show_entry(caller: SignedIn<Text>, edit tx: Tx, id: Int) -> EntryView {
+fn show_entry(caller: Worker, edit tx: Tx, id: Int) -> EntryView {
   error.found(tx.find<Entry>(access.entries(caller), id)).view(has_portions: true)
 }

@@ -8,14 +8,14 @@ import system
 import server/config
 import server/db { Db, Tx }
 import server/http
-import ./access { Role }
+import ./access { Bearer, Role }
 import ./accounts
 import ./barrel_routes
 import ./database
 import ./entry_routes
 import ./plan_routes
 
-fn add_routes(edit router: http.Router<Text>) {
+fn add_routes(edit router: http.Router<Bearer>) {
   accounts.add_routes(edit router)
   barrel_routes.add_routes(edit router)
   entry_routes.add_routes(edit router)

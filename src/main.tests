@@ -239,8 +239,14 @@ test "a retry doesn't pour twice, even if a reply is lost" {
     add_solera()
     ann = add_worker("ann").with_header("idempotency-key", "k")
     _ = simulate(only: [:lost_reply], () => transfer(ann, 2, 1, 5))
-    expect transfer(ann, 2, 1, 5).status() == 201
+    retried = transfer(ann, 2, 1, 5)
+    expect retried.status() == 201
     expect [level(1), level(2)] == ["85.000", "75.000"]
+
+    // A key belongs to the account, and not to its token.
+    again = with_token("ann", master().post("/accounts/2/token", "").text_at("token"))
+    expect transfer(again.with_header("idempotency-key", "k"), 2, 1, 5).body == retried.body
+    expect level(1) == "85.000"
   })
 }
 

@@ -5,16 +5,16 @@ import json { Json }
 import sql { Row }
 import time { Date }
 import server/db { Page, Tx }
-import server/http { Created, SignedIn, Staff }
+import server/http { Created }
 import server/owned
 import server/row
 import server/verbs { Verbs }
-import ./access
+import ./access { Bearer, Master, Worker }
 import ./barrel_rows { BarrelRow }
 import ./plan { Brief, Plan }
 import ./refusals
 
-pub fn add_routes(edit router: http.Router<Text>) {
+pub fn add_routes(edit router: http.Router<Bearer>) {
   // At the quotas, a plan loads 20 MB of portions and takes several seconds.
   router.with(
     http.Options { cpu: 2s, time_limit: 120s },
@@ -30,12 +30,7 @@ const max_rounds = 240
 data Made { on: Date, brief: Brief, plan: Plan }
 
 // A large cellar takes a while to plan, so this holds no transaction open as it works.
-fn make_plan(
-  master: Staff<Text>,
-  take _: http.CallKey,
-  request: http.Request,
-  brief: Brief,
-) -> Made {
+fn make_plan(master: Master, take _: http.CallKey, request: http.Request, brief: Brief) -> Made {
   if brief.rounds() > max_rounds {
     fail error.bad_request(
       "A plan has at most {max_rounds} rounds, counting its more_years.",
@@ -65,7 +60,7 @@ fn make_plan(
 data Stored is Row { id: Int, made_on: Date, brief: json.AsText<Brief>, plan: json.AsText<Plan> }
 data PlanView is Json { id: Int, made_on: Date, brief: Brief, plan: Flat<Plan> }
 
-fn save_plan(master: Staff<Text>, edit tx: Tx, made: Made) -> Created<PlanView> {
+fn save_plan(master: Master, edit tx: Tx, made: Made) -> Created<PlanView> {
   id = row.required(tx.execute_one<Int>("""
     insert into {access.plans_for_master(master)} (made_on, brief, plan)
     values ({made.on}, {json.AsText(made.brief)}, {json.AsText(made.plan)}) returning id
@@ -75,11 +70,11 @@ fn save_plan(master: Staff<Text>, edit tx: Tx, made: Made) -> Created<PlanView> 
 
 data Listed is Json, Row { id: Int, made_on: Date, brief: json.AsText<Brief> }
 
-fn list_plans(caller: SignedIn<Text>, edit tx: Tx, paging: owned.Wanted<100>) -> Page<Listed> {
+fn list_plans(caller: Worker, edit tx: Tx, paging: owned.Wanted<100>) -> Page<Listed> {
   tx.page<Listed>(access.plans(caller), "id desc", paging.page())
 }
 
-fn show_plan(caller: SignedIn<Text>, edit tx: Tx, id: Int) -> PlanView {
+fn show_plan(caller: Worker, edit tx: Tx, id: Int) -> PlanView {
   stored = error.found(tx.find<Stored>(access.plans(caller), id))
   PlanView { id, made_on: stored.made_on, brief: stored.brief.value, plan: Flat(stored.plan.value) }
 }
