@@ -47,6 +47,13 @@ test "only the master hands out tokens, and a new token ends the last one" {
   })
 }
 
+test "the admin's token is a setting, so no request can replace it" {
+  with_server(() => {
+    reply = master().post("/accounts/1/token", "")
+    expect reply.status() == 409 and reply.text_at("code") == "token_is_a_setting"
+  })
+}
+
 // Sends a request with account 2's token, which the master replaces while the body is on its way.
 // The library only signs a caller in again if their body takes several seconds.
 fn outlast_token(method: Str, path: Str, body: Str) -> Reply {
