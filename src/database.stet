@@ -237,5 +237,14 @@ pub Migrations is db.Schema {
           having sum(term.sign * portion.litres) <> 0 or min(term.sign) = max(term.sign))
         """,
     ),
+
+    // An account has one token, and the admin's is ADMIN_TOKEN.
+    db.step(
+      "admin_has_one_token",
+      """
+        update account set token_hash = null where id = 1;
+        alter table account add constraint admin_has_one_token check (id <> 1 or token_hash is null)
+        """,
+    ),
   ]
 }

@@ -54,6 +54,19 @@ test "the admin's token is a setting, so no request can replace it" {
   })
 }
 
+test "an upgrade ends a second token that the admin was given, and no other" {
+  inserts: List<Sql> = [
+    "update account set token_hash = sha256('the second admin token')",
+    "insert into account (name, role, token_hash) values ('ann', 'worker', sha256('the token of ann'))",
+  ]
+
+  test_db.run(main, database.Migrations.steps[..10], inserts: inserts, () => {
+    expect with_token("admin", "the second admin token").get("/barrels").status() == 401
+    expect with_token("ann", "the token of ann").get("/barrels").status() == 200
+    expect master().get("/barrels").status() == 200
+  })
+}
+
 // Sends a request with account 2's token, which the master replaces while the body is on its way.
 // The library only signs a caller in again if their body takes several seconds.
 fn outlast_token(method: Str, path: Str, body: Str) -> Reply {
