@@ -27,7 +27,7 @@ Volumes are in litres, to three places. Tier 1 is the oldest, and a higher tier 
 | Route | Who | What it does |
 |-|-|-|
 | `POST /accounts` | master | Adds an account, with a `name` and a `role` of `worker` or `master` |
-| `POST /accounts/:id/token` | master | Gives it a new token, which ends the last one |
+| `POST /accounts/:id/token` | master | Gives it a new token, which ends the last one. For account 1, change `ADMIN_TOKEN` and restart instead |
 | `POST /barrels` | master | Adds a barrel, with the `portions` that it held `on` a day |
 | `PATCH /barrels/:number` | master | Changes its `tier`, `capacity` or `floor` |
 | `DELETE /barrels/:number` | master | Removes one that has no entries |

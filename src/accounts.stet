@@ -1,4 +1,5 @@
 // The cellar master adds accounts, and hands out their tokens.
+import error
 import json { Json }
 import sql { Row }
 import server/auth
@@ -29,6 +30,10 @@ fn add_account(master: Master, edit tx: Tx, new: NewAccount) -> Created<Added> {
 
 // The account's last token stops working. `must_change` fails with 404 if no row matches.
 fn replace_token(master: Master, edit tx: Tx, id: Int) -> http.Response {
+  if id == access.admin_id {
+    fail error.conflict("To replace that token, change ADMIN_TOKEN.", "token_is_a_setting")
+  }
+
   token = auth.new_token()
   tx.must_change(
     "update {access.accounts_for_master(master)} set token_hash = {token.hash} where id = {id}"
