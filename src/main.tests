@@ -4,6 +4,7 @@ import json
 import keys { FakeKeys }
 import sql
 import tasks
+import time { Date }
 import server/access_test { Customer }
 import server/db { Schema }
 import server/scenarios {
@@ -360,6 +361,36 @@ test "a barrel with entries can't be removed, but once it's retired it isn't the
     expect add_worker("ann").delete("/barrels/1").status() == 403
     expect master().delete("/barrels/1").status() == 204
       and master().get("/barrels/1").status() == 404
+  })
+}
+
+// ## The quota of 1,000 harvests
+
+// Adds a barrel with that many harvests, all from the 1970s.
+fn add_crowded_barrel(number: Int, harvests: Size) {
+  portions = List.filled_by(harvests, days => {
+    json.object().text("harvest", "{Date.from_day_number(days)}").int("litres", 1).finish()
+  })
+
+  barrel = """
+    \{"number":{number},"tier":1,"capacity":1000,"floor":0,"portions":[{portions.join(",")}]}
+    """
+  expect master().post("/barrels", barrel).status() == 201
+}
+
+fn fill(number: Int, year: Int) -> Reply {
+  body = json.object().text("kind", "fill").int("barrel", number).text("harvest", "{year}-03-01")
+  master().post("/entries", body.int("litres", 1).finish())
+}
+
+test "a fill that's undone gives back its place in the quota" {
+  with_server(() => {
+    add_crowded_barrel(1, 999)
+    add_crowded_barrel(2, 0)
+    mistake = fill(2, 2016).int_at("id")
+    expect fill(2, 2026).text_at("code") == "too_many_harvests"
+    expect undo(master(), mistake).status() == 200
+    expect fill(2, 2026).status() == 201
   })
 }
 
