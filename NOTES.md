@@ -29,7 +29,8 @@ Each was decided as follows, and the owner may want otherwise.
 - Evaporation takes the harvests in proportion, as a draw does.
 - Ages are in years, rounded down to two places, and the average goes by volume. A harvest of February 29 has its anniversary on March 1 in other years.
 - A trace is shown as a portion of 0 litres.
-- An undone entry stays in the book, with `is_undone`. Its harvest still counts toward the quota.
+- An undone entry stays in the book, with `is_undone`.
+- A harvest counts toward the quota while any barrel holds it, even as a trace. An undo that would bring back one too many is refused.
 - If a very large entry keeps conflicting with other writes, they wait for it, for up to 20 seconds.
 - A plan is never updated, and has one minimum age for all its targets. Those are in order of date, from today to a century ahead.
 - A plan spreads a bottling over the barrels that are old enough, by what each has above its floor. If that's too little, it first tops them up from any tier that's old enough.

@@ -136,7 +136,7 @@ pub fn plans(_: Worker) -> sql.Rows<Plans> { Plans.rows().read_only() }
 
 pub fn plans_for_master(_: Master) -> sql.Writable<Plans, sql.Everyone> { Plans.rows() }
 
-// Every harvest that has been in the cellar.
+// Every harvest that's in the cellar, and maybe some that have left it.
 pub type Harvests {}
 Harvests is tables.Shared { name = "harvest" }
 

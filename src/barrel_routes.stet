@@ -84,7 +84,7 @@ fn add_barrel(master: Master, edit tx: Tx, new: NewBarrel) -> Created<BarrelView
   stored = BarrelRow.of(added)
   tx.insert(barrels, NewRow { stored, opening: stored.contents })
   quotas.check_barrels(edit tx, barrels.read_only())
-  quotas.admit_harvests(edit tx, contents.portions.map(portion => portion.harvest))
+  quotas.check_harvests(edit tx, barrels.read_only(), contents)
   Created(in_full(stored))
 }
 

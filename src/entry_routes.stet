@@ -88,10 +88,11 @@ fn record(worker: Worker, edit tx: Tx, new: NewEntry) -> Created<EntryView> {
 
   var named = barrel_rows.cellar_of(edit tx, barrels.read_only(), loaded)
   moved = named.apply(action, on) catch e { fail refusals.as_error(e) }
-  if action is :fill(fill) { quotas.admit_harvests(edit tx, [fill.harvest]) }
   for before in loaded {
     tx.save(barrels, before, BarrelRow.of(named.barrels[before.number]))
   }
+
+  if action is :fill(_) { quotas.check_harvests(edit tx, barrels.read_only(), moved) }
 
   entry = row.required(tx.execute_one<Entry>("""
     insert into {access.entries_to_add(worker)} (done_on, recorded_by, action, moved)
@@ -148,6 +149,9 @@ fn undo(master: Master, edit tx: Tx, id: Int) -> EntryView {
 
     tx.save(barrels, stored, BarrelRow.of(restored))
   }
+
+  // The entry may have taken the last of a harvest out of the cellar.
+  quotas.check_harvests(edit tx, barrels.read_only(), entry.moved.value)
 
   tx.execute("update {snapshots} set digest_after = null where entry_id = {id}")
   undone = Entry { ..entry, is_undone: true }

@@ -452,6 +452,14 @@ test "the quota refuses just what would leave too many harvests in the barrels" 
   with_server(() => expect_quota_follows_barrels(changes))
 }
 
+test "workers who race for the last place in the quota don't both get it" {
+  with_server(() => {
+    for (number, harvests) in [(1, 999), (2, 0), (3, 0)] { add_crowded_barrel(number, harvests) }
+    expect undo(master(), fill(2, 2016).int_at("id")).status() == 200
+    expect tasks.map_index(2, i => fill(2 + i, 2025 + i).status()).sorted() == [201, 409]
+  })
+}
+
 test "an undo brings back a harvest only if there's room for it" {
   with_server(() => expect_quota_follows_barrels([
     :fill(2025),

@@ -50,7 +50,7 @@ def check():
         call("POST", "/barrels", barrel(number), 201)
     assert call("POST", "/barrels", barrel(BARRELS + 1), 409)["code"] == "too_many_barrels"
     fill = {"kind": "fill", "barrel": 1, "harvest": day(0), "litres": 1}
-    assert call("POST", "/entries", fill, 409)["code"] == "too_many_harvests"
+    assert timed("POST", "/entries", fill, 409)["code"] == "too_many_harvests"
 
     draws = [{"barrel": number, "litres": 777.777} for number in range(1, BARRELS + 1)]
     bottling = timed("POST", "/entries", {"kind": "bottling", "draws": draws, "min_age_years": 10}, 201)
