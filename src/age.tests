@@ -13,6 +13,11 @@ test "the average goes by volume, and the youngest by any portion at all" {
   expect ages(Mix.empty(), date("2027-03-01")) is none
 }
 
+test "an average of just twelve years isn't shown as less" {
+  // These are 100 days over and 100 days under.
+  expect ages_on("2026-09-01", [("2014-05-24", 50), ("2014-12-10", 50)]).average_years == 12
+}
+
 test "a claim is met on the anniversary, and not a day sooner" {
   for (harvest, eve, day) in [
     ("2015-10-01", "2026-09-30", "2026-10-01"),
