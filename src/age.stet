@@ -55,6 +55,12 @@ type PartOfYear = Int where 0 <= it < million
 fn fine_age(harvest: Date, on: Date) -> Int {
   claim whole_years(harvest, on) * million <= result < (whole_years(harvest, on) + 1) * million
 
+  // Nothing is rounded here, since an average would add up the errors.
+  spec age = whole_years(harvest, on)
+  claim (result - age * million)
+      * time.days_between(anniversary(harvest, age), anniversary(harvest, age + 1))
+    == time.days_between(anniversary(harvest, age), on) * million
+
   years = whole_years(harvest, on)
   (last, next) = (anniversary(harvest, years), anniversary(harvest, years + 1))
   part: PartOfYear = time.days_between(last, on) * million / time.days_between(last, next)
