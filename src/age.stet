@@ -48,26 +48,29 @@ fn anniversary(harvest: Date, years: Int) -> Date {
     else panic("dates are checked to be well within the calendar")
 }
 
-const million = 1_000_000
-type PartOfYear = Int where 0 <= it < million
+// Fine ages are in units of which every day has a whole number, as does a hundredth of a year.
+const one_year = 365 * 366 * 100
+type PartOfYear = Int where 0 <= it < one_year
+type DaysInYear = Int where it == 365 or it == 366
 
-// The age in millionths of a year. It's a whole number of years on each anniversary.
+// A fine age is a whole number of years on each anniversary.
 fn fine_age(harvest: Date, on: Date) -> Int {
-  claim whole_years(harvest, on) * million <= result < (whole_years(harvest, on) + 1) * million
+  claim whole_years(harvest, on) * one_year <= result < (whole_years(harvest, on) + 1) * one_year
 
   // Nothing is rounded here, since an average would add up the errors.
   spec age = whole_years(harvest, on)
-  claim (result - age * million)
+  claim (result - age * one_year)
       * time.days_between(anniversary(harvest, age), anniversary(harvest, age + 1))
-    == time.days_between(anniversary(harvest, age), on) * million
+    == time.days_between(anniversary(harvest, age), on) * one_year
 
   years = whole_years(harvest, on)
   (last, next) = (anniversary(harvest, years), anniversary(harvest, years + 1))
-  part: PartOfYear = time.days_between(last, on) * million / time.days_between(last, next)
-  years * million + part
+  length: DaysInYear = time.days_between(last, next)
+  part: PartOfYear = time.days_between(last, on) * (one_year / length)
+  years * one_year + part
 }
 
-fn in_years(fine: Int) -> Years { Years.units(fine.floor_div(million / 100)) }
+fn in_years(fine: Int) -> Years { Years.units(fine.floor_div(one_year / 100)) }
 
 // Returns none if there's no vinegar.
 pub fn ages(contents: Mix, on: Date) -> Ages? {
