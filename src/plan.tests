@@ -52,6 +52,22 @@ test "a target that can't be met old enough falls short, until the vinegar has a
   expect made.projection[..5].map(year => year.shortfall) == [25, 25, 0, 10, 25]
 }
 
+test "old vinegar isn't buried in a young barrel while the next sale needs it" {
+  var barrels = Map<Int, Barrel>()
+  shapes: List<(Tier, Str, Volume)> = [
+    (1, "2005-10-01", 90),
+    (1, "2026-10-01", 55),
+    (2, "2005-10-01", 100),
+  ]
+  for at, (tier, harvest, litres) in shapes {
+    setup = Setup { tier, capacity: 100, floor: 60 }
+    barrels[at + 1] = Barrel(at + 1, setup, blend([(harvest, litres)]), today())
+  }
+
+  made = make(Cellar { barrels, youngest_tier: 2 }, yearly(30, 12, 0), today())
+  expect made.projection[..2].map(year => year.shortfall) == [0, 0]
+}
+
 test "an empty cellar has nothing to do" {
   made = make(Cellar { barrels: Map(), youngest_tier: 1 }, yearly(25, 3, 5), today())
   expect made.order.steps.is_empty() and made.projection.all(year => year.shortfall == 25)
