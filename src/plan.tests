@@ -52,19 +52,20 @@ test "a target that can't be met old enough falls short, until the vinegar has a
   expect made.projection[..5].map(year => year.shortfall) == [25, 25, 0, 10, 25]
 }
 
-test "old vinegar isn't buried in a young barrel while the next sale needs it" {
+// Each barrel is its tier, its harvest and its litres.
+fn two_tiers(shapes: [(Tier, Str, Volume)]) -> Cellar {
   var barrels = Map<Int, Barrel>()
-  shapes: List<(Tier, Str, Volume)> = [
-    (1, "2005-10-01", 90),
-    (1, "2026-10-01", 55),
-    (2, "2005-10-01", 100),
-  ]
   for at, (tier, harvest, litres) in shapes {
     setup = Setup { tier, capacity: 100, floor: 60 }
     barrels[at + 1] = Barrel(at + 1, setup, blend([(harvest, litres)]), today())
   }
 
-  made = make(Cellar { barrels, youngest_tier: 2 }, yearly(30, 12, 0), today())
+  Cellar { barrels, youngest_tier: 2 }
+}
+
+test "old vinegar isn't buried in a young barrel while the next sale needs it" {
+  start = two_tiers([(1, "2005-10-01", 90), (1, "2026-10-01", 55), (2, "2005-10-01", 100)])
+  made = make(start, yearly(30, 12, 0), today())
   expect made.projection[..2].map(year => year.shortfall) == [0, 0]
 }
 
@@ -174,3 +175,36 @@ test "any plan's order can be carried out, and its projection adds up" (
   expect bottled.litres == made.projection[0].bottled
     and age.ages(bottled, on) == made.projection[0].ages
 }
+
+// Each barrel is whether it's too young for a claim of 12 years, and its litres.
+type Fullness = Int where 50 <= it <= 100
+type Row = List<(Bool, Fullness)> where 1 <= it.size <= 4
+
+test "a bottling barrel that's too young gets old vinegar only once the others are full" (
+  first_tier: Row,
+  second_tier: Row,
+  sold: Fullness,
+) {
+  var shapes = List<(Tier, Str, Volume)>()
+  for at, row in [first_tier, second_tier] {
+    for (is_young, litres) in row {
+      shapes.push((at + 1, if is_young { "2026-10-01" } else { "2005-10-01" }, Litres(litres)))
+    }
+  }
+
+  var real = two_tiers(shapes)
+  made = make(real, Brief { ..yearly(Litres(sold - 50), 12, 0), more_years: 0 }, today())
+  for step in made.order.steps {
+    if step is :transfer(transfer)
+        and is_old(real.barrels[transfer.from])
+        and not is_old(real.barrels[transfer.to]) {
+      expect real.barrels.all(
+        (_, cask) => cask.setup.tier > 1 or not is_old(cask) or cask.room() == 0
+      )
+    }
+
+    _ = real.apply(step, today())
+  }
+}
+
+fn is_old(cask: Barrel) -> Bool { age.is_old_enough(cask.contents, 12, today()) }
