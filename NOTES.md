@@ -34,6 +34,7 @@ Each was decided as follows, and the owner may want otherwise.
 - If a very large entry keeps conflicting with other writes, they wait for it, for up to 20 seconds.
 - A plan is never updated, and has one minimum age for all its targets. Those are in order of date, from today to a century ahead.
 - A plan spreads a bottling over the barrels that are old enough, by what each has above its floor. If that's too little, it first tops them up from any tier that's old enough.
+- A plan refills the barrel that's furthest below its floor first. But a bottling barrel that's too young for the next sale comes after those that aren't.
 - Above tier 1, a plan pours only what will be old enough by the round in which it could be bottled, unless the barrel is already that young or has nothing above its floor.
 - A plan counts `new_stock` as harvested on its target's day. What it can't place is reported as `stock_unused`, and isn't carried over.
 - Volumes are at most 1,000,000 litres for a barrel, tiers go up to 100, and dates start in 1500.

@@ -139,12 +139,19 @@ pub fn top_up(edit work: Draft, wanted: Volume) {
   }
 }
 
+fn misses_next_sale(work: Draft, number: Int) -> Bool {
+  cask = work.cellar.barrels[number]
+  cask.setup.tier == bottling_tier
+    and not age.is_old_enough(cask.contents, work.terms.min_age_years, work.terms.next_sale)
+}
+
 // Refills one tier from a younger one.
 pub fn refill(edit work: Draft, tier: Tier, younger: Tier, due: Date) {
   claim bottled_by(work.steps) == bottled_by(old work.steps)
 
+  // Old vinegar can't be sold from a barrel that's too young, so such a barrel is served last.
   sources = oldest_first(work, younger)
-  for to in lowest_first(work, tier) {
+  for to in lowest_first(work, tier).sorted_by(number => misses_next_sale(work, number)) {
     for from in sources {
       pour(edit work, from, to, work.cellar.barrels[to].room(), due)
     }
