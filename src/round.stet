@@ -69,7 +69,8 @@ fn lowest_first(work: Draft, tier: Int) -> List<Int> {
 fn oldest_first(work: Draft, tier: Int) -> List<Int> {
   ranked = work.cellar.barrels.filter_map((number, cask) => {
     if cask.setup.tier != tier or cask.spare() == 0 { return none }
-    (try cask.contents.youngest(), mean_harvest_day(cask.contents), number)
+    youngest = cask.contents.youngest() else panic("it has something to spare")
+    (youngest, mean_harvest_day(cask.contents), number)
   })
 
   ranked.sorted().map(((_, _, number)) => number)
