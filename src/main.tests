@@ -757,6 +757,20 @@ test "a worker carries out the master's plan, and the bottling is as projected" 
   })
 }
 
+test "an order keeps the floor of a barrel that has been evaporating since its last entry" {
+  with_server(() => {
+    barrel = `{"number":1,"tier":1,"capacity":100,"floor":60,"on":"2026-03-01","portions":[{"harvest":"2010-10-01","litres":80}]}`
+    expect master().post("/barrels", barrel).status() == 201
+    made = master().post("/plans", brief)
+
+    // The year has taken just the 3% that the master said it would.
+    measured = `{"kind":"measurement","barrel":1,"level":77.602}`
+    expect master().post("/entries", measured).status() == 201
+    expect master().post("/entries", made.json_at("order.steps.0")).status() == 201
+    expect level(1) == "60.000"
+  })
+}
+
 test "only the master gets a plan, and only for targets that make sense" {
   with_server(() => {
     expect add_worker("ann").post("/plans", brief).status() == 403
