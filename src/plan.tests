@@ -77,7 +77,15 @@ test "an empty cellar has nothing to do" {
 // ## Any cellar
 
 type Small = Int where 0 <= it <= 15
-data AnyBarrel { tier: Small, floor: Small, headroom: Small, portions: List<(Small, u16)> }
+
+data AnyBarrel {
+  tier: Small,
+  floor: Small,
+  headroom: Small,
+  idle_weeks: u8,
+  portions: List<(Small, u16)>,
+}
+
 data AnyTarget { gap: u8, litres: u16, new_stock: u16 }
 type AnyBarrels = List<AnyBarrel> where it.size <= 12
 type AnyTargets = List<AnyTarget> where 1 <= it.size <= 8
@@ -97,7 +105,9 @@ fn any_cellar(shapes: AnyBarrels) -> Cellar {
       floor: Litres.units(capacity.units * shape.floor / 15),
     }
 
-    barrels[at + 1] = Barrel(at + 1, setup, contents, today())
+    last_entry = Date.from_day_number(Int(today().day_number()) - 7 * Int(shape.idle_weeks))
+    as_of = max(last_entry, contents.youngest() else last_entry)
+    barrels[at + 1] = Barrel(at + 1, setup, contents, as_of)
   }
 
   var made = Cellar { barrels, youngest_tier: 1 }
@@ -174,6 +184,24 @@ test "any plan's order can be carried out, and its projection adds up" (
 
   expect bottled.litres == made.projection[0].bottled
     and age.ages(bottled, on) == made.projection[0].ages
+}
+
+test "an order expects each barrel to have evaporated on every day since its last entry" (
+  barrels: AnyBarrels,
+  targets: AnyTargets,
+  rate: Small,
+) {
+  start = any_cellar(barrels)
+  brief = Brief { ..yearly(0, 0, Evaporation(rate)), targets: any_targets(targets), more_years: 0 }
+  order = make(start, brief, today()).order
+
+  kept_daily = (1 - F64(rate) / 100).pow(1 / 365.25)
+  for expected in order.levels {
+    cask = start.barrels[expected.barrel]
+    var litres = F64(cask.contents.litres)
+    for _ in cask.as_of.day_number()..order.on.day_number() { litres *= kept_daily }
+    expect (F64(expected.litres) - litres).abs() < 0.001
+  }
 }
 
 // Each barrel is whether it's too young for a claim of 12 years, and its litres.
