@@ -7,7 +7,7 @@ Each was decided as follows, and the owner may want otherwise.
 - **Does the floor bind the workers too?** No, only plans. A record says what happened, and a barrel may have to be emptied for repair.
 - **What if a level is measured above the books?** It's refused, since the extra liquid has no known harvest. Record the missing transfer, or undo the wrong entry.
 - **What if a sales target and the minimum age conflict?** The age wins, and the plan reports the shortfall.
-- **How much will evaporate?** The master gives one yearly rate with each plan, and it isn't estimated from the measurements. It's counted from the day of the plan, so the recorded levels are taken to be that day's.
+- **How much will evaporate?** The master gives one yearly rate with each plan, and it isn't estimated from the measurements. It's counted from each barrel's last entry, of any kind. So if a barrel is worked without being measured, a plan misses what it had lost until then, and an order that's followed without measuring can end that far below the floor. The alternative is to refuse a plan until every barrel has a recent measurement.
 
 ## What must always hold
 1. Each barrel's harvest portions add up exactly to its volume.

@@ -42,7 +42,7 @@ A refusal has an `error` to read and usually a `code`, such as `too_young` or `o
 
 ### Plans
 Each target is one round of work: bottle `litres`, refill each tier from the next younger, and add up to `new_stock`. The last twelve months of targets then repeat for `more_years`, which is 10 unless you say.
-- `order` has the `steps` for the first target. Once a step is done, post it to `/entries` as it is. They assume the order's `levels`, so measure first, and plan again if those are off.
+- `order` has the `steps` for the first target. Once a step is done, post it to `/entries` as it is. They assume the order's `levels`, which allow for evaporation since each barrel's last entry. So record a measurement of each barrel first, and plan again if those are off.
 - `projection` has a row for each round, with what's `bottled`, its `ages`, any `shortfall`, and the litres and ages of each tier.
 
 The planner holds a refill back if it would make the product too young. It's greedy, so a shortfall doesn't show that no plan could do better.
@@ -57,7 +57,7 @@ The planner holds a refill back if it would make the product too young. It's gre
 - The cellar accepts an entry exactly when its barrels exist, and its dates, tiers, volumes and age claim allow it. The route's own refusals, such as a quota or a future day, are only tested.
 
 **Proved of a plan,** whenever one is returned:
-- Its order expects a level for every barrel, no higher than today's. From those levels, no step draws a barrel below its floor or fills it past capacity. Nor does any step behind a later round of the projection.
+- Its order expects a level for every barrel, no higher than the recorded one. From those levels, no step draws a barrel below its floor or fills it past capacity. Nor does any step behind a later round of the projection.
 - Every projected bottling meets the minimum age by its youngest harvest, and a bottling in the order carries that age as its claim. The forecast of evaporation drops no harvest from a barrel that it doesn't empty.
 - Each target that was given has a round on its day, where what's bottled and the shortfall add up to the target. The order bottles as many litres as the first round shows.
 - If a bottling barrel is old enough for the next sale, no step of a plan pours in anything that isn't. Finding the date of that sale is only tested.

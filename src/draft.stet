@@ -169,21 +169,23 @@ spec fn has_dried(before: Barrel, after: Barrel?) -> Bool {
     })
 }
 
-// Lowers each level by what's expected to evaporate between the two days, and returns the total.
-pub fn evaporate(edit forecast: Cellar, rate: Evaporation, since: Date, until: Date) -> Litres {
-  require since <= until
+// Lowers each level by what's expected to evaporate after its barrel's last entry, and returns the
+// total.
+pub fn evaporate(edit forecast: Cellar, rate: Evaporation, until: Date) -> Litres {
+  require every _, cask in forecast.barrels { cask.as_of <= until }
   claim every number, before in old forecast.barrels {
     has_dried(before, forecast.barrels.get(number))
   }
 
-  kept = (1 - F64(rate) / 100).pow(F64(time.days_between(since, until)) / 365.25)
   var lost = Litres(0)
   for number in forecast.barrels.keys() {
     invariant every each, before in old forecast.barrels {
       has_dried(before, forecast.barrels.get(each))
     }
 
-    held = forecast.barrels[number].contents.litres.units
+    cask = forecast.barrels[number]
+    held = cask.contents.litres.units
+    kept = (1 - F64(rate) / 100).pow(F64(time.days_between(cask.as_of, until)) / 365.25)
     level: Level =
       Litres.units((F64(held) * kept).round().to_int() else panic("it's at most what was held"))
     gone = forecast.apply(:measurement(Measurement { barrel: number, level }), until) catch _ {

@@ -737,6 +737,11 @@ test "a worker carries out the master's plan, and the bottling is as projected" 
   with_server(() => {
     add_solera()
     ann = add_worker("ann")
+    for number in 1..=3 {
+      measured = json.object().text("kind", "measurement").int("barrel", number).int("level", 80)
+      expect ann.post("/entries", measured.finish()).status() == 201
+    }
+
     made = master().post("/plans", brief)
     expect made.status() == 201 and made.int_at("projection.size") == 11
     expect [level(1), level(2), level(3)] == ["80.000", "80.000", "80.000"]

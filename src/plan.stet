@@ -44,10 +44,10 @@ pub Plan is Json { is_saved = true }
 
 pub fn Brief.rounds(self) -> Size { Schedule(@targets).size(@more_years) }
 
-// Whether the order expects each barrel at a level that's no higher than today's, and from there
+// Whether the order expects each barrel at a level that's no higher than the books', and from there
 // never draws it below its floor or fills it past capacity.
-spec fn is_safe(order: Order, today: Cellar) -> Bool {
-  every number, cask in today.barrels {
+spec fn is_safe(order: Order, recorded: Cellar) -> Bool {
+  every number, cask in recorded.barrels {
     (any level in order.levels { level.barrel == number }) and every level in order.levels {
       if level.barrel == number {
         level.litres <= cask.contents.litres
@@ -73,9 +73,9 @@ spec fn accounts_for(outlook: Outlook, target: Target) -> Bool {
     and outlook.stock_unused >= 0
 }
 
-// The cellar's levels are taken to be today's.
-pub fn make(take start: Cellar, brief: Brief, today: Date) -> Plan {
-  require today <= brief.targets[0].on
+// Each barrel's level is taken to be that on the day of its last entry.
+pub fn make(take start: Cellar, brief: Brief) -> Plan {
+  require every _, cask in start.barrels { cask.as_of <= brief.targets[0].on }
   claim result.order.on == brief.targets[0].on
   claim is_safe(result.order, start)
   claim every step in result.order.steps { draft.is_planned(step, brief.min_age_years) }
@@ -91,7 +91,7 @@ pub fn make(take start: Cellar, brief: Brief, today: Date) -> Plan {
   claim result.projection[0].bottled.units == draft.bottled_by(result.order.steps)
 
   sales = Schedule(brief.targets)
-  var forecast = start, since = today, order: Order? = none, projection = List<Outlook>()
+  var forecast = start, order: Order? = none, projection = List<Outlook>()
   for at in 0..brief.rounds() {
     invariant if at == 0 { identical(forecast, old start) and order is none }
     invariant if order is some(first) {
@@ -111,7 +111,7 @@ pub fn make(take start: Cellar, brief: Brief, today: Date) -> Plan {
     }
 
     target = sales.target(at)
-    evaporated = draft.evaporate(edit forecast, brief.evaporation_percent, since, target.on)
+    evaporated = draft.evaporate(edit forecast, brief.evaporation_percent, target.on)
     levels = levels_of(forecast)
     terms = Terms {
       on: target.on,
@@ -135,7 +135,6 @@ pub fn make(take start: Cellar, brief: Brief, today: Date) -> Plan {
     })
 
     forecast = work.cellar
-    since = target.on
   }
 
   Plan { order: order else panic("there's a first target"), projection }

@@ -54,7 +54,7 @@ fn make_plan(master: Master, take _: http.CallKey, request: http.Request, brief:
     fail error.bad_request("A target is more than a century away.", "too_far_ahead")
   }
 
-  Made { on: today, brief, plan: request.compute(() => plan.make(start, brief, today)) }
+  Made { on: today, brief, plan: request.compute(() => plan.make(start, brief)) }
 }
 
 data Stored is Row { id: Int, made_on: Date, brief: json.AsText<Brief>, plan: json.AsText<Plan> }
