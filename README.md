@@ -54,6 +54,7 @@ The planner holds a refill back if it would make the product too young. It's gre
 - A bottling leaves each barrel in its old proportions, to a microlitre for each draw from it. The bottles have just as much of each harvest as the barrels lost.
 - No draw or evaporation removes a harvest from a barrel without emptying it, even a trace. So a measurement never raises a barrel's youngest age.
 - A bottling has every harvest of the barrels that it's drawn from. If it's accepted, none of them is younger than its claim. Its youngest age is right in whole years.
+- An entry's day becomes that of the last entry of each barrel that it names, and of no other.
 - The cellar accepts an entry exactly when its barrels exist, and its dates, tiers, volumes and age claim allow it. The route's own refusals, such as a quota or a future day, are only tested.
 
 **Proved of a plan,** whenever one is returned:

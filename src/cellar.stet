@@ -69,6 +69,15 @@ spec fn times_drawn(draws: [Draw], number: Int) -> Int {
   draws.count(draw => draw.barrel == number)
 }
 
+spec fn names(action: Action, number: Int) -> Bool {
+  match action {
+    :fill(fill) => fill.barrel == number
+    :transfer(transfer) => transfer.from == number or transfer.to == number
+    :measurement(measurement) => measurement.barrel == number
+    :bottling(bottling) => times_drawn(bottling.draws, number) > 0
+  }
+}
+
 // Whether a barrel's harvests went from `before` to `after` as they should, if the action added,
 // moved, lost or bottled `moved`.
 pub spec fn has_effect(action: Action, moved: Mix, number: Int, before: Mix, after: Mix) -> Bool {
@@ -160,6 +169,13 @@ pub fn Cellar.apply(edit self, action: Action, on: Date) -> Mix {
 
   claim if succeeds {
     every number: Int { @barrels.has(number) == (old @barrels).has(number) }
+  }
+
+  // It becomes the last entry of just the barrels that it names.
+  claim if succeeds {
+    every number, before in old @barrels {
+      @barrels.get(number)?.as_of == if names(action, number) { on } else { before.as_of }
+    }
   }
 
   // New stock is all of the harvest that's named.
@@ -261,6 +277,12 @@ fn Cellar.bottle(edit self, bottling: Bottling, on: Date) -> Mix {
     }
   }
 
+  claim if succeeds {
+    every number, cask in @barrels {
+      if times_drawn(bottling.draws, number) > 0 { cask.as_of == on }
+    }
+  }
+
   // The bottles have every harvest of each barrel that's drawn, even a trace.
   claim if succeeds {
     every draw in bottling.draws {
@@ -299,7 +321,8 @@ fn Cellar.bottle(edit self, bottling: Bottling, on: Date) -> Mix {
 
     invariant every number, cask in @barrels {
       if times_drawn(bottling.draws[..at], number) > 0 {
-        is_fit_to_bottle(cask, bottling.min_age_years, on)
+        cask.as_of == on
+          and is_fit_to_bottle(cask, bottling.min_age_years, on)
           and is_fit_to_bottle((old @barrels)[number], bottling.min_age_years, on)
       }
     }

@@ -177,8 +177,16 @@ pub fn evaporate(edit forecast: Cellar, rate: Evaporation, until: Date) -> Litre
     has_dried(before, forecast.barrels.get(number))
   }
 
+  // So the next round doesn't count those days again.
+  claim every _, cask in forecast.barrels { cask.as_of == until }
+
   var lost = Litres(0)
-  for number in forecast.barrels.keys() {
+  numbers = forecast.barrels.keys()
+  for at, number in numbers {
+    invariant every each, cask in forecast.barrels {
+      cask.as_of == until or numbers[at..].has(each)
+    }
+
     invariant every each, before in old forecast.barrels {
       has_dried(before, forecast.barrels.get(each))
     }
