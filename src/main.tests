@@ -208,6 +208,20 @@ test "a worker measures, bottles, refills and adds stock, and it outlasts a kill
   })
 }
 
+test "a bottling keeps the ages of its own day, while its barrel goes on ageing" {
+  with_server(() => {
+    add_barrel(1, 1, "2015-03-01", 80)
+    ages = `{"average_years":11.83,"youngest_years":11.83,"youngest_harvest":"2015-03-01"}`
+    entry =
+      `{"kind":"bottling","on":"2027-01-01","draws":[{"barrel":1,"litres":5}],"min_age_years":11}`
+    expect master().post("/entries", entry.replace("11", "12")).text_at("code") == "too_young"
+    expect master().post("/entries", entry).json_at("moved.ages") == ages
+    expect master().get("/entries/1").json_at("moved.ages") == ages
+    expect master().get("/entries").json_at("items.0.moved.ages") == ages
+    expect master().get("/barrels/1").json_at("ages") == ages.replace("11.83", "12.00")
+  })
+}
+
 test "an entry that's refused changes nothing" {
   with_server(() => {
     add_solera()

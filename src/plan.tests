@@ -181,6 +181,15 @@ test "any plan's order can be carried out, and its projection adds up" (
 
   expect bottled.litres == made.projection[0].bottled
     and age.ages(bottled, on) == made.projection[0].ages
+
+  for projected in made.projection[0].tiers {
+    var pooled = Mix.empty()
+    for _, cask in real.barrels {
+      if cask.setup.tier == projected.tier { pooled.add(cask.contents) }
+    }
+
+    expect projected.litres == pooled.litres and projected.ages == age.ages(pooled, on)
+  }
 }
 
 test "an order expects each barrel to have evaporated on every day since its last entry" (
