@@ -49,6 +49,19 @@ test "a target that can't be met old enough falls short, until the vinegar has a
   expect made.projection[..5].map(year => year.shortfall) == [25, 25, 0, 10, 25]
 }
 
+test "a tier with old vinegar to spare takes just what will be old enough when its turn comes" {
+  // What goes into tier 2 today could be bottled in two years, and into tier 3 in three.
+  for (harvest, litres) in [("2017-03-01", 100), ("2017-03-02", 90)] {
+    made = make(solera(["2005-03-01", "2005-03-01", harvest], 1), yearly(10, 12, 0))
+    expect made.projection[0].tiers[1].litres == Litres(litres)
+  }
+
+  for (years, litres) in [(3, 10), (4, 0)] {
+    made = make(solera(["2005-03-01", "2005-03-01", "2005-03-01"], 1), yearly(10, years, 0))
+    expect made.projection[0].stock_added == Litres(litres)
+  }
+}
+
 // Each barrel is its tier, its harvest and its litres.
 fn two_tiers(shapes: [(Tier, Str, Volume)]) -> Cellar {
   var barrels = Map<Int, Barrel>()

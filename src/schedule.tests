@@ -10,6 +10,14 @@ test "the last twelve months come round again" {
   expect days_of(["2027-10-01", "2028-04-01", "2028-10-01"], 1)[3..] == ["2029-04-01", "2029-10-01"]
 }
 
+test "each target comes round with its own litres and new stock" {
+  spring = Target { on: date("2027-04-01"), litres: 10 }
+  autumn = Target { on: date("2027-10-01"), litres: 30, new_stock: 50 }
+  schedule = Schedule([spring, autumn])
+  expect schedule.target(4) == Target { ..spring, on: date("2029-04-01") }
+  expect schedule.target(5) == Target { ..autumn, on: date("2029-10-01") }
+}
+
 test "a leap day doesn't double a sale" {
   expect days_of(["2028-02-29", "2029-02-28"], 1) == ["2028-02-29", "2029-02-28", "2030-02-28"]
   expect days_of(["2028-02-29"], 4)[3..] == ["2031-02-28", "2032-02-29"]
