@@ -19,10 +19,11 @@ Each was decided as follows, and the owner may want otherwise.
 7. Only the cellar master sets up barrels, undoes entries and makes plans.
 8. A barrel holds just what its opening portions and the entries that aren't undone give it.
 9. Every bottling that a plan orders or projects meets the plan's minimum age.
-10. A token that has been replaced does nothing more, even in a request that's still arriving.
+10. A token that has been replaced starts no more work, even in a request that's still arriving.
 
 ## Other rules
 - One server keeps one cellar, and everyone who's signed in sees all of it.
+- A write that the database has already begun may still be saved after its token is replaced. It counts as having come first.
 - Days are in UTC. An entry can't be dated in the future, or before its barrels' last entry or the day that they were added `on`.
 - New stock goes only into the highest tier, and only tier 1 is bottled. A transfer goes to an older tier or within a tier, and never to a younger one.
 - A barrel with a capacity of 0 is retired, and doesn't count toward its tier.

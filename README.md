@@ -76,5 +76,5 @@ The planner holds a refill back if it would make the product too young. It's gre
 - How much evaporates in a forecast, how much a plan sells, the days of the repeated targets, each tier's outlook, and that the order's bottling has the ages that were projected.
 - That the routes accept good requests and show what's saved. Runs of requests are compared with a replay of the book.
 - Retries, and workers who act at once. A transfer, a bottling from several barrels and an undo each count in full or not at all, under every kind of simulated fault.
-- Who may call each route.
+- Who may call each route, and that a replaced token is refused.
 - The quotas: 500 barrels, 1,000 harvests and 240 rounds in a plan. At all three at once, a plan takes about 8 seconds, and a bottling from every barrel about 5.
