@@ -8,6 +8,10 @@ Each was decided as follows, and the owner may want otherwise.
 - **What if a level is measured above the books?** It's refused, since the extra liquid has no known harvest. Record the missing transfer, or undo the wrong entry.
 - **What if a sales target and the minimum age conflict?** The age wins, and the plan reports the shortfall.
 - **How much will evaporate?** The master gives one yearly rate with each plan, and it isn't estimated from the measurements. It's counted from each barrel's last entry, of any kind. So if a barrel is worked without being measured, a plan misses what it had lost until then, and an order that's followed without measuring can end that far below the floor. The alternative is to refuse a plan until every barrel has a recent measurement.
+- **Should a plan refill a barrel that it can't sell from?** It does, and that can cost sales. An empty bottling barrel with a floor of 60 litres is served first, even if there are only 40 to give. One that's too young gets the old vinegar that its neighbours have no room for. The alternative is to leave such barrels low.
+- **Should a plan hold back new stock, to let a barrel rest?** Only while that barrel is above its floor. So if evaporation keeps taking it back there, each fill resets its youngest age, and it may never be old enough. The alternative is to let it rest below its floor.
+- **Should traces count toward the 1,000 harvests?** They do. A cellar that names a new harvest each week, and never empties its barrels, is refused new stock after 19 years.
+- **Are the staff trusted?** Yes. Nothing limits or prunes the book, where an entry on a barrel of 1,000 harvests takes 37 KB. A master can get a token for any account but the first, and no route lists the accounts. So after dismissing one, replace the token of every id.
 
 ## What must always hold
 1. Each barrel's harvest portions add up exactly to its volume.
