@@ -815,6 +815,87 @@ test "only the master gets a plan, and only for targets that make sense" {
   })
 }
 
+// ## Evaporation in a plan
+
+fn days_ago(days: Int) -> Date { Date.from_day_number(date("2027-03-01").day_number() - days) }
+
+// It takes 100 litres, has a floor of 60, and holds a harvest of 20 years ago.
+fn add_old_barrel(number: Int, tier: Int, litres: Int, on: Date) {
+  reply = master().post(
+    "/barrels",
+    """
+      \{"number":{number},"tier":{tier},"capacity":100,"floor":60,"on":"{on}","portions":[\{"harvest":"2007-03-01","litres":{litres}}]}
+      """,
+  )
+  expect reply.status() == 201
+}
+
+fn plan_30_litres(evaporation_percent: Int) -> Reply {
+  master().post(
+    "/plans",
+    """
+      \{"min_age_years":12,"evaporation_percent":{evaporation_percent},"more_years":0,"targets":[\{"on":"2027-03-01","litres":30}]}
+      """,
+  )
+}
+
+fn expected_levels(made: Reply) -> List<Text> {
+  List.filled_by(made.int_at("order.levels.size"), at => made.json_at("order.levels.{at}.litres"))
+}
+
+test "a bottling doesn't hide what a barrel has lost, and only a measurement that stands ends it" {
+  with_server(() => {
+    add_old_barrel(1, 1, 80, days_ago(365))
+    expect bottle(master(), 1, 0).status() == 201
+    unmeasured = plan_30_litres(3)
+    expect expected_levels(unmeasured) == ["76.602"] and level(1) == "79.000"
+    row = ["evaporated", "bottled", "shortfall"].map(
+      name => unmeasured.json_at("projection.0.{name}")
+    )
+    expect row == ["2.398", "16.602", "13.398"]
+
+    id = master().post("/entries", `{"kind":"measurement","barrel":1,"level":78}`).int_at("id")
+    measured = plan_30_litres(3)
+    expect expected_levels(measured) == ["78.000"]
+    expect measured.json_at("projection.0.bottled") == "18.000"
+    expect master().get("/plans/1").body == unmeasured.body
+
+    expect undo(master(), id).status() == 200
+    again = plan_30_litres(3)
+    for part in ["order", "projection"] { expect again.json_at(part) == unmeasured.json_at(part) }
+  })
+}
+
+test "vinegar that's poured in evaporates only from that day" {
+  with_server(() => {
+    add_old_barrel(1, 1, 10, days_ago(365))
+    add_old_barrel(2, 2, 100, days_ago(0))
+    expect transfer(master(), 2, 1, 70).status() == 201
+    expect expected_levels(plan_30_litres(3)) == ["79.700", "30.000"]
+  })
+}
+
+test "vinegar that's drawn evaporates until that day" {
+  with_server(() => {
+    add_old_barrel(1, 1, 100, days_ago(2_922))
+    entry = """
+      \{"kind":"bottling","on":"{days_ago(1_461)}","draws":[\{"barrel":1,"litres":15.61}]}
+      """
+    expect master().post("/entries", entry).status() == 201
+    expect expected_levels(plan_30_litres(10)) == ["32.805"]
+  })
+}
+
+test "a draw of more than was expected leaves a millilitre, until the books are empty" {
+  with_server(() => {
+    add_old_barrel(1, 1, 80, days_ago(365))
+    expect bottle(master(), 79, 0).status() == 201
+    expect expected_levels(plan_30_litres(3)) == ["0.001"]
+    expect bottle(master(), 1, 0).status() == 201
+    expect expected_levels(plan_30_litres(3)) == ["0.000"]
+  })
+}
+
 // ## Every fault
 
 test "whatever fails during a transfer, it's saved in full or not at all" {
