@@ -666,6 +666,25 @@ type Step =
   | set_floor(Place, Dose)
   | crash
 
+// The entry that a step records, if any.
+fn Step.action(self) -> cellar.Action? {
+  match self {
+    :fill(number, dose) => :fill(cellar.Fill {
+      barrel: number,
+      harvest: date("{1995 + dose}-03-01"),
+      litres: Litres(dose),
+    })
+    :pour(from, to, dose) => :transfer(cellar.Transfer { from, to, litres: Litres(dose) })
+    :measure(number, dose) =>
+      :measurement(cellar.Measurement { barrel: number, level: Litres(90 - 3 * dose) })
+    :sell(first, second, dose) => {
+      draws = [first, second].map(number => cellar.Draw { barrel: number, litres: Litres(dose) })
+      :bottling(cellar.Bottling { draws })
+    }
+    :undo_from_end(_) | :set_floor(_, _) | :crash => none
+  }
+}
+
 type Steps = List<Step> where it.size <= 16
 data Line { id: Int, action: cellar.Action }
 
@@ -703,22 +722,9 @@ fn expect_replay_agrees(steps: [Step]) {
   for number in 1..=3 { add_barrel(number, 1, "201{number}-03-01", 70) }
   var book = List<Line>()
   for step in steps {
+    if step.action() is some(action) { record_in_both(edit book, action) }
     match step {
-      :fill(number, dose) => record_in_both(edit book, :fill(cellar.Fill {
-        barrel: number,
-        harvest: date("{1995 + dose}-03-01"),
-        litres: Litres(dose),
-      }))
-      :pour(from, to, dose) =>
-        record_in_both(edit book, :transfer(cellar.Transfer { from, to, litres: Litres(dose) }))
-      :measure(number, dose) => record_in_both(edit book, :measurement(cellar.Measurement {
-        barrel: number,
-        level: Litres(90 - 3 * dose),
-      }))
-      :sell(first, second, dose) => {
-        draws = [first, second].map(number => cellar.Draw { barrel: number, litres: Litres(dose) })
-        record_in_both(edit book, :bottling(cellar.Bottling { draws }))
-      }
+      :fill(_, _) | :pour(_, _, _) | :measure(_, _) | :sell(_, _, _) => {}
       :undo_from_end(back) => if back <= book.size { undo_in_both(edit book, book.size - back) }
       :set_floor(number, floor) => expect master()
           .patch("/barrels/{number}", json.object().int("floor", floor).finish())
@@ -893,6 +899,118 @@ test "a draw of more than was expected leaves a millilitre, until the books are 
     expect expected_levels(plan_30_litres(3)) == ["0.001"]
     expect bottle(master(), 1, 0).status() == 201
     expect expected_levels(plan_30_litres(3)) == ["0.000"]
+  })
+}
+
+// Each step comes that many days after the last.
+type Gap = Int where 0 <= it <= 25
+type Diary = List<(Gap, Step)> where it.size <= 16
+type Rate = Int where 0 <= it <= 100
+data Done { id: Int, on: Date, action: cellar.Action }
+
+fn added_on(number: Int) -> Date { days_ago(400 + 50 * number) }
+
+// Works three barrels that open with 60 litres, and returns the entries that stand.
+fn work_through(diary: Diary) -> List<Done> {
+  for number in 1..=3 { add_old_barrel(number, 1, 60, added_on(number)) }
+  var book = List<Done>(), ago = diary.sum(((gap, _)) => gap)
+  for (gap, step) in diary {
+    ago -= gap
+    if step.action() is some(action) {
+      reply = master().post("/entries", `{"on":"` + "{days_ago(ago)}\"," + json.encode(action)[1..])
+      expect reply.status() is 201 | 409
+      if reply.status() == 201 {
+        book.push(Done { id: reply.int_at("id"), on: days_ago(ago), action })
+      }
+    } else if step is :undo_from_end(back) and back <= book.size {
+      if undo(master(), book[book.size - back].id).status() == 200 {
+        _ = book.remove(book.size - back)
+      }
+    } else if step is :set_floor(number, floor) {
+      expect master()
+          .patch("/barrels/{number}", json.object().int("floor", floor).finish())
+          .status()
+        == 200
+    }
+  }
+
+  book
+}
+
+// What an action records as added to a barrel, or if it's negative, as drawn, one move at a time.
+fn moves_of(action: cellar.Action, number: Int) -> List<Litres> {
+  match action {
+    :fill(fill) if fill.barrel == number => [fill.litres]
+    :transfer(transfer) if transfer.to == number => [transfer.litres]
+    :transfer(transfer) if transfer.from == number => [-transfer.litres]
+    :bottling(bottling) =>
+      bottling.draws.filter(draw => draw.barrel == number).map(draw => -draw.litres)
+    else => []
+  }
+}
+
+// Follows a barrel a day at a time, from when it was added until today.
+fn litres_in_the_wood(book: [Done], number: Int, rate: Rate) -> F64 {
+  kept_daily = (1 - F64(rate) / 100).pow(1 / 365.25)
+  var real: F64 = 60, recorded = Litres(60)
+  for on in added_on(number).through(days_ago(0))[1..] {
+    real *= kept_daily
+    for done in book.filter(each => each.on == on) {
+      if done.action is :measurement(measured) and measured.barrel == number {
+        (real, recorded) = (F64(measured.level), measured.level)
+      }
+
+      for move in moves_of(done.action, number) {
+        recorded += move
+        real = if recorded == 0 { 0 } else { max(real + F64(move), 0.001) }
+      }
+    }
+  }
+
+  real
+}
+
+test "after any entries, a plan expects what evaporating day by day would leave" (
+  diary: Diary,
+  rate: Rate,
+) {
+  set_time_limit(120s)
+  with_server(() => {
+    book = work_through(diary)
+    for at, shown in expected_levels(plan_30_litres(rate)) {
+      litres = shown.to_float() else panic("a level is a number")
+      expect (litres - litres_in_the_wood(book, at + 1, rate)).abs() < 0.000_501
+    }
+  })
+}
+
+// For each barrel, the millilitres that a plan expects, and how many fewer that is than the books'.
+fn expected_and_lost(rate: Rate) -> List<(Int, Int)> {
+  made = plan_30_litres(rate)
+  List.filled_by(3, at => {
+    expected = json.decode<Litres>(made.json_at("order.levels.{at}.litres"))
+    (expected.units, json.decode<Litres>(level(at + 1)).units - expected.units)
+  })
+}
+
+test "no entry but a measurement makes a plan forget what a barrel had lost" (
+  diary: Diary,
+  last: Step,
+  rate: Rate,
+) {
+  set_time_limit(120s)
+  action = last.action() else return
+  if action is :measurement(_) { return }
+
+  with_server(() => {
+    _ = work_through(diary)
+    before = expected_and_lost(rate)
+    expect master().post("/entries", json.encode(action)).status() is 201 | 409
+
+    // A barrel can't be short of more than the books have left in it.
+    for at, (expected, lost) in expected_and_lost(rate) {
+      expect lost == before[at].1 or expected <= 1
+    }
   })
 }
 
