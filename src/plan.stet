@@ -4,7 +4,8 @@ import time { Date }
 import ./age { Ages, ClaimedYears }
 import ./barrel { Number, Tier }
 import ./cellar { Action, Cellar }
-import ./draft { Draft, Evaporation, Terms }
+import ./draft { Draft, Terms }
+import ./evaporation { Evaporation }
 import ./mix { Litres, Mix, Volume }
 import ./round
 import ./schedule { Schedule, Target, Targets }
@@ -111,7 +112,7 @@ pub fn make(take start: Cellar, brief: Brief) -> Plan {
     }
 
     target = sales.target(at)
-    evaporated = draft.evaporate(edit forecast, brief.evaporation_percent, target.on)
+    evaporated = evaporation.evaporate(edit forecast, brief.evaporation_percent, target.on)
     levels = levels_of(forecast)
     terms = Terms {
       on: target.on,
