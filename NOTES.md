@@ -7,7 +7,6 @@ Each was decided as follows, and the owner may want otherwise.
 - **Does the floor bind the workers too?** No, only plans. A record says what happened, and a barrel may have to be emptied for repair.
 - **What if a level is measured above the books?** It's refused, since the extra liquid has no known harvest. Record the missing transfer, or undo the wrong entry.
 - **What if a sales target and the minimum age conflict?** The age wins, and the plan reports the shortfall.
-- **How much will evaporate?** The master gives one yearly rate with each plan, and it isn't estimated from the measurements. It's counted from each barrel's last entry, of any kind. So if a barrel is worked without being measured, a plan misses what it had lost until then, and an order that's followed without measuring can end that far below the floor. The alternative is to refuse a plan until every barrel has a recent measurement.
 - **Should a plan refill a barrel that it can't sell from?** It does, and that can cost sales. An empty bottling barrel with a floor of 60 litres is served first, even if there are only 40 to give. One that's too young gets the old vinegar that its neighbours have no room for. The alternative is to leave such barrels low.
 - **Should a plan hold back new stock, to let a barrel rest?** Only while that barrel is above its floor. So if evaporation keeps taking it back there, each fill resets its youngest age, and it may never be old enough. The alternative is to let it rest below its floor.
 - **Should traces count toward the 1,000 harvests?** They do. A cellar that names a new harvest each week, and never empties its barrels, is refused new stock after 19 years.
@@ -24,6 +23,7 @@ Each was decided as follows, and the owner may want otherwise.
 8. A barrel holds just what its opening portions and the entries that aren't undone give it.
 9. Every bottling that a plan orders or projects meets the plan's minimum age.
 10. A token that has been replaced starts no more work, even in a request that's still arriving.
+11. Recording work without measuring never makes a plan forget what a barrel had already lost.
 
 ## Other rules
 - One server keeps one cellar, and everyone who's signed in sees all of it.
@@ -38,6 +38,9 @@ Each was decided as follows, and the owner may want otherwise.
 - A harvest counts toward the quota while any barrel holds it, even as a trace. An undo that would bring back one too many is refused.
 - If a very large entry keeps conflicting with other writes, they wait for it, for up to 20 seconds.
 - A plan is never updated, and has one minimum age for all its targets. Those are in order of date, from today to a century ahead.
+- A plan counts evaporation from each barrel's last measurement, or else from the day that it was added `on`, through each later entry on its day. Undone entries don't count. No plan is refused for want of a measurement.
+- If a recorded draw took all that was expected or more, a plan takes it to have left a millilitre, unless it emptied the barrel in the books.
+- An order's expected level is rounded once, to the nearest millilitre. It has the books' harvests in their proportions, unless evaporation has taken it to 0.
 - A plan spreads a bottling over the barrels that are old enough, by what each has above its floor. If that's too little, it first tops them up from any tier that's old enough.
 - A plan refills the barrel that's furthest below its floor first. But a bottling barrel that's too young for the next sale comes after those that aren't.
 - Above tier 1, a plan pours only what will be old enough by the round in which it could be bottled, unless the barrel is already that young or has nothing above its floor.

@@ -41,9 +41,9 @@ Volumes are in litres, to three places. Tier 1 is the oldest, and a higher tier 
 A refusal has an `error` to read and usually a `code`, such as `too_young` or `over_capacity`.
 
 ### Plans
-Each target is one round of work: bottle `litres`, refill each tier from the next younger, and add up to `new_stock`. The last twelve months of targets then repeat for `more_years`, which is 10 unless you say.
-- `order` has the `steps` for the first target. Once a step is done, post it to `/entries` as it is. They assume the order's `levels`, which allow for evaporation since each barrel's last entry. So record a measurement of each barrel first, and plan again if those are off.
-- `projection` has a row for each round, with what's `bottled`, its `ages`, any `shortfall`, and the litres and ages of each tier.
+Each target is one round of work: bottle `litres`, refill each tier from the next younger, and add up to `new_stock`. The last twelve months of targets then repeat for `more_years`, which is 10 unless you say. The yearly `evaporation_percent` is the master's guess, and isn't estimated from the measurements.
+- `order` has the `steps` for the first target. Once a step is done, post it to `/entries` as it is. They assume the order's `levels`, which allow for evaporation since each barrel was last measured, or else added. So record a measurement of each barrel first, and plan again if those are off.
+- `projection` has a row for each round, with what's `bottled`, its `ages`, any `shortfall`, and the litres and ages of each tier. The first row's `evaporated` is all that the order's `levels` are short of the books.
 
 The planner holds a refill back if it would make the product too young. It's greedy, so a shortfall doesn't show that no plan could do better.
 
@@ -73,7 +73,8 @@ The planner holds a refill back if it would make the product too young. It's gre
 
 **Only tested:**
 - Average ages, the fractions of a year in an age, and percentages. Runs of entries are compared with a plain model.
-- How much evaporates in a forecast, how much a plan sells, the days of the repeated targets, each tier's outlook, and that the order's bottling has the ages that were projected.
+- How much evaporates in a forecast, and that unmeasured work hides none of it. Runs of requests are compared with a day-by-day model.
+- How much a plan sells, the days of the repeated targets, each tier's outlook, and that the order's bottling has the ages that were projected.
 - That the routes accept good requests and show what's saved. Runs of requests are compared with a replay of the book.
 - Retries, and workers who act at once. A transfer, a bottling from several barrels and an undo each count in full or not at all, under every kind of simulated fault.
 - Who may call each route, and that a replaced token is refused.

@@ -621,13 +621,13 @@ test "the database refuses an entry that doesn't say what happened to its barrel
   })
 }
 
-test "a cellar that was saved before those rules is brought under them" {
-  mix_of: Sql = """
-    create function mix_of(litres int) returns jsonb language sql return jsonb_build_object(
-      'litres', round(litres, 3),
-      'portions', jsonb_build_array(jsonb_build_object('harvest', '2010-10-01', 'litres', round(litres, 6))))
-    """
+const mix_of: Sql = """
+  create function mix_of(litres int) returns jsonb language sql return jsonb_build_object(
+    'litres', round(litres, 3),
+    'portions', jsonb_build_array(jsonb_build_object('harvest', '2010-10-01', 'litres', round(litres, 6))))
+  """
 
+test "a cellar that was saved before those rules is brought under them" {
   // Barrel 1 opened with 80 litres, and was measured at 70, by mistake at 7, and then at 65.
   inserts: List<Sql> = [
     mix_of,
@@ -899,6 +899,25 @@ test "a draw of more than was expected leaves a millilitre, until the books are 
     expect expected_levels(plan_30_litres(3)) == ["0.001"]
     expect bottle(master(), 1, 0).status() == 201
     expect expected_levels(plan_30_litres(3)) == ["0.000"]
+  })
+}
+
+test "a book that the first build kept is counted in the same way" {
+  // Barrel 1 opened with 80 litres. Today a litre was bottled, and a measurement was undone.
+  inserts: List<Sql> = [
+    mix_of,
+    "insert into barrel values (1, 1, 100, 60, mix_of(79), '2027-03-01')",
+    """
+      insert into entry (done_on, recorded_by, action, moved, is_undone) values
+        ('2027-03-01', 1, jsonb_build_object('kind', 'bottling', 'min_age_years', 0,
+          'draws', jsonb_build_array(jsonb_build_object('barrel', 1, 'litres', 1))), mix_of(1), false),
+        ('2027-03-01', 1, jsonb_build_object('kind', 'measurement', 'barrel', 1, 'level', 7), mix_of(72), true)
+      """,
+    "insert into snapshot values (1, 1, mix_of(80), '2026-03-01'), (2, 1, mix_of(79), '2027-03-01')",
+  ]
+
+  test_db.run(main, database.Migrations.steps[..10], inserts: inserts, () => {
+    expect expected_levels(plan_30_litres(3)) == ["76.602"]
   })
 }
 

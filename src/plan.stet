@@ -5,7 +5,7 @@ import ./age { Ages, ClaimedYears }
 import ./barrel { Number, Tier }
 import ./cellar { Action, Cellar }
 import ./draft { Draft, Terms }
-import ./evaporation { Evaporation }
+import ./evaporation { Evaporation, Unmeasured }
 import ./mix { Litres, Mix, Volume }
 import ./round
 import ./schedule { Schedule, Target, Targets }
@@ -74,8 +74,8 @@ spec fn accounts_for(outlook: Outlook, target: Target) -> Bool {
     and outlook.stock_unused >= 0
 }
 
-// Each barrel's level is taken to be that on the day of its last entry.
-pub fn make(take start: Cellar, brief: Brief) -> Plan {
+// `start` is the cellar as the books have it.
+pub fn make(take start: Cellar, unmeasured: Unmeasured, brief: Brief) -> Plan {
   require every _, cask in start.barrels { cask.as_of <= brief.targets[0].on }
   claim result.order.on == brief.targets[0].on
   claim is_safe(result.order, start)
@@ -112,7 +112,10 @@ pub fn make(take start: Cellar, brief: Brief) -> Plan {
     }
 
     target = sales.target(at)
-    evaporated = evaporation.evaporate(edit forecast, brief.evaporation_percent, target.on)
+
+    // Each round leaves the forecast as if every barrel had been measured.
+    earlier = if at == 0 { unmeasured } else { Map() }
+    evaporated = evaporation.evaporate(edit forecast, earlier, brief.evaporation_percent, target.on)
     levels = levels_of(forecast)
     terms = Terms {
       on: target.on,

@@ -28,7 +28,7 @@ fn yearly(
 
 // With a part p of each of n tiers moved on each year, the bottled age tends to n / p years.
 test "a steady solera drifts to the age that theory gives" {
-  made = make(solera(["2007-03-01", "2017-03-01", "2026-03-01"], 1), yearly(25, 3, 0))
+  made = make(solera(["2007-03-01", "2017-03-01", "2026-03-01"], 1), Map(), yearly(25, 3, 0))
   expect made.projection.all(year => year.shortfall == 0 and year.stock_added == 25)
   expect made.projection[0].ages?.average_years == 20
   expect made.projection[100].ages is some(last)
@@ -37,27 +37,30 @@ test "a steady solera drifts to the age that theory gives" {
 }
 
 test "a claim of more years than there are tiers is kept up, by letting barrels rest" {
-  made =
-    make(solera(["2007-03-01", "2015-03-01", "2021-03-01", "2026-03-01"], 4), yearly(10, 12, 1))
+  made = make(
+    solera(["2007-03-01", "2015-03-01", "2021-03-01", "2026-03-01"], 4),
+    Map(),
+    yearly(10, 12, 1),
+  )
   for year in made.projection {
     expect year.shortfall == 0 and year.ages is some(found) and found.youngest_years >= 12
   }
 }
 
 test "a target that can't be met old enough falls short, until the vinegar has aged" {
-  made = make(solera(["2017-03-01", "2026-03-01"], 1), yearly(25, 12, 0))
+  made = make(solera(["2017-03-01", "2026-03-01"], 1), Map(), yearly(25, 12, 0))
   expect made.projection[..5].map(year => year.shortfall) == [25, 25, 0, 10, 25]
 }
 
 test "a tier with old vinegar to spare takes just what will be old enough when its turn comes" {
   // What goes into tier 2 today could be bottled in two years, and into tier 3 in three.
   for (harvest, litres) in [("2017-03-01", 100), ("2017-03-02", 90)] {
-    made = make(solera(["2005-03-01", "2005-03-01", harvest], 1), yearly(10, 12, 0))
+    made = make(solera(["2005-03-01", "2005-03-01", harvest], 1), Map(), yearly(10, 12, 0))
     expect made.projection[0].tiers[1].litres == Litres(litres)
   }
 
   for (years, litres) in [(3, 10), (4, 0)] {
-    made = make(solera(["2005-03-01", "2005-03-01", "2005-03-01"], 1), yearly(10, years, 0))
+    made = make(solera(["2005-03-01", "2005-03-01", "2005-03-01"], 1), Map(), yearly(10, years, 0))
     expect made.projection[0].stock_added == Litres(litres)
   }
 }
@@ -75,12 +78,20 @@ fn two_tiers(shapes: [(Tier, Str, Volume)]) -> Cellar {
 
 test "old vinegar isn't buried in a young barrel while the next sale needs it" {
   start = two_tiers([(1, "2005-10-01", 90), (1, "2026-10-01", 55), (2, "2005-10-01", 100)])
-  made = make(start, yearly(30, 12, 0))
+  made = make(start, Map(), yearly(30, 12, 0))
   expect made.projection[..2].map(year => year.shortfall) == [0, 0]
 }
 
+test "what was lost before the last entry counts in the first round, and in no other" {
+  start = two_tiers([(1, "2005-10-01", 79)])
+  var unmeasured: Unmeasured = Map()
+  unmeasured[1] = [evaporation.BookLevel { on: date("2026-03-01"), litres: 80 }]
+  made = make(start, unmeasured, yearly(0, 12, 3))
+  expect made.projection[..2].map(year => year.evaporated) == [2.398, 2.303]
+}
+
 test "an empty cellar has nothing to do" {
-  made = make(Cellar { barrels: Map(), youngest_tier: 1 }, yearly(25, 3, 5))
+  made = make(Cellar { barrels: Map(), youngest_tier: 1 }, Map(), yearly(25, 3, 5))
   expect made.order.steps.is_empty() and made.projection.all(year => year.shortfall == 25)
 }
 
@@ -157,7 +168,7 @@ test "any plan's order can be carried out, and its projection adds up" (
     more_years: 2,
   }
 
-  made = make(real, brief)
+  made = make(real, Map(), brief)
 
   var held = total(real)
   for outlook in made.projection {
@@ -205,14 +216,14 @@ test "any plan's order can be carried out, and its projection adds up" (
   }
 }
 
-test "an order expects each barrel to have evaporated on every day since its last entry" (
+test "an order expects each barrel to have evaporated on every day since it was measured" (
   barrels: AnyBarrels,
   targets: AnyTargets,
   rate: Small,
 ) {
   start = any_cellar(barrels)
   brief = Brief { ..yearly(0, 0, Evaporation(rate)), targets: any_targets(targets), more_years: 0 }
-  order = make(start, brief).order
+  order = make(start, Map(), brief).order
 
   kept_daily = (1 - F64(rate) / 100).pow(1 / 365.25)
   for expected in order.levels {
@@ -240,7 +251,7 @@ test "a bottling barrel that's too young gets old vinegar only once the others a
   }
 
   var real = two_tiers(shapes)
-  made = make(real, Brief { ..yearly(Litres(sold - 50), 12, 0), more_years: 0 })
+  made = make(real, Map(), Brief { ..yearly(Litres(sold - 50), 12, 0), more_years: 0 })
   for step in made.order.steps {
     if step is :transfer(transfer)
         and is_old(real.barrels[transfer.from])

@@ -10,7 +10,9 @@ import server/owned
 import server/row
 import server/verbs { Verbs }
 import ./access { Bearer, Master, Worker }
+import ./barrel { Level }
 import ./barrel_rows { BarrelRow }
+import ./evaporation { BookLevel, Unmeasured }
 import ./plan { Brief, Plan }
 import ./refusals
 
@@ -39,9 +41,9 @@ fn make_plan(master: Master, take _: http.CallKey, request: http.Request, brief:
   }
 
   barrels = access.barrels_for_master(master).read_only()
-  start = db.snapshot(tx => {
+  (start, unmeasured) = db.snapshot(tx => {
     loaded = tx.all<BarrelRow>("select * from {barrels} order by number")
-    barrel_rows.cellar_of(edit tx, barrels, loaded)
+    (barrel_rows.cellar_of(edit tx, barrels, loaded), load_unmeasured(edit tx, master))
   })
 
   today = refusals.today()
@@ -54,7 +56,40 @@ fn make_plan(master: Master, take _: http.CallKey, request: http.Request, brief:
     fail error.bad_request("A target is more than a century away.", "too_far_ahead")
   }
 
-  Made { on: today, brief, plan: request.compute(() => plan.make(start, brief)) }
+  Made { on: today, brief, plan: request.compute(() => plan.make(start, unmeasured, brief)) }
+}
+
+// A row for each entry would take several times the memory, and nothing limits the book.
+data Worked is Row { number: Int, days: List<Date>, levels: List<Level> }
+
+// A snapshot is of a barrel just before an entry. So the first one after a measurement has that
+// measurement's day and level, and the first of all has those that the barrel was added with.
+fn load_unmeasured(edit tx: Tx, master: Master) -> Unmeasured {
+  (entries, snapshots) = (access.entries_for_master(master), access.snapshots_for_master(master))
+  worked = tx.all<Worked>("""
+    select barrel.number, since.days, since.levels
+    from {access.barrels_for_master(master)}, lateral (
+      select array_agg(snapshot.as_of order by entry.id) as days,
+        array_agg((snapshot.contents->>'litres')::numeric order by entry.id) as levels
+      from {snapshots} join {entries} on entry.id = snapshot.entry_id
+      where snapshot.barrel = barrel.number and not entry.is_undone and snapshot.entry_id > coalesce(
+        (select snapshot.entry_id from {snapshots} join {entries} on entry.id = snapshot.entry_id
+          where snapshot.barrel = barrel.number and not entry.is_undone
+            and entry.action->>'kind' = 'measurement'
+          order by snapshot.entry_id desc limit 1),
+        0)) since
+    where since.days is not null
+    """)
+  Map.of(
+    worked,
+    each => (
+      each.number,
+      List.filled_by(each.days.size, at => BookLevel {
+        on: each.days[at],
+        litres: each.levels[at],
+      }),
+    ),
+  )
 }
 
 data Stored is Row { id: Int, made_on: Date, brief: json.AsText<Brief>, plan: json.AsText<Plan> }

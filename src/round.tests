@@ -42,8 +42,8 @@ test "shares that don't divide evenly still reach the total" {
 
 test "evaporation compounds, and can take a barrel below its floor" {
   var forecast = copy draft_of([(1, 2010, 100), (2, 2020, 60)], 0).cellar
-  expect evaporation.evaporate(edit forecast, 100, date("2027-03-01")) == 0
-  expect evaporation.evaporate(edit forecast, 10, date("2031-03-01")) == 55.024
+  expect evaporation.evaporate(edit forecast, Map(), 100, date("2027-03-01")) == 0
+  expect evaporation.evaporate(edit forecast, Map(), 10, date("2031-03-01")) == 55.024
   expect forecast.barrels[1].contents.litres == 65.61
     and forecast.barrels[2].contents.litres == 39.366
 }
