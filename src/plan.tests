@@ -82,6 +82,38 @@ test "old vinegar isn't buried in a young barrel while the next sale needs it" {
   expect made.projection[..2].map(year => year.shortfall) == [0, 0]
 }
 
+fn pour_step(from: Number, to: Number, litres: barrel.Amount) -> Action {
+  :transfer(cellar.Transfer { from, to, litres })
+}
+
+fn bottling_step(from: Number, litres: barrel.Amount) -> Action {
+  :bottling(cellar.Bottling { draws: [cellar.Draw { barrel: from, litres }], min_age_years: 12 })
+}
+
+// Barrel 2 holds that harvest, and tier 2 has more old vinegar to spare than barrel 1 has room for.
+fn plan_beside(harvest: Str) -> Plan {
+  var start = two_tiers([(1, "2007-03-01", 70), (1, harvest, 60)])
+  setup = Setup { tier: 2, capacity: 140, floor: 60 }
+  start.barrels[3] = Barrel(3, setup, blend([("2007-03-01", 140)]), today())
+  make(start, Map(), Brief {
+    targets: [Target { on: today(), litres: 10 }],
+    min_age_years: 12,
+    evaporation_percent: 0,
+    more_years: 8,
+  })
+}
+
+test "old vinegar stays where it is, if the only room is in a barrel that's too young" {
+  made = plan_beside(each("2025-03-01", "2016-03-02"))
+  expect made.order.steps == [bottling_step(1, 10), pour_step(3, 1, 40)]
+  expect made.projection.map(year => year.bottled) == List.filled(9, Litres(10))
+}
+
+test "a barrel that will be old enough on the day of the next sale gets old vinegar" {
+  expect plan_beside("2016-03-01").order.steps
+    == [bottling_step(1, 10), pour_step(3, 1, 40), pour_step(3, 2, 40)]
+}
+
 test "what was lost before the last entry counts in the first round, and in no other" {
   start = two_tiers([(1, "2005-10-01", 79)])
   var unmeasured: Unmeasured = Map()
