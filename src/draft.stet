@@ -95,6 +95,23 @@ spec fn spoils_nothing(action: Action, barrels: Map<Int, Barrel>, terms: Terms) 
   }
 }
 
+// Whether it pours vinegar that could be bottled at the next sale into a bottling barrel that
+// couldn't.
+spec fn buries(action: Action, barrels: Map<Int, Barrel>, terms: Terms) -> Bool {
+  match action {
+    :transfer(transfer) => is_too_young(barrels.get(transfer.to), terms)
+      and barrels.get(transfer.from) is some(source)
+      and is_ready(source.contents, terms)
+    :fill(fill) => is_too_young(barrels.get(fill.barrel), terms)
+      and age.has_turned(fill.harvest, terms.min_age_years, terms.next_sale)
+    :bottling(_) | :measurement(_) => false
+  }
+}
+
+spec fn is_too_young(cask: Barrel?, terms: Terms) -> Bool {
+  cask is some(found) and found.setup.tier == bottling_tier and not is_ready(found.contents, terms)
+}
+
 proof fn stays_protected(action: Action, moved: Mix, before: Cellar, after: Cellar, terms: Terms) {
   require spoils_nothing(action, before.barrels, terms)
   require if action is :transfer(transfer) { transfer.from != transfer.to }
@@ -136,6 +153,7 @@ pub fn Draft.perform(edit self, action: Action) -> Mix {
   }
 
   proved require spoils_nothing(action, @cellar.barrels, @terms)
+  proved require not buries(action, @cellar.barrels, @terms)
 
   claim @steps == old @steps + [action] and @terms == old @terms
   claim bottled_by(@steps)

@@ -270,7 +270,7 @@ test "an order expects each barrel to have evaporated on every day since it was 
 type Fullness = Int where 50 <= it <= 100
 type Row = List<(Bool, Fullness)> where 1 <= it.size <= 4
 
-test "a bottling barrel that's too young gets old vinegar only once the others are full" (
+test "a bottling barrel that's too young never gets old vinegar" (
   first_tier: Row,
   second_tier: Row,
   sold: Fullness,
@@ -285,12 +285,8 @@ test "a bottling barrel that's too young gets old vinegar only once the others a
   var real = two_tiers(shapes)
   made = make(real, Map(), Brief { ..yearly(Litres(sold - 50), 12, 0), more_years: 0 })
   for step in made.order.steps {
-    if step is :transfer(transfer)
-        and is_old(real.barrels[transfer.from])
-        and not is_old(real.barrels[transfer.to]) {
-      expect real.barrels.all(
-        (_, cask) => cask.setup.tier > 1 or not is_old(cask) or cask.room() == 0
-      )
+    if step is :transfer(transfer) and is_old(real.barrels[transfer.from]) {
+      expect is_old(real.barrels[transfer.to])
     }
 
     _ = real.apply(step, today())
