@@ -45,7 +45,7 @@ Each target is one round of work: bottle `litres`, refill each tier from the nex
 - `order` has the `steps` for the first target. Once a step is done, post it to `/entries` as it is. They assume the order's `levels`, which allow for evaporation since each barrel was last measured, or else added. So record a measurement of each barrel first, and plan again if those are off.
 - `projection` has a row for each round, with what's `bottled`, its `ages`, any `shortfall`, and the litres and ages of each tier. The first row's `evaporated` is all that the order's `levels` are short of the books.
 
-The planner holds a refill back if it would make the product too young. It's greedy, so a shortfall doesn't show that no plan could do better.
+The planner holds a refill back if it would make the product too young, or put old vinegar in a bottling barrel that's too young. It's greedy, so a shortfall doesn't show that no plan could do better.
 
 ## What's proved and what's tested
 **Proved of an entry,** for every cellar. These proofs stop at the cellar in memory, and don't cover loading, saving or replies.
@@ -61,7 +61,7 @@ The planner holds a refill back if it would make the product too young. It's gre
 - Its order expects a level for every barrel, no higher than the recorded one. From those levels, no step draws a barrel below its floor or fills it past capacity. Nor does any step behind a later round of the projection.
 - Every projected bottling meets the minimum age by its youngest harvest, and a bottling in the order carries that age as its claim. The forecast of evaporation drops no harvest from a barrel that it doesn't empty.
 - Each target that was given has a round on its day, where what's bottled and the shortfall add up to the target. The order bottles as many litres as the first round shows.
-- If a bottling barrel is old enough for the next sale, no step of a plan pours in anything that isn't. Finding the date of that sale is only tested.
+- If a bottling barrel is old enough for the next sale, no step of a plan pours in anything that isn't. If it's too young, no step pours in anything that's old enough. Finding the date of that sale is only tested.
 
 **Checked by the database at each commit,** whichever route wrote, and not proved:
 - A barrel's portions add up, and fit its capacity.

@@ -21,6 +21,11 @@ fn can_be_bottled(work: Draft, cask: Barrel) -> Bool {
     and age.is_old_enough(cask.contents, work.terms.min_age_years, work.terms.on)
 }
 
+fn misses_next_sale(work: Draft, cask: Barrel) -> Bool {
+  cask.setup.tier == bottling_tier
+    and not age.is_old_enough(cask.contents, work.terms.min_age_years, work.terms.next_sale)
+}
+
 fn ready_to_bottle(work: Draft) -> Volume {
   work.cellar.barrels
     .map((_, cask) => if can_be_bottled(work, cask) { cask.spare() } else { 0 })
@@ -88,13 +93,15 @@ fn mean_harvest_day(contents: Mix) -> i128 {
 // its tier today could be bottled as soon as `due`.
 fn may_take(work: Draft, cask: Barrel, harvest: Date, due: Date) -> Bool {
   is_no_younger = cask.contents.youngest() is some(youngest) and harvest <= youngest
-  if is_no_younger { return true }
-
   years = work.terms.min_age_years
-  if cask.setup.tier == bottling_tier { return age.has_aged(harvest, years, work.terms.next_sale) }
+  if cask.setup.tier == bottling_tier {
+    // What's old enough for the next sale and what isn't are kept apart.
+    is_ready = age.has_aged(harvest, years, work.terms.next_sale)
+    return if misses_next_sale(work, cask) { is_no_younger and not is_ready } else { is_ready }
+  }
 
   // A barrel with nothing to spare has nothing to spoil, so it's where young vinegar can wait.
-  age.has_aged(harvest, years, due) or cask.spare() == 0
+  is_no_younger or age.has_aged(harvest, years, due) or cask.spare() == 0
 }
 
 // Pours as much as the floor and the capacity allow, up to `most`, unless the source is too young.
@@ -140,19 +147,14 @@ pub fn top_up(edit work: Draft, wanted: Volume) {
   }
 }
 
-fn misses_next_sale(work: Draft, number: Int) -> Bool {
-  cask = work.cellar.barrels[number]
-  cask.setup.tier == bottling_tier
-    and not age.is_old_enough(cask.contents, work.terms.min_age_years, work.terms.next_sale)
-}
-
 // Refills one tier from a younger one.
 pub fn refill(edit work: Draft, tier: Tier, younger: Tier, due: Date) {
   claim bottled_by(work.steps) == bottled_by(old work.steps)
 
-  // Old vinegar can't be sold from a barrel that's too young, so such a barrel is served last.
+  // A bottling barrel that's too young for the next sale is served last.
   sources = oldest_first(work, younger)
-  for to in lowest_first(work, tier).sorted_by(number => misses_next_sale(work, number)) {
+  for to in lowest_first(work, tier)
+      .sorted_by(number => misses_next_sale(work, work.cellar.barrels[number])) {
     for from in sources {
       pour(edit work, from, to, work.cellar.barrels[to].room(), due)
     }

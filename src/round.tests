@@ -56,6 +56,13 @@ test "a refill takes the oldest first, and nothing that would be too young at th
   expect work.steps[0] == :transfer(Transfer { from: 5, to: 2, litres: 30 })
 }
 
+test "a bottling barrel that's too young takes only what's also too young, and no younger" {
+  var work =
+    draft_of([(1, 2020, 10), (2, 2016, 100), (2, 2017, 70), (2, 2020, 80), (2, 2021, 100)], 12)
+  refill(edit work, 1, 2, work.terms.next_sale)
+  expect levels(work) == [40, 100, 60, 60, 100]
+}
+
 test "young vinegar only goes where it spoils nothing" {
   // Barrel 1 has old vinegar to spare, 2 has none, and 3 is already as young as the source.
   var work =
