@@ -5,6 +5,9 @@ pub fn date(text: Str) -> Date { Date.parse(text) else panic("the test has a bad
 
 pub fn blend(parts: [(Str, Volume)]) -> Mix {
   var blended = Mix.empty()
-  for (harvest, litres) in parts { blended.add(Mix.of_harvest(date(harvest), litres)) }
+  for (harvest, litres) in parts {
+    if litres > 0 { blended.add(Mix.of_harvest(date(harvest), litres)) }
+  }
+
   blended
 }

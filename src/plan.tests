@@ -114,6 +114,35 @@ test "a barrel that will be old enough on the day of the next sale gets old vine
     == [bottling_step(1, 10), pour_step(3, 1, 40), pour_step(3, 2, 40)]
 }
 
+// Barrel 2 is empty, and tier 2 can spare 40 litres of that harvest.
+fn plan_with_empty_barrel(first: Volume, harvest: Str, litres: Quantity) -> Plan {
+  start = two_tiers([(1, "2007-03-01", first), (1, "2007-03-01", 0), (2, harvest, 100)])
+  make(start, Map(), Brief {
+    targets: [Target { on: today(), litres }],
+    min_age_years: 12,
+    evaporation_percent: 0,
+    more_years: 2,
+  })
+}
+
+test "an empty bottling barrel doesn't take the vinegar that the next sale needs" {
+  made = plan_with_empty_barrel(90, "2007-03-01", 30)
+  expect made.order.steps == [bottling_step(1, 30), pour_step(3, 1, 40)]
+  expect made.projection.map(year => year.bottled) == [30, 30, 10]
+}
+
+test "nor does it in a later round" {
+  // Tier 2 is too young to pour until the second round.
+  made = plan_with_empty_barrel(100, "2017-03-01", 20)
+  expect made.order.steps == [bottling_step(1, 20)]
+  expect made.projection.map(year => year.bottled) == [20, 20, 20]
+}
+
+test "an empty bottling barrel comes first if the next sale is covered either way" {
+  expect plan_with_empty_barrel(100, "2007-03-01", 10).order.steps
+    == [bottling_step(1, 10), pour_step(3, 2, 40)]
+}
+
 test "what was lost before the last entry counts in the first round, and in no other" {
   start = two_tiers([(1, "2005-10-01", 79)])
   var unmeasured: Unmeasured = Map()
