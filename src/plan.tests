@@ -323,3 +323,79 @@ test "a bottling barrel that's too young never gets old vinegar" (
 }
 
 fn is_old(cask: Barrel) -> Bool { age.is_old_enough(cask.contents, 12, today()) }
+
+// ## Refilling tier 1
+
+// Volumes are in fives of litres, so that there are ties. Each barrel takes 100 litres.
+type Fives = Int where 0 <= it <= 20
+data Bottler { is_young: Bool, level: Fives, floor: Fives }
+type Bottlers = List<Bottler> where 2 <= it.size <= 4
+
+// Shares out old vinegar, and returns how many litres each barrel gets, by its position.
+fn share_out(row: Bottlers, spare: Int, is_fullest_first: Bool) -> List<(Int, Int)> {
+  sign = if is_fullest_first { -1 } else { 1 }
+  queue = List.filled_by(row.size, at => (sign * (row[at].level - row[at].floor), at)).sorted()
+  var left = spare, given = List<(Int, Int)>()
+  for (_, at) in queue {
+    litres = if is_sellable(row[at]) { min(left, 100 - 5 * row[at].level) } else { 0 }
+    if litres > 0 { given.push((at, litres)) }
+    left -= litres
+  }
+
+  given
+}
+
+fn is_sellable(shape: Bottler) -> Bool { not shape.is_young or shape.level == 0 }
+
+// The millilitres that could be bottled after that, once only the part `kept` hasn't evaporated.
+fn sellable_after(row: Bottlers, given: [(Int, Int)], kept: F64) -> F64 {
+  var sellable: F64 = 0
+  for at, shape in row {
+    litres = 5 * shape.level + given.sum(((to, poured)) => if to == at { poured } else { 0 })
+    if is_sellable(shape) {
+      sellable += max((F64(litres * 1000) * kept).round() - F64(5_000 * shape.floor), 0)
+    }
+  }
+
+  sellable
+}
+
+test "tier 1 is refilled lowest first, unless fullest first would sell more next time" (
+  row: Bottlers,
+  spare: Fives,
+  wanted: Fives,
+  rate: Small,
+  months: Small,
+) {
+  var start = Cellar { barrels: Map(), youngest_tier: 2 }
+  for at, shape in row {
+    setup = Setup { tier: 1, capacity: 100, floor: Litres(5 * shape.floor) }
+    contents =
+      blend([(if shape.is_young { "2026-10-01" } else { "2005-10-01" }, Litres(5 * shape.level))])
+    start.barrels[at + 1] = Barrel(at + 1, setup, contents, today())
+  }
+
+  setup = Setup { tier: 2, capacity: 100, floor: 0 }
+  start.barrels[9] = Barrel(9, setup, blend([("2005-10-01", Litres(5 * spare))]), today())
+
+  days = 1 + 30 * months
+  next_sale = Target {
+    on: Date.from_day_number(today().day_number() + days),
+    litres: Litres(5 * wanted),
+  }
+
+  made = make(start, Map(), Brief {
+    targets: [Target { on: today(), litres: 0 }, next_sale],
+    min_age_years: 12,
+    evaporation_percent: Evaporation(rate),
+    more_years: 0,
+  })
+
+  kept = (1 - F64(rate) / 100).pow(F64(days) / 365.25)
+  ways = [false, true].map(is_fullest_first => share_out(row, 5 * spare, is_fullest_first))
+  sold = ways.map(given => min(sellable_after(row, given, kept), F64(5_000 * wanted)))
+  expect F64(made.projection[1].bottled.units) >= max(sold[0], sold[1])
+
+  best = ways[if sold[1] > sold[0] { 1 } else { 0 }]
+  expect made.order.steps == best.map(((at, litres)) => pour_step(9, at + 1, Litres(litres)))
+}
