@@ -7,7 +7,6 @@ Each was decided as follows, and the owner may want otherwise.
 - **Does the floor bind the workers too?** No, only plans. A record says what happened, and a barrel may have to be emptied for repair.
 - **What if a level is measured above the books?** It's refused, since the extra liquid has no known harvest. Record the missing transfer, or undo the wrong entry.
 - **What if a sales target and the minimum age conflict?** The age wins, and the plan reports the shortfall.
-- **Should a plan refill a barrel that it can't sell from?** It does, and that can cost sales. An empty bottling barrel with a floor of 60 litres is served first, even if there are only 40 to give. The alternative is to leave such barrels low.
 - **Should a plan hold back new stock, to let a barrel rest?** Only while that barrel is above its floor. So if evaporation keeps taking it back there, each fill resets its youngest age, and it may never be old enough. The alternative is to let it rest below its floor.
 - **Should traces count toward the 1,000 harvests?** They do. A cellar that names a new harvest each week, and never empties its barrels, is refused new stock after 19 years.
 - **Are the staff trusted?** Yes. Nothing limits or prunes the book, where an entry on a barrel of 1,000 harvests takes 37 KB. A master can get a token for any account but the first, and no route lists the accounts. So after dismissing one, replace the token of every id.
@@ -44,6 +43,7 @@ Each was decided as follows, and the owner may want otherwise.
 - An order's expected level is rounded once, to the nearest millilitre. It has the books' harvests in their proportions, unless evaporation has taken it to 0.
 - A plan spreads a bottling over the barrels that are old enough, by what each has above its floor. If that's too little, it first tops them up from any tier that's old enough.
 - A plan refills the barrel that's furthest below its floor first. But a bottling barrel that's too young for the next sale comes after those that aren't.
+- In each round, tier 1 is refilled fullest first instead, by level less floor, if that would cover more of the next sale. What's covered is what the barrels that are old enough will have above their floors on that day, after evaporation, up to its target. Either way, barrels that tie go by the lower number.
 - A bottling barrel that's too young for the next sale gets only vinegar that's also too young for it, and no younger than what it holds.
 - Above tier 1, a plan pours only what will be old enough by the round in which it could be bottled, unless the barrel is already that young or has nothing above its floor.
 - A plan counts `new_stock` as harvested on its target's day. What it can't place is reported as `stock_unused`, and isn't carried over.

@@ -45,7 +45,7 @@ Each target is one round of work: bottle `litres`, refill each tier from the nex
 - `order` has the `steps` for the first target. Once a step is done, post it to `/entries` as it is. They assume the order's `levels`, which allow for evaporation since each barrel was last measured, or else added. So record a measurement of each barrel first, and plan again if those are off.
 - `projection` has a row for each round, with what's `bottled`, its `ages`, any `shortfall`, and the litres and ages of each tier. The first row's `evaporated` is all that the order's `levels` are short of the books.
 
-The planner holds a refill back if it would make the product too young, or put old vinegar in a bottling barrel that's too young. It's greedy, so a shortfall doesn't show that no plan could do better.
+The planner holds a refill back if it would make the product too young, or put old vinegar in a bottling barrel that's too young. It refills the lowest barrels first, or in tier 1 the fullest, if that covers more of the next sale. It's greedy, so a shortfall doesn't show that no plan could do better.
 
 ## What's proved and what's tested
 **Proved of an entry,** for every cellar. These proofs stop at the cellar in memory, and don't cover loading, saving or replies.
@@ -74,6 +74,7 @@ The planner holds a refill back if it would make the product too young, or put o
 **Only tested:**
 - Average ages, the fractions of a year in an age, and percentages. Runs of entries are compared with a plain model.
 - How much evaporates in a forecast, and that unmeasured work hides none of it. Runs of requests are compared with a day-by-day model.
+- Which barrels are refilled first. For tier 1, generated cellars are compared with a plain model.
 - How much a plan sells, the days of the repeated targets, each tier's outlook, and that the order's bottling has the ages that were projected.
 - That the routes accept good requests and show what's saved. Runs of requests are compared with a replay of the book.
 - Retries, and workers who act at once. A transfer, a bottling from several barrels and an undo each count in full or not at all, under every kind of simulated fault.

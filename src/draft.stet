@@ -4,10 +4,18 @@ import time { Date }
 import ./age { ClaimedYears }
 import ./barrel { Barrel, Setup, bottling_tier }
 import ./cellar { Action, Cellar, drawn_from, poured_into }
+import ./evaporation { Evaporation }
 import ./mix { Mix, Volume }
 
-// What the day's work has to protect: the age on the label, today and at the next sale.
-pub data Terms { on: Date, next_sale: Date, min_age_years: ClaimedYears } where on <= next_sale
+// What the day's work has to protect: the age on the label, today and at the next sale, and the
+// litres that are wanted then.
+pub data Terms {
+  on: Date,
+  next_sale: Date,
+  next_litres: Volume,
+  min_age_years: ClaimedYears,
+  evaporation_percent: Evaporation,
+} where on <= next_sale
 
 pub type Draft {
   pub readonly start: ProofOnly<Cellar>,

@@ -117,10 +117,13 @@ pub fn make(take start: Cellar, unmeasured: Unmeasured, brief: Brief) -> Plan {
     earlier = if at == 0 { unmeasured } else { Map() }
     evaporated = evaporation.evaporate(edit forecast, earlier, brief.evaporation_percent, target.on)
     levels = levels_of(forecast)
+    next = sales.target(at + 1)
     terms = Terms {
       on: target.on,
-      next_sale: sales.target(at + 1).on,
+      next_sale: next.on,
+      next_litres: next.litres,
       min_age_years: brief.min_age_years,
+      evaporation_percent: brief.evaporation_percent,
     }
 
     var work = Draft(forecast, terms)
@@ -164,6 +167,7 @@ fn play(edit work: Draft, sales: Schedule, at: Size) -> (Mix, Litres) {
   claim age.has_all_turned(result.0, work.terms.min_age_years, work.terms.on)
   claim draft.bottled_by(work.steps) == draft.bottled_by(old work.steps) + result.0.litres.units
   claim result.0.litres <= sales.target(at).litres and result.1 <= sales.target(at).new_stock
+  claim identical(work.start, old work.start) and work.terms == old work.terms
 
   target = sales.target(at)
   round.top_up(edit work, target.litres)

@@ -6,7 +6,8 @@ import time { Date }
 import ./age
 import ./barrel { Barrel, Number, Setup, Tier, bottling_tier }
 import ./cellar { Bottling, Cellar, Draw, Fill, Transfer, millilitres_of }
-import ./draft { Draft, bottled_by }
+import ./draft { Draft, Terms, bottled_by }
+import ./evaporation
 import ./mix { Litres, Mix, Volume }
 
 // The tiers that have a barrel in use, oldest first.
@@ -68,6 +69,14 @@ fn lowest_first(work: Draft, tier: Int) -> List<Int> {
   })
 
   ranked.sorted().map(((_, number)) => number)
+}
+
+// The other way round, but ties still go to the lower number.
+fn fullest_first(work: Draft, tier: Int) -> List<Int> {
+  lowest_first(work, tier).sorted_by(number => {
+    cask = work.cellar.barrels[number]
+    (cask.setup.floor - cask.contents.litres, number)
+  })
 }
 
 // Returns the numbers of the barrels in a tier that have something to spare, oldest first.
@@ -147,18 +156,47 @@ pub fn top_up(edit work: Draft, wanted: Volume) {
   }
 }
 
-// Refills one tier from a younger one.
-pub fn refill(edit work: Draft, tier: Tier, younger: Tier, due: Date) {
+// How much of the next sale the bottling barrels would have above their floors, on its day.
+fn next_sale_covered(work: Draft) -> Volume {
+  Terms { next_sale, next_litres, evaporation_percent, .. } = work.terms
+  spares = work.cellar.barrels.map((_, cask) => {
+    if cask.setup.tier != bottling_tier or misses_next_sale(work, cask) { return Litres(0) }
+    max(evaporation.expected_level(cask, [], evaporation_percent, next_sale) - cask.setup.floor, 0)
+  })
+
+  min(spares.sum(), next_litres)
+}
+
+// Fills each barrel of `queue` in turn. A bottling barrel that's too young for the next sale is
+// served last.
+fn serve(edit work: Draft, queue: [Int], younger: Tier, due: Date) {
   claim bottled_by(work.steps) == bottled_by(old work.steps)
 
-  // A bottling barrel that's too young for the next sale is served last.
   sources = oldest_first(work, younger)
-  for to in lowest_first(work, tier)
-      .sorted_by(number => misses_next_sale(work, work.cellar.barrels[number])) {
+  for to in queue.sorted_by(number => misses_next_sale(work, work.cellar.barrels[number])) {
     for from in sources {
       pour(edit work, from, to, work.cellar.barrels[to].room(), due)
     }
   }
+}
+
+// Refills one tier from a younger one.
+pub fn refill(edit work: Draft, tier: Tier, younger: Tier, due: Date) {
+  claim bottled_by(work.steps) == bottled_by(old work.steps)
+  claim identical(work.start, old work.start) and work.terms == old work.terms
+
+  if tier != bottling_tier {
+    return serve(edit work, lowest_first(work, tier), younger, due)
+  }
+
+  // What it takes to reach a floor can't be bottled, so serving the fullest first may sell more.
+  var other = copy work
+  serve(edit work, lowest_first(work, tier), younger, due)
+  covered = next_sale_covered(work)
+  if covered == work.terms.next_litres { return }
+
+  serve(edit other, fullest_first(other, tier), younger, due)
+  if next_sale_covered(other) > covered { work = other }
 }
 
 // Adds what it can of today's harvest to the youngest tier, and returns how much.

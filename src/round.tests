@@ -1,10 +1,15 @@
-import ./draft { Terms }
-import ./evaporation
 import ./helpers { blend, date }
 
 // Each barrel is its tier, its harvest's year and its litres. All take 100 and have a floor of 60.
 fn draft_of(barrels: [(Tier, Int, Volume)], min_age_years: age.ClaimedYears) -> Draft {
-  terms = Terms { on: date("2027-03-01"), next_sale: date("2028-03-01"), min_age_years }
+  terms = Terms {
+    on: date("2027-03-01"),
+    next_sale: date("2028-03-01"),
+    next_litres: 30,
+    min_age_years,
+    evaporation_percent: 0,
+  }
+
   var start = Cellar { barrels: Map(), youngest_tier: 1 }
   for at, (tier, year, litres) in barrels {
     setup = Setup { tier, capacity: 100, floor: 60 }
@@ -61,6 +66,24 @@ test "a bottling barrel that's too young takes only what's also too young, and n
     draft_of([(1, 2020, 10), (2, 2016, 100), (2, 2017, 70), (2, 2020, 80), (2, 2021, 100)], 12)
   refill(edit work, 1, 2, work.terms.next_sale)
   expect levels(work) == [40, 100, 60, 60, 100]
+}
+
+test "barrels that are too young still come last when the fullest are served first" {
+  var work = draft_of(
+    [(1, 2020, 80), (1, 2020, 90), (1, 2010, 0), (1, 2010, 60), (2, 2010, 100), (2, 2020, 70)],
+    12,
+  )
+  refill(edit work, 1, 2, work.terms.next_sale)
+  expect work.steps == [
+    :transfer(Transfer { from: 5, to: 4, litres: 40 }),
+    :transfer(Transfer { from: 6, to: 2, litres: 10 }),
+  ]
+}
+
+test "above tier 1, the lowest barrel comes first even if the next sale isn't covered" {
+  var work = draft_of([(2, 2010, 60), (2, 2010, 0), (3, 2010, 100)], 12)
+  refill(edit work, 2, 3, date("2029-03-01"))
+  expect levels(work) == [60, 40, 60]
 }
 
 test "young vinegar only goes where it spoils nothing" {
