@@ -2,14 +2,8 @@
 
 ## Open questions about the spec
 Each was decided as follows, and the owner may want otherwise.
-- **When does age start?** On the harvest's date, which is also what names a harvest. Two lots with one date are one harvest. If age should count from the day that stock went into wood, enter that day.
-- **Does a trace count as present?** Yes. A harvest leaves a barrel only when the barrel is emptied, even if its portion has rounded to nothing. So no rounding can make a bottling look older.
-- **Does the floor bind the workers too?** No, only plans. A record says what happened, and a barrel may have to be emptied for repair.
-- **What if a level is measured above the books?** It's refused, since the extra liquid has no known harvest. Record the missing transfer, or undo the wrong entry.
-- **What if a sales target and the minimum age conflict?** The age wins, and the plan reports the shortfall.
-- **Should a plan hold back new stock, to let a barrel rest?** Only while that barrel is above its floor. So if evaporation keeps taking it back there, each fill resets its youngest age, and it may never be old enough. The alternative is to let it rest below its floor.
-- **Should traces count toward the 1,000 harvests?** They do. A cellar that names a new harvest each week, and never empties its barrels, is refused new stock after 19 years.
-- **Are the staff trusted?** Yes. Nothing limits or prunes the book, where an entry on a barrel of 1,000 harvests takes 37 KB. A master can get a token for any account but the first, and no route lists the accounts. So after dismissing one, replace the token of every id.
+- **Should a top-up pour into a barrel that it can't lift above its floor?** It does, since only refills look to the next sale. With one bottling barrel at its floor, another empty and 80 litres to spare, a sale of 50 gets 40. The other 40 go into the empty barrel, where the next sale can't draw them.
+- **In a cellar of one tier, should new stock go to the fullest barrel, if that covers more of the next sale?** It doesn't. It goes to the one that's furthest below its floor, as in any other cellar.
 
 ## What must always hold
 1. Each barrel's harvest portions add up exactly to its volume.
@@ -27,17 +21,22 @@ Each was decided as follows, and the owner may want otherwise.
 
 ## Other rules
 - One server keeps one cellar, and everyone who's signed in sees all of it.
+- The staff are trusted. Nothing limits or prunes the book, where an entry on a barrel of 1,000 harvests takes 37 KB. A master can get a token for any account but the first, and no route lists the accounts. So after dismissing one, replace the token of every id.
 - A write that the database has already begun may still be saved after its token is replaced. It counts as having come first.
 - Days are in UTC. An entry can't be dated in the future, or before its barrels' last entry or the day that they were added `on`.
 - New stock goes only into the highest tier, and only tier 1 is bottled. A transfer goes to an older tier or within a tier, and never to a younger one.
+- A floor binds only plans. Workers may record a draw below it, as when a barrel is emptied for repair.
+- A level that's measured above the books is refused, since the extra liquid has no known harvest.
 - A barrel with a capacity of 0 is retired, and doesn't count toward its tier.
 - Evaporation takes the harvests in proportion, as a draw does.
+- Age starts on the harvest's date, which is also what names a harvest. Two lots with one date are one harvest.
 - Ages are in years, rounded down to two places, and the average goes by volume. A harvest of February 29 has its anniversary on March 1 in other years.
-- A trace is shown as a portion of 0 litres.
+- A harvest leaves a barrel only when the barrel is emptied. A trace counts as present, and is shown as a portion of 0 litres.
 - An undone entry stays in the book, with `is_undone`.
 - A harvest counts toward the quota while any barrel holds it, even as a trace. An undo that would bring back one too many is refused.
 - If a very large entry keeps conflicting with other writes, they wait for it, for up to 20 seconds.
 - A plan is never updated, and has one minimum age for all its targets. Those are in order of date, from today to a century ahead.
+- If a target and the minimum age conflict, the age wins, and the plan reports the shortfall.
 - A plan counts evaporation from each barrel's last measurement, or else from the day that it was added `on`, through each later entry on its day. Undone entries don't count. No plan is refused for want of a measurement.
 - If a recorded draw took all that was expected or more, a plan takes it to have left a millilitre, unless it emptied the barrel in the books.
 - An order's expected level is rounded once, to the nearest millilitre. It has the books' harvests in their proportions, unless evaporation has taken it to 0.
@@ -46,5 +45,6 @@ Each was decided as follows, and the owner may want otherwise.
 - In each round, tier 1 is refilled fullest first instead, by level less floor, if that would cover more of the next sale. What's covered is what the barrels that are old enough will have above their floors on that day, after evaporation, up to its target. Either way, barrels that tie go by the lower number.
 - A bottling barrel that's too young for the next sale gets only vinegar that's also too young for it, and no younger than what it holds.
 - Above tier 1, a plan pours only what will be old enough by the round in which it could be bottled, unless the barrel is already that young or has nothing above its floor.
+- A barrel rests from new stock only while it's above its floor. If evaporation takes it back there, it's filled again, which resets its youngest age.
 - A plan counts `new_stock` as harvested on its target's day. What it can't place is reported as `stock_unused`, and isn't carried over.
 - Volumes are at most 1,000,000 litres for a barrel, tiers go up to 100, and dates start in 1500.

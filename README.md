@@ -45,7 +45,7 @@ Each target is one round of work: bottle `litres`, refill each tier from the nex
 - `order` has the `steps` for the first target. Once a step is done, post it to `/entries` as it is. They assume the order's `levels`, which allow for evaporation since each barrel was last measured, or else added. So record a measurement of each barrel first, and plan again if those are off.
 - `projection` has a row for each round, with what's `bottled`, its `ages`, any `shortfall`, and the litres and ages of each tier. The first row's `evaporated` is all that the order's `levels` are short of the books.
 
-The planner holds a refill back if it would make the product too young, or put old vinegar in a bottling barrel that's too young. It refills the lowest barrels first, or in tier 1 the fullest, if that covers more of the next sale. It's greedy, so a shortfall doesn't show that no plan could do better.
+The planner holds a refill back if it would make the product too young, or put old vinegar in a bottling barrel that's too young. It refills the lowest barrels first, or in tier 1 the fullest, if that covers more of the next sale. It's greedy, so a shortfall doesn't show that no plan could do better. A barrel that keeps evaporating to its floor keeps getting new stock, and that trickle can keep it too young for good.
 
 ## What's proved and what's tested
 **Proved of an entry,** for every cellar. These proofs stop at the cellar in memory, and don't cover loading, saving or replies.
