@@ -989,18 +989,39 @@ fn litres_in_the_wood(book: [Done], number: Int, rate: Rate) -> F64 {
   real
 }
 
+fn expect_model_agrees(diary: Diary, rate: Rate) {
+  book = work_through(diary)
+  for at, shown in expected_levels(plan_30_litres(rate)) {
+    litres = shown.to_float() else panic("a level is a number")
+    expect (litres - litres_in_the_wood(book, at + 1, rate)).abs() < 0.000_501
+  }
+}
+
 test "after any entries, a plan expects what evaporating day by day would leave" (
   diary: Diary,
   rate: Rate,
 ) {
   set_time_limit(120s)
-  with_server(() => {
-    book = work_through(diary)
-    for at, shown in expected_levels(plan_30_litres(rate)) {
-      litres = shown.to_float() else panic("a level is a number")
-      expect (litres - litres_in_the_wood(book, at + 1, rate)).abs() < 0.000_501
-    }
-  })
+  with_server(() => expect_model_agrees(diary, rate))
+}
+
+test "a plan counts from the last of several measurements, and skips a run of undone entries" {
+  with_server(
+    () => expect_model_agrees(
+      [
+        (0, :measure(1, 11)),
+        (25, :measure(1, 12)),
+        (25, :pour(2, 1, 20)),
+        (25, :sell(1, 2, 10)),
+        (25, :measure(1, 20)),
+        (25, :sell(1, 2, 5)),
+        (0, :undo_from_end(1)),
+        (0, :undo_from_end(1)),
+        (25, :undo_from_end(1)),
+      ],
+      10,
+    )
+  )
 }
 
 // For each barrel, the millilitres that a plan expects, and how many fewer that is than the books'.
