@@ -8,6 +8,9 @@ pub type Years = Decimal(2)
 // The age on a label, in whole years.
 pub type ClaimedYears = Int where 0 <= it <= 1_000
 
+// The average age on a label.
+pub type ClaimedAverage = Years where 0 <= it <= 1_000
+
 pub data Ages is Json { average_years: Years, youngest_years: Years, youngest_harvest: Date }
 
 // Whether a harvest has reached that anniversary by that day.
@@ -97,4 +100,12 @@ pub fn ages(contents: Mix, on: Date) -> Ages? {
     youngest_years: in_years(fine_age(youngest, on)),
     youngest_harvest: youngest,
   }
+}
+
+// Rounding the average down can't change the answer, since a claim has no more places than it has.
+pub fn meets_average(found: Ages?, claimed: ClaimedAverage?) -> Bool {
+  claim result
+    == not (found is some(shown) and claimed is some(least) and shown.average_years < least)
+
+  (found else return true).average_years >= (claimed else return true)
 }

@@ -29,7 +29,9 @@ pub type Refusal =
   | not_bottling_tier
   | wrong_direction
   | too_young
+  | average_too_young
 
+// An average is that of a whole bottling, so its refusal goes under the first barrel that's drawn.
 pub data Refused { barrel: Int, why: Refusal }
 
 // `as_of` is the day of the last entry, since an earlier one would change the mix of those after

@@ -2,7 +2,7 @@
 // `Cellar.apply`, so a plan can't ask for what an entry would be refused.
 import json { Json }
 import time { Date }
-import ./age { ClaimedYears }
+import ./age { ClaimedAverage, ClaimedYears }
 import ./barrel { Amount, Barrel, Day, Level, Number, Refused, Tier, bottling_tier }
 import ./mix { Mix }
 
@@ -11,7 +11,12 @@ pub data Transfer { from: Number, to: Number, litres: Amount }
 pub data Measurement { barrel: Number, level: Level }
 pub data Draw { barrel: Number, litres: Amount }
 pub type Draws = List<Draw> where it.size >= 1
-pub data Bottling { draws: Draws, min_age_years: ClaimedYears = 0 }
+
+pub data Bottling {
+  draws: Draws,
+  min_age_years: ClaimedYears = 0,
+  min_average_years: ClaimedAverage? = none,
+}
 
 pub type Action = fill(Fill) | transfer(Transfer) | measurement(Measurement) | bottling(Bottling)
 
@@ -118,7 +123,7 @@ spec fn can_bottle(barrels: Map<Int, Barrel>, bottling: Bottling, on: Date) -> B
   }
 }
 
-// All that an entry needs.
+// All that an entry needs, apart from a bottling's average.
 spec fn allows(cellar: Cellar, action: Action, on: Date) -> Bool {
   match action {
     :fill(fill) => cellar.barrels.get(fill.barrel) is some(cask)
@@ -141,10 +146,22 @@ spec fn allows(cellar: Cellar, action: Action, on: Date) -> Bool {
   }
 }
 
+// What would go into the bottles. Only claims call this.
+fn bottles_of(cellar: Cellar, bottling: Bottling, on: Date) -> Mix? {
+  var trial = copy cellar
+  trial.bottle(bottling, on) catch _ { return none }
+}
+
+spec fn keeps_its_average(cellar: Cellar, action: Action, on: Date) -> Bool {
+  :bottling(bottling) = action else return true
+  bottles_of(cellar, bottling, on) is some(bottled)
+    and age.meets_average(age.ages(bottled, on), bottling.min_average_years)
+}
+
 // Returns the vinegar that was added, moved, lost or bottled. If it fails, the action may be half
 // done, so discard the cellar.
 pub fn Cellar.apply(edit self, action: Action, on: Date) -> Mix {
-  claim succeeds == allows(old self, action, on)
+  claim succeeds == (allows(old self, action, on) and keeps_its_average(old self, action, on))
 
   // Each barrel's level changes by just what the action says.
   claim if succeeds and action is not :measurement(_) {
@@ -191,11 +208,23 @@ pub fn Cellar.apply(edit self, action: Action, on: Date) -> Mix {
     every portion in result.portions { age.has_turned(portion.harvest, bottling.min_age_years, on) }
   }
 
+  // Nor is their average lower than it says.
+  claim if succeeds and action is :bottling(bottling) {
+    age.meets_average(age.ages(result, on), bottling.min_average_years)
+  }
+
   match action {
     :fill(fill) => @fill(fill, on)
     :transfer(transfer) => @transfer(transfer, on)
     :measurement(measurement) => @barrel(measurement.barrel).measure(measurement.level, on)
-    :bottling(bottling) => @bottle(bottling, on)
+    :bottling(bottling) => {
+      bottled = @bottle(bottling, on)
+      if not age.meets_average(age.ages(bottled, on), bottling.min_average_years) {
+        fail Refused { barrel: bottling.draws[0].barrel, why: :average_too_young }
+      }
+
+      bottled
+    }
   }
 }
 

@@ -821,6 +821,58 @@ test "only the master gets a plan, and only for targets that make sense" {
   })
 }
 
+// ## Average ages
+
+// Each barrel is its tier, its litres and their age in years. They're numbered from 1.
+fn add_aged(barrels: [(Int, Int, Int)]) {
+  for at, (tier, litres, years) in barrels {
+    add_barrel(at + 1, tier, "{2027 - years}-03-01", litres)
+  }
+}
+
+// Bottles 10 litres from barrel 1, and `second` from barrel 2.
+fn bottle_both(second: Str, fields: Str) -> Reply {
+  master().post(
+    "/entries",
+    """
+      \{"kind":"bottling","draws":[\{"barrel":1,"litres":10},\{"barrel":2,"litres":{second}}],{fields}}
+      """,
+  )
+}
+
+test "a bottling is refused if its average is below its claim, and the book shows a claim" {
+  with_server(() => {
+    add_aged([(1, 100, 20), (1, 100, 5)])
+    for (second, fields, code) in [
+      ("20.001", `"min_average_years":10`, "average_too_young"),
+      ("20", `"min_average_years":10.01`, "average_too_young"),
+      ("20", `"min_average_years":1000`, "average_too_young"),
+      ("20", `"min_average_years":10,"on":"2027-02-28"`, "average_too_young"),
+      ("20.001", `"min_average_years":10,"min_age_years":6`, "too_young"),
+      ("100.001", `"min_average_years":10`, "not_enough"),
+      ("20", `"min_average_years":10,"on":"2026-12-31"`, "before_last_entry"),
+    ] {
+      reply = bottle_both(second, fields)
+      expect reply.status() == 409 and reply.text_at("code") == code
+    }
+
+    for bad in ["10.001", "-0.01", "1000.01", `"ten"`, "true"] {
+      expect bottle_both("20", `"min_average_years":` + bad).status() == 400
+    }
+
+    expect [level(1), level(2)] == ["100.000", "100.000"]
+    expect master().get("/entries").int_at("items.size") == 0
+
+    claimed = bottle_both("20", `"min_average_years":10`)
+    expect claimed.status() == 201 and claimed.json_at("min_average_years") == "10.00"
+    expect master().get("/entries/{claimed.int_at("id")}").body == claimed.body
+    expect master().get("/entries").json_at("items.0.min_average_years") == "10.00"
+
+    plain = bottle_both("30", `"min_age_years":5`)
+    expect plain.status() == 201 and not plain.contains("min_average_years")
+  })
+}
+
 // ## Evaporation in a plan
 
 fn days_ago(days: Int) -> Date { Date.from_day_number(date("2027-03-01").day_number() - days) }

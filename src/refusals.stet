@@ -25,6 +25,8 @@ pub fn as_error(refused: Refused) -> error.Error {
       "wrong_direction",
     )
     :too_young => error.conflict("Barrel {number} has a portion that's too young.", "too_young")
+    :average_too_young =>
+      error.conflict("The bottling's average age is below its claim.", "average_too_young")
   }
 }
 
