@@ -143,6 +143,18 @@ test "an empty bottling barrel comes first if the next sale is covered either wa
     == [bottling_step(1, 10), pour_step(3, 2, 40)]
 }
 
+test "a top-up leaves an empty barrel alone, and the next sale gets that vinegar" {
+  var start = two_tiers([(1, "2007-03-01", 60), (1, "2007-03-01", 0)])
+  setup = Setup { tier: 2, capacity: 140, floor: 60 }
+  start.barrels[3] = Barrel(3, setup, blend([("2007-03-01", 140)]), today())
+  targets: List<Target> = [Target { on: today(), litres: 50 }]
+  made =
+    make(start, Map(), Brief { targets, min_age_years: 0, evaporation_percent: 0, more_years: 1 })
+  sale = Action.bottling(cellar.Bottling { draws: [cellar.Draw { barrel: 1, litres: 40 }] })
+  expect made.order.steps == [pour_step(3, 1, 40), sale, pour_step(3, 1, 40)]
+  expect made.projection.map(year => year.bottled) == [40, 40]
+}
+
 test "what was lost before the last entry counts in the first round, and in no other" {
   start = two_tiers([(1, "2005-10-01", 79)])
   var unmeasured: Unmeasured = Map()

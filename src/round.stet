@@ -127,6 +127,16 @@ fn pour(edit work: Draft, from: Number, to: Number, most: Litres, due: Date) {
   }
 }
 
+// How much the sources can spare that a bottling barrel may take.
+fn on_offer(work: Draft, sources: [Int], to: Int) -> Litres {
+  target = work.cellar.barrels[to]
+  sources.sum(from => {
+    source = work.cellar.barrels[from]
+    harvest = source.contents.youngest() else return Litres(0)
+    if may_take(work, target, harvest, work.terms.on) { source.spare() } else { 0 }
+  })
+}
+
 // If the bottling barrels can't spare `wanted`, makes it up from whatever else is old enough today.
 pub fn top_up(edit work: Draft, wanted: Volume) {
   claim bottled_by(work.steps) == bottled_by(old work.steps)
@@ -146,6 +156,8 @@ pub fn top_up(edit work: Draft, wanted: Volume) {
     if floor == capacity or not can_be_bottled(work, work.cellar.barrels[to]) { continue }
 
     held = work.cellar.barrels[to].contents.litres
+    if held + on_offer(work, sources, to) <= floor { continue }
+
     goal = max(held, floor) + short
     for from in sources {
       pour(edit work, from, to, goal - work.cellar.barrels[to].contents.litres, on)

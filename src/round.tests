@@ -109,3 +109,13 @@ test "a top-up brings just what's missing, from any tier that's old enough today
   expect levels(work) == [65, 100, 100, 90, 60]
   expect bottle(edit work, 45).litres == 45
 }
+
+test "a top-up pours into a barrel only if its sources together can lift it above its floor" {
+  var to_the_floor = draft_of([(1, 2010, 40), (2, 2010, 70), (2, 2010, 70), (2, 2020, 100)], 12)
+  top_up(edit to_the_floor, 10)
+  expect to_the_floor.steps.is_empty()
+
+  var above = draft_of([(1, 2010, 40), (2, 2010, 70), (2, 2010, 70.001), (2, 2020, 100)], 12)
+  top_up(edit above, 10)
+  expect levels(above) == [60.001, 60, 60, 100]
+}
