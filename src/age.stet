@@ -52,12 +52,12 @@ fn anniversary(harvest: Date, years: Int) -> Date {
 }
 
 // Fine ages are in units of which every day has a whole number, as does a hundredth of a year.
-const one_year = 365 * 366 * 100
+pub const one_year = 365 * 366 * 100
 type PartOfYear = Int where 0 <= it < one_year
 type DaysInYear = Int where it == 365 or it == 366
 
 // A fine age is a whole number of years on each anniversary.
-fn fine_age(harvest: Date, on: Date) -> Int {
+pub fn fine_age(harvest: Date, on: Date) -> Int {
   claim whole_years(harvest, on) * one_year <= result < (whole_years(harvest, on) + 1) * one_year
 
   // Nothing is rounded here, since an average would add up the errors.
