@@ -1,19 +1,21 @@
 // One day's work as it's being planned, on a copy of the cellar. The fields can only be changed
 // here, and a step is only added by `perform`, so its rules cover whatever the planner decides.
 import time { Date }
-import ./age { ClaimedYears }
+import ./age { ClaimedAverage, ClaimedYears }
+import ./average { Gauge }
 import ./barrel { Barrel, Setup, bottling_tier }
 import ./cellar { Action, Cellar, drawn_from, poured_into }
 import ./evaporation { Evaporation }
 import ./mix { Mix, Volume }
 
-// What the day's work has to protect: the age on the label, today and at the next sale, and the
+// What the day's work has to protect: the ages on the label, today and at the next sale, and the
 // litres that are wanted then.
 pub data Terms {
   on: Date,
   next_sale: Date,
   next_litres: Volume,
   min_age_years: ClaimedYears,
+  min_average_years: ClaimedAverage?,
   evaporation_percent: Evaporation,
 } where on <= next_sale
 
@@ -21,6 +23,8 @@ pub type Draft {
   pub readonly start: ProofOnly<Cellar>,
   pub readonly cellar: Cellar,
   pub readonly terms: Terms,
+  pub readonly today: Gauge,
+  pub readonly at_next_sale: Gauge,
   pub readonly steps: List<Action> = [],
 }
   // The steps are all that has happened to the levels since the start of the day.
@@ -34,7 +38,9 @@ pub type Draft {
     keeps_limits(@steps, number, first.setup, first.contents.litres)
   }
 
-  claim every step in @steps { is_planned(step, @terms.min_age_years) }
+  claim every step in @steps {
+    is_planned(step, @terms.min_age_years, @terms.min_average_years)
+  }
 
   // A bottling barrel that began the day old enough for the next sale still is.
   claim every number, first in @start.barrels {
@@ -42,7 +48,13 @@ pub type Draft {
   }
 
 pub fn Draft.new(take start: Cellar, terms: Terms) -> Draft {
-  Draft { start: proof_only(start), cellar: start, terms }
+  Draft {
+    start: proof_only(start),
+    cellar: start,
+    terms,
+    today: Gauge(terms.min_average_years, terms.on),
+    at_next_sale: Gauge(terms.min_average_years, terms.next_sale),
+  }
 }
 
 // How many millilitres the steps add to a barrel, less those that they take out.
@@ -72,11 +84,16 @@ pub spec fn bottled_by(steps: [Action]) -> Int {
   })
 }
 
-// A plan has no measurements, and labels each bottling with its minimum age.
-pub spec fn is_planned(step: Action, min_age_years: Int) -> Bool {
+// A plan has no measurements, and labels each bottling with its minimums.
+pub spec fn is_planned(
+  step: Action,
+  min_age_years: Int,
+  min_average_years: ClaimedAverage?,
+) -> Bool {
   match step {
     :fill(_) | :transfer(_) => true
-    :bottling(bottling) => bottling.min_age_years == min_age_years
+    :bottling(bottling) =>
+      bottling.min_age_years == min_age_years and bottling.min_average_years == min_average_years
     :measurement(_) => false
   }
 }
@@ -99,6 +116,7 @@ spec fn spoils_nothing(action: Action, barrels: Map<Int, Barrel>, terms: Terms) 
     :fill(fill) => not is_protected(barrels.get(fill.barrel), terms)
       or age.has_turned(fill.harvest, terms.min_age_years, terms.next_sale)
     :bottling(bottling) => bottling.min_age_years == terms.min_age_years
+      and bottling.min_average_years == terms.min_average_years
     :measurement(_) => false
   }
 }
@@ -167,6 +185,9 @@ pub fn Draft.perform(edit self, action: Action) -> Mix {
   claim bottled_by(@steps)
     == bottled_by(old @steps) + if action is :bottling(_) { result.litres.units } else { 0 }
   claim if action is :bottling(_) { age.has_all_turned(result, @terms.min_age_years, @terms.on) }
+  claim if action is :bottling(_) {
+    age.meets_average(age.ages(result, @terms.on), @terms.min_average_years)
+  }
 
   // A barrel ends at or above its floor, or if it was already below that, no lower than it was.
   claim every number, before in old @cellar.barrels {

@@ -873,6 +873,38 @@ test "a bottling is refused if its average is below its claim, and the book show
   })
 }
 
+// Asks for one sale today, with no minimum age and no evaporation.
+fn plan_today(litres: Int, fields: Str) -> Reply {
+  master().post(
+    "/plans",
+    """
+      \{"targets":[\{"on":"2027-03-01","litres":{litres}}],"min_age_years":0,"evaporation_percent":0,{fields}}
+      """,
+  )
+}
+
+test "an order's bottling claims the plan's average, if it has one, and is accepted as an entry" {
+  with_server(() => {
+    add_aged([(1, 70, 20), (1, 100, 5)])
+    for bad in ["10.001", "-0.01", "1000.01"] {
+      expect plan_today(50, `"min_average_years":` + bad).status() == 400
+    }
+
+    plain = plan_today(50, `"more_years":0`)
+    expect plain.status() == 201 and not plain.contains("min_average_years")
+
+    made = plan_today(50, `"min_average_years":10,"more_years":0`)
+    expect made.json_at("brief.min_average_years") == "10.00"
+      and made.int_at("order.steps.size") == 1
+    expect master().get("/plans/{made.int_at("id")}").body == made.body
+
+    entry = master().post("/entries", made.json_at("order.steps.0"))
+    expect entry.json_at("min_average_years") == "10.00"
+      and entry.json_at("moved.litres") == "29.940"
+    expect entry.json_at("moved.ages") == made.json_at("projection.0.ages")
+  })
+}
+
 // ## Evaporation in a plan
 
 fn days_ago(days: Int) -> Date { Date.from_day_number(date("2027-03-01").day_number() - days) }

@@ -1,7 +1,7 @@
 // Plays the sales targets through a copy of the cellar, a round for each.
 import json { Json }
 import time { Date }
-import ./age { Ages, ClaimedYears }
+import ./age { Ages, ClaimedAverage, ClaimedYears }
 import ./barrel { Number, Tier }
 import ./cellar { Action, Cellar }
 import ./draft { Draft, Terms }
@@ -16,6 +16,7 @@ pub type MoreYears = Int where 0 <= it <= 100
 pub data Brief is Json {
   targets: Targets,
   min_age_years: ClaimedYears,
+  min_average_years: ClaimedAverage? = none,
   evaporation_percent: Evaporation,
   more_years: MoreYears = 10,
 }
@@ -79,11 +80,17 @@ pub fn make(take start: Cellar, unmeasured: Unmeasured, brief: Brief) -> Plan {
   require every _, cask in start.barrels { cask.as_of <= brief.targets[0].on }
   claim result.order.on == brief.targets[0].on
   claim is_safe(result.order, start)
-  claim every step in result.order.steps { draft.is_planned(step, brief.min_age_years) }
+  claim every step in result.order.steps {
+    draft.is_planned(step, brief.min_age_years, brief.min_average_years)
+  }
 
   // Every projected bottling is old enough, including those after the last target.
   claim result.projection.size == brief.rounds()
   claim every outlook in result.projection { meets_age(outlook, brief.min_age_years) }
+  claim every outlook in result.projection {
+    age.meets_average(outlook.ages, brief.min_average_years)
+  }
+
   claim every i, target in brief.targets {
     result.projection.get(i) is some(outlook) and accounts_for(outlook, target)
   }
@@ -96,9 +103,9 @@ pub fn make(take start: Cellar, unmeasured: Unmeasured, brief: Brief) -> Plan {
   for at in 0..brief.rounds() {
     invariant if at == 0 { identical(forecast, old start) and order is none }
     invariant if order is some(first) {
-      first.on == brief.targets[0].on
-        and is_safe(first, old start)
-        and every step in first.steps { draft.is_planned(step, brief.min_age_years) }
+      first.on == brief.targets[0].on and is_safe(first, old start) and every step in first.steps {
+        draft.is_planned(step, brief.min_age_years, brief.min_average_years)
+      }
     }
 
     invariant projection.size == at
@@ -107,6 +114,10 @@ pub fn make(take start: Cellar, unmeasured: Unmeasured, brief: Brief) -> Plan {
     }
 
     invariant every outlook in projection { meets_age(outlook, brief.min_age_years) }
+    invariant every outlook in projection {
+      age.meets_average(outlook.ages, brief.min_average_years)
+    }
+
     invariant every i, outlook in projection {
       if brief.targets.get(i) is some(given) { accounts_for(outlook, given) }
     }
@@ -123,6 +134,7 @@ pub fn make(take start: Cellar, unmeasured: Unmeasured, brief: Brief) -> Plan {
       next_sale: next.on,
       next_litres: next.litres,
       min_age_years: brief.min_age_years,
+      min_average_years: brief.min_average_years,
       evaporation_percent: brief.evaporation_percent,
     }
 
@@ -165,6 +177,7 @@ fn levels_of(forecast: Cellar) -> List<ExpectedLevel> {
 // Returns what was bottled, and how much new stock was added.
 fn play(edit work: Draft, sales: Schedule, at: Size) -> (Mix, Litres) {
   claim age.has_all_turned(result.0, work.terms.min_age_years, work.terms.on)
+  claim age.meets_average(age.ages(result.0, work.terms.on), work.terms.min_average_years)
   claim draft.bottled_by(work.steps) == draft.bottled_by(old work.steps) + result.0.litres.units
   claim result.0.litres <= sales.target(at).litres and result.1 <= sales.target(at).new_stock
   claim identical(work.start, old work.start) and work.terms == old work.terms

@@ -411,3 +411,81 @@ test "tier 1 is refilled lowest first, unless fullest first would sell more next
   best = ways[if sold[1] > sold[0] { 1 } else { 0 }]
   expect made.order.steps == best.map(((at, litres)) => pour_step(9, at + 1, Litres(litres)))
 }
+
+// ## A minimum average
+
+// Each barrel is its tier, its litres and their age in years.
+fn aged(shapes: [(Tier, Volume, Int)]) -> Cellar {
+  var start = Cellar { barrels: Map(), youngest_tier: 1 }
+  for at, (tier, litres, years) in shapes {
+    put(edit start, at + 1, tier, blend([("{2027 - years}-03-01", litres)]))
+  }
+
+  start
+}
+
+fn put(edit start: Cellar, number: Number, tier: Tier, contents: Mix) {
+  start.barrels[number] =
+    Barrel(number, Setup { tier, capacity: 100, floor: 60 }, contents, today())
+  start.youngest_tier = max(start.youngest_tier, tier)
+}
+
+// One sale, today, at an average of ten years.
+fn at_ten(litres: Quantity) -> Brief {
+  Brief {
+    targets: [Target { on: today(), litres }],
+    min_age_years: 0,
+    min_average_years: 10,
+    evaporation_percent: 0,
+    more_years: 0,
+  }
+}
+
+fn sale_at_ten(draws: [(Number, barrel.Amount)], min_age_years: ClaimedYears = 0) -> Action {
+  :bottling(cellar.Bottling {
+    draws: draws.map(((number, litres)) => cellar.Draw { barrel: number, litres }),
+    min_age_years,
+    min_average_years: 10,
+  })
+}
+
+fn steps_for(start: Cellar, brief: Brief) -> List<Action> { make(start, Map(), brief).order.steps }
+
+test "a bottling blends in a barrel that misses only the average, down to the aim" {
+  start = aged([(1, 70, 20), (1, 100, 5)])
+  expect steps_for(start, at_ten(50)) == [sale_at_ten([(1, 10), (2, 19.94)])]
+  expect steps_for(start, at_ten(15)) == [sale_at_ten([(1, 10), (2, 5)])]
+  expect steps_for(start, at_ten(10)) == [sale_at_ten([(1, 10)])]
+  expect steps_for(start, Brief { ..at_ten(50), min_age_years: 6 }) == [sale_at_ten([(1, 10)], 6)]
+}
+
+test "blending goes by average and then number, and passes over a barrel that's at its floor" {
+  start = aged([(1, 100, 5), (1, 61, 8), (1, 62, 8), (1, 60, 9), (1, 61, 20), (1, 100, 4)])
+  expect steps_for(start, at_ten(50)) == [sale_at_ten([(5, 1), (2, 1), (3, 2), (1, 0.79)])]
+}
+
+test "a barrel that's just at the minimum average is bottled, with nothing blended in" {
+  expect steps_for(aged([(1, 70, 10), (1, 100, 9)]), at_ten(50)) == [sale_at_ten([(1, 10)])]
+}
+
+// Its average is just ten years, and most draws from it round to less.
+fn thirds() -> Mix { blend([("2007-03-01", 30), ("2022-03-01", 60)]) }
+
+test "a draw is cut only if rounding would take the whole bottling below the average" {
+  var start = aged([])
+  put(edit start, 1, 1, thirds())
+  expect steps_for(start, at_ten(9)) == [sale_at_ten([(1, 9)])]
+  expect steps_for(start, at_ten(10)) == [sale_at_ten([(1, 9.999)])]
+  expect steps_for(start, at_ten(0.002)).is_empty()
+
+  put(edit start, 2, 1, blend([("2016-03-01", 90)]))
+  expect steps_for(start, at_ten(20)) == [sale_at_ten([(1, 10), (2, 10)])]
+}
+
+test "a millilitre isn't blended in if its rounding is more than the aim allows for" {
+  // Barrel 2 averages 9.4 years, but a millilitre of it has only a trace of the older harvest.
+  var start = aged([])
+  put(edit start, 1, 1, blend([("2016-06-01", 60.001)]))
+  put(edit start, 2, 1, blend([("1527-03-01", 0.08), ("2018-03-01", 99.92)]))
+  expect steps_for(start, at_ten(10)) == [sale_at_ten([(1, 0.001)])]
+}

@@ -5,7 +5,8 @@
 import time { Date }
 import ./age
 import ./barrel { Barrel, Number, Setup, Tier, bottling_tier }
-import ./cellar { Bottling, Cellar, Draw, Fill, Transfer, millilitres_of }
+import ./batch { can_be_bottled, ready_to_bottle }
+import ./cellar { Bottling, Cellar, Draw, Fill, Transfer }
 import ./draft { Draft, Terms, bottled_by }
 import ./evaporation
 import ./mix { Litres, Mix, Volume }
@@ -17,49 +18,20 @@ pub fn tiers(of: Cellar) -> List<Tier> {
   Set.of(in_use).keys().sorted()
 }
 
-fn can_be_bottled(work: Draft, cask: Barrel) -> Bool {
-  cask.setup.tier == bottling_tier
-    and age.is_old_enough(cask.contents, work.terms.min_age_years, work.terms.on)
-}
-
 fn misses_next_sale(work: Draft, cask: Barrel) -> Bool {
   cask.setup.tier == bottling_tier
     and not age.is_old_enough(cask.contents, work.terms.min_age_years, work.terms.next_sale)
 }
 
-fn ready_to_bottle(work: Draft) -> Volume {
-  work.cellar.barrels
-    .map((_, cask) => if can_be_bottled(work, cask) { cask.spare() } else { 0 })
-    .sum()
-}
-
-// Bottles as much of `wanted` as is old enough, from each barrel in proportion to what it can
-// spare.
+// Bottles as much of `wanted` as the minimums allow.
 pub fn bottle(edit work: Draft, wanted: Volume) -> Mix {
   claim result.litres <= wanted
 
-  ready = ready_to_bottle(work)
-  litres = min(wanted, ready)
-  if litres == 0 { return Mix.empty() }
+  draws = batch.choose(work, wanted).shares.map((number, litres) => Draw { barrel: number, litres })
+  if draws.is_empty() { return Mix.empty() }
 
-  var draws = List<Draw>(), left = litres
-  for number, cask in work.cellar.barrels {
-    invariant every each, other in work.cellar.barrels {
-      millilitres_of(draws, each) <= if _rest.has(each) { 0 } else { other.spare().units }
-    }
-
-    invariant left >= 0 and draws.sum(draw => draw.litres.units) + left.units == litres.units
-
-    if not can_be_bottled(work, cask) { continue }
-
-    // Shares are rounded up, so that they reach the total.
-    fair = cask.spare().mul_div(litres.units, ready.units, :up) else panic("it's at most the spare")
-    share = min(fair, left)
-    if share > 0 { draws.push(Draw { barrel: number, litres: share }) }
-    left -= share
-  }
-
-  work.perform(:bottling(Bottling { draws, min_age_years: work.terms.min_age_years }))
+  Terms { min_age_years, min_average_years, .. } = work.terms
+  work.perform(:bottling(Bottling { draws, min_age_years, min_average_years }))
 }
 
 // Returns the numbers of the barrels in a tier, the one that's furthest below its floor first.

@@ -7,6 +7,7 @@ fn draft_of(barrels: [(Tier, Int, Volume)], min_age_years: age.ClaimedYears) -> 
     next_sale: date("2028-03-01"),
     next_litres: 30,
     min_age_years,
+    min_average_years: none,
     evaporation_percent: 0,
   }
 

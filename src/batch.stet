@@ -1,0 +1,98 @@
+// Chooses what a round bottles from each barrel.
+import ./age
+import ./average { Lot }
+import ./barrel { Barrel, bottling_tier }
+import ./draft { Draft }
+import ./mix { Litres, Volume }
+
+// The litres from each barrel, and all of them as they'd be in the bottles.
+pub data Batch { shares: Map<Int, Volume> = Map(), lot: Lot = Lot {} }
+
+fn Batch.add(edit self, number: Int, drawn: Lot) {
+  if drawn.litres == 0 { return }
+
+  @shares[number] = drawn.litres
+  @lot = @lot.plus(drawn)
+}
+
+fn meets_age(work: Draft, cask: Barrel) -> Bool {
+  cask.setup.tier == bottling_tier
+    and age.is_old_enough(cask.contents, work.terms.min_age_years, work.terms.on)
+}
+
+// Whether it meets both minimums today.
+pub fn can_be_bottled(work: Draft, cask: Barrel) -> Bool {
+  meets_age(work, cask) and work.today.weigh(cask.contents).meets_average()
+}
+
+pub fn ready_to_bottle(work: Draft) -> Volume {
+  work.cellar.barrels
+    .map((_, cask) => if can_be_bottled(work, cask) { cask.spare() } else { 0 })
+    .sum()
+}
+
+// Takes as much of `wanted` as meets both minimums, from each barrel in proportion to what it can
+// spare.
+fn spread(work: Draft, wanted: Volume) -> Batch {
+  ready = ready_to_bottle(work)
+  litres = min(wanted, ready)
+  if litres == 0 { return Batch {} }
+
+  var chosen = Batch {}
+  for number, cask in work.cellar.barrels {
+    if not can_be_bottled(work, cask) { continue }
+
+    // Shares are rounded up, so that they reach the total.
+    fair = cask.spare().mul_div(litres.units, ready.units, :up) else panic("it's at most the spare")
+    chosen.add(number, work.today.weigh_draw(cask.contents, min(fair, litres - chosen.lot.litres)))
+  }
+
+  chosen
+}
+
+// How far to look for a draw whose portions round well enough.
+const most_millilitres_cut = 1_000
+
+// Adds a draw, but cuts it or leaves it out if its rounding would take the batch below the average.
+fn Batch.add_or_cut(edit self, work: Draft, number: Int, litres: Volume) {
+  for cut in 0..=min(litres.units, most_millilitres_cut) {
+    drawn = work.today.weigh_draw(work.cellar.barrels[number].contents, litres - Litres.units(cut))
+    if @lot.plus(drawn).meets_average() { return @add(number, drawn) }
+  }
+}
+
+// The barrels that miss only the average, highest average first and then by number.
+fn to_blend(work: Draft) -> List<(Int, Lot)> {
+  var found = work.cellar.barrels.filter_map((number, cask) => {
+    if not meets_age(work, cask) { return none }
+    held = work.today.weigh(cask.contents)
+    if held.meets_average() { none } else { (number, held) }
+  })
+
+  found.sort_by(((number, _)) => number)
+  found.sort_with((left, right) => left.1.is_older_than(right.1))
+  found
+}
+
+pub fn choose(work: Draft, wanted: Volume) -> Batch {
+  claim result.lot.litres <= wanted and result.lot.meets_average()
+
+  var chosen = spread(work, wanted)
+
+  // Rounding can do that to barrels that only just meet it.
+  if not chosen.lot.meets_average() {
+    uncut = replace(edit chosen, Batch {})
+    for number, litres in uncut.shares { chosen.add_or_cut(work, number, litres) }
+  }
+
+  if chosen.lot.litres == wanted { return chosen }
+
+  for (number, young) in to_blend(work) {
+    most = min(wanted - chosen.lot.litres, work.cellar.barrels[number].spare())
+    litres = chosen.lot.can_absorb(young, most)
+    chosen.add_or_cut(work, number, litres)
+    if litres < most { break }
+  }
+
+  chosen
+}
