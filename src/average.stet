@@ -44,6 +44,24 @@ spec fn stays_at_aim(held: Lot, young: Lot, millilitres: Int) -> Bool {
     >= (held.litres.units + millilitres) * 1000 * hundredth_of_a_year * young.litres.units
 }
 
+// How much of `most` a bottling barrel that holds `held` may take from `source`.
+pub fn allowance(held: Lot, source: Lot, most: Volume) -> Volume {
+  require source.litres > 0
+  claim result <= most
+
+  // In exact proportions, the blend meets the minimum if the barrel did, and is otherwise no
+  // younger than the barrel was.
+  spec blended = held.surplus * source.litres.units + source.surplus * result.units
+  claim if held.surplus >= 0 { blended >= 0 }
+  claim if held.surplus < 0 {
+    blended * held.litres.units >= held.surplus * source.litres.units * (held.litres + result).units
+  }
+
+  if source.meets_average() { return most }
+  if held.meets_average() { return held.can_absorb(source, most) }
+  if held.is_older_than(source) { 0 } else { most }
+}
+
 // Weighs vinegar against a minimum average on one day. A plan weighs millions of portions in a
 // round, so the calendar is worked out once: `margins` has, for each day of the year, how far above
 // the minimum a harvest on that day of the year 0 would be.

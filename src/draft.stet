@@ -172,6 +172,11 @@ proof fn ready_by_harvest(contents: Mix, terms: Terms) {
   }
 }
 
+// Whether it's a bottling barrel that would meet the average at the next sale. An empty one does.
+fn holds_average(cask: Barrel, at_next_sale: Gauge) -> Bool {
+  cask.setup.tier == bottling_tier and at_next_sale.weigh(cask.contents).meets_average()
+}
+
 pub fn Draft.perform(edit self, action: Action) -> Mix {
   proved require every number, cask in @cellar.barrels {
     drawn_from(action, number) <= cask.spare().units
@@ -197,7 +202,16 @@ pub fn Draft.perform(edit self, action: Action) -> Mix {
         <= before.setup.capacity
   }
 
+  sound = action.barrels().filter(number => {
+    @cellar.barrels[number].contents.litres > 0
+      and holds_average(@cellar.barrels[number], @at_next_sale)
+  })
+
   moved = @cellar.apply(action, @terms.on) catch _ { panic("the cellar accepts a planned step") }
+  if not sound.all(number => holds_average(@cellar.barrels[number], @at_next_sale)) {
+    panic("a planned step dilutes no bottling barrel below the average")
+  }
+
   proof stays_protected(action, moved, old @cellar, @cellar, @terms)
   @steps.push(action)
   moved

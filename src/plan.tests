@@ -489,3 +489,66 @@ test "a millilitre isn't blended in if its rounding is more than the aim allows 
   put(edit start, 2, 1, blend([("1527-03-01", 0.08), ("2018-03-01", 99.92)]))
   expect steps_for(start, at_ten(10)) == [sale_at_ten([(1, 0.001)])]
 }
+
+test "a refill stops where the barrel will be at the aim on the day of the next sale" {
+  made = make(aged([(1, 100, 12), (2, 100, 2)]), Map(), Brief { ..at_ten(40), more_years: 1 })
+  expect made.order.steps == [sale_at_ten([(1, 40)]), pour_step(2, 1, 25.592)]
+  second = made.projection[1]
+  expect second.bottled == 25.592
+    and second.ages?.average_years == 10.01
+    and second.shortfall == 14.408
+}
+
+test "a top-up stops where the barrel is at the aim today" {
+  expect steps_for(aged([(1, 60, 12), (2, 100, 2)]), at_ten(30))
+    == [pour_step(2, 1, 14.906), sale_at_ten([(1, 14.906)]), pour_step(2, 1, 8.559)]
+}
+
+test "a top-up is left out if blending would bottle as much" {
+  start = aged([(1, 70, 11), (1, 100, 9), (2, 100, 1)])
+  expect steps_for(start, at_ten(19)) == [sale_at_ten([(1, 10), (2, 9)]), pour_step(3, 1, 14.906)]
+  expect steps_for(start, at_ten(11)) == [sale_at_ten([(1, 10), (2, 1)]), pour_step(3, 1, 14.906)]
+}
+
+test "a top-up passes over a barrel that the aim would stop below its floor" {
+  steps = steps_for(aged([(1, 50, 11), (1, 45, 20), (2, 80, 2)]), at_ten(5))
+  expect steps == [pour_step(3, 2, 20), sale_at_ten([(2, 5)])]
+}
+
+test "a barrel that misses the average takes nothing younger, and isn't topped up" {
+  expect steps_for(aged([(1, 60, 5), (2, 70, 7), (2, 100, 2)]), at_ten(10)) == [pour_step(2, 1, 10)]
+  expect steps_for(aged([(1, 60, 5), (2, 70, 5)]), at_ten(10)) == [pour_step(2, 1, 10)]
+  expect steps_for(aged([(1, 60, 9), (2, 100, 30)]), at_ten(10)) == [pour_step(2, 1, 40)]
+}
+
+test "an empty barrel takes only vinegar that will meet the average" {
+  expect steps_for(aged([(1, 0, 0), (2, 100, 9)]), at_ten(10)) == [pour_step(2, 1, 40)]
+  expect steps_for(aged([(1, 0, 0), (2, 100, 8)]), at_ten(10)).is_empty()
+}
+
+test "a pour that the aim shortens is the barrel's last, unless it's shortened to nothing" {
+  // Barrel 3 has the higher average, but comes second for its young portion.
+  for (years, step) in [(12, pour_step(2, 1, 25.592)), (9, pour_step(3, 1, 40))] {
+    var start = aged([(1, 60, years), (2, 100, 2)])
+    put(edit start, 3, 2, blend([("2007-03-01", 99), ("2026-03-01", 1)]))
+    expect steps_for(start, at_ten(0)) == [step]
+  }
+}
+
+test "in a cellar of one tier, new stock stops at the aim, and goes to the lowest barrel first" {
+  brief = Brief { ..at_ten(0), targets: [Target { on: today(), litres: 0, new_stock: 30 }] }
+  expect steps_for(aged([(1, 70, 20), (1, 60, 12), (1, 50, 5), (1, 0, 0)]), brief) == [
+    :fill(cellar.Fill { barrel: 2, harvest: today(), litres: 19.911 }),
+    :fill(cellar.Fill { barrel: 1, harvest: today(), litres: 10.089 }),
+  ]
+}
+
+test "a pour is left out only if its rounding would dilute a barrel below the average" {
+  // Barrel 2 will average just ten years at the next sale, and 10 litres of it a little less.
+  for (litres, years, is_poured) in [(60, 9, false), (60, 10, true), (0, 0, true)] {
+    var start = aged([(1, Litres(litres), years), (2, 0, 0)])
+    contents = blend([("2008-03-01", 30), ("2023-03-01", 60)])
+    start.barrels[2] = Barrel(2, Setup { tier: 2, capacity: 100, floor: 80 }, contents, today())
+    expect steps_for(start, at_ten(0)) == if is_poured { [pour_step(2, 1, 10)] } else { [] }
+  }
+}

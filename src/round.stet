@@ -4,6 +4,7 @@
 // The choices here are greedy. They're safe, by draft.stet's rules, but may not sell the most.
 import time { Date }
 import ./age
+import ./average { Gauge, Lot }
 import ./barrel { Barrel, Number, Setup, Tier, bottling_tier }
 import ./batch { can_be_bottled, ready_to_bottle }
 import ./cellar { Bottling, Cellar, Draw, Fill, Transfer }
@@ -18,9 +19,15 @@ pub fn tiers(of: Cellar) -> List<Tier> {
   Set.of(in_use).keys().sorted()
 }
 
-fn misses_next_sale(work: Draft, cask: Barrel) -> Bool {
+fn is_too_young(work: Draft, cask: Barrel) -> Bool {
   cask.setup.tier == bottling_tier
     and not age.is_old_enough(cask.contents, work.terms.min_age_years, work.terms.next_sale)
+}
+
+// Whether it's a bottling barrel that won't meet both minimums then.
+fn misses_next_sale(work: Draft, cask: Barrel) -> Bool {
+  cask.setup.tier == bottling_tier
+    and (is_too_young(work, cask) or not work.at_next_sale.weigh(cask.contents).meets_average())
 }
 
 // Bottles as much of `wanted` as the minimums allow.
@@ -78,7 +85,7 @@ fn may_take(work: Draft, cask: Barrel, harvest: Date, due: Date) -> Bool {
   if cask.setup.tier == bottling_tier {
     // What's old enough for the next sale and what isn't are kept apart.
     is_ready = age.has_aged(harvest, years, work.terms.next_sale)
-    return if misses_next_sale(work, cask) { is_no_younger and not is_ready } else { is_ready }
+    return if is_too_young(work, cask) { is_no_younger and not is_ready } else { is_ready }
   }
 
   // A barrel with nothing to spare has nothing to spoil, so it's where young vinegar can wait.
@@ -99,18 +106,69 @@ fn pour(edit work: Draft, from: Number, to: Number, most: Litres, due: Date) {
   }
 }
 
-// How much the sources can spare that a bottling barrel may take.
-fn on_offer(work: Draft, sources: [Int], to: Int) -> Litres {
+// The barrels that one top-up or refill draws on, in order, and the gauge for the sale that it
+// serves. Every bottling barrel may try every source, so each draw is weighed just once, and kept
+// by its barrel's number and level and its own litres. A source is only drawn from, so its level
+// tells its contents apart.
+type Supply { sources: List<Int>, gauge: Gauge, weighed: Map<(Int, Litres, Litres), Lot> = Map() }
+
+fn Supply.weigh(edit self, source: Barrel, litres: Volume) -> Lot {
+  key = (source.number, source.contents.litres, litres)
+  @weighed.get_or_insert_by(key, () => @gauge.weigh_draw(source.contents, litres))
+}
+
+// The pours that a bottling barrel may take, up to `most` in all.
+fn Supply.pours_into(edit self, work: Draft, to: Number, most: Volume) -> List<Transfer> {
   target = work.cellar.barrels[to]
-  sources.sum(from => {
+  var pours = List<Transfer>()
+  var held = @gauge.weigh(target.contents)
+  var left = min(most, target.room())
+  for at in 0..@sources.size {
+    if left == 0 { break }
+
+    from = @sources[at]
     source = work.cellar.barrels[from]
-    harvest = source.contents.youngest() else return Litres(0)
-    if may_take(work, target, harvest, work.terms.on) { source.spare() } else { 0 }
-  })
+    offered = min(left, source.spare())
+    if offered == 0 { continue }
+
+    harvest = source.contents.youngest() else panic("it has something to spare")
+    if not may_take(work, target, harvest, work.terms.next_sale) { continue }
+
+    litres = average.allowance(held, @weigh(source, source.contents.litres), offered)
+    if litres == 0 { continue }
+
+    // The rounding of a draw could still dilute a barrel that only just meets the average.
+    blended = held.plus(@weigh(source, litres))
+    if held.litres > 0 and held.meets_average() and not blended.meets_average() { continue }
+
+    pours.push(Transfer { from, to, litres })
+    if litres < offered { break }
+
+    held = blended
+    left -= litres
+  }
+
+  pours
+}
+
+// Tops the bottling barrels up, unless as much of `wanted` could be bottled without that.
+pub fn top_up(edit work: Draft, wanted: Volume) {
+  claim bottled_by(work.steps) == bottled_by(old work.steps)
+  claim identical(work.start, old work.start) and work.terms == old work.terms
+
+  // With no average to hold, all that's lifted above a floor is bottled.
+  if work.terms.min_average_years is none { return lift(edit work, wanted) }
+  if ready_to_bottle(work) >= wanted { return }
+
+  var topped = copy work
+  lift(edit topped, wanted)
+  if batch.choose(topped, wanted).lot.litres > batch.choose(work, wanted).lot.litres {
+    work = topped
+  }
 }
 
 // If the bottling barrels can't spare `wanted`, makes it up from whatever else is old enough today.
-pub fn top_up(edit work: Draft, wanted: Volume) {
+fn lift(edit work: Draft, wanted: Volume) {
   claim bottled_by(work.steps) == bottled_by(old work.steps)
 
   var short = wanted - ready_to_bottle(work)
@@ -122,19 +180,19 @@ pub fn top_up(edit work: Draft, wanted: Volume) {
     .flat_map(tier => oldest_first(work, tier))
     .filter(number => age.is_old_enough(work.cellar.barrels[number].contents, years, on))
 
+  var supply = Supply { sources, gauge: work.today }
+
   // Fullest first, since what it takes to reach a floor can't be bottled.
   for to in reverse lowest_first(work, bottling_tier) {
     Setup { floor, capacity, .. } = work.cellar.barrels[to].setup
     if floor == capacity or not can_be_bottled(work, work.cellar.barrels[to]) { continue }
 
     held = work.cellar.barrels[to].contents.litres
-    if held + on_offer(work, sources, to) <= floor { continue }
-
     goal = max(held, floor) + short
-    for from in sources {
-      pour(edit work, from, to, goal - work.cellar.barrels[to].contents.litres, on)
-    }
+    pours = supply.pours_into(work, to, goal - held)
+    if held + pours.sum(each => each.litres) <= floor { continue }
 
+    for each in pours { pour(edit work, each.from, to, each.litres, on) }
     short = goal - max(work.cellar.barrels[to].contents.litres, floor)
     if short == 0 { return }
   }
@@ -151,15 +209,15 @@ fn next_sale_covered(work: Draft) -> Volume {
   min(spares.sum(), next_litres)
 }
 
-// Fills each barrel of `queue` in turn. A bottling barrel that's too young for the next sale is
-// served last.
+// Fills each bottling barrel of `queue` in turn. Those that miss the next sale are served last.
 fn serve(edit work: Draft, queue: [Int], younger: Tier, due: Date) {
   claim bottled_by(work.steps) == bottled_by(old work.steps)
 
-  sources = oldest_first(work, younger)
-  for to in queue.sorted_by(number => misses_next_sale(work, work.cellar.barrels[number])) {
-    for from in sources {
-      pour(edit work, from, to, work.cellar.barrels[to].room(), due)
+  var supply = Supply { sources: oldest_first(work, younger), gauge: work.at_next_sale }
+  ranked = queue.map(number => (misses_next_sale(work, work.cellar.barrels[number]), number))
+  for (_, to) in ranked.sorted_by(((is_last, _)) => is_last) {
+    for each in supply.pours_into(work, to, work.cellar.barrels[to].room()) {
+      pour(edit work, each.from, to, each.litres, due)
     }
   }
 }
@@ -170,7 +228,14 @@ pub fn refill(edit work: Draft, tier: Tier, younger: Tier, due: Date) {
   claim identical(work.start, old work.start) and work.terms == old work.terms
 
   if tier != bottling_tier {
-    return serve(edit work, lowest_first(work, tier), younger, due)
+    sources = oldest_first(work, younger)
+    for to in lowest_first(work, tier) {
+      for from in sources {
+        pour(edit work, from, to, work.cellar.barrels[to].room(), due)
+      }
+    }
+
+    return
   }
 
   // What it takes to reach a floor can't be bottled, so serving the fullest first may sell more.
@@ -192,7 +257,12 @@ pub fn add_stock(edit work: Draft, stock: Volume, due: Date) -> Litres {
   var left = stock
   for number in lowest_first(work, work.cellar.youngest_tier) {
     cask = work.cellar.barrels[number]
-    litres = min(left, cask.room())
+    var litres = min(left, cask.room())
+    if litres > 0 and cask.setup.tier == bottling_tier {
+      fresh = work.at_next_sale.weigh(Mix.of_harvest(harvest, litres))
+      litres = average.allowance(work.at_next_sale.weigh(cask.contents), fresh, litres)
+    }
+
     if litres == 0 or not may_take(work, cask, harvest, due) { continue }
 
     _ = work.perform(:fill(Fill { barrel: number, harvest, litres }))
