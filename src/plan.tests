@@ -552,3 +552,254 @@ test "a pour is left out only if its rounding would dilute a barrel below the av
     expect steps_for(start, at_ten(0)) == if is_poured { [pour_step(2, 1, 10)] } else { [] }
   }
 }
+
+// ## Any cellar, with an average
+
+// Coarse volumes and ages make ties, and barrels that are just at the minimum. Each portion is its
+// age in years and its volume, and each volume is a number of the test's units.
+type Parts = List<(Small, Small)> where it.size <= 2
+data Coarse { floor: Small, headroom: Small, portions: Parts }
+type CoarseTier = List<Coarse> where it.size <= 4
+
+fn coarse_cellar(tiers: [CoarseTier], unit: Volume) -> Cellar {
+  var start = Cellar { barrels: Map(), youngest_tier: 1 }
+  for at, shapes in tiers {
+    for shape in shapes {
+      var contents = Mix.empty()
+      for (years, size) in shape.portions {
+        contents.add(blend([("{2027 - 2 * years}-03-01", unit * (size + 1))]))
+      }
+
+      (number, floor) = (start.barrels.size + 1, unit * shape.floor)
+      setup = Setup {
+        tier: at + 1,
+        capacity: max(contents.litres, floor) + unit * shape.headroom,
+        floor,
+      }
+
+      start.barrels[number] = Barrel(number, setup, contents, today())
+      if setup.capacity > 0 { start.youngest_tier = at + 1 }
+    }
+  }
+
+  start
+}
+
+fn averages_ten(contents: Mix, on: Date) -> Bool {
+  age.ages(contents, on) is some(found) and found.average_years >= 10
+}
+
+test "no plan bottles below its average or dilutes a barrel, even one of millilitres" (
+  tiers: [CoarseTier; 3],
+  sold: Fives,
+  stock: Small,
+  gap: u8,
+  rate: Small,
+) {
+  unit = Litres.units(each(1, 7, 1_000))
+  first = Target { on: today(), litres: unit * sold, new_stock: unit * stock }
+  second = Target { ..first, on: Date.from_day_number(today().day_number() + 1 + Int(gap)) }
+  var real = coarse_cellar(tiers, unit)
+  made = make(real, Map(), Brief {
+    ..at_ten(0),
+    targets: [first, second],
+    evaporation_percent: Evaporation(rate),
+    more_years: 4,
+  })
+
+  for row in made.projection {
+    expect row.bottled == 0 or (row.ages is some(found) and found.average_years >= 10)
+  }
+
+  for step in made.order.steps {
+    before = copy real
+    moved = real.apply(step, today())
+    if step is :bottling(_) { expect averages_ten(moved, today()) }
+
+    for number, cask in real.barrels {
+      if cask.setup.tier == 1 and averages_ten(before.barrels[number].contents, second.on) {
+        expect cask.contents.litres == 0 or averages_ten(cask.contents, second.on)
+      }
+    }
+  }
+}
+
+// A plain model of today's round, in a cellar of two tiers, for an average of ten years and the
+// same sale a year later. It tries each choice on a copy, and counts up to each limit.
+data Model { real: Cellar, years: ClaimedYears, wanted: Volume, steps: List<Action> = [] }
+
+fn next_year() -> Date { date("2028-03-01") }
+
+// The microlitres times the fine age of all of it.
+fn total_age(contents: Mix, on: Date) -> i128 {
+  contents.portions.sum(portion => i128(portion.litres.units) * age.fine_age(portion.harvest, on))
+}
+
+fn is_younger(left: Mix, right: Mix, on: Date) -> Bool {
+  total_age(left, on) * right.litres.units < total_age(right, on) * left.litres.units
+}
+
+fn down_to_aim(held: Mix, young: Mix, most: Litres, on: Date) -> Litres {
+  (held_age, young_age) = (total_age(held, on), total_age(young, on))
+  for added in 1..=most.units {
+    blended =
+      (held_age + young_age * added / young.litres.units) / (1000 * (held.litres.units + added))
+    if blended * 100 < 1001 * age.one_year { return Litres.units(added - 1) }
+  }
+
+  most
+}
+
+fn Model.perform(edit self, step: Action) -> Mix {
+  @steps.push(step)
+  @real.apply(step, today())
+}
+
+fn Model.tier(self, tier: Tier) -> List<Barrel> {
+  @real.barrels.values().filter(cask => cask.setup.tier == tier)
+}
+
+fn Model.meets_both(self, cask: Barrel, on: Date) -> Bool {
+  cask.contents.litres == 0
+    or (age.is_old_enough(cask.contents, @years, on) and averages_ten(cask.contents, on))
+}
+
+fn Model.ready(self, on: Date) -> Litres {
+  @tier(1).filter(cask => @meets_both(cask, on)).sum(cask => cask.spare())
+}
+
+fn Model.sources(self) -> List<Barrel> {
+  @tier(2).filter(cask => cask.spare() > 0).sorted_by(cask => {
+    days =
+      cask.contents.portions.sum(portion => portion.litres.units * portion.harvest.day_number())
+    (cask.contents.youngest() else today(), days / (1000 * cask.contents.litres.units))
+  })
+}
+
+fn Model.fill_to(edit self, to: Number, level: Litres, sources: [Barrel], on: Date) {
+  for listed in sources {
+    (source, target) = (@real.barrels[listed.number], @real.barrels[to])
+    (given, held) = (source.contents, target.contents)
+    most = min(source.spare(), min(level, target.setup.capacity) - held.litres)
+    is_ready = age.is_old_enough(held, @years, next_year())
+    if most <= 0 or age.is_old_enough(given, @years, next_year()) != is_ready { continue }
+    if not is_ready and (given.youngest() else on) > (held.youngest() else on) { continue }
+
+    misses = held.litres > 0 and not averages_ten(held, on)
+    if misses and is_younger(given, held, on) { continue }
+
+    litres = if misses or averages_ten(given, on) {
+      most
+    } else {
+      down_to_aim(held, given, most, on)
+    }
+
+    if litres == 0 { continue }
+
+    var trial = copy self
+    _ = trial.perform(pour_step(source.number, to, litres))
+    if averages_ten(held, on) and not averages_ten(trial.real.barrels[to].contents, on) { continue }
+
+    self = trial
+    if litres < most { return }
+  }
+}
+
+fn Model.top_up(edit self) {
+  sources = @sources().filter(cask => age.is_old_enough(cask.contents, @years, today()))
+  var short = @wanted - @ready(today())
+  for cask in reverse @tier(1).sorted_by(cask => cask.contents.litres - cask.setup.floor) {
+    if short <= 0 or not @meets_both(cask, today()) { continue }
+
+    var trial = copy self
+    trial.fill_to(
+      cask.number,
+      max(cask.contents.litres, cask.setup.floor) + short,
+      sources,
+      today(),
+    )
+    spare = trial.real.barrels[cask.number].spare()
+    if spare > 0 { self = trial }
+    short -= spare - cask.spare()
+  }
+}
+
+type Shares = List<(Number, Litres)>
+
+fn Model.bottles(self, shares: Shares) -> Mix {
+  var bottled = Mix.empty()
+  for (number, litres) in shares {
+    var rest = copy @real.barrels[number].contents
+    if litres > 0 { bottled.add(rest.draw(litres)) }
+  }
+
+  bottled
+}
+
+// Adds as much of a draw as rounding allows.
+fn Model.with_share(self, shares: Shares, number: Number, litres: Litres) -> Shares {
+  for cut in 0..min(litres.units, 1_001) {
+    more = shares + [(number, litres - Litres.units(cut))]
+    if averages_ten(@bottles(more), today()) { return more }
+  }
+
+  shares
+}
+
+fn Model.bottle(edit self) -> Litres {
+  casks =
+    @tier(1).filter(cask => cask.spare() > 0 and age.is_old_enough(cask.contents, @years, today()))
+  var shares = Shares()
+  for cask in casks.filter(each => averages_ten(each.contents, today())) {
+    fair = Litres.units((cask.spare().units * @wanted.units).ceil_div(@ready(today()).units))
+    shares.push((cask.number, min(min(fair, cask.spare()), @wanted - @bottles(shares).litres)))
+  }
+
+  if not averages_ten(@bottles(shares), today()) {
+    for (number, litres) in replace(edit shares, []) {
+      shares = @with_share(shares, number, litres)
+    }
+  }
+
+  var young = casks.filter(cask => not averages_ten(cask.contents, today()))
+  young.sort_with((left, right) => is_younger(right.contents, left.contents, today()))
+  for cask in young {
+    most = min(cask.spare(), @wanted - @bottles(shares).litres)
+    litres = down_to_aim(@bottles(shares), cask.contents, most, today())
+    shares = @with_share(shares, cask.number, litres)
+    if litres < most { break }
+  }
+
+  draws: List<(Number, barrel.Amount)> =
+    shares.filter_map(((number, litres)) => (number, try barrel.Amount.of(litres)))
+  if draws.is_empty() { 0 } else { @perform(sale_at_ten(draws, @years)).litres }
+}
+
+fn Model.refilled(self, sign: Int) -> Model {
+  var trial = copy self
+  queue = @tier(1).sorted_by(cask => {
+    (not @meets_both(cask, next_year()), (cask.contents.litres - cask.setup.floor) * sign)
+  })
+
+  for cask in queue {
+    trial.fill_to(cask.number, cask.setup.capacity, @sources(), next_year())
+  }
+
+  trial
+}
+
+fn Model.order(self) -> List<Action> {
+  var plain = copy self, topped = copy self
+  topped.top_up()
+  (without, with_top_up) = (plain.bottle(), topped.bottle())
+  sold = if without >= with_top_up { plain } else { topped }
+  ways = [sold.refilled(1), sold.refilled(-1)]
+  covered = ways.map(way => min(way.ready(next_year()), @wanted))
+  ways[if covered[1] > covered[0] { 1 } else { 0 }].steps
+}
+
+test "an order for an average is what the plain model gives" (tiers: [CoarseTier; 2], sold: Fives) {
+  (start, wanted, years) = (coarse_cellar(tiers, 0.3), Litres.units(600 * sold), each(0, 5))
+  steps = steps_for(start, Brief { ..at_ten(wanted), min_age_years: years })
+  expect steps == Model { real: start, years, wanted }.order()
+}
