@@ -905,6 +905,52 @@ test "an order's bottling claims the plan's average, if it has one, and is accep
   })
 }
 
+// ## The steady sale
+
+const for_a_year: Str = `"min_average_years":10,"more_years":1`
+
+test "a steady plan is the ordinary plan for the cut targets, saved once with the brief as sent" {
+  with_server(() => {
+    add_aged([(1, 100, 12), (2, 100, 2)])
+    made = plan_today(40, for_a_year + `,"steady":true`)
+    expect made.int_at("steady_percent") == 85
+    expect made.json_at("brief.targets.0.litres") == "40.000"
+      and made.json_at("brief.steady") == "true"
+    expect made.int_at("order.steps.size") == 2
+    expect made.json_at("order.steps.0.draws") == `[{"barrel":1,"litres":34.000}]`
+    expect made.json_at("order.steps.1") == `{"kind":"transfer","from":2,"to":1,"litres":28.151}`
+    for row in ["projection.0", "projection.1"] {
+      expect made.json_at("{row}.bottled") == "34.000"
+        and made.json_at("{row}.shortfall") == "0.000"
+    }
+
+    expect master().get("/plans/{made.int_at("id")}").body == made.body
+    expect master().get("/plans").int_at("items.size") == 1
+
+    ordinary = plan_today(34, for_a_year)
+    expect not ordinary.contains("steady")
+    for part in ["order", "projection"] { expect made.json_at(part) == ordinary.json_at(part) }
+  })
+}
+
+test "the steady percentage runs from 0 to 100, with or without an average, and only on request" {
+  with_server(() => {
+    add_aged([(1, 100, 12), (2, 100, 2)])
+    steadily = for_a_year + `,"steady":true`
+    expect plan_today(20, steadily).int_at("steady_percent") == 100
+    expect plan_today(40, steadily.replace("10", "13")).int_at("steady_percent") == 0
+    expect plan_today(100, `"more_years":1,"steady":true`).int_at("steady_percent") == 40
+    expect plan_today(100, `"more_years":7,"steady":true`).int_at("steady_percent") == 10
+
+    declined = plan_today(40, steadily.replace("true", "false"))
+    expect declined.json_at("projection.1.shortfall") == "14.408"
+      and not declined.contains("steady_percent")
+    for bad in ["1", `"true"`] {
+      expect plan_today(40, steadily.replace("true", bad)).status() == 400
+    }
+  })
+}
+
 // ## Evaporation in a plan
 
 fn days_ago(days: Int) -> Date { Date.from_day_number(date("2027-03-01").day_number() - days) }

@@ -11,6 +11,7 @@ import ./round
 import ./schedule { Schedule, Target, Targets }
 
 pub type MoreYears = Int where 0 <= it <= 100
+pub type Percentage = Int where 0 <= it <= 100
 
 // What the cellar master asks for.
 pub data Brief is Json {
@@ -19,6 +20,7 @@ pub data Brief is Json {
   min_average_years: ClaimedAverage? = none,
   evaporation_percent: Evaporation,
   more_years: MoreYears = 10,
+  steady: Bool? = none,
 }
 
 pub data ExpectedLevel { barrel: Number, litres: Volume }
@@ -41,7 +43,7 @@ pub data Outlook {
   tiers: List<TierOutlook>,
 }
 
-pub data Plan { order: Order, projection: List<Outlook> }
+pub data Plan { steady_percent: Percentage? = none, order: Order, projection: List<Outlook> }
 pub Plan is Json { is_saved = true }
 
 pub fn Brief.rounds(self) -> Size { Schedule(@targets).size(@more_years) }

@@ -1,6 +1,7 @@
 import ./barrel { Barrel, Setup }
 import ./helpers { blend, date }
 import ./schedule { Quantity, Target }
+import ./steady
 
 fn today() -> Date { date("2027-03-01") }
 
@@ -802,4 +803,40 @@ test "an order for an average is what the plain model gives" (tiers: [CoarseTier
   (start, wanted, years) = (coarse_cellar(tiers, 0.3), Litres.units(600 * sold), each(0, 5))
   steps = steps_for(start, Brief { ..at_ten(wanted), min_age_years: years })
   expect steps == Model { real: start, years, wanted }.order()
+}
+
+// ## The steady sale
+
+fn plan_at(percent: Int, start: Cellar, brief: Brief) -> Plan {
+  targets = brief.targets.map(target => Target {
+    ..target,
+    litres: target.litres.mul_div(percent, 100, :down) else panic("it's at most the target"),
+  })
+
+  make(start, Map(), Brief { ..brief, targets })
+}
+
+fn is_short(made: Plan) -> Bool { made.projection.any(row => row.shortfall > 0) }
+
+test "any steady plan is an ordinary one with no shortfall, where one more percent has one" (
+  barrels: AnyBarrels,
+  targets: AnyTargets,
+  average: Small?,
+  rate: Small,
+) {
+  start = any_cellar(barrels)
+  brief = Brief {
+    targets: any_targets(targets),
+    min_age_years: 0,
+    min_average_years: average.map(years => age.Years(years)),
+    evaporation_percent: Evaporation(rate),
+    more_years: 2,
+  }
+
+  made = steady.make(start, Map(), brief)
+  percent = made.steady_percent else panic("it's a steady plan")
+  expect not is_short(made)
+    and Plan { ..made, steady_percent: none } == plan_at(percent, start, brief)
+  expect (percent < 100) == is_short(make(start, Map(), brief))
+  expect percent == 100 or is_short(plan_at(percent + 1, start, brief))
 }

@@ -15,6 +15,7 @@ import ./barrel_rows { BarrelRow }
 import ./evaporation { BookLevel, Unmeasured }
 import ./plan { Brief, Plan }
 import ./refusals
+import ./steady
 
 pub fn add_routes(edit router: http.Router<Bearer>) {
   // At the quotas, a plan loads 20 MB of portions and takes several seconds.
@@ -56,7 +57,13 @@ fn make_plan(master: Master, take _: http.CallKey, request: http.Request, brief:
     fail error.bad_request("A target is more than a century away.", "too_far_ahead")
   }
 
-  Made { on: today, brief, plan: request.compute(() => plan.make(start, unmeasured, brief)) }
+  planned = request.compute(() => if brief.steady == true {
+    steady.make(start, unmeasured, brief)
+  } else {
+    plan.make(start, unmeasured, brief)
+  })
+
+  Made { on: today, brief, plan: planned }
 }
 
 // A row for each entry would take several times the memory, and nothing limits the book.
