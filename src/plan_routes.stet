@@ -18,9 +18,10 @@ import ./refusals
 import ./steady
 
 pub fn add_routes(edit router: http.Router<Bearer>) {
-  // At the quotas, a plan loads 20 MB of portions and takes several seconds.
+  // At the quotas, a plan loads 20 MB of portions and takes several seconds, and a steady one
+  // takes up to eight times as long.
   router.with(
-    http.Options { cpu: 2s, time_limit: 120s },
+    http.Options { cpu: 2s, time_limit: 10m },
     slow => slow.change_after("POST /plans", make_plan, save_plan),
   )
 

@@ -6,6 +6,11 @@ from decimal import Decimal
 
 TOKEN = "the master's token for this script"
 BARRELS, HARVESTS, ROUNDS = 500, 1000, 240
+TODAY = datetime.datetime.now(datetime.timezone.utc).date()
+
+
+def day(offset):
+    return str(TODAY + datetime.timedelta(days=offset))
 
 
 def call(method, path, body=None, status=200):
@@ -16,7 +21,7 @@ def call(method, path, body=None, status=200):
         method=method,
     )
     try:
-        reply = urllib.request.urlopen(request, timeout=150)
+        reply = urllib.request.urlopen(request, timeout=630)
     except urllib.error.HTTPError as refusal:
         reply = refusal
     text = reply.read()
@@ -41,8 +46,6 @@ def wait_for_server():
 
 
 def check():
-    today = datetime.datetime.now(datetime.timezone.utc).date()
-    day = lambda offset: str(today + datetime.timedelta(days=offset))
     portions = [{"harvest": day(-4000 - 30 * n), "litres": 999.999} for n in range(HARVESTS)]
     barrel = lambda number: {"number": number, "tier": 1, "capacity": 1_000_000, "floor": 1000, "portions": portions}
 
@@ -53,7 +56,8 @@ def check():
     assert timed("POST", "/entries", fill, 409)["code"] == "too_many_harvests"
 
     draws = [{"barrel": number, "litres": 777.777} for number in range(1, BARRELS + 1)]
-    bottling = timed("POST", "/entries", {"kind": "bottling", "draws": draws, "min_age_years": 10}, 201)
+    claims = {"min_age_years": 10, "min_average_years": 50}
+    bottling = timed("POST", "/entries", {"kind": "bottling", "draws": draws, **claims}, 201)
     moved = bottling["moved"]
     assert sum(portion["litres"] for portion in moved["portions"]) == moved["litres"] == Decimal("388888.5")
     timed("POST", f"/entries/{bottling['id']}/undo")
@@ -86,11 +90,20 @@ def check():
     assert timed("GET", f"/plans/{plan['id']}") == plan
     timed("GET", "/plans")
 
+    plan = timed("POST", "/plans", {**brief, "min_age_years": 0, "min_average_years": 50}, 201)
+    assert len(plan["projection"]) == ROUNDS
+    assert all(year["shortfall"] == 0 and year["ages"]["average_years"] >= 50 for year in plan["projection"])
 
-server = subprocess.Popen([os.environ["PROGRAM"]], env={**os.environ, "ADMIN_TOKEN": TOKEN})
-try:
-    wait_for_server()
-    check()
-finally:
-    server.terminate()
-    server.wait()
+
+def with_server(run):
+    server = subprocess.Popen([os.environ["PROGRAM"]], env={**os.environ, "ADMIN_TOKEN": TOKEN})
+    try:
+        wait_for_server()
+        run()
+    finally:
+        server.terminate()
+        server.wait()
+
+
+if __name__ == "__main__":
+    with_server(check)
