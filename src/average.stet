@@ -98,6 +98,8 @@ pub fn Gauge.weigh(self, contents: Mix) -> Lot {
 // Weighs just what a draw would take. Its portions are rounded, which can make it a little younger
 // than the barrel, and leave the barrel a little older.
 pub fn Gauge.weigh_draw(self, contents: Mix, litres: Volume) -> Lot {
+  claim result.litres == litres
+
   if @margins is none or litres == 0 { return Lot { litres } }
   if litres == contents.litres { return @weigh(contents) }
 

@@ -8,6 +8,14 @@ import ./mix { Litres, Volume }
 // The litres from each barrel, and all of them as they'd be in the bottles.
 pub data Batch { shares: Map<Int, Volume> = Map(), lot: Lot = Lot {} }
 
+// Whether each share is one that its barrel can spare, and they come to no more than the lot.
+pub spec fn is_spared(chosen: Batch, barrels: Map<Int, Barrel>) -> Bool {
+  chosen.shares.values().sum(litres => litres.units) <= chosen.lot.litres.units
+    and every number, litres in chosen.shares {
+      barrels.get(number) is some(cask) and litres <= cask.spare()
+    }
+}
+
 fn Batch.add(edit self, number: Int, drawn: Lot) {
   if drawn.litres == 0 { return }
 
@@ -34,12 +42,16 @@ pub fn ready_to_bottle(work: Draft) -> Volume {
 // Takes as much of `wanted` as meets both minimums, from each barrel in proportion to what it can
 // spare.
 fn spread(work: Draft, wanted: Volume) -> Batch {
+  claim result.lot.litres <= wanted and is_spared(result, work.cellar.barrels)
+
   ready = ready_to_bottle(work)
   litres = min(wanted, ready)
   if litres == 0 { return Batch {} }
 
   var chosen = Batch {}
   for number, cask in work.cellar.barrels {
+    invariant chosen.lot.litres <= litres and is_spared(chosen, work.cellar.barrels)
+
     if not can_be_bottled(work, cask) { continue }
 
     // Shares are rounded up, so that they reach the total.
@@ -55,6 +67,14 @@ const most_millilitres_cut = 1_000
 
 // Adds a draw, but cuts it or leaves it out if its rounding would take the batch below the average.
 fn Batch.add_or_cut(edit self, work: Draft, number: Int, litres: Volume) {
+  claim @lot.litres <= old @lot.litres + litres
+  claim if (old @lot).meets_average() { @lot.meets_average() }
+  claim if is_spared(old self, work.cellar.barrels)
+      and work.cellar.barrels.get(number) is some(cask)
+      and litres <= cask.spare() {
+    is_spared(self, work.cellar.barrels)
+  }
+
   for cut in 0..=min(litres.units, most_millilitres_cut) {
     drawn = work.today.weigh_draw(work.cellar.barrels[number].contents, litres - Litres.units(cut))
     if @lot.plus(drawn).meets_average() { return @add(number, drawn) }
@@ -75,19 +95,29 @@ fn to_blend(work: Draft) -> List<(Int, Lot)> {
 }
 
 pub fn choose(work: Draft, wanted: Volume) -> Batch {
-  claim result.lot.litres <= wanted and result.lot.meets_average()
+  claim result.lot.litres <= wanted and is_spared(result, work.cellar.barrels)
+  claim result.lot.meets_average()
 
   var chosen = spread(work, wanted)
 
   // Rounding can do that to barrels that only just meet it.
   if not chosen.lot.meets_average() {
     uncut = replace(edit chosen, Batch {})
-    for number, litres in uncut.shares { chosen.add_or_cut(work, number, litres) }
+    for number, litres in uncut.shares {
+      invariant is_spared(chosen, work.cellar.barrels) and chosen.lot.meets_average()
+      invariant chosen.lot.litres.units + _rest.entry_list().sum(each => each.value.units)
+        <= wanted.units
+
+      chosen.add_or_cut(work, number, litres)
+    }
   }
 
   if chosen.lot.litres == wanted { return chosen }
 
   for (number, young) in to_blend(work) {
+    invariant is_spared(chosen, work.cellar.barrels) and chosen.lot.meets_average()
+    invariant chosen.lot.litres <= wanted
+
     most = min(wanted - chosen.lot.litres, work.cellar.barrels[number].spare())
     litres = chosen.lot.can_absorb(young, most)
     chosen.add_or_cut(work, number, litres)

@@ -27,6 +27,10 @@ pub Action is Json {
 
 // The barrels that it names, each once.
 pub fn Action.barrels(self) -> List<Int> {
+  claim every number: Int {
+    if names(self, number) { result.has(number) }
+  }
+
   var named = Set<Int>()
   match self {
     :fill(fill) => named.add(fill.barrel)

@@ -202,7 +202,15 @@ pub fn Draft.perform(edit self, action: Action) -> Mix {
         <= before.setup.capacity
   }
 
-  sound = action.barrels().filter(number => {
+  // No step dilutes a barrel below the average. This holds because it's tested below.
+  claim every number, before in old @cellar.barrels {
+    if before.contents.litres > 0 and holds_average(before, @at_next_sale) {
+      @cellar.barrels.get(number) is some(after) and holds_average(after, @at_next_sale)
+    }
+  }
+
+  named = action.barrels()
+  sound = named.filter(number => {
     @cellar.barrels[number].contents.litres > 0
       and holds_average(@cellar.barrels[number], @at_next_sale)
   })
@@ -211,6 +219,20 @@ pub fn Draft.perform(edit self, action: Action) -> Mix {
   if not sound.all(number => holds_average(@cellar.barrels[number], @at_next_sale)) {
     panic("a planned step dilutes no bottling barrel below the average")
   }
+
+  prove every number, before in old @cellar.barrels {
+    @cellar.barrels.get(number) is some(after)
+      and after.setup == before.setup
+      and (named.has(number) or after.contents == before.contents)
+  }
+
+  prove every number, before in old @cellar.barrels {
+    if named.has(number) and before.contents.litres > 0 and holds_average(before, @at_next_sale) {
+      sound.has(number)
+    }
+  }
+
+  prove every number in sound { holds_average(@cellar.barrels[number], @at_next_sale) }
 
   proof stays_protected(action, moved, old @cellar, @cellar, @terms)
   @steps.push(action)

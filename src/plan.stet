@@ -97,6 +97,11 @@ pub fn make(take start: Cellar, unmeasured: Unmeasured, brief: Brief) -> Plan {
     result.projection.get(i) is some(outlook) and accounts_for(outlook, target)
   }
 
+  // If nothing is wanted, no round falls short, even a repeated one.
+  claim if every target in brief.targets { target.litres == 0 } {
+    every outlook in result.projection { outlook.shortfall == 0 }
+  }
+
   // The order bottles as much as the projection says.
   claim result.projection[0].bottled.units == draft.bottled_by(result.order.steps)
 
@@ -122,6 +127,10 @@ pub fn make(take start: Cellar, unmeasured: Unmeasured, brief: Brief) -> Plan {
 
     invariant every i, outlook in projection {
       if brief.targets.get(i) is some(given) { accounts_for(outlook, given) }
+    }
+
+    invariant if every given in brief.targets { given.litres == 0 } {
+      every outlook in projection { outlook.shortfall == 0 }
     }
 
     target = sales.target(at)

@@ -34,7 +34,10 @@ fn misses_next_sale(work: Draft, cask: Barrel) -> Bool {
 pub fn bottle(edit work: Draft, wanted: Volume) -> Mix {
   claim result.litres <= wanted
 
-  draws = batch.choose(work, wanted).shares.map((number, litres) => Draw { barrel: number, litres })
+  shares = batch.choose(work, wanted).shares
+  draws = shares.map((number, litres) => Draw { barrel: number, litres })
+  prove draws.sum(draw => draw.litres.units) == shares.values().sum(litres => litres.units)
+  prove draws.sum(draw => draw.litres.units) <= wanted.units
   if draws.is_empty() { return Mix.empty() }
 
   Terms { min_age_years, min_average_years, .. } = work.terms

@@ -43,6 +43,13 @@ pub fn make(start: Cellar, unmeasured: Unmeasured, brief: Brief) -> Plan {
 
   var low: Percentage = 0, high: Percentage = 100, at_low: Plan? = none
   while high - low > 1 {
+    invariant low < high and falls_short(plan.make(start, unmeasured, cut(brief, high)))
+    invariant if at_low is some(kept) {
+      kept == plan.make(start, unmeasured, cut(brief, low)) and not falls_short(kept)
+    } else {
+      low == 0
+    }
+
     middle = (low + high) / 2
     tried = plan.make(start, unmeasured, cut(brief, middle))
     if falls_short(tried) {
