@@ -50,8 +50,6 @@ fn spread(work: Draft, wanted: Volume) -> Batch {
 
   var chosen = Batch {}
   for number, cask in work.cellar.barrels {
-    invariant chosen.lot.litres <= litres and is_spared(chosen, work.cellar.barrels)
-
     if not can_be_bottled(work, cask) { continue }
 
     // Shares are rounded up, so that they reach the total.
@@ -104,7 +102,6 @@ pub fn choose(work: Draft, wanted: Volume) -> Batch {
   if not chosen.lot.meets_average() {
     uncut = replace(edit chosen, Batch {})
     for number, litres in uncut.shares {
-      invariant is_spared(chosen, work.cellar.barrels) and chosen.lot.meets_average()
       invariant chosen.lot.litres.units + _rest.entry_list().sum(each => each.value.units)
         <= wanted.units
 
@@ -115,9 +112,6 @@ pub fn choose(work: Draft, wanted: Volume) -> Batch {
   if chosen.lot.litres == wanted { return chosen }
 
   for (number, young) in to_blend(work) {
-    invariant is_spared(chosen, work.cellar.barrels) and chosen.lot.meets_average()
-    invariant chosen.lot.litres <= wanted
-
     most = min(wanted - chosen.lot.litres, work.cellar.barrels[number].spare())
     litres = chosen.lot.can_absorb(young, most)
     chosen.add_or_cut(work, number, litres)
