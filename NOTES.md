@@ -2,7 +2,7 @@
 
 ## Open questions about the spec
 Each was decided as follows, and the owner may want otherwise.
-- **What should a plan do where rounding alone would break the average?** A draw rounds each harvest to a microlitre, toward the young side, and the aim doesn't cover vinegar that only just meets the minimum. The average wins. Such a pour is left out, unless the barrel is empty. In such a bottling, each draw is cut by up to a litre until it meets the average, or else left out. So 30 litres at 20 years with 60 at 5 sell 9.999 of a target of 10, at an average of 10.
+- **What should a plan do where rounding alone would break the average?** A draw rounds each harvest to a microlitre, toward the young side, and the aim doesn't cover vinegar that only just meets the minimum. The average wins. Such a pour is left out, unless it refills an empty barrel. In such a bottling, each draw is cut by up to a litre until it meets the average, or else left out. So 30 litres at 20 years with 60 at 5 sell 9.999 of a target of 10, at an average of 10.
 - **Should a top-up count on what blending will add?** It doesn't. It brings what the barrels that meet both minimums are short of, and is then kept or left out whole.
 
 ## What must always hold

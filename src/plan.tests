@@ -554,6 +554,22 @@ test "a pour is left out only if its rounding would dilute a barrel below the av
   }
 }
 
+test "a top-up doesn't start an empty barrel with a pour that rounds below the average" {
+  // A millilitre of barrel 2 would meet it by tomorrow, until one of barrel 3 was added.
+  var start = Cellar { barrels: Map(), youngest_tier: 2 }
+  start.barrels[1] = Barrel(1, Setup { tier: 1, capacity: 100, floor: 0 }, Mix.empty(), today())
+  for at, contents in [blend([("2015-03-01", 30), ("2018-03-01", 60)]), thirds()] {
+    setup = Setup { tier: 2, capacity: 100, floor: 89.999 }
+    start.barrels[at + 2] = Barrel(at + 2, setup, contents, today())
+  }
+
+  targets: List<Target> = [
+    Target { on: today(), litres: 1 },
+    Target { on: date("2027-03-02"), litres: 1 },
+  ]
+  expect steps_for(start, Brief { ..at_ten(0), targets }) == [pour_step(2, 1, 0.001)]
+}
+
 // ## Any cellar, with an average
 
 // Coarse volumes and ages make ties, and barrels that are just at the minimum. Each portion is its

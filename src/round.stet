@@ -24,7 +24,7 @@ fn is_too_young(work: Draft, cask: Barrel) -> Bool {
     and not age.is_old_enough(cask.contents, work.terms.min_age_years, work.terms.next_sale)
 }
 
-// Whether it's a bottling barrel that won't meet both minimums then.
+// Whether it's a bottling barrel that won't meet both minimums at the next sale.
 fn misses_next_sale(work: Draft, cask: Barrel) -> Bool {
   cask.setup.tier == bottling_tier
     and (is_too_young(work, cask) or not work.at_next_sale.weigh(cask.contents).meets_average())
@@ -113,7 +113,12 @@ fn pour(edit work: Draft, from: Number, to: Number, most: Litres, due: Date) {
 // serves. Every bottling barrel may try every source, so each draw is weighed just once, and kept
 // by its barrel's number and level and its own litres. A source is only drawn from, so its level
 // tells its contents apart.
-type Supply { sources: List<Int>, gauge: Gauge, weighed: Map<(Int, Litres, Litres), Lot> = Map() }
+type Supply {
+  sources: List<Int>,
+  gauge: Gauge,
+  is_top_up: Bool = false,
+  weighed: Map<(Int, Litres, Litres), Lot> = Map(),
+}
 
 fn Supply.weigh(edit self, source: Barrel, litres: Volume) -> Lot {
   key = (source.number, source.contents.litres, litres)
@@ -140,9 +145,11 @@ fn Supply.pours_into(edit self, work: Draft, to: Number, most: Volume) -> List<T
     litres = average.allowance(held, @weigh(source, source.contents.litres), offered)
     if litres == 0 { continue }
 
-    // The rounding of a draw could still dilute a barrel that only just meets the average.
+    // Rounding could still take a barrel below the average. An empty one has nothing to dilute, but
+    // it couldn't then be topped up.
     blended = held.plus(@weigh(source, litres))
-    if held.litres > 0 and held.meets_average() and not blended.meets_average() { continue }
+    drops_below = held.meets_average() and not blended.meets_average()
+    if drops_below and (held.litres > 0 or @is_top_up) { continue }
 
     pours.push(Transfer { from, to, litres })
     if litres < offered { break }
@@ -183,7 +190,7 @@ fn lift(edit work: Draft, wanted: Volume) {
     .flat_map(tier => oldest_first(work, tier))
     .filter(number => age.is_old_enough(work.cellar.barrels[number].contents, years, on))
 
-  var supply = Supply { sources, gauge: work.today }
+  var supply = Supply { sources, gauge: work.today, is_top_up: true }
 
   // Fullest first, since what it takes to reach a floor can't be bottled.
   for to in reverse lowest_first(work, bottling_tier) {
