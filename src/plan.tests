@@ -522,6 +522,19 @@ test "a barrel that misses the average takes nothing younger, and isn't topped u
   expect steps_for(aged([(1, 60, 9), (2, 100, 30)]), at_ten(10)) == [pour_step(2, 1, 40)]
 }
 
+test "a barrel that will miss the average is refilled last, and covers none of the next sale" {
+  expect steps_for(aged([(1, 50, 5), (1, 90, 12), (2, 80, 20)]), at_ten(0))
+    == [pour_step(3, 2, 10), pour_step(3, 1, 10)]
+
+  // If barrel 1 covered the next sale, the empty barrel would come first.
+  targets: List<Target> = [
+    Target { on: today(), litres: 0 },
+    Target { on: next_year(), litres: 20 },
+  ]
+  start = aged([(1, 100, 5), (1, 0, 0), (1, 60, 12), (2, 80, 20)])
+  expect steps_for(start, Brief { ..at_ten(0), targets }) == [pour_step(4, 3, 20)]
+}
+
 test "an empty barrel takes only vinegar that will meet the average" {
   expect steps_for(aged([(1, 0, 0), (2, 100, 9)]), at_ten(10)) == [pour_step(2, 1, 40)]
   expect steps_for(aged([(1, 0, 0), (2, 100, 8)]), at_ten(10)).is_empty()
@@ -568,6 +581,14 @@ test "a top-up doesn't start an empty barrel with a pour that rounds below the a
     Target { on: date("2027-03-02"), litres: 1 },
   ]
   expect steps_for(start, Brief { ..at_ten(0), targets }) == [pour_step(2, 1, 0.001)]
+}
+
+test "a source is weighed again once it has been drawn from" {
+  // Its first two millilitres round below the average, and leave the third above it.
+  var start = aged([(1, 99.999, 20), (1, 99.999, 20), (1, 99.999, 9), (2, 0, 0)])
+  contents = blend([("2008-03-01", 0.001), ("2023-03-01", 0.002)])
+  start.barrels[4] = Barrel(4, Setup { tier: 2, capacity: 100, floor: 0 }, contents, today())
+  expect steps_for(start, at_ten(0)) == [1, 2, 3].map(to => pour_step(4, to, 0.001))
 }
 
 // ## Any cellar, with an average
