@@ -40,12 +40,18 @@ Volumes are in litres, to three places. Tier 1 is the oldest, and a higher tier 
 
 A refusal has an `error` to read and usually a `code`, such as `too_young` or `over_capacity`.
 
+A bottling may claim `min_age_years`, which is judged by its youngest portion, and `min_average_years`, from 0 to 1,000 with up to two places. If the whole bottling's average is lower, it's refused as `average_too_young`.
+
 ### Plans
 Each target is one round of work: bottle `litres`, refill each tier from the next younger, and add up to `new_stock`. The last twelve months of targets then repeat for `more_years`, which is 10 unless you say. The yearly `evaporation_percent` is the master's guess, and isn't estimated from the measurements.
 - `order` has the `steps` for the first target. Once a step is done, post it to `/entries` as it is. They assume the order's `levels`, which allow for evaporation since each barrel was last measured, or else added. So record a measurement of each barrel first, and plan again if those are off.
 - `projection` has a row for each round, with what's `bottled`, its `ages`, any `shortfall`, and the litres and ages of each tier. The first row's `evaporated` is all that the order's `levels` are short of the books.
 
 The planner holds a refill back if it would make the product too young, or put old vinegar in a bottling barrel that's too young. It refills the lowest barrels first, or in tier 1 the fullest, if that covers more of the next sale. It's greedy, so a shortfall doesn't show that no plan could do better. A barrel that keeps evaporating to its floor keeps getting new stock, and that trickle can keep it too young for good.
+
+A plan may also have either or both of these:
+- `min_average_years`, which every bottling then meets and claims. The planner blends younger vinegar into a bottling or a bottling barrel only down to 0.01 years above it. NOTES.md has the rules.
+- `"steady": true`, which cuts every target's `litres` to one whole percentage that has no shortfall. The reply has that `steady_percent`, your brief as you sent it, and the order and projection for the cut targets. Unless it's 100, one more would fall short, though a still higher one might not. **The answer covers only the years projected,** so the cellar may run short in the very next one. It takes up to eight plans to find, which is 40 to 90 seconds at the quotas. The server allows ten minutes, so let your client wait.
 
 ## What's proved and what's tested
 **Proved of an entry,** for every cellar. These proofs stop at the cellar in memory, and don't cover loading, saving or replies.
@@ -54,14 +60,16 @@ The planner holds a refill back if it would make the product too young, or put o
 - A bottling leaves each barrel in its old proportions, to a microlitre for each draw from it. The bottles have just as much of each harvest as the barrels lost.
 - No draw or evaporation removes a harvest from a barrel without emptying it, even a trace. So a measurement never raises a barrel's youngest age.
 - A bottling has every harvest of the barrels that it's drawn from. If it's accepted, none of them is younger than its claim. Its youngest age is right in whole years.
+- A bottling is accepted only if the average that's worked out for it meets its claim. Working that out is only tested.
 - An entry's day becomes that of the last entry of each barrel that it names, and of no other.
-- The cellar accepts an entry exactly when its barrels exist, and its dates, tiers, volumes and age claim allow it. The route's own refusals, such as a quota or a future day, are only tested.
+- The cellar accepts an entry exactly when its barrels exist, and its dates, tiers, volumes and claims allow it. The route's own refusals, such as a quota or a future day, are only tested.
 
 **Proved of a plan,** whenever one is returned:
 - Its order expects a level for every barrel, no higher than the recorded one. From those levels, no step draws a barrel below its floor or fills it past capacity. Nor does any step behind a later round of the projection.
-- Every projected bottling meets the minimum age by its youngest harvest, and a bottling in the order carries that age as its claim. The forecast of evaporation drops no harvest from a barrel that it doesn't empty.
+- Every projected bottling meets the minimum age by its youngest harvest, and a bottling in the order carries that age, and any minimum average, as its claims. The forecast of evaporation drops no harvest from a barrel that it doesn't empty.
 - Each target that was given has a round on its day, where what's bottled and the shortfall add up to the target. The order bottles as many litres as the first round shows.
 - If a bottling barrel is old enough for the next sale, no step of a plan pours in anything that isn't. If it's too young, no step pours in anything that's old enough. Finding the date of that sale is only tested.
+- A steady plan has no shortfall in any round, and is the ordinary plan for the targets cut to its percentage. If that's under 100, the full targets fall short, and so does one percent more.
 
 **Checked by the database at each commit,** whichever route wrote, and not proved:
 - A barrel's portions add up, and fit its capacity.
@@ -69,14 +77,15 @@ The planner holds a refill back if it would make the product too young, or put o
 - A new entry changes the levels that it says, and its barrels gain or lose just what it `moved` of each harvest. The database doesn't check proportions, or that a drawn barrel keeps its traces, which are proved above.
 - Opening portions and entries can't be edited. An undo covers a whole entry, and only one that's the last of all its barrels.
 
-**Checked on every call:** that the cellar would accept each planned step as an entry.
+**Checked on every call:** that the cellar would accept each planned step as an entry. So no ordered or projected bottling is below the plan's minimum average. It's also checked that no step dilutes a bottling barrel that holds vinegar and would meet the average at the next sale. If a check fails, so does the request, and no plan is saved.
 
 **Only tested:**
 - Average ages, the fractions of a year in an age, and percentages. Runs of entries are compared with a plain model.
 - How much evaporates in a forecast, and that unmeasured work hides none of it. Runs of requests are compared with a day-by-day model.
 - Which barrels are refilled first. For tier 1, generated cellars are compared with a plain model.
+- Top-ups, and what's blended and poured for an average. Orders for generated cellars of two tiers are compared with a plain model. Others, down to barrels of a few millilitres, test that rounding never trips the checks above.
 - How much a plan sells, the days of the repeated targets, each tier's outlook, and that the order's bottling has the ages that were projected.
 - That the routes accept good requests and show what's saved. Runs of requests are compared with a replay of the book.
 - Retries, and workers who act at once. A transfer, a bottling from several barrels and an undo each count in full or not at all, under every kind of simulated fault.
 - Who may call each route, and that a replaced token is refused.
-- The quotas: 500 barrels, 1,000 harvests and 240 rounds in a plan. At all three at once, a plan takes about 8 seconds, and a bottling from every barrel about 5.
+- The quotas: 500 barrels, 1,000 harvests and 240 rounds in a plan. At all three at once, a plan takes up to about 8 seconds, or 14 with an average, and a bottling from every barrel about 5. slow/steady.py, which is run by hand, asks for a steady plan there.
