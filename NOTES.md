@@ -2,8 +2,8 @@
 
 ## Open questions about the spec
 Each was decided as follows, and the owner may want otherwise.
-- **What should a plan do where rounding alone would break the average?** A draw rounds each harvest to a microlitre, toward the young side, and the aim doesn't cover vinegar that only just meets the minimum. The average wins. Such a pour is left out, unless it refills an empty barrel. In such a bottling, each draw is cut by up to a litre until it meets the average, or else left out. So 30 litres at 20 years with 60 at 5 sell 9.999 of a target of 10, at an average of 10.
-- **Should a top-up count on what blending will add?** It doesn't. It brings what the barrels that meet both minimums are short of, and is then kept or left out whole.
+- **What should a top-up do where its last jug doesn't fit?** The ticket rounds it up, but that could draw the source below its floor, fill the barrel past capacity, or dilute it below the minimum average on the day of the sale. Rules 4, 13 and 14 win, so just that transfer is rounded down, and the sale may be short. With a jug of 5, a source with 13 litres to spare gives 10 toward a need of 12. The aim is only a margin, so the last jug may take a barrel past it, as far as the minimum itself.
+- **Does a pour that the aim shortens to less than a jug end the barrel's turn?** Not if it's rounded to nothing, so the next source is tried. If any of it is poured, it's the barrel's last, as it is without a jug.
 
 ## What must always hold
 1. Each barrel's harvest portions add up exactly to its volume.
@@ -21,6 +21,7 @@ Each was decided as follows, and the owner may want otherwise.
 13. No bottling, whether recorded, ordered or projected, is below the average that's claimed for it.
 14. A bottling barrel that holds vinegar and would meet the average at the next sale is never diluted below it by a plan.
 15. A steady plan has no shortfall, and is just what an ordinary plan gives for the cut targets.
+16. With a jug, every transfer that a plan orders or projects is a whole number of jugs.
 
 ## Other rules
 - One server keeps one cellar, and everyone who's signed in sees all of it.
@@ -35,7 +36,7 @@ Each was decided as follows, and the owner may want otherwise.
 - Age starts on the harvest's date, which is also what names a harvest. Two lots with one date are one harvest.
 - Ages are in years, rounded down to two places, and the average goes by volume. A harvest of February 29 has its anniversary on March 1 in other years.
 - A claimed average is judged on the whole bottling, on the entry's day, after every other refusal.
-- A `min_average_years` or `steady` that's null counts as left out. A brief shows `"steady": false` if it was sent.
+- A `min_average_years`, `steady` or `jug_litres` that's null counts as left out. A brief shows `"steady": false` if it was sent.
 - A harvest leaves a barrel only when the barrel is emptied. A trace counts as present, and is shown as a portion of 0 litres.
 - An undone entry stays in the book, with `is_undone`.
 - A harvest counts toward the quota while any barrel holds it, even as a trace. An undo that would bring back one too many is refused.
@@ -46,18 +47,21 @@ Each was decided as follows, and the owner may want otherwise.
 - If a recorded draw took all that was expected or more, a plan takes it to have left a millilitre, unless it emptied the barrel in the books.
 - An order's expected level is rounded once, to the nearest millilitre. It has the books' harvests in their proportions, unless evaporation has taken it to 0.
 - A plan compares averages unrounded. Its aim is the minimum average plus 0.01 years. An amount that the aim limits is worked out from the average of the barrel that it's drawn from, and rounded down to a millilitre.
+- Where a draw's rounding to microlitres would alone break the average, the average wins. Such a pour is left out, unless it refills an empty barrel. In such a bottling, each draw is cut by up to a litre until it meets the average, or else left out. So 30 litres at 20 years with 60 at 5 sell 9.999 of a target of 10, at an average of 10.
 - A plan spreads a bottling over the barrels that meet both minimums, by what each has above its floor. If that's too little, it first tops them up from any tier that's old enough.
+- A top-up brings what the barrels that meet both minimums are short of, and doesn't count on what blending will add.
 - A top-up pours nothing into a barrel that it can't lift above its floor. A round's whole top-up is left out if the bottling would be at least as large without it.
 - A bottling that's still short blends in the barrels that miss only the average, highest average first and then lower number, while it stays at or above the aim. It stops after the first barrel that the aim limits.
 - A pour into tier 1 is judged by the averages on the day of its sale: this round's for a top-up, and the next for a refill or new stock.
-- Vinegar that misses the average goes into a bottling barrel that meets it only down to the aim, and never into an empty one. A pour that this shortens, but not to nothing, is the barrel's last in that top-up or refill.
+- Vinegar that misses the average goes into a bottling barrel that meets it only down to the aim, apart from a top-up's last jug, and never into an empty one. A pour that this shortens, but not to nothing, is the barrel's last in that top-up or refill.
 - A bottling barrel that misses the average isn't topped up, and takes only vinegar whose average is no lower than its own.
+- With a jug, each transfer is worked out from what the earlier steps really leave, and then rounded to whole jugs: down for a refill, and up for a top-up. One that comes to nothing is left out, and rounding doesn't end a barrel's turn.
 - A plan refills the barrel that's furthest below its floor first. But the bottling barrels that miss either minimum at the next sale come after the rest, as one group.
 - New stock goes to the barrel that's furthest below its floor first, even in a cellar of one tier.
 - In each round, tier 1 is refilled fullest first instead, by level less floor, if that would cover more of the next sale. What's covered is what the barrels that meet both minimums will have above their floors on that day, after evaporation, up to its target. Either way, barrels that tie go by the lower number.
 - A bottling barrel that's too young for the next sale gets only vinegar that's also too young for it, and no younger than what it holds.
-- Above tier 1, a plan pours only what will be old enough by the round in which it could be bottled, unless the barrel is already that young or has nothing above its floor.
-- A barrel rests from new stock only while it's above its floor. If evaporation takes it back there, it's filled again, which resets its youngest age.
+- Above tier 1, a plan pours only what will be old enough by the round in which it could be bottled, unless the barrel is already that young or has nothing to spare. With a jug, less than one jug above its floor counts as nothing.
+- A barrel rests from new stock only while it has something to spare, in the same sense. If evaporation takes that away, it's filled again, which resets its youngest age.
 - A plan counts `new_stock` as harvested on its target's day. What it can't place is reported as `stock_unused`, and isn't carried over.
 - A steady plan cuts every target's litres to one whole percentage, rounded down to a millilitre. That's 100 if no round then falls short, and otherwise any with no shortfall where one more would have one.
 - Volumes are at most 1,000,000 litres for a barrel, tiers go up to 100, and dates start in 1500.
