@@ -6,10 +6,11 @@ import ./average { Gauge }
 import ./barrel { Barrel, Setup, bottling_tier }
 import ./cellar { Action, Cellar, drawn_from, poured_into }
 import ./evaporation { Evaporation }
+import ./jug { Jug }
 import ./mix { Mix, Volume }
 
 // What the day's work has to protect: the ages on the label, today and at the next sale, and the
-// litres that are wanted then.
+// litres that are wanted then. Its transfers are poured with a jug of `jug_litres`.
 pub data Terms {
   on: Date,
   next_sale: Date,
@@ -17,6 +18,7 @@ pub data Terms {
   min_age_years: ClaimedYears,
   min_average_years: ClaimedAverage?,
   evaporation_percent: Evaporation,
+  jug_litres: Jug,
 } where on <= next_sale
 
 pub type Draft {

@@ -874,7 +874,7 @@ test "a bottling is refused if its average is below its claim, and the book show
 }
 
 // Asks for one sale today, with no minimum age and no evaporation.
-fn plan_today(litres: Int, fields: Str) -> Reply {
+fn plan_today(litres: Litres, fields: Str) -> Reply {
   master().post(
     "/plans",
     """
@@ -948,6 +948,48 @@ test "the steady percentage runs from 0 to 100, with or without an average, and 
     for bad in ["1", `"true"`] {
       expect plan_today(40, steadily.replace("true", bad)).status() == 400
     }
+  })
+}
+
+// ## A jug
+
+const by_the_jug: Str = `"more_years":0,"jug_litres":5`
+
+test "a plan with a jug pours whole jugs, steady or not, and is saved with the jug in its brief" {
+  with_server(() => {
+    add_aged([(1, 100, 20), (2, 100, 10)])
+    made = plan_today(23.4, by_the_jug)
+    expect made.int_at("order.steps.size") == 2 and made.json_at("brief.jug_litres") == "5.000"
+    expect made.json_at("order.steps.0.draws") == `[{"barrel":1,"litres":23.400}]`
+    expect made.json_at("order.steps.1") == `{"kind":"transfer","from":2,"to":1,"litres":20.000}`
+    expect [0, 1].map(at => made.json_at("projection.0.tiers.{at}.litres")) == ["96.600", "80.000"]
+    expect master().get("/plans/{made.int_at("id")}").body == made.body
+    expect master().get("/plans").json_at("items.0.brief") == made.json_at("brief")
+
+    steadily = plan_today(23.4, by_the_jug + `,"steady":true`)
+    expect steadily.int_at("steady_percent") == 100
+      and steadily.json_at("order") == made.json_at("order")
+  })
+}
+
+test "a jug is from a millilitre to 1,000 litres, and without one nothing is rounded" {
+  with_server(() => {
+    add_aged([(1, 100, 20), (2, 100, 10)])
+    for bad in ["0", "-1", "0.0005", "5.0005", "1000.001", `"five"`, "true"] {
+      expect plan_today(23.4, by_the_jug.replace("5", bad)).status() == 400
+    }
+
+    expect master().get("/plans").int_at("items.size") == 0
+
+    for fields in [`"more_years":0`, by_the_jug.replace("5", "null")] {
+      plain = plan_today(23.4, fields)
+      expect plain.json_at("order.steps.1.litres") == "23.400" and not plain.contains("jug")
+    }
+
+    smallest = plan_today(23.4, by_the_jug.replace("5", "0.001"))
+    expect smallest.json_at("order.steps.1.litres") == "23.400"
+      and smallest.json_at("brief.jug_litres") == "0.001"
+    expect plan_today(23.4, by_the_jug.replace("5", "1000")).int_at("order.steps.size") == 1
   })
 }
 

@@ -6,6 +6,7 @@ import ./barrel { Number, Tier }
 import ./cellar { Action, Cellar }
 import ./draft { Draft, Terms }
 import ./evaporation { Evaporation, Unmeasured }
+import ./jug { Jug }
 import ./mix { Litres, Mix, Volume }
 import ./round
 import ./schedule { Schedule, Target, Targets }
@@ -21,6 +22,7 @@ pub data Brief is Json {
   evaporation_percent: Evaporation,
   more_years: MoreYears = 10,
   steady: Bool? = none,
+  jug_litres: Jug? = none,
 }
 
 pub data ExpectedLevel { barrel: Number, litres: Volume }
@@ -147,6 +149,7 @@ pub fn make(take start: Cellar, unmeasured: Unmeasured, brief: Brief) -> Plan {
       min_age_years: brief.min_age_years,
       min_average_years: brief.min_average_years,
       evaporation_percent: brief.evaporation_percent,
+      jug_litres: brief.jug_litres else jug.millilitre,
     }
 
     var work = Draft(forecast, terms)

@@ -842,6 +842,57 @@ test "an order for an average is what the plain model gives" (tiers: [CoarseTier
   expect steps == Model { real: start, years, wanted }.order()
 }
 
+// ## A jug
+
+// One sale, today, with no minimums and a jug of five litres.
+fn by_the_jug(litres: Quantity, new_stock: Quantity = 0) -> Brief {
+  Brief {
+    targets: [Target { on: today(), litres, new_stock }],
+    min_age_years: 0,
+    evaporation_percent: 0,
+    more_years: 0,
+    jug_litres: 5,
+  }
+}
+
+fn sale(litres: barrel.Amount, min_age_years: ClaimedYears = 0) -> Action {
+  :bottling(cellar.Bottling { draws: [cellar.Draw { barrel: 1, litres }], min_age_years })
+}
+
+fn fill_step(number: Number, litres: barrel.Amount) -> Action {
+  :fill(cellar.Fill { barrel: number, harvest: today(), litres })
+}
+
+test "a refill is rounded down to whole jugs, and rounding doesn't end the barrel's turn" {
+  start = aged([(1, 100, 20), (2, 63, 15), (2, 72, 12), (2, 100, 10)])
+  expect steps_for(start, by_the_jug(30)) == [sale(30), pour_step(3, 1, 10), pour_step(4, 1, 20)]
+}
+
+test "every tier is refilled by the jug, but a bottling and new stock aren't rounded" {
+  start = aged([(1, 100, 20), (2, 100, 10), (3, 100, 5)])
+  expect steps_for(start, Brief { ..by_the_jug(12.3, 11.8), jug_litres: 0.5 })
+    == [sale(12.3), pour_step(2, 1, 12), pour_step(3, 2, 12), fill_step(3, 11.8)]
+}
+
+test "a refill of less than a jug waits for a later round" {
+  made = make(aged([(1, 100, 20), (2, 100, 10)]), Map(), Brief { ..by_the_jug(4), more_years: 1 })
+  expect made.order.steps == [sale(4)] and made.projection.map(row => row.bottled) == [4, 4]
+  expect made.projection.flat_map(row => row.tiers.map(tier => tier.litres)) == [96, 100, 97, 95]
+}
+
+test "a refill that the aim limits is rounded down too" {
+  expect steps_for(aged([(1, 100, 12), (2, 100, 2)]), Brief { ..at_ten(40), jug_litres: 5 })
+    == [sale_at_ten([(1, 40)]), pour_step(2, 1, 25)]
+}
+
+test "a pour that the aim shortens is still the barrel's last, unless it's less than a jug" {
+  // The aim allows 25.592 litres of barrel 2. Barrel 3 comes second for its young portion.
+  var start = aged([(1, 60, 12), (2, 100, 2)])
+  put(edit start, 3, 2, blend([("2007-03-01", 99), ("2026-03-01", 1)]))
+  expect steps_for(start, Brief { ..at_ten(0), jug_litres: 5 }) == [pour_step(2, 1, 25)]
+  expect steps_for(start, Brief { ..at_ten(0), jug_litres: 30 }) == [pour_step(3, 1, 30)]
+}
+
 // ## The steady sale
 
 fn plan_at(percent: Int, start: Cellar, brief: Brief) -> Plan {

@@ -10,6 +10,7 @@ import ./batch { can_be_bottled, ready_to_bottle }
 import ./cellar { Bottling, Cellar, Draw, Fill, Transfer }
 import ./draft { Draft, Terms, bottled_by }
 import ./evaporation
+import ./jug
 import ./mix { Litres, Mix, Volume }
 
 // The tiers that have a barrel in use, oldest first.
@@ -95,13 +96,14 @@ fn may_take(work: Draft, cask: Barrel, harvest: Date, due: Date) -> Bool {
   is_no_younger or age.has_aged(harvest, years, due) or cask.spare() == 0
 }
 
-// Pours as much as the floor and the capacity allow, up to `most`, unless the source is too young.
-fn pour(edit work: Draft, from: Number, to: Number, most: Litres, due: Date) {
+// Pours as many jugs as the floor and the capacity allow, up to `most` litres, unless the source is
+// too young.
+fn pour(edit work: Draft, from: Number, to: Number, most: Volume, due: Date) {
   claim bottled_by(work.steps) == bottled_by(old work.steps)
 
   (source, target) = (work.cellar.barrels[from], work.cellar.barrels[to])
-  litres = min(most, min(source.spare(), target.room()))
-  if litres <= 0 { return }
+  litres = jug.round_down(min(most, min(source.spare(), target.room())), work.terms.jug_litres)
+  if litres == 0 { return }
 
   harvest = source.contents.youngest() else panic("it has something to spare")
   if may_take(work, target, harvest, due) {
@@ -142,7 +144,8 @@ fn Supply.pours_into(edit self, work: Draft, to: Number, most: Volume) -> List<T
     harvest = source.contents.youngest() else panic("it has something to spare")
     if not may_take(work, target, harvest, work.terms.next_sale) { continue }
 
-    litres = average.allowance(held, @weigh(source, source.contents.litres), offered)
+    allowed = average.allowance(held, @weigh(source, source.contents.litres), offered)
+    litres = jug.round_down(allowed, work.terms.jug_litres)
     if litres == 0 { continue }
 
     // Rounding could still take a barrel below the average. An empty one has nothing to dilute, but
@@ -152,7 +155,7 @@ fn Supply.pours_into(edit self, work: Draft, to: Number, most: Volume) -> List<T
     if drops_below and (held.litres > 0 or @is_top_up) { continue }
 
     pours.push(Transfer { from, to, litres })
-    if litres < offered { break }
+    if allowed < offered { break }
 
     held = blended
     left -= litres

@@ -9,6 +9,7 @@ fn draft_of(barrels: [(Tier, Int, Volume)], min_age_years: age.ClaimedYears) -> 
     min_age_years,
     min_average_years: none,
     evaporation_percent: 0,
+    jug_litres: jug.millilitre,
   }
 
   var start = Cellar { barrels: Map(), youngest_tier: 1 }
