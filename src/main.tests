@@ -993,6 +993,36 @@ test "a jug is from a millilitre to 1,000 litres, and without one nothing is rou
   })
 }
 
+test "a top-up is rounded up to whole jugs, and what's over stays in the barrel" {
+  with_server(() => {
+    add_aged([(1, 65, 20), (2, 100, 10)])
+    (exact, made) = (plan_today(15, by_the_jug), plan_today(17, by_the_jug))
+    for (reply, topped, sold, refilled) in [(exact, 10, 15, 30), (made, 15, 17, 25)] {
+      expect reply.int_at("order.steps.size") == 3
+      expect reply.json_at("order.steps.1.draws") == `[{"barrel":1,"litres":` + "{sold}.000}]"
+      for (at, litres) in [(0, topped), (2, refilled)] {
+        expect reply.json_at("order.steps.{at}")
+          == `{"kind":"transfer","from":2,"to":1,"litres":` + "{litres}.000}"
+      }
+    }
+
+    expect made.json_at("projection.0.ages.average_years") == "18.12"
+    for at in 0..3 {
+      expect master().post("/entries", made.json_at("order.steps.{at}")).status() == 201
+    }
+
+    expect level(1) == "88.000"
+  })
+}
+
+test "workers may still record any amount after a plan with a jug" {
+  with_server(() => {
+    add_aged([(1, 65, 20), (2, 100, 10)])
+    expect plan_today(17, by_the_jug).status() == 201
+    expect transfer(add_worker("ann"), 2, 1, 3).status() == 201 and level(1) == "68.000"
+  })
+}
+
 // ## Evaporation in a plan
 
 fn days_ago(days: Int) -> Date { Date.from_day_number(date("2027-03-01").day_number() - days) }

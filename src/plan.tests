@@ -893,6 +893,55 @@ test "a pour that the aim shortens is still the barrel's last, unless it's less 
   expect steps_for(start, Brief { ..at_ten(0), jug_litres: 30 }) == [pour_step(3, 1, 30)]
 }
 
+test "a top-up's next source brings what the last one left short, rounded up" {
+  expect steps_for(aged([(1, 60, 20), (2, 70, 15), (2, 100, 10)]), by_the_jug(12))
+    == [pour_step(2, 1, 10), pour_step(3, 1, 5), sale(12), pour_step(3, 1, 35)]
+}
+
+test "a top-up ends once its last jug has covered the sale" {
+  start = aged([(1, 61, 20), (1, 60, 20), (2, 100, 15), (2, 100, 10)])
+  expect steps_for(start, by_the_jug(2))[..2] == [pour_step(3, 1, 5), sale(2)]
+}
+
+test "a top-up is rounded down where its last jug would break the source's floor" {
+  expect steps_for(aged([(1, 60, 20), (2, 75, 15)]), by_the_jug(12))
+    == [pour_step(2, 1, 15), sale(12)]
+  expect steps_for(aged([(1, 60, 20), (2, 74.999, 15)]), by_the_jug(12))
+    == [pour_step(2, 1, 10), sale(10)]
+  expect steps_for(aged([(1, 60, 20), (2, 73, 15), (2, 64, 12), (2, 65, 10)]), by_the_jug(12))
+    == [pour_step(2, 1, 10), pour_step(4, 1, 5), sale(12)]
+}
+
+test "a top-up is rounded down where its last jug would overfill the barrel" {
+  expect steps_for(aged([(1, 85, 20), (2, 75, 15)]), by_the_jug(37))
+    == [pour_step(2, 1, 15), sale(37)]
+  expect steps_for(aged([(1, 86, 20), (2, 70, 15), (2, 65, 10)]), by_the_jug(37))
+    == [pour_step(2, 1, 10), sale(36), pour_step(3, 1, 5)]
+
+  // The next barrel makes up the rest.
+  expect steps_for(aged([(1, 86, 20), (1, 60, 20), (2, 100, 15)]), by_the_jug(37))[..2]
+    == [pour_step(3, 1, 10), pour_step(3, 2, 5)]
+}
+
+test "a top-up's last jug may pass the aim, but not the minimum average" {
+  // The aim allows 14.906 litres, and 15 make the average just ten years.
+  start = aged([(1, 60, 12), (2, 100, 2)])
+  expect steps_for(start, Brief { ..at_ten(30), jug_litres: 5 })
+    == [pour_step(2, 1, 15), sale_at_ten([(1, 15)]), pour_step(2, 1, 5)]
+
+  // Sixteen litres would stop today's sale, and 28 the next one too.
+  for (wanted, size, litres) in [(30, 4, 12), (13, 4, 12), (30, 14, 14)] {
+    steps = steps_for(start, Brief { ..at_ten(Litres(wanted)), jug_litres: Litres(size) })
+    expect steps[..2] == [pour_step(2, 1, Litres(litres)), sale_at_ten([(1, Litres(litres))])]
+  }
+}
+
+test "a top-up pours nothing into a barrel that whole jugs can't lift above its floor" {
+  expect steps_for(aged([(1, 50, 20), (2, 74, 15)]), by_the_jug(1)) == [pour_step(2, 1, 10)]
+  expect steps_for(aged([(1, 50, 20), (2, 75, 15)]), by_the_jug(1))
+    == [pour_step(2, 1, 15), sale(1)]
+}
+
 // ## The steady sale
 
 fn plan_at(percent: Int, start: Cellar, brief: Brief) -> Plan {

@@ -10,7 +10,7 @@ import ./batch { can_be_bottled, ready_to_bottle }
 import ./cellar { Bottling, Cellar, Draw, Fill, Transfer }
 import ./draft { Draft, Terms, bottled_by }
 import ./evaporation
-import ./jug
+import ./jug { Jug }
 import ./mix { Litres, Mix, Volume }
 
 // The tiers that have a barrel in use, oldest first.
@@ -127,14 +127,32 @@ fn Supply.weigh(edit self, source: Barrel, litres: Volume) -> Lot {
   @weighed.get_or_insert_by(key, () => @gauge.weigh_draw(source.contents, litres))
 }
 
-// The pours that a bottling barrel may take, up to `most` in all.
+// Rounds a pour into a bottling barrel that holds `held` by then. A top-up's goes up, unless its
+// last jug would break the source's floor, the barrel's capacity or the minimum average.
+fn Supply.in_jugs(
+  edit self,
+  source: Barrel,
+  held: Lot,
+  capacity: Volume,
+  litres: Volume,
+  size: Jug,
+) -> Volume {
+  down = jug.round_down(litres, size)
+  if not @is_top_up or down == litres { return down }
+
+  up = down + size
+  fits = up <= source.spare() and held.litres + up <= capacity
+  if fits and held.plus(@weigh(source, up)).meets_average() { up } else { down }
+}
+
+// The pours that a bottling barrel may take, up to `most` in all, but for a top-up's last jug.
 fn Supply.pours_into(edit self, work: Draft, to: Number, most: Volume) -> List<Transfer> {
   target = work.cellar.barrels[to]
   var pours = List<Transfer>()
   var held = @gauge.weigh(target.contents)
   var left = min(most, target.room())
   for at in 0..@sources.size {
-    if left == 0 { break }
+    if left <= 0 { break }
 
     from = @sources[at]
     source = work.cellar.barrels[from]
@@ -145,7 +163,7 @@ fn Supply.pours_into(edit self, work: Draft, to: Number, most: Volume) -> List<T
     if not may_take(work, target, harvest, work.terms.next_sale) { continue }
 
     allowed = average.allowance(held, @weigh(source, source.contents.litres), offered)
-    litres = jug.round_down(allowed, work.terms.jug_litres)
+    litres = @in_jugs(source, held, target.setup.capacity, allowed, work.terms.jug_litres)
     if litres == 0 { continue }
 
     // Rounding could still take a barrel below the average. An empty one has nothing to dilute, but
@@ -169,7 +187,7 @@ pub fn top_up(edit work: Draft, wanted: Volume) {
   claim bottled_by(work.steps) == bottled_by(old work.steps)
   claim identical(work.start, old work.start) and work.terms == old work.terms
 
-  // With no average to hold, all that's lifted above a floor is bottled.
+  // With no average to hold, whatever is lifted above a floor adds to the bottling.
   if work.terms.min_average_years is none { return lift(edit work, wanted) }
   if ready_to_bottle(work) >= wanted { return }
 
@@ -207,7 +225,7 @@ fn lift(edit work: Draft, wanted: Volume) {
 
     for each in pours { pour(edit work, each.from, to, each.litres, on) }
     short = goal - max(work.cellar.barrels[to].contents.litres, floor)
-    if short == 0 { return }
+    if short <= 0 { return }
   }
 }
 
