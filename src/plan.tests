@@ -942,6 +942,30 @@ test "a top-up pours nothing into a barrel that whole jugs can't lift above its 
     == [pour_step(2, 1, 15), sale(1)]
 }
 
+test "a barrel with less than a jug to spare doesn't rest from new stock" {
+  brief = Brief { ..by_the_jug(30, 20), min_age_years: 6 }
+  filled = make(aged([(1, 100, 20), (2, 92, 10)]), Map(), brief)
+  expect filled.order.steps == [sale(30, 6), pour_step(2, 1, 30), fill_step(2, 20)]
+
+  rested = make(aged([(1, 100, 20), (2, 95, 10)]), Map(), brief)
+  expect rested.order.steps == [sale(30, 6), pour_step(2, 1, 30)]
+  expect rested.projection[0].stock_unused == 20
+}
+
+test "nor does it rest from younger vinegar, unless it's a bottling barrel" {
+  brief = Brief { ..by_the_jug(0), min_age_years: 6 }
+  expect steps_for(aged([(1, 100, 20), (2, 64.999, 10), (3, 100, 0)]), brief)
+    == [pour_step(3, 2, 35)]
+  expect steps_for(aged([(1, 100, 20), (2, 65, 10), (3, 100, 0)]), brief).is_empty()
+  expect steps_for(aged([(1, 62, 20), (2, 100, 0)]), brief).is_empty()
+}
+
+test "without a jug, a millilitre to spare is enough for a barrel to rest" {
+  brief = Brief { ..by_the_jug(0, 20), min_age_years: 6, jug_litres: none }
+  expect steps_for(aged([(1, 100, 20), (2, 60.001, 10)]), brief).is_empty()
+  expect steps_for(aged([(1, 100, 20), (2, 60, 10)]), brief) == [fill_step(2, 20)]
+}
+
 // ## The steady sale
 
 fn plan_at(percent: Int, start: Cellar, brief: Brief) -> Plan {

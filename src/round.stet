@@ -92,8 +92,8 @@ fn may_take(work: Draft, cask: Barrel, harvest: Date, due: Date) -> Bool {
     return if is_too_young(work, cask) { is_no_younger and not is_ready } else { is_ready }
   }
 
-  // A barrel with nothing to spare has nothing to spoil, so it's where young vinegar can wait.
-  is_no_younger or age.has_aged(harvest, years, due) or cask.spare() == 0
+  // A barrel without a jug to spare has nothing to spoil, so it's where young vinegar can wait.
+  is_no_younger or age.has_aged(harvest, years, due) or cask.spare() < work.terms.jug_litres
 }
 
 // Pours as many jugs as the floor and the capacity allow, up to `most` litres, unless the source is
