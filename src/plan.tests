@@ -228,11 +228,17 @@ fn any_targets(shapes: AnyTargets) -> List<Target> {
 
 fn total(of: Cellar) -> Litres { of.barrels.map((_, cask) => cask.contents.litres).sum() }
 
+// A test that calls this runs both without a jug and with one.
+fn any_jug(size: Small, unit: Volume) -> Jug? {
+  if each(false, true) { unit * (size + 1) } else { none }
+}
+
 test "any plan's order can be carried out, and its projection adds up" (
   barrels: AnyBarrels,
   targets: AnyTargets,
   years: Small,
   rate: Small,
+  size: Small,
 ) {
   var real = any_cellar(barrels)
   brief = Brief {
@@ -240,6 +246,7 @@ test "any plan's order can be carried out, and its projection adds up" (
     min_age_years: years,
     evaporation_percent: Evaporation(rate),
     more_years: 2,
+    jug_litres: any_jug(size, 0.25),
   }
 
   made = make(real, Map(), brief)
@@ -633,6 +640,7 @@ test "no plan bottles below its average or dilutes a barrel, even one of millili
   stock: Small,
   gap: u8,
   rate: Small,
+  size: Small,
 ) {
   unit = Litres.units(each(1, 7, 1_000))
   first = Target { on: today(), litres: unit * sold, new_stock: unit * stock }
@@ -643,6 +651,7 @@ test "no plan bottles below its average or dilutes a barrel, even one of millili
     targets: [first, second],
     evaporation_percent: Evaporation(rate),
     more_years: 4,
+    jug_litres: any_jug(size % 6, unit),
   })
 
   for row in made.projection {
@@ -664,7 +673,13 @@ test "no plan bottles below its average or dilutes a barrel, even one of millili
 
 // A plain model of today's round, in a cellar of two tiers, for an average of ten years and the
 // same sale a year later. It tries each choice on a copy, and counts up to each limit.
-data Model { real: Cellar, years: ClaimedYears, wanted: Volume, steps: List<Action> = [] }
+data Model {
+  real: Cellar,
+  years: ClaimedYears,
+  wanted: Volume,
+  jug_litres: Jug?,
+  steps: List<Action> = [],
+}
 
 fn next_year() -> Date { date("2028-03-01") }
 
@@ -714,6 +729,20 @@ fn Model.sources(self) -> List<Barrel> {
   })
 }
 
+// Counts the jugs for a transfer. One for today's sale gets a last jug, if that does no harm.
+fn Model.counted(self, from: Number, to: Number, litres: Litres, on: Date) -> Litres {
+  size = @jug_litres else return litres
+  var poured = Litres(0)
+  while poured + size <= litres { poured += size }
+  if poured == litres or on != today() { return poured }
+
+  var trial = copy self
+  _ = trial.perform(pour_step(from, to, poured + size)) catch _ { return poured }
+  (source, target) = (trial.real.barrels[from], trial.real.barrels[to])
+  is_harmless = source.contents.litres >= source.setup.floor and averages_ten(target.contents, on)
+  if is_harmless { poured + size } else { poured }
+}
+
 fn Model.fill_to(edit self, to: Number, level: Litres, sources: [Barrel], on: Date) {
   for listed in sources {
     (source, target) = (@real.barrels[listed.number], @real.barrels[to])
@@ -726,12 +755,13 @@ fn Model.fill_to(edit self, to: Number, level: Litres, sources: [Barrel], on: Da
     misses = held.litres > 0 and not averages_ten(held, on)
     if misses and is_younger(given, held, on) { continue }
 
-    litres = if misses or averages_ten(given, on) {
+    allowed = if misses or averages_ten(given, on) {
       most
     } else {
       down_to_aim(held, given, most, on)
     }
 
+    litres = @counted(source.number, to, allowed, on)
     if litres == 0 { continue }
 
     var trial = copy self
@@ -739,7 +769,7 @@ fn Model.fill_to(edit self, to: Number, level: Litres, sources: [Barrel], on: Da
     if averages_ten(held, on) and not averages_ten(trial.real.barrels[to].contents, on) { continue }
 
     self = trial
-    if litres < most { return }
+    if allowed < most { return }
   }
 }
 
@@ -836,10 +866,15 @@ fn Model.order(self) -> List<Action> {
   ways[if covered[1] > covered[0] { 1 } else { 0 }].steps
 }
 
-test "an order for an average is what the plain model gives" (tiers: [CoarseTier; 2], sold: Fives) {
+test "an order for an average is what the plain model gives" (
+  tiers: [CoarseTier; 2],
+  sold: Fives,
+  size: Small,
+) {
   (start, wanted, years) = (coarse_cellar(tiers, 0.3), Litres.units(600 * sold), each(0, 5))
-  steps = steps_for(start, Brief { ..at_ten(wanted), min_age_years: years })
-  expect steps == Model { real: start, years, wanted }.order()
+  jug_litres = any_jug(size, 0.1)
+  steps = steps_for(start, Brief { ..at_ten(wanted), min_age_years: years, jug_litres })
+  expect steps == Model { real: start, years, wanted, jug_litres }.order()
 }
 
 // ## A jug
@@ -966,6 +1001,69 @@ test "without a jug, a millilitre to spare is enough for a barrel to rest" {
   expect steps_for(aged([(1, 100, 20), (2, 60, 10)]), brief) == [fill_step(2, 20)]
 }
 
+test "in every round of any plan, steady or not, only whole jugs pass between tiers" (
+  tiers: [CoarseTier; 3],
+  sold: Fives,
+  stock: Small,
+  years: Small,
+  size: Small,
+) {
+  start = coarse_cellar(tiers, 1)
+  jug_litres = Litres.units(301 * (size + 1))
+  brief = Brief {
+    ..by_the_jug(Litres(sold), Litres(stock)),
+    min_age_years: years,
+    min_average_years: if each(false, true) { 10 } else { none },
+    more_years: 5,
+    jug_litres,
+  }
+
+  made = if each(false, true) {
+    steady.make(start, Map(), brief)
+  } else {
+    make(start, Map(), brief)
+  }
+
+  for step in made.order.steps {
+    if step is :transfer(transfer) { expect transfer.litres.units % jug_litres.units == 0 }
+  }
+
+  var was = List.filled(3, Litres(0))
+  for _, cask in start.barrels { was[cask.setup.tier - 1] += cask.contents.litres }
+  for row in made.projection {
+    was[0] -= row.bottled
+    was[start.youngest_tier - 1] += row.stock_added
+    for now in row.tiers {
+      expect (now.litres - was[now.tier - 1]).units % jug_litres.units == 0
+      was[now.tier - 1] = now.litres
+    }
+  }
+}
+
+test "a jug leaves a sale short only if no barrel could spare one for a barrel with room" (
+  first_tier: Row,
+  second_tier: Row,
+  sold: Fives,
+  size: Small,
+) {
+  // Every bottling barrel starts at or above its floor, so any jug would add to the sale.
+  var real = aged(
+    first_tier.map(((_, litres)) => (Tier(1), Volume(Litres(max(litres, 60))), 20))
+      + second_tier.map(((_, litres)) => (Tier(2), Volume(Litres(litres)), 10))
+  )
+  (wanted, jug_litres) = (Litres(7 * sold), Litres(size + 1))
+  made = make(real, Map(), Brief { ..by_the_jug(wanted), jug_litres })
+  if made.projection[0].shortfall == 0 { return }
+
+  for step in made.order.steps {
+    if step is :bottling(_) { break }
+    _ = real.apply(step, today())
+  }
+
+  expect real.barrels.all((_, cask) => cask.setup.tier == 1 or cask.spare() < jug_litres)
+    or real.barrels.all((_, cask) => cask.setup.tier == 2 or cask.room() < jug_litres)
+}
+
 // ## The steady sale
 
 fn plan_at(percent: Int, start: Cellar, brief: Brief) -> Plan {
@@ -984,6 +1082,7 @@ test "any steady plan is an ordinary one with no shortfall, where one more perce
   targets: AnyTargets,
   average: Small?,
   rate: Small,
+  size: Small,
 ) {
   start = any_cellar(barrels)
   brief = Brief {
@@ -992,6 +1091,7 @@ test "any steady plan is an ordinary one with no shortfall, where one more perce
     min_average_years: average.map(years => age.Years(years)),
     evaporation_percent: Evaporation(rate),
     more_years: 2,
+    jug_litres: any_jug(size, 0.25),
   }
 
   made = steady.make(start, Map(), brief)
