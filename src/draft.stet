@@ -44,6 +44,8 @@ pub type Draft {
     is_planned(step, @terms.min_age_years, @terms.min_average_years)
   }
 
+  claim every step in @steps { is_in_jugs(step, @terms.jug_litres) }
+
   // A bottling barrel that began the day old enough for the next sale still is.
   claim every number, first in @start.barrels {
     if is_protected(first, @terms) { is_protected(@cellar.barrels.get(number), @terms) }
@@ -98,6 +100,11 @@ pub spec fn is_planned(
       bottling.min_age_years == min_age_years and bottling.min_average_years == min_average_years
     :measurement(_) => false
   }
+}
+
+// Only transfers are poured with the jug.
+pub spec fn is_in_jugs(step: Action, size: Jug) -> Bool {
+  if step is :transfer(transfer) { jug.is_whole(transfer.litres, size) } else { true }
 }
 
 pub spec fn is_ready(contents: Mix, terms: Terms) -> Bool {
@@ -187,6 +194,7 @@ pub fn Draft.perform(edit self, action: Action) -> Mix {
 
   proved require spoils_nothing(action, @cellar.barrels, @terms)
   proved require not buries(action, @cellar.barrels, @terms)
+  proved require is_in_jugs(action, @terms.jug_litres)
 
   claim @steps == old @steps + [action] and @terms == old @terms
   claim bottled_by(@steps)

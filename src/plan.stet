@@ -88,6 +88,15 @@ pub fn make(take start: Cellar, unmeasured: Unmeasured, brief: Brief) -> Plan {
     draft.is_planned(step, brief.min_age_years, brief.min_average_years)
   }
 
+  // The order's transfers are whole jugs. So are every later round's, by `Draft`'s claim.
+  claim if brief.jug_litres is some(size) {
+    every step in result.order.steps { draft.is_in_jugs(step, size) }
+  }
+
+  claim before play(work, _, _) {
+    if brief.jug_litres is some(size) { work.terms.jug_litres == size }
+  }
+
   // Every projected bottling is old enough, including those after the last target.
   claim result.projection.size == brief.rounds()
   claim every outlook in result.projection { meets_age(outlook, brief.min_age_years) }
@@ -115,6 +124,10 @@ pub fn make(take start: Cellar, unmeasured: Unmeasured, brief: Brief) -> Plan {
       first.on == brief.targets[0].on and is_safe(first, old start) and every step in first.steps {
         draft.is_planned(step, brief.min_age_years, brief.min_average_years)
       }
+    }
+
+    invariant if order is some(first) and brief.jug_litres is some(size) {
+      every step in first.steps { draft.is_in_jugs(step, size) }
     }
 
     invariant projection.size == at
