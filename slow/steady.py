@@ -32,5 +32,10 @@ def check():
     assert (ordinary["order"], ordinary["projection"]) == (plan["order"], plan["projection"])
     assert any(row["shortfall"] > 0 for row in timed("POST", "/plans", brief(percent + 1), 201)["projection"])
 
+    plan = timed("POST", "/plans", {**brief(100), "steady": True, "jug_litres": 7}, 201)
+    poured = [step["litres"] for step in plan["order"]["steps"] if step["kind"] == "transfer"]
+    assert poured and all(litres % 7 == 0 for litres in poured)
+    assert len(plan["projection"]) == ROUNDS and all(row["shortfall"] == 0 for row in plan["projection"])
+
 
 with_server(check)

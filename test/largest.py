@@ -94,6 +94,11 @@ def check():
     assert len(plan["projection"]) == ROUNDS
     assert all(year["shortfall"] == 0 and year["ages"]["average_years"] >= 50 for year in plan["projection"])
 
+    plan = timed("POST", "/plans", {**brief, "jug_litres": 7}, 201)
+    poured = [step["litres"] for step in plan["order"]["steps"] if step["kind"] == "transfer"]
+    assert poured and all(litres % 7 == 0 for litres in poured)
+    assert len(plan["projection"]) == ROUNDS and all(year["shortfall"] == 0 for year in plan["projection"])
+
 
 def with_server(run):
     server = subprocess.Popen([os.environ["PROGRAM"]], env={**os.environ, "ADMIN_TOKEN": TOKEN})
