@@ -49,9 +49,13 @@ Each target is one round of work: bottle `litres`, refill each tier from the nex
 
 The planner holds a refill back if it would make the product too young, or put old vinegar in a bottling barrel that's too young. It refills the lowest barrels first, or in tier 1 the fullest, if that covers more of the next sale. It's greedy, so a shortfall doesn't show that no plan could do better. A barrel that keeps evaporating to its floor keeps getting new stock, and that trickle can keep it too young for good.
 
-A plan may also have either or both of these:
-- `min_average_years`, which every bottling then meets and claims. The planner blends younger vinegar into a bottling or a bottling barrel only down to 0.01 years above it. NOTES.md has the rules.
-- `"steady": true`, which cuts every target's `litres` to one whole percentage that has no shortfall. The reply has that `steady_percent`, your brief as you sent it, and the order and projection for the cut targets. Unless it's 100, one more would fall short, though a still higher one might not. **The answer covers only the years projected,** so the cellar may run short in the very next one. It takes up to eight plans to find, which is 40 to 90 seconds at the quotas. The server allows ten minutes, so let your client wait.
+A plan may also have any of these:
+- `min_average_years`, which every bottling then meets and claims. The planner blends younger vinegar into a bottling or a bottling barrel only down to 0.01 years above it, though a top-up's last jug may use that margin. NOTES.md has the rules.
+- `"steady": true`, which cuts every target's `litres` to one whole percentage that has no shortfall. The reply has that `steady_percent`, your brief as you sent it, and the order and projection for the cut targets. Unless it's 100, one more would fall short, though a still higher one might not. **The answer covers only the years projected,** so the cellar may run short in the very next one. It takes up to eight plans to find, which is 40 to 160 seconds at the quotas, depending on the cellar and the machine. The server allows ten minutes, so let your client wait.
+- `jug_litres`, from 0.001 to 1,000, which makes every transfer in every round a whole number of jugs. Steps still give `litres`. Bottlings and new stock aren't rounded, and workers may record any amount.
+  - A refill is rounded down. A transfer that comes to nothing is left out, and the next source is tried.
+  - A top-up, which comes before the bottling, is rounded up, and what's over stays in the barrel. But if its last jug would break a floor, a capacity or the minimum average, it's rounded down, and the sale may be short.
+  - A barrel above tier 1 with less than a jug to spare counts as having nothing, so it may be given younger vinegar or new stock.
 
 ## What's proved and what's tested
 **Proved of an entry,** for every cellar. These proofs stop at the cellar in memory, and don't cover loading, saving or replies.
@@ -69,6 +73,7 @@ A plan may also have either or both of these:
 - Every projected bottling meets the minimum age by its youngest harvest, and a bottling in the order carries that age, and any minimum average, as its claims. The forecast of evaporation drops no harvest from a barrel that it doesn't empty.
 - Each target that was given has a round on its day, where what's bottled and the shortfall add up to the target. The order bottles as many litres as the first round shows.
 - If a bottling barrel is old enough for the next sale, no step of a plan pours in anything that isn't. If it's too young, no step pours in anything that's old enough. Finding the date of that sale is only tested.
+- With a jug, every transfer in the order, or behind a later round, is a whole number of jugs. Which way it's rounded is only tested.
 - A steady plan has no shortfall in any round, and is the ordinary plan for the targets cut to its percentage. If that's under 100, the full targets fall short, and so does one percent more.
 
 **Checked by the database at each commit,** whichever route wrote, and not proved:
@@ -83,9 +88,10 @@ A plan may also have either or both of these:
 - Average ages, the fractions of a year in an age, and percentages. Runs of entries are compared with a plain model.
 - How much evaporates in a forecast, and that unmeasured work hides none of it. Runs of requests are compared with a day-by-day model.
 - Which barrels are refilled first. For tier 1, generated cellars are compared with a plain model.
-- Top-ups, and what's blended and poured for an average. Orders for generated cellars of two tiers are compared with a plain model. Others, down to barrels of a few millilitres, test that rounding never trips the checks above.
+- Top-ups, what's blended and poured for an average, and how many jugs are poured. Orders for generated cellars of two tiers are compared with a plain model, with a jug and without. Others, down to barrels of a few millilitres, test that rounding never trips the checks above.
+- Which barrels above tier 1 rest from younger vinegar and new stock.
 - How much a plan sells, the days of the repeated targets, each tier's outlook, and that the order's bottling has the ages that were projected.
 - That the routes accept good requests and show what's saved. Runs of requests are compared with a replay of the book.
 - Retries, and workers who act at once. A transfer, a bottling from several barrels and an undo each count in full or not at all, under every kind of simulated fault.
 - Who may call each route, and that a replaced token is refused.
-- The quotas: 500 barrels, 1,000 harvests and 240 rounds in a plan. At all three at once, a plan takes up to about 8 seconds, or 14 with an average, and a bottling from every barrel about 5. slow/steady.py, which is run by hand, asks for a steady plan there.
+- The quotas: 500 barrels, 1,000 harvests and 240 rounds in a plan. At all three at once, a plan takes up to about 8 seconds, or 14 to 23 with an average, with or without a jug, and a bottling from every barrel about 5. slow/steady.py, which is run by hand, asks for a steady plan there.
