@@ -918,6 +918,10 @@ test "a refill of less than a jug waits for a later round" {
 test "a refill that the aim limits is rounded down too" {
   expect steps_for(aged([(1, 100, 12), (2, 100, 2)]), Brief { ..at_ten(40), jug_litres: 5 })
     == [sale_at_ten([(1, 40)]), pour_step(2, 1, 25)]
+
+  // That's so even if one more jug would meet the minimum itself.
+  expect steps_for(aged([(1, 60, 12), (2, 100, 2)]), Brief { ..at_ten(0), jug_litres: 0.1 })
+    == [pour_step(2, 1, 25.5)]
 }
 
 test "a pour that the aim shortens is still the barrel's last, unless it's less than a jug" {
@@ -975,6 +979,15 @@ test "a top-up pours nothing into a barrel that whole jugs can't lift above its 
   expect steps_for(aged([(1, 50, 20), (2, 74, 15)]), by_the_jug(1)) == [pour_step(2, 1, 10)]
   expect steps_for(aged([(1, 50, 20), (2, 75, 15)]), by_the_jug(1))
     == [pour_step(2, 1, 15), sale(1)]
+
+  // A second jug would lift it, but there's no room, so the first waits for the refill.
+  var start = aged([(1, 0, 0), (2, 100, 15), (1, 61, 20)])
+  setup = Setup { tier: 1, capacity: 62, floor: 60 }
+  start.barrels[1] = Barrel(1, setup, blend([("2007-03-01", 53)]), today())
+  start.barrels[3] = Barrel(3, setup, blend([("2007-03-01", 61)]), today())
+  draws: cellar.Draws = [cellar.Draw { barrel: 3, litres: 1 }]
+  expect steps_for(start, by_the_jug(2))
+    == [:bottling(cellar.Bottling { draws }), pour_step(2, 1, 5)]
 }
 
 test "a barrel with less than a jug to spare doesn't rest from new stock" {
