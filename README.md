@@ -51,30 +51,33 @@ The planner holds a refill back if it would make the product too young, or put o
 
 A plan may also have any of these:
 - `min_average_years`, which every bottling then meets and claims. The planner blends younger vinegar into a bottling or a bottling barrel only down to 0.01 years above it, though a top-up's last jug may use that margin. NOTES.md has the rules.
-- `"steady": true`, which cuts every target's `litres` to one whole percentage that has no shortfall. The reply has that `steady_percent`, your brief as you sent it, and the order and projection for the cut targets. Unless it's 100, one more would fall short, though a still higher one might not. **The answer covers only the years projected,** so the cellar may run short in the very next one. It takes up to eight plans to find, which is 40 to 160 seconds at the quotas, depending on the cellar and the machine. The server allows ten minutes, so let your client wait.
+- `"steady": true`, which cuts every target's `litres` to one whole percentage that has no shortfall. The reply has that `steady_percent`, your brief as you sent it, and the order and projection for the cut targets. Unless it's 100, one more would fall short, though a still higher one might not. **The answer covers only the years projected,** so the cellar may run short in the very next one. It takes up to eight plans to find, which has taken 40 to 240 seconds at the quotas, depending on the cellar and the machine. The server allows ten minutes, so let your client wait.
 - `jug_litres`, from 0.001 to 1,000, which makes every transfer in every round a whole number of jugs. Steps still give `litres`. Bottlings and new stock aren't rounded, and workers may record any amount.
   - A refill is rounded down. A transfer that comes to nothing is left out, and the next source is tried.
   - A top-up, which comes before the bottling, is rounded up, and what's over stays in the barrel. But if its last jug would break a floor, a capacity or the minimum average, it's rounded down, and the sale may be short.
   - A barrel above tier 1 with less than a jug to spare counts as having nothing, so it may be given younger vinegar or new stock.
 
 ## What's proved and what's tested
-**Proved of an entry,** for every cellar. These proofs stop at the cellar in memory, and don't cover loading, saving or replies.
+The proofs, of both entries and plans, stop at the cellar in memory. They don't cover loading, saving or replies.
+
+**Proved of an entry,** for every cellar:
 - A barrel's portions add up exactly to its volume, and it never holds more than its capacity.
 - A transfer or a measurement takes every harvest, each within a microlitre of its exact share, and leaves the rest. A barrel that's filled gains just what was moved, harvest by harvest. Each level changes by just what the entry says, and no other barrel's contents change.
 - A bottling leaves each barrel in its old proportions, to a microlitre for each draw from it. The bottles have just as much of each harvest as the barrels lost.
 - No draw or evaporation removes a harvest from a barrel without emptying it, even a trace. So a measurement never raises a barrel's youngest age.
 - A bottling has every harvest of the barrels that it's drawn from. If it's accepted, none of them is younger than its claim. Its youngest age is right in whole years.
 - A bottling is accepted only if the average that's worked out for it meets its claim. Working that out is only tested.
-- An entry's day becomes that of the last entry of each barrel that it names, and of no other.
+- An entry sets the `as_of` day of the barrels that it names, and of no others.
 - The cellar accepts an entry exactly when its barrels exist, and its dates, tiers, volumes and claims allow it. The route's own refusals, such as a quota or a future day, are only tested.
 
 **Proved of a plan,** whenever one is returned:
-- Its order expects a level for every barrel, no higher than the recorded one. From those levels, no step draws a barrel below its floor or fills it past capacity. Nor does any step behind a later round of the projection.
-- Every projected bottling meets the minimum age by its youngest harvest, and a bottling in the order carries that age, and any minimum average, as its claims. The forecast of evaporation drops no harvest from a barrel that it doesn't empty.
-- Each target that was given has a round on its day, where what's bottled and the shortfall add up to the target. The order bottles as many litres as the first round shows.
+- Its order expects a level for every barrel, no higher than the recorded one. From those levels, no step draws a barrel below its floor or fills it past capacity.
+- Each later round keeps those limits too, from the levels that it starts with. That it starts from what the round before it left is only tested.
+- Every projected bottling meets the minimum age by its youngest harvest. The order's bottling claims that age, and any minimum average. The forecast of evaporation drops no harvest from a barrel that it doesn't empty.
+- Each target that you gave has a round on its day, where what's bottled and the shortfall add up to the target. For the rounds that `more_years` adds, that's only tested. The order bottles as many litres as the first round shows.
 - If a bottling barrel is old enough for the next sale, no step of a plan pours in anything that isn't. If it's too young, no step pours in anything that's old enough. Finding the date of that sale is only tested.
-- With a jug, every transfer in the order, or behind a later round, is a whole number of jugs. Which way it's rounded is only tested.
-- A steady plan has no shortfall in any round, and is the ordinary plan for the targets cut to its percentage. If that's under 100, the full targets fall short, and so does one percent more.
+- With a jug, every transfer in the order or in a later round is a whole number of jugs. Which way it's rounded is only tested.
+- A steady plan shows no shortfall in any round, and is the ordinary plan for the targets cut to its percentage. It's only tested that a cut was needed, and that one percent more would fall short.
 
 **Checked by the database at each commit,** whichever route wrote, and not proved:
 - A barrel's portions add up, and fit its capacity.
@@ -82,7 +85,7 @@ A plan may also have any of these:
 - A new entry changes the levels that it says, and its barrels gain or lose just what it `moved` of each harvest. The database doesn't check proportions, or that a drawn barrel keeps its traces, which are proved above.
 - Opening portions and entries can't be edited. An undo covers a whole entry, and only one that's the last of all its barrels.
 
-**Checked on every call:** that the cellar would accept each planned step as an entry. So no ordered or projected bottling is below the plan's minimum average. It's also checked that no step dilutes a bottling barrel that holds vinegar and would meet the average at the next sale. If a check fails, so does the request, and no plan is saved.
+**Checked on every call:** that each planned step would be accepted as an entry, if the books had the levels that the plan expects. The quota of harvests isn't checked. The minimum average is, so no ordered or projected bottling is below it. It's also checked that no step dilutes a bottling barrel that holds vinegar and would meet the average at the next sale. If a check fails, so does the request, and no plan is saved.
 
 **Only tested:**
 - Average ages, the fractions of a year in an age, and percentages. Runs of entries are compared with a plain model.
@@ -94,4 +97,4 @@ A plan may also have any of these:
 - That the routes accept good requests and show what's saved. Runs of requests are compared with a replay of the book.
 - Retries, and workers who act at once. A transfer, a bottling from several barrels and an undo each count in full or not at all, under every kind of simulated fault.
 - Who may call each route, and that a replaced token is refused.
-- The quotas: 500 barrels, 1,000 harvests and 240 rounds in a plan. At all three at once, a plan takes up to about 8 seconds, or 14 to 23 with an average, with or without a jug, and a bottling from every barrel about 5. slow/steady.py, which is run by hand, asks for a steady plan there.
+- The quotas: 500 barrels, 1,000 harvests and 240 rounds in a plan. At all three at once, a plan has taken up to 17 seconds, or 14 to 46 with an average, with or without a jug, and a bottling from every barrel about 5. slow/steady.py, which is run by hand, asks for a steady plan there.
