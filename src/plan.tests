@@ -1114,3 +1114,48 @@ test "any steady plan is an ordinary one with no shortfall, where one more perce
   expect (percent < 100) == is_short(make(start, Map(), brief))
   expect percent == 100 or is_short(plan_at(percent + 1, start, brief))
 }
+
+// ## A day with no sale
+
+fn in_days(days: Int) -> Date { Date.from_day_number(today().day_number() + days) }
+
+fn at_twelve(targets: Targets) -> Brief {
+  Brief { targets, min_age_years: 12, evaporation_percent: 0, more_years: 0 }
+}
+
+// A sale today and another in a year, with a day for new stock between them.
+fn around_new_stock(litres: Quantity) -> Brief {
+  at_twelve([
+    Target { on: today(), litres },
+    Target { on: in_days(200), litres: 0, new_stock: 40 },
+    Target { on: next_year(), litres },
+  ])
+}
+
+test "a day with no sale doesn't bury the next sale's vinegar in a young barrel" {
+  (start, brief) = (aged([(1, 100, 20), (1, 60, 2), (2, 100, 11)]), around_new_stock(30))
+  made = make(start, Map(), brief)
+  expect made.order.steps == [sale(30, 12), pour_step(3, 1, 30)]
+  expect made.projection.map(row => row.bottled) == [30, 0, 30]
+  expect steady.make(start, Map(), brief).steady_percent == 100
+
+  // The next sale is then a repeat, beyond the years that are projected.
+  expect steps_for(start, at_twelve(brief.targets[..2])) == made.order.steps
+}
+
+test "a day with no sale doesn't send the next sale's vinegar below an empty barrel's floor" {
+  made = make(aged([(1, 80, 20), (1, 0, 0), (2, 100, 15)]), Map(), around_new_stock(20))
+  expect made.order.steps == [sale(20, 12), pour_step(3, 1, 40)]
+  expect made.projection.map(row => row.bottled) == [20, 0, 20]
+  expect made.projection[1].stock_added == 40
+}
+
+test "a higher tier's vinegar needn't be old enough on a day with no sale" {
+  brief = at_twelve([
+    Target { on: today(), litres: 10 },
+    Target { on: in_days(100), litres: 0 },
+    Target { on: in_days(200), litres: 0 },
+  ])
+  expect steps_for(aged([(1, 100, 20), (2, 90, 15), (3, 100, 11)]), brief)
+    == [sale(10, 12), pour_step(2, 1, 10), pour_step(3, 2, 20)]
+}
