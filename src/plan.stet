@@ -79,6 +79,17 @@ spec fn accounts_for(outlook: Outlook, target: Target) -> Bool {
     and outlook.stock_unused >= 0
 }
 
+// Whether the terms of round `at` protect the first later target that has litres to sell, if any.
+spec fn protects_next_sale(terms: Terms, targets: [Target], at: Int) -> Bool {
+  every next, sale in targets {
+    if at < next and sale.litres > 0 and every between, target in targets {
+      if at < between < next { target.litres == 0 }
+    } {
+      terms.next_sale == sale.on and terms.next_litres == sale.litres
+    }
+  }
+}
+
 // `start` is the cellar as the books have it.
 pub fn make(take start: Cellar, unmeasured: Unmeasured, brief: Brief) -> Plan {
   require every _, cask in start.barrels { cask.as_of <= brief.targets[0].on }
@@ -96,6 +107,9 @@ pub fn make(take start: Cellar, unmeasured: Unmeasured, brief: Brief) -> Plan {
   claim before play(work, _, _) {
     if brief.jug_litres is some(size) { work.terms.jug_litres == size }
   }
+
+  // No day without a sale takes the protection that `Draft` gives the next one.
+  claim before play(work, _, at) { protects_next_sale(work.terms, brief.targets, at) }
 
   // Every projected bottling is old enough, including those after the last target.
   claim result.projection.size == brief.rounds()

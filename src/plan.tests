@@ -1159,3 +1159,48 @@ test "a higher tier's vinegar needn't be old enough on a day with no sale" {
   expect steps_for(aged([(1, 100, 20), (2, 90, 15), (3, 100, 11)]), brief)
     == [sale(10, 12), pour_step(2, 1, 10), pour_step(3, 2, 20)]
 }
+
+// Four sales, 400 days apart. The days with no sale begin `offset` days after each of the first
+// three, and `idle` says how many there are.
+type IdleDays = Int where 0 <= it <= 2
+
+fn with_idle_days(first: Target, idle: [IdleDays; 3], offset: Int) -> List<Target> {
+  var targets: List<Target> = [first]
+  for at, days in idle {
+    for day in 0..days {
+      targets.push(Target { ..first, on: in_days(400 * at + offset + day), litres: 0 })
+    }
+
+    targets.push(Target { ..first, on: in_days(400 * (at + 1)) })
+  }
+
+  targets
+}
+
+test "days with no sale change nothing in tier 1 today, and their dates matter to no tier" (
+  tiers: [CoarseTier; 3],
+  idle: [IdleDays; 3],
+  sold: Fives,
+  stock: Small,
+  years: Small,
+  size: Small,
+) {
+  start = coarse_cellar(tiers, 1)
+  first = Target { on: today(), litres: Litres(sold + 1), new_stock: Litres(stock) }
+  brief = Brief {
+    ..at_twelve(with_idle_days(first, [0, 0, 0], 0)),
+    min_age_years: years,
+    min_average_years: if each(false, true) { 10 } else { none },
+    evaporation_percent: 3,
+    jug_litres: any_jug(size, 0.25),
+  }
+
+  early = steps_for(start, Brief { ..brief, targets: with_idle_days(first, idle, 1) })
+  late = steps_for(start, Brief { ..brief, targets: with_idle_days(first, idle, 398) })
+  expect early == late
+  expect in_tier_one(early, start) == in_tier_one(steps_for(start, brief), start)
+}
+
+fn in_tier_one(steps: [Action], start: Cellar) -> List<Action> {
+  steps.filter(step => step.barrels().any(number => start.barrels[number].setup.tier == 1))
+}
