@@ -22,6 +22,7 @@ Each was decided as follows, and the owner may want otherwise.
 14. A bottling barrel that holds vinegar and would meet the average at the next sale is never diluted below it by a plan.
 15. A steady plan has no shortfall, and is just what an ordinary plan gives for the cut targets.
 16. With a jug, every transfer that a plan orders or projects is a whole number of jugs.
+17. A day when nothing is to be sold never costs the next sale the protection that the rules give it.
 
 ## Other rules
 - One server keeps one cellar, and everyone who's signed in sees all of it.
@@ -42,6 +43,7 @@ Each was decided as follows, and the owner may want otherwise.
 - A harvest counts toward the quota while any barrel holds it, even as a trace. An undo that would bring back one too many is refused.
 - If a very large entry keeps conflicting with other writes, they wait for it, for up to 20 seconds.
 - A plan is never updated, and has one minimum age, and at most one minimum average, for all its targets. Those are in order of date, from today to a century ahead.
+- A target of 0 litres isn't a sale. Where a plan looks ahead to such a round, for the next sale or for when a higher tier's vinegar could be bottled, it looks on to the first with litres to sell, even a repeat beyond `more_years`. If there's none, it goes by that round itself. A steady plan goes by its cut targets.
 - If a target and a minimum age or average conflict, the minimum wins, and the plan reports the shortfall.
 - A plan counts evaporation from each barrel's last measurement, or else from the day that it was added `on`, through each later entry on its day. Undone entries don't count. No plan is refused for want of a measurement.
 - If a recorded draw took all that was expected or more, a plan takes it to have left a millilitre, unless it emptied the barrel in the books.

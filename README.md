@@ -47,6 +47,8 @@ Each target is one round of work: bottle `litres`, refill each tier from the nex
 - `order` has the `steps` for the first target. Once a step is done, post it to `/entries` as it is. They assume the order's `levels`, which allow for evaporation since each barrel was last measured, or else added. So record a measurement of each barrel first, and plan again if those are off.
 - `projection` has a row for each round, with what's `bottled`, its `ages`, any `shortfall`, and the litres and ages of each tier. The first row's `evaporated` is all that the order's `levels` are short of the books.
 
+To plan new stock for a day with no sale, give that day a target of 0 litres. It has its row, refills and new stock, but the planner looks past it for the next sale, and for the day when a higher tier's vinegar could be bottled.
+
 The planner holds a refill back if it would make the product too young, or put old vinegar in a bottling barrel that's too young. It refills the lowest barrels first, or in tier 1 the fullest, if that covers more of the next sale. It's greedy, so a shortfall doesn't show that no plan could do better. A barrel that keeps evaporating to its floor keeps getting new stock, and that trickle can keep it too young for good.
 
 A plan may also have any of these:
@@ -75,7 +77,7 @@ The proofs, of both entries and plans, stop at the cellar in memory. They don't 
 - Each later round keeps those limits too, from the levels that it starts with. That it starts from what the round before it left is only tested.
 - Every projected bottling meets the minimum age by its youngest harvest. The order's bottling claims that age, and any minimum average. The forecast of evaporation drops no harvest from a barrel that it doesn't empty.
 - Each target that you gave has a round on its day, where what's bottled and the shortfall add up to the target. For the rounds that `more_years` adds, that's only tested. The order bottles as many litres as the first round shows.
-- If a bottling barrel is old enough for the next sale, no step of a plan pours in anything that isn't. If it's too young, no step pours in anything that's old enough. Finding the date of that sale is only tested.
+- If a bottling barrel is old enough for the next sale, no step of a plan pours in anything that isn't. If it's too young, no step pours in anything that's old enough. That sale is the first later target of yours with litres to sell. Finding it among the repeats is only tested.
 - With a jug, every transfer in the order or in a later round is a whole number of jugs. Which way it's rounded is only tested.
 - A steady plan shows no shortfall in any round, and is the ordinary plan for the targets cut to its percentage. It's only tested that a cut was needed, and that one percent more would fall short.
 
@@ -92,7 +94,7 @@ The proofs, of both entries and plans, stop at the cellar in memory. They don't 
 - How much evaporates in a forecast, and that unmeasured work hides none of it. Runs of requests are compared with a day-by-day model.
 - Which barrels are refilled first. For tier 1, generated cellars are compared with a plain model.
 - Top-ups, what's blended and poured for an average, and how many jugs are poured. Orders for generated cellars of two tiers are compared with a plain model, with a jug and without. Others, down to barrels of a few millilitres, test that rounding never trips the checks above.
-- Which barrels above tier 1 rest from younger vinegar and new stock.
+- Which barrels above tier 1 rest from younger vinegar and new stock, and that the date of a day with no sale doesn't decide that.
 - How much a plan sells, the days of the repeated targets, each tier's outlook, and that the order's bottling has the ages that were projected.
 - That the routes accept good requests and show what's saved. Runs of requests are compared with a replay of the book.
 - Retries, and workers who act at once. A transfer, a bottling from several barrels and an undo each count in full or not at all, under every kind of simulated fault.

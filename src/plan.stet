@@ -168,7 +168,7 @@ pub fn make(take start: Cellar, unmeasured: Unmeasured, brief: Brief) -> Plan {
     earlier = if at == 0 { unmeasured } else { Map() }
     evaporated = evaporation.evaporate(edit forecast, earlier, brief.evaporation_percent, target.on)
     levels = levels_of(forecast)
-    next = sales.target(at + 1)
+    next = sales.sale_from(at + 1)
     terms = Terms {
       on: target.on,
       next_sale: next.on,
@@ -227,14 +227,15 @@ fn play(edit work: Draft, sales: Schedule, at: Size) -> (Mix, Litres) {
   round.top_up(edit work, target.litres)
   bottled = round.bottle(edit work, target.litres)
 
-  // Vinegar moves down a tier each round, so what goes into the tier at `depth` today is bottled
-  // `depth + 1` rounds from now. Refilling from the oldest tier up keeps it from moving faster.
+  // Vinegar moves down a tier each round, so what goes into the tier at `depth` today is bottled at
+  // the first sale that's at least `depth + 1` rounds from now. Refilling from the oldest tier up
+  // keeps it from moving faster.
   tiers = round.tiers(work.cellar)
   for depth in 0..tiers.size - 1 {
-    round.refill(edit work, tiers[depth], tiers[depth + 1], sales.target(at + depth + 1).on)
+    round.refill(edit work, tiers[depth], tiers[depth + 1], sales.sale_from(at + depth + 1).on)
   }
 
-  (bottled, round.add_stock(edit work, target.new_stock, sales.target(at + tiers.size).on))
+  (bottled, round.add_stock(edit work, target.new_stock, sales.sale_from(at + tiers.size).on))
 }
 
 fn tier_outlook(work: Draft, tier: Tier) -> TierOutlook {

@@ -1204,3 +1204,17 @@ test "days with no sale change nothing in tier 1 today, and their dates matter t
 fn in_tier_one(steps: [Action], start: Cellar) -> List<Action> {
   steps.filter(step => step.barrels().any(number => start.barrels[number].setup.tier == 1))
 }
+
+test "a steady plan looks past a target that it has cut to nothing" {
+  start = aged([(1, 100, 20), (1, 60, 2), (2, 100, 11)])
+  made = steady.make(
+    start,
+    Map(),
+    at_twelve([
+      Target { on: today(), litres: 50 },
+      Target { on: in_days(200), litres: 0.001 },
+      Target { on: next_year(), litres: 50 },
+    ]),
+  )
+  expect made.steady_percent == 80 and made.order.steps == [sale(40, 12), pour_step(3, 1, 40)]
+}

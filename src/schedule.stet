@@ -36,3 +36,15 @@ pub fn Schedule.target(self, round: Size) -> Target {
   repeated = @yearly[past % @yearly.size]
   Target { ..repeated, on: years_after(repeated.on, past / @yearly.size + 1) }
 }
+
+// The first target with litres to sell, in that round or a later one. If there's none, it's that
+// round's own.
+pub fn Schedule.sale_from(self, round: Size) -> Target {
+  // One year of repeats has every target that will come again.
+  for later in round..max(round, @targets.size) + @yearly.size {
+    target = @target(later)
+    if target.litres > 0 { return target }
+  }
+
+  @target(round)
+}

@@ -23,6 +23,22 @@ test "a leap day doesn't double a sale" {
   expect days_of(["2028-02-29"], 4)[3..] == ["2031-02-28", "2032-02-29"]
 }
 
+type Sells = List<Bool> where 1 <= it.size <= 6
+
+test "looking ahead finds the first round with litres to sell, or else stays put" (sells: Sells) {
+  // The first targets are too early to repeat, so a schedule's sales can run out.
+  schedule = Schedule(List.filled_by(sells.size, at => Target {
+    on: Date.from_day_number(21_000 + 150 * at),
+    litres: if sells[at] { 0.001 } else { 0 },
+  }))
+
+  rounds = List.filled_by(schedule.size(5), round => schedule.target(round))
+  for round in 0..schedule.size(2) {
+    first = rounds[round..].first_where(target => target.litres > 0) else rounds[round]
+    expect schedule.sale_from(round) == first
+  }
+}
+
 // More gaps than this could pass the year 2999, and a target there is refused.
 type Gaps = List<u8> where it.size <= 1_000
 
