@@ -1123,6 +1123,78 @@ test "a book that the first build kept is counted in the same way" {
   })
 }
 
+test "moving vinegar to a spare barrel and back doesn't bring back what had evaporated" {
+  with_server(() => {
+    add_old_barrel(1, 1, 100, days_ago(1_461))
+    spare = `{"number":2,"tier":1,"capacity":100,"floor":60,"on":"2023-03-01"}`
+    expect master().post("/barrels", spare).status() == 201
+    for (from, to) in [(1, 2), (2, 1)] {
+      expect transfer(master(), from, to, 100).status() == 201
+      made = plan_30_litres(10)
+      expect expected_levels(made)[from - 1] == "0.000" and level(to) == "100.000"
+      expect expected_levels(made)[to - 1] == "65.610"
+      expect made.json_at("projection.0.evaporated") == "34.390"
+      expect made.json_at("projection.0.bottled") == "5.610"
+    }
+  })
+}
+
+fn record_on(on: Date, action: cellar.Action) -> Reply {
+  master().post("/entries", `{"on":"` + "{on}\"," + json.encode(action)[1..])
+}
+
+fn measure(number: barrel.Number, litres: barrel.Level) -> Reply {
+  record_on(days_ago(0), :measurement(cellar.Measurement { barrel: number, level: litres }))
+}
+
+// Eight years ago, barrel 1 was full and barrel 2 was empty. The transfer was four years later.
+fn transfer_long_ago(litres: barrel.Amount) {
+  add_old_barrel(1, 1, 100, days_ago(2_922))
+  spare = `{"number":2,"tier":1,"capacity":100,"floor":60,"on":"2019-03-01"}`
+  expect master().post("/barrels", spare).status() == 201
+  poured = cellar.Transfer { from: 1, to: 2, litres }
+  expect record_on(days_ago(1_461), :transfer(poured)).status() == 201
+}
+
+test "a transfer brings what its source was expected to hold, even if that's been measured since" {
+  with_server(() => {
+    transfer_long_ago(80)
+    expect expected_levels(plan_30_litres(10)) == ["0.001", "43.047"]
+    expect measure(1, 5).status() == 201
+    expect expected_levels(plan_30_litres(10)) == ["5.000", "43.047"]
+    expect measure(2, 70).status() == 201
+    expect expected_levels(plan_30_litres(10)) == ["5.000", "70.000"]
+  })
+}
+
+test "a transfer of less than its source was expected to hold arrives in full" {
+  with_server(() => {
+    transfer_long_ago(50)
+    expect expected_levels(plan_30_litres(10)) == ["10.242", "32.805"]
+  })
+}
+
+test "a transfer that the first build recorded brings no more than was expected either" {
+  // Barrel 1 opened with 100 litres. Today 80 went to barrel 2, and then it was measured at 5.
+  inserts: List<Sql> = [
+    mix_of,
+    "insert into barrel values (1, 1, 100, 60, mix_of(5), '2027-03-01'), (2, 1, 100, 60, mix_of(90), '2027-03-01')",
+    """
+      insert into entry (done_on, recorded_by, action, moved) values
+        ('2027-03-01', 1, jsonb_build_object('kind', 'transfer', 'from', 1, 'to', 2, 'litres', 80), mix_of(80)),
+        ('2027-03-01', 1, jsonb_build_object('kind', 'measurement', 'barrel', 1, 'level', 5), mix_of(15))
+      """,
+    """
+      insert into snapshot values (1, 1, mix_of(100), '2023-03-01'), (1, 2, mix_of(10), '2027-03-01'),
+        (2, 1, mix_of(20), '2027-03-01')
+      """,
+  ]
+
+  test_db.run(main, database.Migrations.steps[..10], inserts: inserts, () => {
+    expect expected_levels(plan_30_litres(10)) == ["5.000", "75.610"]
+  })
+}
+
 // Each step comes that many days after the last.
 type Gap = Int where 0 <= it <= 25
 type Diary = List<(Gap, Step)> where it.size <= 16
@@ -1138,7 +1210,7 @@ fn work_through(diary: Diary) -> List<Done> {
   for (gap, step) in diary {
     ago -= gap
     if step.action() is some(action) {
-      reply = master().post("/entries", `{"on":"` + "{days_ago(ago)}\"," + json.encode(action)[1..])
+      reply = record_on(days_ago(ago), action)
       expect reply.status() is 201 | 409
       if reply.status() == 201 {
         book.push(Done { id: reply.int_at("id"), on: days_ago(ago), action })
