@@ -1242,20 +1242,26 @@ fn moves_of(action: cellar.Action, number: Int) -> List<Litres> {
   }
 }
 
-// Follows a barrel a day at a time, from when it was added until today.
-fn litres_in_the_wood(book: [Done], number: Int, rate: Rate) -> F64 {
+// Follows the three barrels a day at a time, from when each was added until today.
+fn litres_in_the_wood(book: [Done], rate: Rate) -> List<F64> {
   kept_daily = (1 - F64(rate) / 100).pow(1 / 365.25)
-  var real: F64 = 60, recorded = Litres(60)
-  for on in added_on(number).through(days_ago(0))[1..] {
-    real *= kept_daily
-    for done in book.filter(each => each.on == on) {
-      if done.action is :measurement(measured) and measured.barrel == number {
-        (real, recorded) = (F64(measured.level), measured.level)
-      }
+  var real = List.filled(3, F64(60)), recorded = List.filled(3, Litres(60))
+  for on in added_on(3).through(days_ago(0)) {
+    for at in 0..3 {
+      if on > added_on(at + 1) { real[at] *= kept_daily }
+    }
 
-      for move in moves_of(done.action, number) {
-        recorded += move
-        real = if recorded == 0 { 0 } else { max(real + F64(move), 0.001) }
+    for done in book.filter(each => each.on == on) {
+      most = if done.action is :transfer(poured) { real[poured.from - 1] } else { F64.infinity() }
+      for at in 0..3 {
+        if done.action is :measurement(measured) and measured.barrel == at + 1 {
+          (real[at], recorded[at]) = (F64(measured.level), measured.level)
+        }
+
+        for move in moves_of(done.action, at + 1) {
+          recorded[at] += move
+          real[at] = if recorded[at] == 0 { 0 } else { max(real[at] + min(F64(move), most), 0.001) }
+        }
       }
     }
   }
@@ -1264,10 +1270,10 @@ fn litres_in_the_wood(book: [Done], number: Int, rate: Rate) -> F64 {
 }
 
 fn expect_model_agrees(diary: Diary, rate: Rate) {
-  book = work_through(diary)
+  real = litres_in_the_wood(work_through(diary), rate)
   for at, shown in expected_levels(plan_30_litres(rate)) {
     litres = shown.to_float() else panic("a level is a number")
-    expect (litres - litres_in_the_wood(book, at + 1, rate)).abs() < 0.000_501
+    expect (litres - real[at]).abs() < 0.000_501
   }
 }
 
@@ -1277,6 +1283,42 @@ test "after any entries, a plan expects what evaporating day by day would leave"
 ) {
   set_time_limit(120s)
   with_server(() => expect_model_agrees(diary, rate))
+}
+
+// Each is a barrel, and whether it's measured or else poured into the next.
+type Chain = List<(Place, Bool)> where it.size <= 16
+
+test "so it does along any chain of transfers from barrels that have nearly dried up" (
+  chain: Chain,
+) {
+  set_time_limit(120s)
+  diary: Diary = chain.map(((number, is_measured)) => {
+    (
+      Gap(20),
+      if is_measured { Step.measure(number, 23) } else { :pour(number, number % 3 + 1, 20) },
+    )
+  })
+
+  with_server(() => expect_model_agrees(diary, 80))
+}
+
+test "a plan follows a chain of transfers back past each source's later measurements" {
+  diary: Diary = [
+    (0, :measure(1, 20)),
+    (25, :sell(1, 3, 5)),
+    (25, :pour(1, 2, 25)),
+    (25, :measure(1, 30)),
+    (25, :pour(2, 1, 30)),
+    (0, :undo_from_end(1)),
+    (25, :pour(2, 3, 30)),
+    (25, :measure(2, 20)),
+    (25, :fill(2, 10)),
+    (25, :measure(2, 20)),
+    (25, :pour(3, 1, 30)),
+    (25, :measure(3, 25)),
+    (25, :pour(2, 1, 30)),
+  ]
+  with_server(() => expect_model_agrees(diary, 80))
 }
 
 test "a plan counts from the last of several measurements, and skips a run of undone entries" {
@@ -1319,12 +1361,40 @@ test "no entry but a measurement makes a plan forget what a barrel had lost" (
   with_server(() => {
     _ = work_through(diary)
     before = expected_and_lost(rate)
-    expect master().post("/entries", json.encode(action)).status() is 201 | 409
+    status = master().post("/entries", json.encode(action)).status()
+    expect status is 201 | 409
 
-    // A barrel can't be short of more than the books have left in it.
+    // A barrel can't be short of more than the books have left in it. A transfer passes the rest
+    // on, which the rounded levels show only to a millilitre.
     for at, (expected, lost) in expected_and_lost(rate) {
-      expect lost == before[at].1 or expected <= 1
+      if status == 201
+          and action is :transfer(poured)
+          and poured.to == at + 1
+          and Size.of(poured.litres.units - before[poured.from - 1].0) is some(passed_on) {
+        expect (lost - before[at].1 - passed_on).abs() <= 1
+      } else {
+        expect lost == before[at].1 or expected <= 1
+      }
     }
+  })
+}
+
+test "no transfer raises the total that a plan expects, beyond the odd millilitre" (
+  diary: Diary,
+  from: Place,
+  rate: Rate,
+) {
+  set_time_limit(120s)
+  with_server(() => {
+    _ = work_through(diary)
+    to = from % 3 + 1
+    most = min(json.decode<Litres>(level(from)), 100 - json.decode<Litres>(level(to)))
+    poured = cellar.Transfer { from, to, litres: barrel.Amount.of(most) else return }
+
+    // One millilitre may be left in the source, and another may come of rounding.
+    before = expected_and_lost(rate).sum(((expected, _)) => expected)
+    expect record_on(days_ago(0), :transfer(poured)).status() == 201
+    expect expected_and_lost(rate).sum(((expected, _)) => expected) <= before + 2
   })
 }
 
