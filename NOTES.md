@@ -23,6 +23,7 @@ Each was decided as follows, and the owner may want otherwise.
 15. A steady plan has no shortfall, and is just what an ordinary plan gives for the cut targets.
 16. With a jug, every transfer that a plan orders or projects is a whole number of jugs.
 17. A day when nothing is to be sold never costs the next sale the protection that the rules give it.
+18. Recording a transfer never raises the total that a plan expects in the cellar, beyond the odd millilitre.
 
 ## Other rules
 - One server keeps one cellar, and everyone who's signed in sees all of it.
@@ -46,6 +47,7 @@ Each was decided as follows, and the owner may want otherwise.
 - A target of 0 litres isn't a sale. Where a plan looks ahead to such a round, for the next sale or for when a higher tier's vinegar could be bottled, it looks on to the first with litres to sell, even a repeat beyond `more_years`. If there's none, it goes by that round itself. A steady plan goes by its cut targets.
 - If a target and a minimum age or average conflict, the minimum wins, and the plan reports the shortfall.
 - A plan counts evaporation from each barrel's last measurement, or else from the day that it was added `on`, through each later entry on its day. Undone entries don't count. No plan is refused for want of a measurement.
+- In a plan's levels, a recorded transfer brings no more than its source was expected to hold just before it, even if the source has been measured since. The rest counts as evaporated, until the receiver is measured. The books still show all of it.
 - If a recorded draw took all that was expected or more, a plan takes it to have left a millilitre, unless it emptied the barrel in the books.
 - An order's expected level is rounded once, to the nearest millilitre. It has the books' harvests in their proportions, unless evaporation has taken it to 0.
 - A plan compares averages unrounded. Its aim is the minimum average plus 0.01 years. An amount that the aim limits is worked out from the average of the barrel that it's drawn from, and rounded down to a millilitre.

@@ -44,7 +44,7 @@ A bottling may claim `min_age_years`, which is judged by its youngest portion, a
 
 ### Plans
 Each target is one round of work: bottle `litres`, refill each tier from the next younger, and add up to `new_stock`. The last twelve months of targets then repeat for `more_years`, which is 10 unless you say. The yearly `evaporation_percent` is the master's guess, and isn't estimated from the measurements.
-- `order` has the `steps` for the first target. Once a step is done, post it to `/entries` as it is. They assume the order's `levels`, which allow for evaporation since each barrel was last measured, or else added. So record a measurement of each barrel first, and plan again if those are off.
+- `order` has the `steps` for the first target. Once a step is done, post it to `/entries` as it is. They assume the order's `levels`, which allow for evaporation since each barrel was last measured, or else added. A recorded transfer brings them no more than its source was expected to hold. So record a measurement of each barrel first, and plan again if those are off.
 - `projection` has a row for each round, with what's `bottled`, its `ages`, any `shortfall`, and the litres and ages of each tier. The first row's `evaporated` is all that the order's `levels` are short of the books.
 
 To plan new stock for a day with no sale, give that day a target of 0 litres. It has its row, refills and new stock, but the planner looks past it for the next sale, and for the day when a higher tier's vinegar could be bottled.
@@ -91,7 +91,7 @@ The proofs, of both entries and plans, stop at the cellar in memory. They don't 
 
 **Only tested:**
 - Average ages, the fractions of a year in an age, and percentages. Runs of entries are compared with a plain model.
-- How much evaporates in a forecast, and that unmeasured work hides none of it. Runs of requests are compared with a day-by-day model.
+- How much evaporates in a forecast, and that unmeasured work hides none of it, even along a chain of transfers. Runs of requests are compared with a day-by-day model.
 - Which barrels are refilled first. For tier 1, generated cellars are compared with a plain model.
 - Top-ups, what's blended and poured for an average, and how many jugs are poured. Orders for generated cellars of two tiers are compared with a plain model, with a jug and without. Others, down to barrels of a few millilitres, test that rounding never trips the checks above.
 - Which barrels above tier 1 rest from younger vinegar and new stock, and that the date of a day with no sale doesn't decide that.

@@ -1,43 +1,79 @@
 // What the barrels are expected to lose to the air.
 import time { Date }
-import ./barrel { Barrel, Level }
+import ./barrel { Barrel, Level, Number }
 import ./cellar { Cellar, Measurement }
-import ./mix { Litres }
+import ./mix { Litres, Volume }
 
 // The percentage of a barrel's contents that evaporates in a year.
 pub type Evaporation = Decimal(2) where 0 <= it <= 100
 
-// What the books gave a barrel on a day.
-pub data BookLevel { on: Date, litres: Level }
+// How a barrel came by a level. The one that it was added with counts as measured.
+pub type Cause = measured | transfer_from(Number) | other_work
 
-// For each barrel that has been worked since it was last measured, or else added, its level then
-// and after each later entry but the last, which the barrel itself has.
+// What the books gave a barrel after an entry, or when it was added, which counts as entry 0.
+pub data BookLevel { entry: Int, on: Date, litres: Level, cause: Cause }
+
+// Each barrel's levels since it was last measured, that one included. For each transfer among them,
+// it also has the source's levels, from its last measurement before that transfer, and so on back.
+// A barrel that's left out counts as measured on its `as_of` day.
 pub type Unmeasured = Map<Int, List<BookLevel>>
 
-fn part_kept(rate: Evaporation, from: Date, until: Date) -> F64 {
-  require from <= until
+// What a barrel is expected to hold on a day, beside what the books give it. That's only rounded at
+// the end, or a barrel that's worked daily might never lose anything.
+data Estimate { on: Date, in_books: Volume, millilitres: F64 }
 
-  (1 - F64(rate) / 100).pow(F64(time.days_between(from, until)) / 365.25)
+fn Estimate.measured(on: Date, litres: Volume) -> Estimate {
+  Estimate { on, in_books: litres, millilitres: F64(litres.units) }
 }
 
-// Takes off what evaporates before, between and after the entries. `earlier` is the barrel's part
-// of `Unmeasured`.
-pub fn expected_level(cask: Barrel, earlier: [BookLevel], rate: Evaporation, until: Date) -> Level {
-  levels = earlier + [BookLevel { on: cask.as_of, litres: cask.contents.litres }]
+fn Estimate.millilitres_left(self, rate: Evaporation, until: Date) -> F64 {
+  require @on <= until
 
-  // This is only rounded at the end, or a barrel that's worked daily might never lose anything.
-  var millilitres = F64(levels[0].litres.units)
-  for at in 1..levels.size {
-    (before, after) = (levels[at - 1], levels[at])
-    millilitres *= part_kept(rate, before.on, after.on)
-    millilitres += F64((after.litres - before.litres).units)
+  @millilitres * (1 - F64(rate) / 100).pow(F64(time.days_between(@on, until)) / 365.25)
+}
 
-    // A draw that leaves something in the books leaves their harvests in the barrel.
-    millilitres = if after.litres == 0 { 0 } else { max(millilitres, 1) }
+fn Estimate.level(self, rate: Evaporation, until: Date) -> Level {
+  rounded = @millilitres_left(rate, until).round()
+  Litres.units(rounded.to_int() else panic("it's at most what the books give"))
+}
+
+// Takes off what evaporated before and between the entries, up to each barrel's last.
+fn follow_book(unmeasured: Unmeasured, rate: Evaporation) -> Map<Int, Estimate> {
+  // A transfer's receiver comes first, while its source is still as it was just before.
+  var turns = List<(Int, Bool, Int, Int)>()
+  for number, levels in unmeasured {
+    for at, level in levels {
+      turns.push((level.entry, level.cause is not :transfer_from(_), number, at))
+    }
   }
 
-  millilitres *= part_kept(rate, cask.as_of, until)
-  Litres.units(millilitres.round().to_int() else panic("it's at most what the books give"))
+  turns.sort()
+
+  var estimates = Map<Int, Estimate>()
+  for (_, _, number, at) in turns {
+    BookLevel { on, litres, cause, .. } = unmeasured[number][at]
+    if cause is :measured {
+      estimates[number] = Estimate.measured(on, litres)
+      continue
+    }
+
+    before = estimates[number]
+    var gain = F64((litres - before.in_books).units)
+    if cause is :transfer_from(source) {
+      gain = min(gain, estimates[source].millilitres_left(rate, on))
+    }
+
+    // A draw that leaves something in the books leaves their harvests in the barrel.
+    millilitres = if litres == 0 { 0 } else { max(before.millilitres_left(rate, on) + gain, 1) }
+    estimates[number] = Estimate { on, in_books: litres, millilitres }
+  }
+
+  estimates
+}
+
+// For a barrel whose level is known on its `as_of` day, as it is in a forecast.
+pub fn expected_level(cask: Barrel, rate: Evaporation, until: Date) -> Level {
+  Estimate.measured(cask.as_of, cask.contents.litres).level(rate, until)
 }
 
 // Whether a barrel is no fuller than it was, and has the same harvests unless it's empty.
@@ -65,6 +101,7 @@ pub fn evaporate(
   // So the next round doesn't count those days again.
   claim every _, cask in forecast.barrels { cask.as_of == until }
 
+  estimates = follow_book(unmeasured, rate)
   var lost = Litres(0)
   numbers = forecast.barrels.keys()
   for at, number in numbers {
@@ -76,7 +113,8 @@ pub fn evaporate(
       has_dried(before, forecast.barrels.get(each))
     }
 
-    level = expected_level(forecast.barrels[number], unmeasured.get(number) else [], rate, until)
+    level = estimates.get(number)?.level(rate, until)
+      else expected_level(forecast.barrels[number], rate, until)
     gone = forecast.apply(:measurement(Measurement { barrel: number, level }), until) catch _ {
       panic("a forecast level is no higher and no earlier than the last")
     }

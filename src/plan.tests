@@ -159,7 +159,10 @@ test "a top-up leaves an empty barrel alone, and the next sale gets that vinegar
 test "what was lost before the last entry counts in the first round, and in no other" {
   start = two_tiers([(1, "2005-10-01", 79)])
   var unmeasured: Unmeasured = Map()
-  unmeasured[1] = [evaporation.BookLevel { on: date("2026-03-01"), litres: 80 }]
+  unmeasured[1] = [
+    evaporation.BookLevel { entry: 0, on: date("2026-03-01"), litres: 80, cause: :measured },
+    evaporation.BookLevel { entry: 1, on: today(), litres: 79, cause: :other_work },
+  ]
   made = make(start, unmeasured, yearly(0, 12, 3))
   expect made.projection[..2].map(year => year.evaporated) == [2.398, 2.303]
 }

@@ -10,7 +10,7 @@ import server/owned
 import server/row
 import server/verbs { Verbs }
 import ./access { Bearer, Master, Worker }
-import ./barrel { Level }
+import ./barrel { Level, Number }
 import ./barrel_rows { BarrelRow }
 import ./evaporation { BookLevel, Unmeasured }
 import ./plan { Brief, Plan }
@@ -68,36 +68,70 @@ fn make_plan(master: Master, take _: http.CallKey, request: http.Request, brief:
 }
 
 // A row for each entry would take several times the memory, and nothing limits the book.
-data Worked is Row { number: Int, days: List<Date>, levels: List<Level> }
+data Worked is Row {
+  number: Int,
+  entries: List<Int>,
+  days: List<Date>,
+  levels: List<Level>,
+  are_measured: List<Bool>,
+  sources: List<Number>,  // the barrel's own number, except in a transfer to it
+}
 
-// A snapshot is of a barrel just before an entry. So the first one after a measurement has that
-// measurement's day and level, and the first of all has those that the barrel was added with.
+fn Worked.book_level(self, at: Size) -> BookLevel {
+  BookLevel {
+    entry: @entries[at],
+    on: @days[at],
+    litres: @levels[at],
+    cause: if @are_measured[at] {
+      :measured
+    } else if @sources[at] == @number {
+      :other_work
+    } else {
+      :transfer_from(@sources[at])
+    },
+  }
+}
+
+// Steps back from the end of the book, an entry at a time, through each barrel and the source of
+// each transfer to it. It stops at a measurement, so it reads no more of a long book than it needs.
+//
+// A snapshot is of a barrel just before an entry. So what one entry left is in the next one's
+// snapshot, or else in the barrel itself. An undone entry's snapshots have no `digest_after`.
+// Asking the entry instead, by a join, can make Postgres scan the book at every step.
 fn load_unmeasured(edit tx: Tx, master: Master) -> Unmeasured {
+  // Postgres overrates a recursive query, and would spend 300 ms compiling this one for any cellar.
+  _ = tx.one<Text>("select set_config('jit', 'off', true)")
+
   (entries, snapshots) = (access.entries_for_master(master), access.snapshots_for_master(master))
+  (barrels, end_of_book) = (access.barrels_for_master(master), Int.max_value())
   worked = tx.all<Worked>("""
-    select barrel.number, since.days, since.levels
-    from {access.barrels_for_master(master)}, lateral (
-      select array_agg(snapshot.as_of order by entry.id) as days,
-        array_agg((snapshot.contents->>'litres')::numeric order by entry.id) as levels
-      from {snapshots} join {entries} on entry.id = snapshot.entry_id
-      where snapshot.barrel = barrel.number and not entry.is_undone and snapshot.entry_id > coalesce(
-        (select snapshot.entry_id from {snapshots} join {entries} on entry.id = snapshot.entry_id
-          where snapshot.barrel = barrel.number and not entry.is_undone
-            and entry.action->>'kind' = 'measurement'
-          order by snapshot.entry_id desc limit 1),
-        0)) since
-    where since.days is not null
+    with recursive needed (number, id, next_id, is_measured, source) as (
+      select number, {end_of_book}, null::bigint, false, number from {barrels}
+      union
+      select named.number, coalesce(last.id, 0), needed.id,
+        coalesce(last.action->>'kind' = 'measurement', true),
+        coalesce((last.action->>'from')::bigint, named.number)
+      from needed
+        cross join lateral (values (needed.number), (nullif(needed.source, needed.number))) named (number)
+        left join lateral (
+          select entry_id as id, (select action from {entries} where entry.id = snapshot.entry_id)
+          from {snapshots}
+          where snapshot.barrel = named.number and entry_id < needed.id and digest_after is not null
+          order by entry_id desc limit 1) last on true
+      where not needed.is_measured and named.number is not null)
+    select needed.number, array_agg(needed.id) as entries, array_agg(after.as_of) as days,
+      array_agg((after.contents->>'litres')::numeric) as levels,
+      array_agg(needed.is_measured) as are_measured, array_agg(needed.source) as sources
+    from needed, lateral (
+      select as_of, contents from {snapshots}
+      where snapshot.barrel = needed.number and snapshot.entry_id = needed.next_id
+      union all
+      select as_of, contents from {barrels}
+      where barrel.number = needed.number and needed.next_id = {end_of_book}
+      limit 1) after
+    group by needed.number
     """)
-  Map.of(
-    worked,
-    each => (
-      each.number,
-      List.filled_by(each.days.size, at => BookLevel {
-        on: each.days[at],
-        litres: each.levels[at],
-      }),
-    ),
-  )
+  Map.of(worked, each => (each.number, List.filled_by(each.days.size, at => each.book_level(at))))
 }
 
 data Stored is Row { id: Int, made_on: Date, brief: json.AsText<Brief>, plan: json.AsText<Plan> }

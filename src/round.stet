@@ -234,7 +234,7 @@ fn next_sale_covered(work: Draft) -> Volume {
   Terms { next_sale, next_litres, evaporation_percent, .. } = work.terms
   spares = work.cellar.barrels.map((_, cask) => {
     if cask.setup.tier != bottling_tier or misses_next_sale(work, cask) { return Litres(0) }
-    max(evaporation.expected_level(cask, [], evaporation_percent, next_sale) - cask.setup.floor, 0)
+    max(evaporation.expected_level(cask, evaporation_percent, next_sale) - cask.setup.floor, 0)
   })
 
   min(spares.sum(), next_litres)
