@@ -1221,3 +1221,21 @@ test "a steady plan looks past a target that it has cut to nothing" {
   )
   expect made.steady_percent == 80 and made.order.steps == [sale(40, 12), pour_step(3, 1, 40)]
 }
+
+// ## A sale whose date slips
+
+// A steady plan for 6 litres on 2040-10-02, a second target, and ten more years.
+fn plan_after_slip(on: Str, litres: Quantity) -> Plan {
+  targets: Targets = [Target { on: date("2040-10-02"), litres: 6 }, Target { on: date(on), litres }]
+  brief = Brief { targets, min_age_years: 0, evaporation_percent: 0, more_years: 10 }
+  steady.make(aged([(1, 100, 20), (2, 100, 10)]), Map(), brief)
+}
+
+test "a yearly sale isn't doubled if it comes less than seven days earlier" {
+  made = plan_after_slip("2041-10-01", 6)
+  expect made.steady_percent == 100 and made.projection.size == 12
+  expect made.projection[11].on == date("2051-10-01")
+  expect plan_after_slip("2041-09-26", 6).projection.size == 12
+  expect plan_after_slip("2041-09-25", 6).projection.size == 22
+  expect plan_after_slip("2041-10-01", 0).projection.size == 22
+}
