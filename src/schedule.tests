@@ -54,3 +54,27 @@ test "rounds never go back in time" (first: u16, gaps: Gaps) {
     expect schedule.target(round - 1).on <= schedule.target(round).on
   }
 }
+
+// A yearly target's month, whether it sells anything, and its day in each of two years.
+type Month = Int where 1 <= it <= 12
+type DayOfFirstWeek = Int where 1 <= it <= 7
+data Fixture { month: Month, sells: Bool, days: [DayOfFirstWeek; 2] }
+type Calendar = List<Fixture> where 1 <= it.size <= 12
+
+test "however a year's targets slip within a week, later years have each once" (given: Calendar) {
+  var calendar = given.sorted_by(fixture => fixture.month), targets = List<Target>()
+  calendar.dedup_by(fixture => fixture.month)
+  for year in 0..2 {
+    for fixture in calendar {
+      on = Date { year: 2027 + year, month: fixture.month, day: fixture.days[year] }
+      targets.push(Target { on, litres: if fixture.sells { Litres(5 + year) } else { 0 } })
+    }
+  }
+
+  schedule = Schedule(targets)
+  expect schedule.size(1) == 3 * calendar.size
+  for at, latest in targets[calendar.size..] {
+    expect schedule.target(targets.size + at)
+      == Target { ..latest, on: Date { ..latest.on, year: 2029 } }
+  }
+}
