@@ -68,4 +68,5 @@ Each was decided as follows, and the owner may want otherwise.
 - A barrel rests from new stock only while it has something to spare, in the same sense. If evaporation takes that away, it's filled again, which resets its youngest age.
 - A plan counts `new_stock` as harvested on its target's day. What it can't place is reported as `stock_unused`, and isn't carried over.
 - A steady plan cuts every target's litres to one whole percentage, rounded down to a millilitre. That's 100 if no round then falls short, and otherwise any with no shortfall where one more would have one.
+- A steady plan's repeats go by its cut targets. It's refused as `too_many_rounds` if either those or the targets as sent make more than 240 rounds.
 - Volumes are at most 1,000,000 litres for a barrel, tiers go up to 100, and dates start in 1500.

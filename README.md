@@ -47,6 +47,8 @@ Each target is one round of work: bottle `litres`, refill each tier from the nex
 - `order` has the `steps` for the first target. Once a step is done, post it to `/entries` as it is. They assume the order's `levels`, which allow for evaporation since each barrel was last measured, or else added. A recorded transfer brings them no more than its source was expected to hold. So record a measurement of each barrel first, and plan again if those are off.
 - `projection` has a row for each round, with what's `bottled`, its `ages`, any `shortfall`, and the litres and ages of each tier. The first row's `evaporated` is all that the order's `levels` are short of the books.
 
+A yearly sale's date may slip. So a target doesn't repeat if its first repeat would come less than seven days after the last target, unless just one of those two is for 0 litres. Dates can't always tell which sales are the same: **a sale that slips further is still doubled, and a separate sale that close isn't repeated.**
+
 To plan new stock for a day with no sale, give that day a target of 0 litres. It has its row, refills and new stock, but the planner looks past it for the next sale, and for the day when a higher tier's vinegar could be bottled.
 
 The planner holds a refill back if it would make the product too young, or put old vinegar in a bottling barrel that's too young. It refills the lowest barrels first, or in tier 1 the fullest, if that covers more of the next sale. It's greedy, so a shortfall doesn't show that no plan could do better. A barrel that keeps evaporating to its floor keeps getting new stock, and that trickle can keep it too young for good.

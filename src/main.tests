@@ -951,6 +951,19 @@ test "the steady percentage runs from 0 to 100, with or without an average, and 
   })
 }
 
+test "a steady plan's cut targets say which repeat, and have to fit the quota of rounds" {
+  with_server(() => {
+    add_aged([(1, 100, 20)])
+    asked = """
+      \{"min_age_years":0,"evaporation_percent":0,"more_years":79,"steady":true,"targets":[
+        \{"on":"2027-03-02","litres":0.001},\{"on":"2027-03-03","litres":0.001},\{"on":"2028-03-01","litres":6}]}
+      """
+    expect master().post("/plans", asked.replace("true", "false")).int_at("projection.size") == 82
+    expect master().post("/plans", asked).int_at("projection.size") == 240
+    expect master().post("/plans", asked.replace("79", "80")).text_at("code") == "too_many_rounds"
+  })
+}
+
 // ## A jug
 
 const by_the_jug: Str = `"more_years":0,"jug_litres":5`

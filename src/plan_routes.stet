@@ -31,16 +31,20 @@ pub fn add_routes(edit router: http.Router<Bearer>) {
 
 const max_rounds = 240
 
-data Made { on: Date, brief: Brief, plan: Plan }
-
-// A large cellar takes a while to plan, so this holds no transaction open as it works.
-fn make_plan(master: Master, take _: http.CallKey, request: http.Request, brief: Brief) -> Made {
-  if brief.rounds() > max_rounds {
+fn check_rounds(rounds: Size) {
+  if rounds > max_rounds {
     fail error.bad_request(
       "A plan has at most {max_rounds} rounds, counting its more_years.",
       "too_many_rounds",
     )
   }
+}
+
+data Made { on: Date, brief: Brief, plan: Plan }
+
+// A large cellar takes a while to plan, so this holds no transaction open as it works.
+fn make_plan(master: Master, take _: http.CallKey, request: http.Request, brief: Brief) -> Made {
+  check_rounds(brief.rounds())
 
   barrels = access.barrels_for_master(master).read_only()
   (start, unmeasured) = db.snapshot(tx => {
@@ -64,6 +68,8 @@ fn make_plan(master: Master, take _: http.CallKey, request: http.Request, brief:
     plan.make(start, unmeasured, brief)
   })
 
+  // A target that a steady plan has cut to nothing may repeat, where it didn't before.
+  check_rounds(planned.projection.size)
   Made { on: today, brief, plan: planned }
 }
 

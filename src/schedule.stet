@@ -18,8 +18,16 @@ pub type Targets = List<Target>
 pub type Schedule { targets: Targets, yearly: Targets }
 
 pub fn Schedule.new(targets: Targets) -> Schedule {
-  last = targets[targets.size - 1].on
-  Schedule { targets, yearly: targets.filter(target => years_after(target.on, 1) > last) }
+  last = targets[targets.size - 1]
+  Schedule { targets, yearly: targets.filter(target => repeats(target, last)) }
+}
+
+// One that would come round less than a week after the last target is taken to be the same one,
+// whose date has slipped. But a sale is never the same as a day with no sale.
+fn repeats(target: Target, last: Target) -> Bool {
+  days_after = time.days_between(last.on, years_after(target.on, 1))
+  is_alike = (target.litres == 0) == (last.litres == 0)
+  days_after >= if is_alike { 7 } else { 1 }
 }
 
 fn years_after(day: Date, years: Int) -> Date {

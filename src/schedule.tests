@@ -18,6 +18,17 @@ test "each target comes round with its own litres and new stock" {
   expect schedule.target(5) == Target { ..autumn, on: date("2029-10-01") }
 }
 
+test "a sale and a day with no sale both repeat, however close, if they're within twelve months" {
+  (first, last) = each((Litres(6), Litres(0)), (0, 6))
+  for (on, repeated) in [("2028-10-01", 2), ("2028-10-02", 1), ("2028-10-03", 1)] {
+    schedule = Schedule([
+      Target { on: date("2027-10-02"), litres: first },
+      Target { on: date(on), litres: last },
+    ])
+    expect schedule.size(1) == 2 + repeated
+  }
+}
+
 test "a leap day doesn't double a sale" {
   expect days_of(["2028-02-29", "2029-02-28"], 1) == ["2028-02-29", "2029-02-28", "2030-02-28"]
   expect days_of(["2028-02-29"], 4)[3..] == ["2031-02-28", "2032-02-29"]
