@@ -935,6 +935,24 @@ test "a pour that the aim shortens is still the barrel's last, unless it's less 
   expect steps_for(start, Brief { ..at_ten(0), jug_litres: 30 }) == [pour_step(3, 1, 30)]
 }
 
+test "after a pour that the aim shortens, an older source makes up the sale" {
+  start = aged([(1, 60, 11), (2, 100, 5), (3, 100, 30)])
+  expect steps_for(start, Brief { ..at_ten(20), jug_litres: 5 }) == [
+    pour_step(2, 1, 10),
+    pour_step(3, 1, 10),
+    sale_at_ten([(1, 20)]),
+    pour_step(2, 1, 30),
+    pour_step(3, 2, 30),
+  ]
+  expect steps_for(start, at_ten(20)) == [
+    pour_step(2, 1, 11.856),
+    pour_step(3, 1, 8.144),
+    sale_at_ten([(1, 20)]),
+    pour_step(2, 1, 28.144),
+    pour_step(3, 2, 31.856),
+  ]
+}
+
 test "a top-up's next source brings what the last one left short, rounded up" {
   expect steps_for(aged([(1, 60, 20), (2, 70, 15), (2, 100, 10)]), by_the_jug(12))
     == [pour_step(2, 1, 10), pour_step(3, 1, 5), sale(12), pour_step(3, 1, 35)]
