@@ -1098,6 +1098,46 @@ test "a jug leaves a sale short only if no barrel could spare one for a barrel w
     or real.barrels.all((_, cask) => cask.setup.tier == 2 or cask.room() < jug_litres)
 }
 
+// Whether a jug that meets the average could still go from tier 2 to tier 1.
+fn could_pour_more(real: Cellar, size: Jug) -> Bool {
+  real.barrels.any((_, cask) => cask.setup.tier == 1 and cask.room() >= size)
+    and real.barrels.any((_, cask) => {
+      cask.setup.tier == 2 and cask.spare() >= size and averages_ten(cask.contents, today())
+    })
+}
+
+test "no sale or refill is left short while vinegar that meets the average could be poured" (
+  first_tier: Row,
+  second_tier: Row,
+  sold: Fives,
+  size: Small,
+) {
+  // Every bottling barrel meets the average, and starts at or above its floor.
+  var real = aged(first_tier.map(((_, litres)) => (Tier(1), Volume(Litres(max(litres, 60))), 11)))
+  for (is_young, litres) in second_tier {
+    // A drop of last year's harvest puts the old sources after the young ones.
+    (bulk, drop) = if is_young {
+      ("2025-03-01", "2025-03-01")
+    } else {
+      ("1997-03-01", "2026-03-01")
+    }
+
+    put(edit real, real.barrels.size + 1, 2, blend([(bulk, Litres(litres - 1)), (drop, 1)]))
+  }
+
+  jug_litres = any_jug(size, 0.5)
+  made = make(real, Map(), Brief { ..at_ten(Litres(7 * sold)), jug_litres })
+  for step in made.order.steps {
+    if step is :bottling(_) and made.projection[0].shortfall > 0 {
+      expect not could_pour_more(real, jug_litres else jug.millilitre)
+    }
+
+    _ = real.apply(step, today())
+  }
+
+  expect not could_pour_more(real, jug_litres else jug.millilitre)
+}
+
 // ## The steady sale
 
 fn plan_at(percent: Int, start: Cellar, brief: Brief) -> Plan {
