@@ -1,10 +1,5 @@
 # Notes
 
-## Open questions about the spec
-Each was decided as follows, and the owner may want otherwise.
-- **What should a top-up do where its last jug doesn't fit?** The ticket rounds it up, but that could draw the source below its floor, fill the barrel past capacity, or dilute it below the minimum average on the day of the sale. Rules 4, 13 and 14 win, so just that transfer is rounded down, and the sale may be short. With a jug of 5, a source with 13 litres to spare gives 10 toward a need of 12. The aim is only a margin, so the last jug may take a barrel past it, as far as the minimum itself.
-- **Does a pour that the aim shortens to less than a jug end the barrel's turn?** Not if it's rounded to nothing, so the next source is tried. If any of it is poured, it's the barrel's last, as it is without a jug.
-
 ## What must always hold
 1. Each barrel's harvest portions add up exactly to its volume.
 2. Every draw takes the harvests in proportion, and moving vinegar neither makes nor loses any.
@@ -57,9 +52,10 @@ Each was decided as follows, and the owner may want otherwise.
 - A top-up pours nothing into a barrel that it can't lift above its floor. A round's whole top-up is left out if the bottling would be at least as large without it.
 - A bottling that's still short blends in the barrels that miss only the average, highest average first and then lower number, while it stays at or above the aim. It stops after the first barrel that the aim limits.
 - A pour into tier 1 is judged by the averages on the day of its sale: this round's for a top-up, and the next for a refill or new stock.
-- Vinegar that misses the average goes into a bottling barrel that meets it only down to the aim, apart from a top-up's last jug, and never into an empty one. A pour that this shortens, but not to nothing, is the barrel's last in that top-up or refill.
+- Vinegar that misses the average goes into a bottling barrel that meets it only down to the aim, apart from a top-up's last jug, and never into an empty one. After a pour that this shortens, the barrel takes only from sources that meet the average, for the rest of that top-up or refill. A pour that's shortened or rounded to nothing doesn't count.
 - A bottling barrel that misses the average isn't topped up, and takes only vinegar whose average is no lower than its own.
 - With a jug, each transfer is worked out from what the earlier steps really leave, and then rounded to whole jugs: down for a refill, and up for a top-up. One that comes to nothing is left out, and rounding doesn't end a barrel's turn.
+- A top-up is rounded down instead where its last jug would break rule 4, 13 or 14. So with a jug of 5, a source with 13 litres to spare gives 10 toward a need of 12.
 - A plan refills the barrel that's furthest below its floor first. But the bottling barrels that miss either minimum at the next sale come after the rest, as one group.
 - New stock goes to the barrel that's furthest below its floor first, even in a cellar of one tier.
 - In each round, tier 1 is refilled fullest first instead, by level less floor, if that would cover more of the next sale. What's covered is what the barrels that meet both minimums will have above their floors on that day, after evaporation, up to its target. Either way, barrels that tie go by the lower number.

@@ -54,7 +54,7 @@ To plan new stock for a day with no sale, give that day a target of 0 litres. It
 The planner holds a refill back if it would make the product too young, or put old vinegar in a bottling barrel that's too young. It refills the lowest barrels first, or in tier 1 the fullest, if that covers more of the next sale. It's greedy, so a shortfall doesn't show that no plan could do better. A barrel that keeps evaporating to its floor keeps getting new stock, and that trickle can keep it too young for good.
 
 A plan may also have any of these:
-- `min_average_years`, which every bottling then meets and claims. The planner blends younger vinegar into a bottling or a bottling barrel only down to 0.01 years above it, though a top-up's last jug may use that margin. NOTES.md has the rules.
+- `min_average_years`, which every bottling then meets and claims. The planner blends younger vinegar into a bottling or a bottling barrel only down to 0.01 years above it, though a top-up's last jug may use that margin. A barrel that this has stopped still takes vinegar that meets the average. NOTES.md has the rules.
 - `"steady": true`, which cuts every target's `litres` to one whole percentage that has no shortfall. The reply has that `steady_percent`, your brief as you sent it, and the order and projection for the cut targets. Unless it's 100, one more would fall short, though a still higher one might not. **The answer covers only the years projected,** so the cellar may run short in the very next one. It takes up to eight plans to find, which has taken 40 to 240 seconds at the quotas, depending on the cellar and the machine. The server allows ten minutes, so let your client wait.
 - `jug_litres`, from 0.001 to 1,000, which makes every transfer in every round a whole number of jugs. Steps still give `litres`. Bottlings and new stock aren't rounded, and workers may record any amount.
   - A refill is rounded down. A transfer that comes to nothing is left out, and the next source is tried.

@@ -550,13 +550,20 @@ test "an empty barrel takes only vinegar that will meet the average" {
   expect steps_for(aged([(1, 0, 0), (2, 100, 8)]), at_ten(10)).is_empty()
 }
 
-test "a pour that the aim shortens is the barrel's last, unless it's shortened to nothing" {
-  // Barrel 3 has the higher average, but comes second for its young portion.
-  for (years, step) in [(12, pour_step(2, 1, 25.592)), (9, pour_step(3, 1, 40))] {
-    var start = aged([(1, 60, years), (2, 100, 2)])
-    put(edit start, 3, 2, blend([("2007-03-01", 99), ("2026-03-01", 1)]))
-    expect steps_for(start, at_ten(0)) == [step]
-  }
+test "after a pour that the aim shortens, a barrel takes only what meets the average" {
+  // Barrels 3 to 5 come after 2 for their young portions. At the next sale, only 4 misses it.
+  var start = aged([(1, 60, 12), (2, 100, 2)])
+  put(edit start, 3, 2, blend([("2007-03-01", 64), ("2026-03-01", 1)]))
+  put(edit start, 4, 2, blend([("2018-03-01", 99), ("2026-09-01", 1)]))
+  put(edit start, 5, 2, blend([("2017-03-01", 90), ("2027-03-01", 10)]))
+  expect steps_for(start, at_ten(0))
+    == [pour_step(2, 1, 25.592), pour_step(3, 1, 5), pour_step(5, 1, 9.408)]
+  expect steps_for(start, Brief { ..at_ten(0), jug_litres: 5 })
+    == [pour_step(2, 1, 25), pour_step(3, 1, 5), pour_step(5, 1, 10)]
+
+  // A pour that's shortened to nothing doesn't count.
+  put(edit start, 1, 1, blend([("2018-03-01", 60)]))
+  expect steps_for(start, at_ten(0)) == [pour_step(3, 1, 5), pour_step(4, 1, 35)]
 }
 
 test "in a cellar of one tier, new stock stops at the aim, and goes to the lowest barrel first" {
@@ -747,6 +754,7 @@ fn Model.counted(self, from: Number, to: Number, litres: Litres, on: Date) -> Li
 }
 
 fn Model.fill_to(edit self, to: Number, level: Litres, sources: [Barrel], on: Date) {
+  var may_blend = true
   for listed in sources {
     (source, target) = (@real.barrels[listed.number], @real.barrels[to])
     (given, held) = (source.contents, target.contents)
@@ -754,6 +762,8 @@ fn Model.fill_to(edit self, to: Number, level: Litres, sources: [Barrel], on: Da
     is_ready = age.is_old_enough(held, @years, next_year())
     if most <= 0 or age.is_old_enough(given, @years, next_year()) != is_ready { continue }
     if not is_ready and (given.youngest() else on) > (held.youngest() else on) { continue }
+
+    if not may_blend and not averages_ten(given, on) { continue }
 
     misses = held.litres > 0 and not averages_ten(held, on)
     if misses and is_younger(given, held, on) { continue }
@@ -772,7 +782,7 @@ fn Model.fill_to(edit self, to: Number, level: Litres, sources: [Barrel], on: Da
     if averages_ten(held, on) and not averages_ten(trial.real.barrels[to].contents, on) { continue }
 
     self = trial
-    if allowed < most { return }
+    if allowed < most { may_blend = false }
   }
 }
 
@@ -927,10 +937,16 @@ test "a refill that the aim limits is rounded down too" {
     == [pour_step(2, 1, 25.5)]
 }
 
-test "a pour that the aim shortens is still the barrel's last, unless it's less than a jug" {
+test "a pour that the aim shortens to less than a jug rules out no later source" {
   // The aim allows 25.592 litres of barrel 2. Barrel 3 comes second for its young portion.
   var start = aged([(1, 60, 12), (2, 100, 2)])
   put(edit start, 3, 2, blend([("2007-03-01", 99), ("2026-03-01", 1)]))
+  expect steps_for(start, Brief { ..at_ten(0), jug_litres: 5 })
+    == [pour_step(2, 1, 25), pour_step(3, 1, 15)]
+  expect steps_for(start, Brief { ..at_ten(0), jug_litres: 30 }) == [pour_step(3, 1, 30)]
+
+  // Now barrel 3 misses the average too.
+  put(edit start, 3, 2, blend([("2019-03-01", 99), ("2026-03-01", 1)]))
   expect steps_for(start, Brief { ..at_ten(0), jug_litres: 5 }) == [pour_step(2, 1, 25)]
   expect steps_for(start, Brief { ..at_ten(0), jug_litres: 30 }) == [pour_step(3, 1, 30)]
 }

@@ -151,6 +151,7 @@ fn Supply.pours_into(edit self, work: Draft, to: Number, most: Volume) -> List<T
   var pours = List<Transfer>()
   var held = @gauge.weigh(target.contents)
   var left = min(most, target.room())
+  var was_shortened = false
   for at in 0..@sources.size {
     if left <= 0 { break }
 
@@ -162,7 +163,11 @@ fn Supply.pours_into(edit self, work: Draft, to: Number, most: Volume) -> List<T
     harvest = source.contents.youngest() else panic("it has something to spare")
     if not may_take(work, target, harvest, work.terms.next_sale) { continue }
 
-    allowed = average.allowance(held, @weigh(source, source.contents.litres), offered)
+    // Once the aim has shortened a pour, the barrel takes only what meets the average.
+    given = @weigh(source, source.contents.litres)
+    if was_shortened and not given.meets_average() { continue }
+
+    allowed = average.allowance(held, given, offered)
     litres = @in_jugs(source, held, target.setup.capacity, allowed, work.terms.jug_litres)
     if litres == 0 { continue }
 
@@ -173,8 +178,7 @@ fn Supply.pours_into(edit self, work: Draft, to: Number, most: Volume) -> List<T
     if drops_below and (held.litres > 0 or @is_top_up) { continue }
 
     pours.push(Transfer { from, to, litres })
-    if allowed < offered { break }
-
+    if allowed < offered { was_shortened = true }
     held = blended
     left -= litres
   }
