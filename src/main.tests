@@ -378,6 +378,36 @@ test "a barrel with entries can't be removed, but once it's retired it isn't the
   })
 }
 
+test "a barrel whose entries are all undone can be removed, and its number starts afresh" {
+  with_server(() => {
+    add_aged([(1, 80, 20), (2, 100, 15)])
+    expect measure(1, 79).status() == 201 and transfer(master(), 2, 1, 10).status() == 201
+    expect undo(master(), 2).status() == 200
+    expect master().delete("/barrels/1").text_at("code") == "has_entries"
+    expect undo(master(), 1).status() == 200
+
+    shown = ["/entries/1", "/entries/2", "/barrels/2"]
+    before = shown.map(path => master().get(path).body)
+    expect master().delete("/barrels/1").status() == 204
+    expect shown.map(path => master().get(path).body) == before
+    expect master().delete("/barrels/1").status() == 404
+
+    again = `{"number":1,"tier":1,"capacity":100,"floor":60,"on":"2023-03-01","portions":[{"harvest":"2021-03-01","litres":100}]}`
+    added = master().post("/barrels", again)
+    expect expected_levels(plan_30_litres(10))[0] == "65.610"
+    expect undo(master(), 1).text_at("code") == "already_undone"
+
+    sale =
+      `{"kind":"bottling","on":"2027-02-28","draws":[{"barrel":1,"litres":10}],"min_age_years":12}`
+    expect master().post("/entries", sale).text_at("code") == "too_young"
+    expect master().post("/entries", sale.replace("12", "5")).status() == 201
+    expect transfer(master(), 2, 1, 10).status() == 201
+    expect undo(master(), 4).status() == 200 and undo(master(), 3).status() == 200
+    expect master().get("/barrels/1").body == added.body
+    expect shown.map(path => master().get(path).body) == before
+  })
+}
+
 // ## The quota of 1,000 harvests
 
 // Adds a barrel with that many harvests, all from the 1970s.
