@@ -748,9 +748,9 @@ fn undo_in_both(edit book: List<Line>, at: Int) {
   if not is_built_on { _ = book.remove(at) }
 }
 
-fn expect_replay_agrees(steps: [Step]) {
-  for number in 1..=3 { add_barrel(number, 1, "201{number}-03-01", 70) }
-  var book = List<Line>()
+fn add_as_replayed(number: Int) { add_barrel(number, 1, "201{number}-03-01", 70) }
+
+fn expect_replay_agrees(take book: List<Line>, steps: [Step]) {
   for step in steps {
     if step.action() is some(action) { record_in_both(edit book, action) }
     match step {
@@ -776,7 +776,40 @@ fn expect_replay_agrees(steps: [Step]) {
 
 test "after any requests, the barrels hold what a replay of the book gives" (steps: Steps) {
   set_time_limit(120s)
-  with_server(() => expect_replay_agrees(steps))
+  with_server(() => {
+    for number in 1..=3 { add_as_replayed(number) }
+    expect_replay_agrees([], steps)
+  })
+}
+
+type FewSteps = List<Step> where it.size <= 6
+
+test "only a standing entry keeps a barrel, and once it's replaced, nothing shows that it was" (
+  mistyped: Place,
+  earlier: FewSteps,
+  later: FewSteps,
+) {
+  set_time_limit(120s)
+  with_server(() => {
+    others = [1, 2, 3].filter(number => number != mistyped)
+    for number in others { add_as_replayed(number) }
+    add_old_barrel(mistyped, 1, 70, days_ago(0))
+
+    var book = List<Line>()
+    for action in earlier.filter_map(step => step.action()) { record_in_both(edit book, action) }
+    shown = book.map(line => "/entries/{line.id}") + others.map(number => "/barrels/{number}")
+    while book.any(line => line.action.barrels().has(mistyped)) {
+      expect master().delete("/barrels/{mistyped}").text_at("code") == "has_entries"
+      undo_in_both(edit book, book.size - 1)
+    }
+
+    before = shown.map(path => master().get(path).body)
+    expect master().delete("/barrels/{mistyped}").status() == 204
+    expect shown.map(path => master().get(path).body) == before
+
+    add_as_replayed(mistyped)
+    expect_replay_agrees(book, later)
+  })
 }
 
 // ## Plans
