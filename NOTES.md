@@ -19,6 +19,7 @@
 16. With a jug, every transfer that a plan orders or projects is a whole number of jugs.
 17. A day when nothing is to be sold never costs the next sale the protection that the rules give it.
 18. Recording a transfer never raises the total that a plan expects in the cellar, beyond the odd millilitre.
+19. Removing a barrel changes no other barrel and no entry.
 
 ## Other rules
 - One server keeps one cellar, and everyone who's signed in sees all of it.
@@ -35,7 +36,7 @@
 - A claimed average is judged on the whole bottling, on the entry's day, after every other refusal.
 - A `min_average_years`, `steady` or `jug_litres` that's null counts as left out. A brief shows `"steady": false` if it was sent.
 - A harvest leaves a barrel only when the barrel is emptied. A trace counts as present, and is shown as a portion of 0 litres.
-- An undone entry stays in the book, with `is_undone`.
+- An undone entry stays in the book, with `is_undone`. It still names a barrel that's been removed, even if another now has that number.
 - A harvest counts toward the quota while any barrel holds it, even as a trace. An undo that would bring back one too many is refused.
 - If a very large entry keeps conflicting with other writes, they wait for it, for up to 20 seconds.
 - A plan is never updated, and has one minimum age, and at most one minimum average, for all its targets. Those are in order of date, from today to a century ahead.

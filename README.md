@@ -30,7 +30,7 @@ Volumes are in litres, to three places. Tier 1 is the oldest, and a higher tier 
 | `POST /accounts/:id/token` | master | Gives it a new token, which ends the last one. For account 1, change `ADMIN_TOKEN` and restart instead |
 | `POST /barrels` | master | Adds a barrel, with the `portions` that it held `on` a day |
 | `PATCH /barrels/:number` | master | Changes its `tier`, `capacity` or `floor` |
-| `DELETE /barrels/:number` | master | Removes one that has no entries |
+| `DELETE /barrels/:number` | master | Removes one whose entries, if any, are all undone. Those stay in the book, and its number starts afresh |
 | `GET /barrels`, `GET /barrels/:number` | all | Levels and today's ages, and for one barrel, each harvest's share |
 | `POST /entries` | all | Records one of the four kinds above, done today or `on` an earlier day |
 | `GET /entries`, `GET /entries/:id` | all | The cellar book, newest first, with the ages of what `moved`. Filter as in `?kind=bottling` |
@@ -88,6 +88,7 @@ The proofs, of both entries and plans, stop at the cellar in memory. They don't 
 - A barrel holds what its last entry that isn't undone left in it, or else its opening portions. Each entry starts from what the one before it left. These compare MD5 digests, so they catch mistakes and not forgery.
 - A new entry changes the levels that it says, and its barrels gain or lose just what it `moved` of each harvest. The database doesn't check proportions, or that a drawn barrel keeps its traces, which are proved above.
 - Opening portions and entries can't be edited. An undo covers a whole entry, and only one that's the last of all its barrels.
+- A barrel can't be removed while it has an entry that isn't undone.
 
 **Checked on every call:** that each planned step would be accepted as an entry, if the books had the levels that the plan expects. The quota of harvests isn't checked. The minimum average is, so no ordered or projected bottling is below it. It's also checked that no step dilutes a bottling barrel that holds vinegar and would meet the average at the next sale. If a check fails, so does the request, and no plan is saved.
 
@@ -98,7 +99,7 @@ The proofs, of both entries and plans, stop at the cellar in memory. They don't 
 - Top-ups, what's blended and poured for an average, and how many jugs are poured. Orders for generated cellars of two tiers are compared with a plain model, with a jug and without. Others, down to barrels of a few millilitres, test that rounding never trips the checks above.
 - Which barrels above tier 1 rest from younger vinegar and new stock, and that the date of a day with no sale doesn't decide that.
 - How much a plan sells, the days of the repeated targets, each tier's outlook, and that the order's bottling has the ages that were projected.
-- That the routes accept good requests and show what's saved. Runs of requests are compared with a replay of the book.
+- That the routes accept good requests and show what's saved. Runs of requests are compared with a replay of the book, also after a barrel is removed and added again.
 - Retries, and workers who act at once. A transfer, a bottling from several barrels and an undo each count in full or not at all, under every kind of simulated fault.
 - Who may call each route, and that a replaced token is refused.
 - The quotas: 500 barrels, 1,000 harvests and 240 rounds in a plan. At all three at once, a plan has taken up to 17 seconds, or 14 to 46 with an average, with or without a jug, and a bottling from every barrel about 5. slow/steady.py, which is run by hand, asks for a steady plan there.

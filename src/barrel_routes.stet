@@ -115,15 +115,21 @@ fn change_setup(
   in_full(saved)
 }
 
-// This is for a barrel that was added by mistake. One that's in the book has to stay.
+// This is for a barrel that was added by mistake. One with an entry that isn't undone has to stay.
 fn remove_barrel(master: Master, edit tx: Tx, number: Number) {
-  snapshots = access.snapshots_for_master(master)
-  if tx.one<Int>("select entry_id from {snapshots} where barrel = {number} limit 1") is not none {
+  (entries, snapshots) = (access.entries_for_master(master), access.snapshots_for_master(master))
+  standing = tx.one<Int>("""
+    select entry.id from {snapshots} join {entries} on entry.id = snapshot.entry_id
+    where snapshot.barrel = {number} and not entry.is_undone limit 1
+    """)
+  if standing is not none {
     fail error.conflict(
       "That barrel has entries. To retire it, set its capacity to 0.",
       "has_entries",
     )
   }
 
+  // Only its snapshots tie a barrel to its entries, so the next one with this number has no past.
+  tx.execute("delete from {snapshots} where barrel = {number}")
   tx.must_change("delete from {access.barrels_for_master(master)} where number = {number}")
 }

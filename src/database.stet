@@ -246,5 +246,13 @@ pub Migrations is db.Schema {
         alter table account add constraint admin_has_one_token check (id <> 1 or token_hash is null)
         """,
     ),
+
+    // An undone entry's snapshot of a barrel may go with that barrel. The entry itself stays.
+    db_rules.on_delete(
+      "snapshot_goes_with_barrel",
+      "snapshot",
+      "old.digest_after is null and not exists (select 1 from barrel where barrel.number = old.barrel)",
+    ),
+    db_rules.drop("snapshot_is_kept"),
   ]
 }

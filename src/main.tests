@@ -408,6 +408,27 @@ test "a barrel whose entries are all undone can be removed, and its number start
   })
 }
 
+test "a removal that races a worker never leaves a standing entry without its barrel" {
+  // The second changes nothing, so it locks the barrel without writing it.
+  entry = each(
+    `{"kind":"transfer","from":2,"to":1,"litres":7}`,
+    `{"kind":"measurement","barrel":1,"level":80,"on":"2027-01-01"}`,
+  )
+
+  with_solera(() => {
+    expect undo(master(), measure(1, 79).int_at("id")).status() == 200
+    statuses = simulate(only: [], () => tasks.map_index(2, i => if i == 0 {
+      master().delete("/barrels/1").status()
+    } else {
+      master().post("/entries", entry).status()
+    }))
+
+    entries = master().get("/entries").int_at("items.size")
+    expect (statuses, master().get("/barrels/1").status(), entries) is ([204, 404], 404, 1)
+      | ([409, 201], 200, 2)
+  })
+}
+
 // ## The quota of 1,000 harvests
 
 // Adds a barrel with that many harvests, all from the 1970s.
@@ -547,7 +568,8 @@ test "the database refuses a barrel that doesn't hold what the book gives it" {
       ("update barrel set opening = contents", "opening_is_final"),
       ("update snapshot set digest_after = null where entry_id = 1", "only_the_last_is_undone"),
       ("update snapshot set as_of = as_of - 1 where entry_id = 3", "only_the_last_is_undone"),
-      ("delete from snapshot where entry_id = 1", "snapshot_is_kept"),
+      ("delete from snapshot where entry_id = 1", "snapshot_goes_with_barrel"),
+      ("delete from snapshot where entry_id = 3", "snapshot_goes_with_barrel"),
       ("update entry set is_undone = false where id = 3", "entry_is_undone_whole"),
       (
         "update entry set action = jsonb_set(action, array['litres'], '6') where id = 3",
@@ -556,6 +578,12 @@ test "the database refuses a barrel that doesn't hold what the book gives it" {
     ]
 
     for (statement, rule) in cases { expect rule_broken_by([statement]) == rule }
+
+    removal: List<Sql> = [
+      "delete from snapshot where barrel = 1",
+      "delete from barrel where number = 1",
+    ]
+    expect rule_broken_by(removal) == "snapshot_goes_with_barrel"
 
     // An undo has to be of the last entry, and to put the barrels back.
     for (id, rule) in [(1, "only_the_last_is_undone"), (2, "barrel_follows_book")] {
@@ -677,8 +705,11 @@ test "a cellar that was saved before those rules is brought under them" {
   test_db.run(main, database.Migrations.steps[..10], inserts: inserts, () => {
     expect transfer(master(), 2, 1, 1).int_at("id") == 4
     for (id, litres) in [(4, "65.000"), (3, "70.000"), (1, "80.000")] {
+      expect master().delete("/barrels/1").text_at("code") == "has_entries"
       expect undo(master(), id).status() == 200 and level(1) == litres
     }
+
+    expect master().delete("/barrels/1").status() == 204
   })
 }
 
