@@ -270,6 +270,8 @@ test "any plan's order can be carried out, and its projection adds up" (
     )
   }
 
+  later = made.projection[1..]
+  next_sale = (later.first_where(row => row.bottled + row.shortfall > 0) else later[0]).on
   var bottled = Mix.empty()
   for step in made.order.steps {
     before = copy real
@@ -280,7 +282,6 @@ test "any plan's order can be carried out, and its projection adds up" (
       was = before.barrels[number].contents
       expect cask.contents.litres >= min(was.litres, cask.setup.floor)
 
-      next_sale = made.projection[1].on
       if cask.setup.tier == 1 and age.is_old_enough(was, years, next_sale) {
         expect age.is_old_enough(cask.contents, years, next_sale)
       }
@@ -1235,6 +1236,15 @@ test "a higher tier's vinegar needn't be old enough on a day with no sale" {
   ])
   expect steps_for(aged([(1, 100, 20), (2, 90, 15), (3, 100, 11)]), brief)
     == [sale(10, 12), pour_step(2, 1, 10), pour_step(3, 2, 20)]
+}
+
+test "nor need a bottling barrel be, so it takes new stock that's in time for the next sale" {
+  brief = at_twelve([
+    Target { on: today(), litres: 10, new_stock: 10 },
+    Target { on: in_days(1), litres: 0 },
+  ])
+  expect steps_for(aged([(1, 100, 20)]), Brief { ..brief, min_age_years: 1 })
+    == [sale(10, 1), fill_step(1, 10)]
 }
 
 // Four sales, 400 days apart. The days with no sale begin `offset` days after each of the first
