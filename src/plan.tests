@@ -1013,6 +1013,12 @@ test "a top-up's last jug may pass the aim, but not the minimum average" {
   }
 }
 
+test "a last jug that leaves a barrel just at the average can cost the sale its rounding" {
+  start = aged([(1, 60, 11), (2, 65, 2), (2, 63, 2), (3, 62, 30)])
+  expect steps_for(start, Brief { ..at_ten(7), jug_litres: 1.5 })[..3]
+    == [pour_step(2, 1, 4.5), pour_step(3, 1, 3), sale_at_ten([(1, 6.993)])]
+}
+
 test "a top-up pours nothing into a barrel that whole jugs can't lift above its floor" {
   expect steps_for(aged([(1, 50, 20), (2, 74, 15)]), by_the_jug(1)) == [pour_step(2, 1, 10)]
   expect steps_for(aged([(1, 50, 20), (2, 75, 15)]), by_the_jug(1))
@@ -1142,10 +1148,10 @@ test "no sale or refill is left short while vinegar that meets the average could
     put(edit real, real.barrels.size + 1, 2, blend([(bulk, Litres(litres - 1)), (drop, 1)]))
   }
 
-  jug_litres = any_jug(size, 0.5)
-  made = make(real, Map(), Brief { ..at_ten(Litres(7 * sold)), jug_litres })
-  for step in made.order.steps {
-    if step is :bottling(_) and made.projection[0].shortfall > 0 {
+  (wanted, jug_litres) = (Litres(7 * sold), any_jug(size, 0.5))
+  for step in steps_for(real, Brief { ..at_ten(wanted), jug_litres }) {
+    ready = real.barrels.values().filter(cask => cask.setup.tier == 1).sum(cask => cask.spare())
+    if step is :bottling(_) and ready < wanted {
       expect not could_pour_more(real, jug_litres else jug.millilitre)
     }
 
