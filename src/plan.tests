@@ -780,7 +780,8 @@ fn Model.fill_to(edit self, to: Number, level: Litres, sources: [Barrel], on: Da
 
     var trial = copy self
     _ = trial.perform(pour_step(source.number, to, litres))
-    if averages_ten(held, on) and not averages_ten(trial.real.barrels[to].contents, on) { continue }
+    must_meet_it = averages_ten(held, on) or on == today()
+    if must_meet_it and not averages_ten(trial.real.barrels[to].contents, on) { continue }
 
     self = trial
     if allowed < most { may_blend = false }
@@ -889,6 +890,21 @@ test "an order for an average is what the plain model gives" (
   jug_litres = any_jug(size, 0.1)
   steps = steps_for(start, Brief { ..at_ten(wanted), min_age_years: years, jug_litres })
   expect steps == Model { real: start, years, wanted, jug_litres }.order()
+}
+
+test "so it is where a top-up would round an empty barrel below the average" {
+  start = coarse_cellar(
+    [
+      [
+        Coarse { floor: 0, headroom: 0, portions: [(6, 0)] },
+        Coarse { floor: 0, headroom: 1, portions: [] },
+      ],
+      [Coarse { floor: 0, headroom: 0, portions: [(13, 4), (0, 7)] }],
+    ],
+    0.3,
+  )
+  expect steps_for(start, at_ten(0.6))
+    == Model { real: start, years: 0, wanted: 0.6, jug_litres: none }.order()
 }
 
 // ## A jug
