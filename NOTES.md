@@ -1,5 +1,8 @@
 # Notes
 
+## Open questions about the spec
+- **With a jug, should a larger target still be able to sell less?** It can if every later source misses the average, since none of those may follow a pour that the aim has shortened. Tiers 1, 2 and 3 hold 60 litres at 11 years, 100 at 5 and 100 at 9, with floors of 60. At an average of 10 and with a jug of 5, a target of 11 is met, but one of 20 sells 10. That's the owner's rule, so it stands.
+
 ## What must always hold
 1. Each barrel's harvest portions add up exactly to its volume.
 2. Every draw takes the harvests in proportion, and moving vinegar neither makes nor loses any.

@@ -102,4 +102,4 @@ The proofs, of both entries and plans, stop at the cellar in memory. They don't 
 - That the routes accept good requests and show what's saved. Runs of requests are compared with a replay of the book, also after a barrel is removed and added again.
 - Retries, and workers who act at once. A transfer, a bottling from several barrels and an undo each count in full or not at all, under every kind of simulated fault.
 - Who may call each route, and that a replaced token is refused.
-- The quotas: 500 barrels, 1,000 harvests and 240 rounds in a plan. At all three at once, a plan has taken up to 17 seconds, or 14 to 46 with an average, with or without a jug, and a bottling from every barrel about 5. slow/steady.py, which is run by hand, asks for a steady plan there.
+- The quotas: 500 barrels, 1,000 harvests and 240 rounds in a plan. At all three at once, a plan has taken up to 17 seconds, or 14 to 46 with an average, with or without a jug, and a bottling from every barrel about 5. slow/steady.py, which is run by hand, asks for a steady plan there. Unmeasured work adds to a plan's time: 10,000 transfers have added 0.2 seconds, and 500 bottlings from every barrel about 6.

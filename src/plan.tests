@@ -986,6 +986,14 @@ test "after a pour that the aim shortens, an older source makes up the sale" {
   ]
 }
 
+test "a source that misses the average doesn't, even where a smaller sale would get a jug of it" {
+  start = aged([(1, 60, 11), (2, 100, 5), (3, 100, 9)])
+  for (wanted, sold) in [(11, 11), (20, 10)] {
+    made = make(start, Map(), Brief { ..at_ten(Litres(wanted)), jug_litres: 5 })
+    expect made.projection[0].bottled == Litres(sold)
+  }
+}
+
 test "a top-up's next source brings what the last one left short, rounded up" {
   expect steps_for(aged([(1, 60, 20), (2, 70, 15), (2, 100, 10)]), by_the_jug(12))
     == [pour_step(2, 1, 10), pour_step(3, 1, 5), sale(12), pour_step(3, 1, 35)]
