@@ -1,28 +1,24 @@
 # Notes
 
 ## Open questions about the spec
-- **With a jug, should a larger target still be able to sell less?** It can if every later source misses the average, since none of those may follow a pour that the aim has shortened. Tiers 1, 2 and 3 hold 60 litres at 11 years, 100 at 5 and 100 at 9, with floors of 60. At an average of 10 and with a jug of 5, a target of 11 is met, but one of 20 sells 10. That's the owner's rule, so it stands.
+There are none.
 
 ## What must always hold
 1. Each barrel's harvest portions add up exactly to its volume.
 2. Every draw takes the harvests in proportion, and moving vinegar neither makes nor loses any.
-3. No bottle claims more years than its youngest portion has, however small that is.
+3. No bottling, whether recorded, ordered or projected, is younger than its claim or its plan's minimums. The minimum age goes by the youngest portion, however small, and the minimum average by the whole bottling.
 4. A plan never draws a barrel below its floor, and no barrel is filled past its capacity.
-5. A plan never spoils a bottling barrel with vinegar that's too young for the next sale.
-6. An entry counts once and in full, even if it's sent twice or workers act at the same time.
-7. Only the cellar master sets up barrels, undoes entries and makes plans.
-8. A barrel holds just what its opening portions and the entries that aren't undone give it.
-9. Every bottling that a plan orders or projects meets the plan's minimum age.
-10. A token that has been replaced starts no more work, even in a request that's still arriving.
-11. Recording work without measuring never makes a plan forget what a barrel had already lost.
-12. A plan never buries vinegar that's old enough for the next sale in a bottling barrel that's too young for it, even one that's below its floor.
-13. No bottling, whether recorded, ordered or projected, is below the average that's claimed for it.
-14. A bottling barrel that holds vinegar and would meet the average at the next sale is never diluted below it by a plan.
-15. A steady plan has no shortfall, and is just what an ordinary plan gives for the cut targets.
-16. With a jug, every transfer that a plan orders or projects is a whole number of jugs.
-17. A day when nothing is to be sold never costs the next sale the protection that the rules give it.
-18. Recording a transfer never raises the total that a plan expects in the cellar, beyond the odd millilitre.
-19. Removing a barrel changes no other barrel and no entry.
+5. A plan protects the next sale, and a day when nothing is to be sold never takes that protection away:
+   - A bottling barrel that's old enough for that sale gets no vinegar that isn't.
+   - One that's too young for it gets no vinegar that's old enough, even if it's below its floor.
+   - One that holds vinegar and would meet the minimum average at that sale is never diluted below it.
+6. An entry counts once and in full, even if workers act at the same time, or it's sent again while its idempotency key lasts.
+7. A barrel holds just what its opening portions and the entries that aren't undone give it. Removing a barrel changes no other barrel and no entry.
+8. Only the cellar master sets up barrels, undoes entries and makes plans.
+9. A token that has been replaced starts no more work, even in a request that's still arriving.
+10. Recording work without measuring never makes a plan forget what had already evaporated. So a transfer never raises the total that a plan expects in the cellar, beyond the odd millilitre.
+11. A steady plan has no shortfall, and is just what an ordinary plan gives for the cut targets.
+12. With a jug, every transfer that a plan orders or projects is a whole number of jugs.
 
 ## Other rules
 - One server keeps one cellar, and everyone who's signed in sees all of it.
@@ -59,7 +55,9 @@
 - Vinegar that misses the average goes into a bottling barrel that meets it only down to the aim, apart from a top-up's last jug, and never into an empty one. After a pour that this shortens, the barrel takes only from sources that meet the average, for the rest of that top-up or refill. A pour that's shortened or rounded to nothing doesn't count.
 - A bottling barrel that misses the average isn't topped up, and takes only vinegar whose average is no lower than its own.
 - With a jug, each transfer is worked out from what the earlier steps really leave, and then rounded to whole jugs: down for a refill, and up for a top-up. One that comes to nothing is left out, and rounding doesn't end a barrel's turn.
-- A top-up is rounded down instead where its last jug would break rule 4, 13 or 14. So with a jug of 5, a source with 13 litres to spare gives 10 toward a need of 12.
+- A top-up is rounded down instead where its last jug would break a floor, a capacity or the minimum average. So with a jug of 5, a source with 13 litres to spare gives 10 toward a need of 12.
+- Within a tier, sources are drawn in order of their youngest harvest, the earliest first. Ties go to the earlier average harvest date, by volume and in whole days, and then to the lower number. A top-up tries the tiers in turn, from the oldest above tier 1.
+- With a jug and an average, a larger target can sell less, if every source after a pour that the aim shortens misses the average.
 - A plan refills the barrel that's furthest below its floor first. But the bottling barrels that miss either minimum at the next sale come after the rest, as one group.
 - New stock goes to the barrel that's furthest below its floor first, even in a cellar of one tier.
 - In each round, tier 1 is refilled fullest first instead, by level less floor, if that would cover more of the next sale. What's covered is what the barrels that meet both minimums will have above their floors on that day, after evaporation, up to its target. Either way, barrels that tie go by the lower number.
