@@ -1,19 +1,8 @@
-import ./barrel { Setup }
-import ./helpers { blend, date }
+import ./helpers { aged, blend, date, today }
 import ./mix { Litres }
 
-fn today() -> Date { date("2027-03-01") }
-
-// Barrels 1 and 2 are bottled, 3 refills them, and 4 takes new stock. Each has 80 of 100 litres.
-fn solera() -> Cellar {
-  var barrels = Map<Int, Barrel>()
-  for at, tier in [1, 1, 2, 3] {
-    contents = blend([("{2010 + 5 * at}-03-01", 80)])
-    barrels[at + 1] = Barrel(at + 1, Setup { tier, capacity: 100, floor: 60 }, contents, today())
-  }
-
-  Cellar { barrels, youngest_tier: 3 }
-}
+// Barrels 1 and 2 are bottled, 3 refills them, and 4 takes new stock.
+fn solera() -> Cellar { aged([(1, 80, 17), (1, 80, 12), (2, 80, 7), (3, 80, 2)]) }
 
 fn transfer(from: Number, to: Number, litres: Amount) -> Action {
   :transfer(Transfer { from, to, litres })

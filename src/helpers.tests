@@ -1,8 +1,21 @@
+// The days, vinegar and cellars that the tests are made of.
 import time { Date }
+import ./barrel { Barrel, Level, Number, Setup, Tier }
+import ./cellar { Cellar }
 import ./mix { Mix, Volume }
 
 pub fn date(text: Str) -> Date { Date.parse(text) else panic("the test has a bad date") }
 
+// A scene's clock starts on this day too.
+pub fn today() -> Date { date("2027-03-01") }
+
+pub fn next_year() -> Date { date("2028-03-01") }
+
+pub fn in_days(days: Int) -> Date { Date.from_day_number(today().day_number() + days) }
+
+pub fn years_ago(years: Int) -> Text { "{2027 - years}-03-01" }
+
+// Each part is its harvest and its litres.
 pub fn blend(parts: [(Str, Volume)]) -> Mix {
   var blended = Mix.empty()
   for (harvest, litres) in parts {
@@ -10,4 +23,28 @@ pub fn blend(parts: [(Str, Volume)]) -> Mix {
   }
 
   blended
+}
+
+// Each barrel is its tier, its litres and their age in years. They're numbered from 1.
+pub fn aged(barrels: [(Tier, Volume, Int)]) -> Cellar {
+  var start = Cellar { barrels: Map(), youngest_tier: 1 }
+  for at, (tier, litres, years) in barrels {
+    put(edit start, at + 1, tier, blend([(years_ago(years), litres)]))
+  }
+
+  start
+}
+
+// Adds or replaces a barrel. One with no capacity is retired, so its tier doesn't count.
+pub fn put(
+  edit start: Cellar,
+  number: Number,
+  tier: Tier,
+  contents: Mix,
+  capacity: Level = 100,
+  floor: Level = 60,
+  as_of: Date = today(),
+) {
+  start.barrels[number] = Barrel(number, Setup { tier, capacity, floor }, contents, as_of)
+  if capacity > 0 { start.youngest_tier = max(start.youngest_tier, tier) }
 }

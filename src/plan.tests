@@ -1,22 +1,7 @@
-import ./barrel { Barrel, Setup }
-import ./helpers { blend, date }
+import ./barrel { Barrel }
+import ./helpers { aged, blend, date, in_days, next_year, put, today, years_ago }
 import ./schedule { Quantity, Target }
 import ./steady
-
-fn today() -> Date { date("2027-03-01") }
-
-// Each tier has the same number of full barrels, of 100 litres with a floor of 60.
-fn solera(harvests: [Str], width: Int) -> Cellar {
-  var barrels = Map<Int, Barrel>()
-  for at, harvest in harvests {
-    for _ in 0..width {
-      (number, setup) = (barrels.size + 1, Setup { tier: at + 1, capacity: 100, floor: 60 })
-      barrels[number] = Barrel(number, setup, blend([(harvest, 100)]), today())
-    }
-  }
-
-  Cellar { barrels, youngest_tier: harvests.size }
-}
 
 fn yearly(
   litres: Quantity,
@@ -29,7 +14,7 @@ fn yearly(
 
 // With a part p of each of n tiers moved on each year, the bottled age tends to n / p years.
 test "a steady solera drifts to the age that theory gives" {
-  made = make(solera(["2007-03-01", "2017-03-01", "2026-03-01"], 1), Map(), yearly(25, 3, 0))
+  made = make(aged([(1, 100, 20), (2, 100, 10), (3, 100, 1)]), Map(), yearly(25, 3, 0))
   expect made.projection.all(year => year.shortfall == 0 and year.stock_added == 25)
   expect made.projection[0].ages?.average_years == 20
   expect made.projection[100].ages is some(last)
@@ -38,47 +23,44 @@ test "a steady solera drifts to the age that theory gives" {
 }
 
 test "a claim of more years than there are tiers is kept up, by letting barrels rest" {
-  made = make(
-    solera(["2007-03-01", "2015-03-01", "2021-03-01", "2026-03-01"], 4),
-    Map(),
-    yearly(10, 12, 1),
-  )
+  one_of_each: List<(Tier, Volume, Int)> = [(1, 100, 20), (2, 100, 12), (3, 100, 6), (4, 100, 1)]
+  start = aged(one_of_each.flat_map(shape => List.filled(4, shape)))
+  made = make(start, Map(), yearly(10, 12, 1))
   for year in made.projection {
     expect year.shortfall == 0 and year.ages is some(found) and found.youngest_years >= 12
   }
 }
 
 test "a target that can't be met old enough falls short, until the vinegar has aged" {
-  made = make(solera(["2017-03-01", "2026-03-01"], 1), Map(), yearly(25, 12, 0))
+  made = make(aged([(1, 100, 10), (2, 100, 1)]), Map(), yearly(25, 12, 0))
   expect made.projection[..5].map(year => year.shortfall) == [25, 25, 0, 10, 25]
 }
 
 test "a tier with old vinegar to spare takes just what will be old enough when its turn comes" {
   // What goes into tier 2 today could be bottled in two years, and into tier 3 in three.
   for (harvest, litres) in [("2017-03-01", 100), ("2017-03-02", 90)] {
-    made = make(solera(["2005-03-01", "2005-03-01", harvest], 1), Map(), yearly(10, 12, 0))
+    var start = aged([(1, 100, 22), (2, 100, 22)])
+    put(edit start, 3, 3, blend([(harvest, 100)]))
+    made = make(start, Map(), yearly(10, 12, 0))
     expect made.projection[0].tiers[1].litres == Litres(litres)
   }
 
   for (years, litres) in [(3, 10), (4, 0)] {
-    made = make(solera(["2005-03-01", "2005-03-01", "2005-03-01"], 1), Map(), yearly(10, years, 0))
+    made = make(aged([(1, 100, 22), (2, 100, 22), (3, 100, 22)]), Map(), yearly(10, years, 0))
     expect made.projection[0].stock_added == Litres(litres)
   }
 }
 
-// Each barrel is its tier, its harvest and its litres.
-fn two_tiers(shapes: [(Tier, Str, Volume)]) -> Cellar {
-  var barrels = Map<Int, Barrel>()
-  for at, (tier, harvest, litres) in shapes {
-    setup = Setup { tier, capacity: 100, floor: 60 }
-    barrels[at + 1] = Barrel(at + 1, setup, blend([(harvest, litres)]), today())
-  }
-
-  Cellar { barrels, youngest_tier: 2 }
+// For a claim of 12 years, this is far from the limit either way.
+fn old_or_young(litres: Volume, is_young: Bool) -> Mix {
+  blend([(if is_young { "2026-10-01" } else { "2005-10-01" }, litres)])
 }
 
 test "old vinegar isn't buried in a young barrel while the next sale needs it" {
-  start = two_tiers([(1, "2005-10-01", 90), (1, "2026-10-01", 55), (2, "2005-10-01", 100)])
+  var start = aged([])
+  put(edit start, 1, 1, old_or_young(90, is_young: false))
+  put(edit start, 2, 1, old_or_young(55, is_young: true))
+  put(edit start, 3, 2, old_or_young(100, is_young: false))
   made = make(start, Map(), yearly(30, 12, 0))
   expect made.projection[..2].map(year => year.shortfall) == [0, 0]
 }
@@ -93,9 +75,9 @@ fn bottling_step(from: Number, litres: barrel.Amount) -> Action {
 
 // Barrel 2 holds that harvest, and tier 2 has more old vinegar to spare than barrel 1 has room for.
 fn plan_beside(harvest: Str) -> Plan {
-  var start = two_tiers([(1, "2007-03-01", 70), (1, harvest, 60)])
-  setup = Setup { tier: 2, capacity: 140, floor: 60 }
-  start.barrels[3] = Barrel(3, setup, blend([("2007-03-01", 140)]), today())
+  var start = aged([(1, 70, 20)])
+  put(edit start, 2, 1, blend([(harvest, 60)]))
+  put(edit start, 3, 2, blend([("2007-03-01", 140)]), capacity: 140)
   make(start, Map(), Brief {
     targets: [Target { on: today(), litres: 10 }],
     min_age_years: 12,
@@ -115,9 +97,9 @@ test "a barrel that will be old enough on the day of the next sale gets old vine
     == [bottling_step(1, 10), pour_step(3, 1, 40), pour_step(3, 2, 40)]
 }
 
-// Barrel 2 is empty, and tier 2 can spare 40 litres of that harvest.
-fn plan_with_empty_barrel(first: Volume, harvest: Str, litres: Quantity) -> Plan {
-  start = two_tiers([(1, "2007-03-01", first), (1, "2007-03-01", 0), (2, harvest, 100)])
+// Barrel 2 is empty, and tier 2 can spare 40 litres of that age.
+fn plan_with_empty_barrel(first: Volume, years: Int, litres: Quantity) -> Plan {
+  start = aged([(1, first, 20), (1, 0, 0), (2, 100, years)])
   make(start, Map(), Brief {
     targets: [Target { on: today(), litres }],
     min_age_years: 12,
@@ -127,27 +109,26 @@ fn plan_with_empty_barrel(first: Volume, harvest: Str, litres: Quantity) -> Plan
 }
 
 test "an empty bottling barrel doesn't take the vinegar that the next sale needs" {
-  made = plan_with_empty_barrel(90, "2007-03-01", 30)
+  made = plan_with_empty_barrel(90, 20, 30)
   expect made.order.steps == [bottling_step(1, 30), pour_step(3, 1, 40)]
   expect made.projection.map(year => year.bottled) == [30, 30, 10]
 }
 
 test "nor does it in a later round" {
   // Tier 2 is too young to pour until the second round.
-  made = plan_with_empty_barrel(100, "2017-03-01", 20)
+  made = plan_with_empty_barrel(100, 10, 20)
   expect made.order.steps == [bottling_step(1, 20)]
   expect made.projection.map(year => year.bottled) == [20, 20, 20]
 }
 
 test "an empty bottling barrel comes first if the next sale is covered either way" {
-  expect plan_with_empty_barrel(100, "2007-03-01", 10).order.steps
+  expect plan_with_empty_barrel(100, 20, 10).order.steps
     == [bottling_step(1, 10), pour_step(3, 2, 40)]
 }
 
 test "a top-up leaves an empty barrel alone, and the next sale gets that vinegar" {
-  var start = two_tiers([(1, "2007-03-01", 60), (1, "2007-03-01", 0)])
-  setup = Setup { tier: 2, capacity: 140, floor: 60 }
-  start.barrels[3] = Barrel(3, setup, blend([("2007-03-01", 140)]), today())
+  var start = aged([(1, 60, 20), (1, 0, 0)])
+  put(edit start, 3, 2, blend([("2007-03-01", 140)]), capacity: 140)
   targets: List<Target> = [Target { on: today(), litres: 50 }]
   made =
     make(start, Map(), Brief { targets, min_age_years: 0, evaporation_percent: 0, more_years: 1 })
@@ -157,7 +138,7 @@ test "a top-up leaves an empty barrel alone, and the next sale gets that vinegar
 }
 
 test "what was lost before the last entry counts in the first round, and in no other" {
-  start = two_tiers([(1, "2005-10-01", 79)])
+  start = aged([(1, 79, 21)])
   var unmeasured: Unmeasured = Map()
   unmeasured[1] = [
     evaporation.BookLevel { entry: 0, on: date("2026-03-01"), litres: 80, cause: :measured },
@@ -168,7 +149,7 @@ test "what was lost before the last entry counts in the first round, and in no o
 }
 
 test "an empty cellar has nothing to do" {
-  made = make(Cellar { barrels: Map(), youngest_tier: 1 }, Map(), yearly(25, 3, 5))
+  made = make(aged([]), Map(), yearly(25, 3, 5))
   expect made.order.steps.is_empty() and made.projection.all(year => year.shortfall == 25)
 }
 
@@ -189,7 +170,7 @@ type AnyBarrels = List<AnyBarrel> where it.size <= 12
 type AnyTargets = List<AnyTarget> where 1 <= it.size <= 8
 
 fn any_cellar(shapes: AnyBarrels) -> Cellar {
-  var barrels = Map<Int, Barrel>()
+  var start = aged([])
   for at, shape in shapes {
     var contents = Mix.empty()
     for (years, size) in shape.portions.first_items(3) {
@@ -197,28 +178,21 @@ fn any_cellar(shapes: AnyBarrels) -> Cellar {
     }
 
     capacity = contents.litres + Litres(shape.headroom)
-    setup = Setup {
-      tier: shape.tier % 4 + 1,
-      capacity,
-      floor: Litres.units(capacity.units * shape.floor / 15),
-    }
-
-    last_entry = Date.from_day_number(Int(today().day_number()) - 7 * Int(shape.idle_weeks))
+    floor = Litres.units(capacity.units * shape.floor / 15)
+    last_entry = in_days(-7 * Int(shape.idle_weeks))
     as_of = max(last_entry, contents.youngest() else last_entry)
-    barrels[at + 1] = Barrel(at + 1, setup, contents, as_of)
+    put(edit start, at + 1, shape.tier % 4 + 1, contents, capacity, floor, as_of)
   }
 
-  var made = Cellar { barrels, youngest_tier: 1 }
-  made.youngest_tier = round.tiers(made).last() else 1
-  made
+  start
 }
 
 fn any_targets(shapes: AnyTargets) -> List<Target> {
-  var targets = List<Target>(), day = Int(today().day_number())
+  var targets = List<Target>(), day = 0
   for shape in shapes {
     day += 3 * Int(shape.gap)
     targets.push(Target {
-      on: Date.from_day_number(day),
+      on: in_days(day),
       litres: Litres.units(shape.litres),
       new_stock: Litres.units(shape.new_stock),
     })
@@ -328,14 +302,13 @@ test "a bottling barrel that's too young never gets old vinegar" (
   second_tier: Row,
   sold: Fullness,
 ) {
-  var shapes = List<(Tier, Str, Volume)>()
+  var real = aged([])
   for at, row in [first_tier, second_tier] {
     for (is_young, litres) in row {
-      shapes.push((at + 1, if is_young { "2026-10-01" } else { "2005-10-01" }, Litres(litres)))
+      put(edit real, real.barrels.size + 1, at + 1, old_or_young(Litres(litres), is_young))
     }
   }
 
-  var real = two_tiers(shapes)
   made = make(real, Map(), Brief { ..yearly(Litres(sold - 50), 12, 0), more_years: 0 })
   for step in made.order.steps {
     if step is :transfer(transfer) and is_old(real.barrels[transfer.from]) {
@@ -391,22 +364,16 @@ test "tier 1 is refilled lowest first, unless fullest first would sell more next
   rate: Small,
   months: Small,
 ) {
-  var start = Cellar { barrels: Map(), youngest_tier: 2 }
+  var start = aged([])
   for at, shape in row {
-    setup = Setup { tier: 1, capacity: 100, floor: Litres(5 * shape.floor) }
-    contents =
-      blend([(if shape.is_young { "2026-10-01" } else { "2005-10-01" }, Litres(5 * shape.level))])
-    start.barrels[at + 1] = Barrel(at + 1, setup, contents, today())
+    contents = old_or_young(Litres(5 * shape.level), shape.is_young)
+    put(edit start, at + 1, 1, contents, floor: Litres(5 * shape.floor))
   }
 
-  setup = Setup { tier: 2, capacity: 100, floor: 0 }
-  start.barrels[9] = Barrel(9, setup, blend([("2005-10-01", Litres(5 * spare))]), today())
+  put(edit start, 9, 2, old_or_young(Litres(5 * spare), is_young: false), floor: 0)
 
   days = 1 + 30 * months
-  next_sale = Target {
-    on: Date.from_day_number(today().day_number() + days),
-    litres: Litres(5 * wanted),
-  }
+  next_sale = Target { on: in_days(days), litres: Litres(5 * wanted) }
 
   made = make(start, Map(), Brief {
     targets: [Target { on: today(), litres: 0 }, next_sale],
@@ -425,22 +392,6 @@ test "tier 1 is refilled lowest first, unless fullest first would sell more next
 }
 
 // ## A minimum average
-
-// Each barrel is its tier, its litres and their age in years.
-fn aged(shapes: [(Tier, Volume, Int)]) -> Cellar {
-  var start = Cellar { barrels: Map(), youngest_tier: 1 }
-  for at, (tier, litres, years) in shapes {
-    put(edit start, at + 1, tier, blend([("{2027 - years}-03-01", litres)]))
-  }
-
-  start
-}
-
-fn put(edit start: Cellar, number: Number, tier: Tier, contents: Mix) {
-  start.barrels[number] =
-    Barrel(number, Setup { tier, capacity: 100, floor: 60 }, contents, today())
-  start.youngest_tier = max(start.youngest_tier, tier)
-}
 
 // One sale, today, at an average of ten years.
 fn at_ten(litres: Quantity) -> Brief {
@@ -578,20 +529,19 @@ test "in a cellar of one tier, new stock stops at the aim, and goes to the lowes
 test "a pour is left out only if its rounding would dilute a barrel below the average" {
   // Barrel 2 will average just ten years at the next sale, and 10 litres of it a little less.
   for (litres, years, is_poured) in [(60, 9, false), (60, 10, true), (0, 0, true)] {
-    var start = aged([(1, Litres(litres), years), (2, 0, 0)])
+    var start = aged([(1, Litres(litres), years)])
     contents = blend([("2008-03-01", 30), ("2023-03-01", 60)])
-    start.barrels[2] = Barrel(2, Setup { tier: 2, capacity: 100, floor: 80 }, contents, today())
+    put(edit start, 2, 2, contents, floor: 80)
     expect steps_for(start, at_ten(0)) == if is_poured { [pour_step(2, 1, 10)] } else { [] }
   }
 }
 
 test "a top-up doesn't start an empty barrel with a pour that rounds below the average" {
   // A millilitre of barrel 2 would meet it by tomorrow, until one of barrel 3 was added.
-  var start = Cellar { barrels: Map(), youngest_tier: 2 }
-  start.barrels[1] = Barrel(1, Setup { tier: 1, capacity: 100, floor: 0 }, Mix.empty(), today())
+  var start = aged([])
+  put(edit start, 1, 1, Mix.empty(), floor: 0)
   for at, contents in [blend([("2015-03-01", 30), ("2018-03-01", 60)]), thirds()] {
-    setup = Setup { tier: 2, capacity: 100, floor: 89.999 }
-    start.barrels[at + 2] = Barrel(at + 2, setup, contents, today())
+    put(edit start, at + 2, 2, contents, floor: 89.999)
   }
 
   targets: List<Target> = [
@@ -603,9 +553,9 @@ test "a top-up doesn't start an empty barrel with a pour that rounds below the a
 
 test "a source is weighed again once it has been drawn from" {
   // Its first two millilitres round below the average, and leave the third above it.
-  var start = aged([(1, 99.999, 20), (1, 99.999, 20), (1, 99.999, 9), (2, 0, 0)])
+  var start = aged([(1, 99.999, 20), (1, 99.999, 20), (1, 99.999, 9)])
   contents = blend([("2008-03-01", 0.001), ("2023-03-01", 0.002)])
-  start.barrels[4] = Barrel(4, Setup { tier: 2, capacity: 100, floor: 0 }, contents, today())
+  put(edit start, 4, 2, contents, floor: 0)
   expect steps_for(start, at_ten(0)) == [1, 2, 3].map(to => pour_step(4, to, 0.001))
 }
 
@@ -618,23 +568,17 @@ data Coarse { floor: Small, headroom: Small, portions: Parts }
 type CoarseTier = List<Coarse> where it.size <= 4
 
 fn coarse_cellar(tiers: [CoarseTier], unit: Volume) -> Cellar {
-  var start = Cellar { barrels: Map(), youngest_tier: 1 }
+  var start = aged([])
   for at, shapes in tiers {
     for shape in shapes {
       var contents = Mix.empty()
       for (years, size) in shape.portions {
-        contents.add(blend([("{2027 - 2 * years}-03-01", unit * (size + 1))]))
+        contents.add(blend([(years_ago(2 * years), unit * (size + 1))]))
       }
 
-      (number, floor) = (start.barrels.size + 1, unit * shape.floor)
-      setup = Setup {
-        tier: at + 1,
-        capacity: max(contents.litres, floor) + unit * shape.headroom,
-        floor,
-      }
-
-      start.barrels[number] = Barrel(number, setup, contents, today())
-      if setup.capacity > 0 { start.youngest_tier = at + 1 }
+      floor = unit * shape.floor
+      capacity = max(contents.litres, floor) + unit * shape.headroom
+      put(edit start, start.barrels.size + 1, at + 1, contents, capacity, floor)
     }
   }
 
@@ -655,7 +599,7 @@ test "no plan bottles below its average or dilutes a barrel, even one of millili
 ) {
   unit = Litres.units(each(1, 7, 1_000))
   first = Target { on: today(), litres: unit * sold, new_stock: unit * stock }
-  second = Target { ..first, on: Date.from_day_number(today().day_number() + 1 + Int(gap)) }
+  second = Target { ..first, on: in_days(1 + Int(gap)) }
   var real = coarse_cellar(tiers, unit)
   made = make(real, Map(), Brief {
     ..at_ten(0),
@@ -691,8 +635,6 @@ data Model {
   jug_litres: Jug?,
   steps: List<Action> = [],
 }
-
-fn next_year() -> Date { date("2028-03-01") }
 
 // The microlitres times the fine age of all of it.
 fn total_age(contents: Mix, on: Date) -> i128 {
@@ -1050,9 +992,8 @@ test "a top-up pours nothing into a barrel that whole jugs can't lift above its 
 
   // A second jug would lift it, but there's no room, so the first waits for the refill.
   var start = aged([(1, 0, 0), (2, 100, 15), (1, 61, 20)])
-  setup = Setup { tier: 1, capacity: 62, floor: 60 }
-  start.barrels[1] = Barrel(1, setup, blend([("2007-03-01", 53)]), today())
-  start.barrels[3] = Barrel(3, setup, blend([("2007-03-01", 61)]), today())
+  put(edit start, 1, 1, blend([("2007-03-01", 53)]), capacity: 62)
+  put(edit start, 3, 1, blend([("2007-03-01", 61)]), capacity: 62)
   draws: cellar.Draws = [cellar.Draw { barrel: 3, litres: 1 }]
   expect steps_for(start, by_the_jug(2))
     == [:bottling(cellar.Bottling { draws }), pour_step(2, 1, 5)]
@@ -1224,8 +1165,6 @@ test "any steady plan is an ordinary one with no shortfall, where one more perce
 }
 
 // ## A day with no sale
-
-fn in_days(days: Int) -> Date { Date.from_day_number(today().day_number() + days) }
 
 fn at_twelve(targets: Targets) -> Brief {
   Brief { targets, min_age_years: 12, evaporation_percent: 0, more_years: 0 }
