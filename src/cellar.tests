@@ -1,53 +1,41 @@
-import ./helpers { aged, blend, date, today }
+import ./helpers { aged, blend, date, fill_step, measure_step, pour_step, sale_step, today }
 import ./mix { Litres }
 
 // Barrels 1 and 2 are bottled, 3 refills them, and 4 takes new stock.
 fn solera() -> Cellar { aged([(1, 80, 17), (1, 80, 12), (2, 80, 7), (3, 80, 2)]) }
 
-fn transfer(from: Number, to: Number, litres: Amount) -> Action {
-  :transfer(Transfer { from, to, litres })
-}
-
-fn fill(number: Number, harvest: Str) -> Action {
-  :fill(Fill { barrel: number, harvest: date(harvest), litres: 10 })
-}
-
-fn bottling(numbers: [Number], min_age_years: ClaimedYears) -> Action {
-  :bottling(Bottling {
-    draws: numbers.map(number => Draw { barrel: number, litres: 10 }),
-    min_age_years,
-  })
-}
-
 test "a bottling blends its barrels, and is judged by the youngest portion" {
   var cellar = solera()
-  expect cellar.apply(bottling([1, 2], 12), today())
+  expect cellar.apply(sale_step([(1, 10), (2, 10)], min_age: 12), today())
     == blend([("2010-03-01", 10), ("2015-03-01", 10)])
 
-  _ = cellar.apply(transfer(3, 1, 0.001), today())
-  _ = cellar.apply(bottling([1], 7), today())
-  expect cellar.apply(bottling([2, 1], 8), today()) fails Refused { barrel: 1, why: :too_young }
+  _ = cellar.apply(pour_step(3, 1, 0.001), today())
+  _ = cellar.apply(sale_step([(1, 10)], min_age: 7), today())
+  expect cellar.apply(sale_step([(2, 10), (1, 10)], min_age: 8), today()) fails Refused {
+    barrel: 1,
+    why: :too_young,
+  }
 }
 
 test "a bottling may draw from one barrel twice" {
   var cellar = solera()
-  _ = cellar.apply(transfer(3, 1, 20), today())
-  expect cellar.apply(bottling([1, 2, 1], 7), today())
+  _ = cellar.apply(pour_step(3, 1, 20), today())
+  expect cellar.apply(sale_step([(1, 10), (2, 10), (1, 10)], min_age: 7), today())
     == blend([("2010-03-01", 16), ("2015-03-01", 10), ("2020-03-01", 4)])
   expect cellar.barrels[1].contents == blend([("2010-03-01", 64), ("2020-03-01", 16)])
 }
 
 test "what a cellar refuses" {
   cases: List<(Action, Int, barrel.Refusal)> = [
-    (fill(3, "2026-10-01"), 3, :not_youngest_tier),
-    (fill(4, "2027-03-02"), 4, :harvest_to_come),
-    (fill(5, "2026-10-01"), 5, :unknown_barrel),
-    (transfer(1, 3, 1), 3, :wrong_direction),
-    (transfer(1, 1, 1), 1, :wrong_direction),
-    (transfer(3, 1, 20.001), 1, :over_capacity),
-    (transfer(3, 1, 80.001), 3, :not_enough),
-    (bottling([3], 0), 3, :not_bottling_tier),
-    (bottling([1; 9], 0), 1, :not_enough),
+    (fill_step(3, 10, date("2026-10-01")), 3, :not_youngest_tier),
+    (fill_step(4, 10, date("2027-03-02")), 4, :harvest_to_come),
+    (fill_step(5, 10, date("2026-10-01")), 5, :unknown_barrel),
+    (pour_step(1, 3, 1), 3, :wrong_direction),
+    (pour_step(1, 1, 1), 1, :wrong_direction),
+    (pour_step(3, 1, 20.001), 1, :over_capacity),
+    (pour_step(3, 1, 80.001), 3, :not_enough),
+    (sale_step([(3, 10)]), 3, :not_bottling_tier),
+    (sale_step([(1, 10); 9]), 1, :not_enough),
   ]
 
   for (action, number, why) in cases {
@@ -99,14 +87,14 @@ test "any run of actions agrees with the model" (steps: List<(Step, u16)>) {
         litres = min(wanted, cellar.barrels[4].room())
         if litres == 0 { continue }
         harvest = date("{2026 - Int(years) % 30}-03-01")
-        _ = cellar.apply(:fill(Fill { barrel: 4, harvest, litres }), today())
+        _ = cellar.apply(fill_step(4, litres, harvest), today())
         models[4].get_or_insert(harvest.year, 0) += F64(litres)
       }
       :pour(a, b) => {
         (from, to) = (max(a, b), min(a, b))
         litres = min(wanted, min(cellar.barrels[from].contents.litres, cellar.barrels[to].room()))
         if litres == 0 or from == to { continue }
-        _ = cellar.apply(transfer(from, to, litres), today())
+        _ = cellar.apply(pour_step(from, to, litres), today())
         for year, held in take_from(edit models[from], F64(litres)) {
           models[to].get_or_insert(year, 0) += held
         }
@@ -115,15 +103,14 @@ test "any run of actions agrees with the model" (steps: List<(Step, u16)>) {
         litres = min(wanted, cellar.barrels[number].contents.litres)
         if litres == 0 { continue }
         level = cellar.barrels[number].contents.litres - litres
-        lost = cellar.apply(:measurement(Measurement { barrel: number, level }), today())
+        lost = cellar.apply(measure_step(number, level), today())
         expect_alike(lost, take_from(edit models[number], F64(litres)), at)
       }
       :sell(place) => {
         number = place % 2 + 1
         litres = min(wanted, cellar.barrels[number].contents.litres)
         if litres == 0 { continue }
-        sold =
-          cellar.apply(:bottling(Bottling { draws: [Draw { barrel: number, litres }] }), today())
+        sold = cellar.apply(sale_step([(number, litres)]), today())
         expect_alike(sold, take_from(edit models[number], F64(litres)), at)
       }
     }

@@ -1,7 +1,8 @@
-// The days, vinegar and cellars that the tests are made of.
+// The days, vinegar, cellars and steps that the tests are made of.
 import time { Date }
-import ./barrel { Barrel, Level, Number, Setup, Tier }
-import ./cellar { Cellar }
+import ./age { ClaimedAverage, ClaimedYears }
+import ./barrel { Amount, Barrel, Level, Number, Setup, Tier }
+import ./cellar { Action, Bottling, Cellar, Draw, Fill, Measurement, Transfer }
 import ./mix { Mix, Volume }
 
 pub fn date(text: Str) -> Date { Date.parse(text) else panic("the test has a bad date") }
@@ -47,4 +48,29 @@ pub fn put(
 ) {
   start.barrels[number] = Barrel(number, Setup { tier, capacity, floor }, contents, as_of)
   if capacity > 0 { start.youngest_tier = max(start.youngest_tier, tier) }
+}
+
+pub fn fill_step(number: Number, litres: Amount, harvest: Date = today()) -> Action {
+  :fill(Fill { barrel: number, harvest, litres })
+}
+
+pub fn pour_step(from: Number, to: Number, litres: Amount) -> Action {
+  :transfer(Transfer { from, to, litres })
+}
+
+pub fn measure_step(number: Number, level: Level) -> Action {
+  :measurement(Measurement { barrel: number, level })
+}
+
+// Each draw is its barrel and its litres.
+pub fn sale_step(
+  draws: [(Number, Amount)],
+  min_age: ClaimedYears = 0,
+  average: ClaimedAverage? = none,
+) -> Action {
+  :bottling(Bottling {
+    draws: draws.map(((number, litres)) => Draw { barrel: number, litres }),
+    min_age_years: min_age,
+    min_average_years: average,
+  })
 }

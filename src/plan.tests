@@ -1,20 +1,18 @@
 import ./barrel { Barrel }
-import ./helpers { aged, blend, date, in_days, next_year, put, today, years_ago }
+import ./helpers {
+  aged, blend, date, fill_step, in_days, measure_step, next_year, pour_step, put, sale_step, today,
+  years_ago,
+}
+import ./planning { plan_for, selling, steps_for }
 import ./schedule { Quantity, Target }
 import ./steady
 
-fn yearly(
-  litres: Quantity,
-  min_age_years: ClaimedYears,
-  evaporation_percent: Evaporation,
-) -> Brief {
-  targets: List<Target> = [Target { on: today(), litres, new_stock: 200 }]
-  Brief { targets, min_age_years, evaporation_percent, more_years: 100 }
-}
-
 // With a part p of each of n tiers moved on each year, the bottled age tends to n / p years.
 test "a steady solera drifts to the age that theory gives" {
-  made = make(aged([(1, 100, 20), (2, 100, 10), (3, 100, 1)]), Map(), yearly(25, 3, 0))
+  made = plan_for(
+    aged([(1, 100, 20), (2, 100, 10), (3, 100, 1)]),
+    selling(25, new_stock: 200, min_age: 3, more_years: 100),
+  )
   expect made.projection.all(year => year.shortfall == 0 and year.stock_added == 25)
   expect made.projection[0].ages?.average_years == 20
   expect made.projection[100].ages is some(last)
@@ -25,14 +23,20 @@ test "a steady solera drifts to the age that theory gives" {
 test "a claim of more years than there are tiers is kept up, by letting barrels rest" {
   one_of_each: List<(Tier, Volume, Int)> = [(1, 100, 20), (2, 100, 12), (3, 100, 6), (4, 100, 1)]
   start = aged(one_of_each.flat_map(shape => List.filled(4, shape)))
-  made = make(start, Map(), yearly(10, 12, 1))
+  made = plan_for(
+    start,
+    selling(10, new_stock: 200, min_age: 12, evaporation_percent: 1, more_years: 100),
+  )
   for year in made.projection {
     expect year.shortfall == 0 and year.ages is some(found) and found.youngest_years >= 12
   }
 }
 
 test "a target that can't be met old enough falls short, until the vinegar has aged" {
-  made = make(aged([(1, 100, 10), (2, 100, 1)]), Map(), yearly(25, 12, 0))
+  made = plan_for(
+    aged([(1, 100, 10), (2, 100, 1)]),
+    selling(25, new_stock: 200, min_age: 12, more_years: 100),
+  )
   expect made.projection[..5].map(year => year.shortfall) == [25, 25, 0, 10, 25]
 }
 
@@ -41,12 +45,15 @@ test "a tier with old vinegar to spare takes just what will be old enough when i
   for (harvest, litres) in [("2017-03-01", 100), ("2017-03-02", 90)] {
     var start = aged([(1, 100, 22), (2, 100, 22)])
     put(edit start, 3, 3, blend([(harvest, 100)]))
-    made = make(start, Map(), yearly(10, 12, 0))
+    made = plan_for(start, selling(10, new_stock: 200, min_age: 12, more_years: 100))
     expect made.projection[0].tiers[1].litres == Litres(litres)
   }
 
   for (years, litres) in [(3, 10), (4, 0)] {
-    made = make(aged([(1, 100, 22), (2, 100, 22), (3, 100, 22)]), Map(), yearly(10, years, 0))
+    made = plan_for(
+      aged([(1, 100, 22), (2, 100, 22), (3, 100, 22)]),
+      selling(10, new_stock: 200, min_age: years, more_years: 100),
+    )
     expect made.projection[0].stock_added == Litres(litres)
   }
 }
@@ -61,16 +68,8 @@ test "old vinegar isn't buried in a young barrel while the next sale needs it" {
   put(edit start, 1, 1, old_or_young(90, is_young: false))
   put(edit start, 2, 1, old_or_young(55, is_young: true))
   put(edit start, 3, 2, old_or_young(100, is_young: false))
-  made = make(start, Map(), yearly(30, 12, 0))
+  made = plan_for(start, selling(30, new_stock: 200, min_age: 12, more_years: 100))
   expect made.projection[..2].map(year => year.shortfall) == [0, 0]
-}
-
-fn pour_step(from: Number, to: Number, litres: barrel.Amount) -> Action {
-  :transfer(cellar.Transfer { from, to, litres })
-}
-
-fn bottling_step(from: Number, litres: barrel.Amount) -> Action {
-  :bottling(cellar.Bottling { draws: [cellar.Draw { barrel: from, litres }], min_age_years: 12 })
 }
 
 // Barrel 2 holds that harvest, and tier 2 has more old vinegar to spare than barrel 1 has room for.
@@ -78,62 +77,49 @@ fn plan_beside(harvest: Str) -> Plan {
   var start = aged([(1, 70, 20)])
   put(edit start, 2, 1, blend([(harvest, 60)]))
   put(edit start, 3, 2, blend([("2007-03-01", 140)]), capacity: 140)
-  make(start, Map(), Brief {
-    targets: [Target { on: today(), litres: 10 }],
-    min_age_years: 12,
-    evaporation_percent: 0,
-    more_years: 8,
-  })
+  plan_for(start, selling(10, min_age: 12, more_years: 8))
 }
 
 test "old vinegar stays where it is, if the only room is in a barrel that's too young" {
   made = plan_beside(each("2025-03-01", "2016-03-02"))
-  expect made.order.steps == [bottling_step(1, 10), pour_step(3, 1, 40)]
+  expect made.order.steps == [sale_step([(1, 10)], min_age: 12), pour_step(3, 1, 40)]
   expect made.projection.map(year => year.bottled) == List.filled(9, Litres(10))
 }
 
 test "a barrel that will be old enough on the day of the next sale gets old vinegar" {
   expect plan_beside("2016-03-01").order.steps
-    == [bottling_step(1, 10), pour_step(3, 1, 40), pour_step(3, 2, 40)]
+    == [sale_step([(1, 10)], min_age: 12), pour_step(3, 1, 40), pour_step(3, 2, 40)]
 }
 
 // Barrel 2 is empty, and tier 2 can spare 40 litres of that age.
 fn plan_with_empty_barrel(first: Volume, years: Int, litres: Quantity) -> Plan {
   start = aged([(1, first, 20), (1, 0, 0), (2, 100, years)])
-  make(start, Map(), Brief {
-    targets: [Target { on: today(), litres }],
-    min_age_years: 12,
-    evaporation_percent: 0,
-    more_years: 2,
-  })
+  plan_for(start, selling(litres, min_age: 12, more_years: 2))
 }
 
 test "an empty bottling barrel doesn't take the vinegar that the next sale needs" {
   made = plan_with_empty_barrel(90, 20, 30)
-  expect made.order.steps == [bottling_step(1, 30), pour_step(3, 1, 40)]
+  expect made.order.steps == [sale_step([(1, 30)], min_age: 12), pour_step(3, 1, 40)]
   expect made.projection.map(year => year.bottled) == [30, 30, 10]
 }
 
 test "nor does it in a later round" {
   // Tier 2 is too young to pour until the second round.
   made = plan_with_empty_barrel(100, 10, 20)
-  expect made.order.steps == [bottling_step(1, 20)]
+  expect made.order.steps == [sale_step([(1, 20)], min_age: 12)]
   expect made.projection.map(year => year.bottled) == [20, 20, 20]
 }
 
 test "an empty bottling barrel comes first if the next sale is covered either way" {
   expect plan_with_empty_barrel(100, 20, 10).order.steps
-    == [bottling_step(1, 10), pour_step(3, 2, 40)]
+    == [sale_step([(1, 10)], min_age: 12), pour_step(3, 2, 40)]
 }
 
 test "a top-up leaves an empty barrel alone, and the next sale gets that vinegar" {
   var start = aged([(1, 60, 20), (1, 0, 0)])
   put(edit start, 3, 2, blend([("2007-03-01", 140)]), capacity: 140)
-  targets: List<Target> = [Target { on: today(), litres: 50 }]
-  made =
-    make(start, Map(), Brief { targets, min_age_years: 0, evaporation_percent: 0, more_years: 1 })
-  sale = Action.bottling(cellar.Bottling { draws: [cellar.Draw { barrel: 1, litres: 40 }] })
-  expect made.order.steps == [pour_step(3, 1, 40), sale, pour_step(3, 1, 40)]
+  made = plan_for(start, selling(50, more_years: 1))
+  expect made.order.steps == [pour_step(3, 1, 40), sale_step([(1, 40)]), pour_step(3, 1, 40)]
   expect made.projection.map(year => year.bottled) == [40, 40]
 }
 
@@ -144,12 +130,19 @@ test "what was lost before the last entry counts in the first round, and in no o
     evaporation.BookLevel { entry: 0, on: date("2026-03-01"), litres: 80, cause: :measured },
     evaporation.BookLevel { entry: 1, on: today(), litres: 79, cause: :other_work },
   ]
-  made = make(start, unmeasured, yearly(0, 12, 3))
+  made = make(
+    start,
+    unmeasured,
+    selling(0, new_stock: 200, min_age: 12, evaporation_percent: 3, more_years: 100),
+  )
   expect made.projection[..2].map(year => year.evaporated) == [2.398, 2.303]
 }
 
 test "an empty cellar has nothing to do" {
-  made = make(aged([]), Map(), yearly(25, 3, 5))
+  made = plan_for(
+    aged([]),
+    selling(25, new_stock: 200, min_age: 3, evaporation_percent: 5, more_years: 100),
+  )
   expect made.order.steps.is_empty() and made.projection.all(year => year.shortfall == 25)
 }
 
@@ -226,7 +219,7 @@ test "any plan's order can be carried out, and its projection adds up" (
     jug_litres: any_jug(size, 0.25),
   }
 
-  made = make(real, Map(), brief)
+  made = plan_for(real, brief)
 
   var held = total(real)
   for outlook in made.projection {
@@ -238,10 +231,7 @@ test "any plan's order can be carried out, and its projection adds up" (
 
   on = made.order.on
   for expected in made.order.levels {
-    _ = real.apply(
-      :measurement(cellar.Measurement { barrel: expected.barrel, level: expected.litres }),
-      on,
-    )
+    _ = real.apply(measure_step(expected.barrel, expected.litres), on)
   }
 
   later = made.projection[1..]
@@ -281,8 +271,12 @@ test "an order expects each barrel to have evaporated on every day since it was 
   rate: Small,
 ) {
   start = any_cellar(barrels)
-  brief = Brief { ..yearly(0, 0, Evaporation(rate)), targets: any_targets(targets), more_years: 0 }
-  order = make(start, Map(), brief).order
+  brief = Brief {
+    ..selling(0, evaporation_percent: Evaporation(rate)),
+    targets: any_targets(targets),
+  }
+
+  order = plan_for(start, brief).order
 
   kept_daily = (1 - F64(rate) / 100).pow(1 / 365.25)
   for expected in order.levels {
@@ -309,7 +303,7 @@ test "a bottling barrel that's too young never gets old vinegar" (
     }
   }
 
-  made = make(real, Map(), Brief { ..yearly(Litres(sold - 50), 12, 0), more_years: 0 })
+  made = plan_for(real, selling(Litres(sold - 50), new_stock: 200, min_age: 12))
   for step in made.order.steps {
     if step is :transfer(transfer) and is_old(real.barrels[transfer.from]) {
       expect is_old(real.barrels[transfer.to])
@@ -373,14 +367,9 @@ test "tier 1 is refilled lowest first, unless fullest first would sell more next
   put(edit start, 9, 2, old_or_young(Litres(5 * spare), is_young: false), floor: 0)
 
   days = 1 + 30 * months
-  next_sale = Target { on: in_days(days), litres: Litres(5 * wanted) }
-
-  made = make(start, Map(), Brief {
-    targets: [Target { on: today(), litres: 0 }, next_sale],
-    min_age_years: 12,
-    evaporation_percent: Evaporation(rate),
-    more_years: 0,
-  })
+  later = [Target { on: in_days(days), litres: Litres(5 * wanted) }]
+  brief = selling(0, later: later, min_age: 12, evaporation_percent: Evaporation(rate))
+  made = plan_for(start, brief)
 
   kept = (1 - F64(rate) / 100).pow(F64(days) / 365.25)
   ways = [false, true].map(is_fullest_first => share_out(row, 5 * spare, is_fullest_first))
@@ -393,42 +382,25 @@ test "tier 1 is refilled lowest first, unless fullest first would sell more next
 
 // ## A minimum average
 
-// One sale, today, at an average of ten years.
-fn at_ten(litres: Quantity) -> Brief {
-  Brief {
-    targets: [Target { on: today(), litres }],
-    min_age_years: 0,
-    min_average_years: 10,
-    evaporation_percent: 0,
-    more_years: 0,
-  }
-}
-
-fn sale_at_ten(draws: [(Number, barrel.Amount)], min_age_years: ClaimedYears = 0) -> Action {
-  :bottling(cellar.Bottling {
-    draws: draws.map(((number, litres)) => cellar.Draw { barrel: number, litres }),
-    min_age_years,
-    min_average_years: 10,
-  })
-}
-
-fn steps_for(start: Cellar, brief: Brief) -> List<Action> { make(start, Map(), brief).order.steps }
-
 test "a bottling blends in a barrel that misses only the average, down to the aim" {
   start = aged([(1, 70, 20), (1, 100, 5)])
-  expect steps_for(start, at_ten(50)) == [sale_at_ten([(1, 10), (2, 19.94)])]
-  expect steps_for(start, at_ten(15)) == [sale_at_ten([(1, 10), (2, 5)])]
-  expect steps_for(start, at_ten(10)) == [sale_at_ten([(1, 10)])]
-  expect steps_for(start, Brief { ..at_ten(50), min_age_years: 6 }) == [sale_at_ten([(1, 10)], 6)]
+  expect steps_for(start, selling(50, average: 10))
+    == [sale_step([(1, 10), (2, 19.94)], average: 10)]
+  expect steps_for(start, selling(15, average: 10)) == [sale_step([(1, 10), (2, 5)], average: 10)]
+  expect steps_for(start, selling(10, average: 10)) == [sale_step([(1, 10)], average: 10)]
+  expect steps_for(start, selling(50, min_age: 6, average: 10))
+    == [sale_step([(1, 10)], min_age: 6, average: 10)]
 }
 
 test "blending goes by average and then number, and passes over a barrel that's at its floor" {
   start = aged([(1, 100, 5), (1, 61, 8), (1, 62, 8), (1, 60, 9), (1, 61, 20), (1, 100, 4)])
-  expect steps_for(start, at_ten(50)) == [sale_at_ten([(5, 1), (2, 1), (3, 2), (1, 0.79)])]
+  expect steps_for(start, selling(50, average: 10))
+    == [sale_step([(5, 1), (2, 1), (3, 2), (1, 0.79)], average: 10)]
 }
 
 test "a barrel that's just at the minimum average is bottled, with nothing blended in" {
-  expect steps_for(aged([(1, 70, 10), (1, 100, 9)]), at_ten(50)) == [sale_at_ten([(1, 10)])]
+  expect steps_for(aged([(1, 70, 10), (1, 100, 9)]), selling(50, average: 10))
+    == [sale_step([(1, 10)], average: 10)]
 }
 
 // Its average is just ten years, and most draws from it round to less.
@@ -437,12 +409,12 @@ fn thirds() -> Mix { blend([("2007-03-01", 30), ("2022-03-01", 60)]) }
 test "a draw is cut only if rounding would take the whole bottling below the average" {
   var start = aged([])
   put(edit start, 1, 1, thirds())
-  expect steps_for(start, at_ten(9)) == [sale_at_ten([(1, 9)])]
-  expect steps_for(start, at_ten(10)) == [sale_at_ten([(1, 9.999)])]
-  expect steps_for(start, at_ten(0.002)).is_empty()
+  expect steps_for(start, selling(9, average: 10)) == [sale_step([(1, 9)], average: 10)]
+  expect steps_for(start, selling(10, average: 10)) == [sale_step([(1, 9.999)], average: 10)]
+  expect steps_for(start, selling(0.002, average: 10)).is_empty()
 
   put(edit start, 2, 1, blend([("2016-03-01", 90)]))
-  expect steps_for(start, at_ten(20)) == [sale_at_ten([(1, 10), (2, 10)])]
+  expect steps_for(start, selling(20, average: 10)) == [sale_step([(1, 10), (2, 10)], average: 10)]
 }
 
 test "a millilitre isn't blended in if its rounding is more than the aim allows for" {
@@ -450,12 +422,12 @@ test "a millilitre isn't blended in if its rounding is more than the aim allows 
   var start = aged([])
   put(edit start, 1, 1, blend([("2016-06-01", 60.001)]))
   put(edit start, 2, 1, blend([("1527-03-01", 0.08), ("2018-03-01", 99.92)]))
-  expect steps_for(start, at_ten(10)) == [sale_at_ten([(1, 0.001)])]
+  expect steps_for(start, selling(10, average: 10)) == [sale_step([(1, 0.001)], average: 10)]
 }
 
 test "a refill stops where the barrel will be at the aim on the day of the next sale" {
-  made = make(aged([(1, 100, 12), (2, 100, 2)]), Map(), Brief { ..at_ten(40), more_years: 1 })
-  expect made.order.steps == [sale_at_ten([(1, 40)]), pour_step(2, 1, 25.592)]
+  made = plan_for(aged([(1, 100, 12), (2, 100, 2)]), selling(40, average: 10, more_years: 1))
+  expect made.order.steps == [sale_step([(1, 40)], average: 10), pour_step(2, 1, 25.592)]
   second = made.projection[1]
   expect second.bottled == 25.592
     and second.ages?.average_years == 10.01
@@ -463,43 +435,46 @@ test "a refill stops where the barrel will be at the aim on the day of the next 
 }
 
 test "a top-up stops where the barrel is at the aim today" {
-  expect steps_for(aged([(1, 60, 12), (2, 100, 2)]), at_ten(30))
-    == [pour_step(2, 1, 14.906), sale_at_ten([(1, 14.906)]), pour_step(2, 1, 8.559)]
+  expect steps_for(aged([(1, 60, 12), (2, 100, 2)]), selling(30, average: 10))
+    == [pour_step(2, 1, 14.906), sale_step([(1, 14.906)], average: 10), pour_step(2, 1, 8.559)]
 }
 
 test "a top-up is left out if blending would bottle as much" {
   start = aged([(1, 70, 11), (1, 100, 9), (2, 100, 1)])
-  expect steps_for(start, at_ten(19)) == [sale_at_ten([(1, 10), (2, 9)]), pour_step(3, 1, 14.906)]
-  expect steps_for(start, at_ten(11)) == [sale_at_ten([(1, 10), (2, 1)]), pour_step(3, 1, 14.906)]
+  expect steps_for(start, selling(19, average: 10))
+    == [sale_step([(1, 10), (2, 9)], average: 10), pour_step(3, 1, 14.906)]
+  expect steps_for(start, selling(11, average: 10))
+    == [sale_step([(1, 10), (2, 1)], average: 10), pour_step(3, 1, 14.906)]
 }
 
 test "a top-up passes over a barrel that the aim would stop below its floor" {
-  steps = steps_for(aged([(1, 50, 11), (1, 45, 20), (2, 80, 2)]), at_ten(5))
-  expect steps == [pour_step(3, 2, 20), sale_at_ten([(2, 5)])]
+  steps = steps_for(aged([(1, 50, 11), (1, 45, 20), (2, 80, 2)]), selling(5, average: 10))
+  expect steps == [pour_step(3, 2, 20), sale_step([(2, 5)], average: 10)]
 }
 
 test "a barrel that misses the average takes nothing younger, and isn't topped up" {
-  expect steps_for(aged([(1, 60, 5), (2, 70, 7), (2, 100, 2)]), at_ten(10)) == [pour_step(2, 1, 10)]
-  expect steps_for(aged([(1, 60, 5), (2, 70, 5)]), at_ten(10)) == [pour_step(2, 1, 10)]
-  expect steps_for(aged([(1, 60, 9), (2, 100, 30)]), at_ten(10)) == [pour_step(2, 1, 40)]
+  expect steps_for(aged([(1, 60, 5), (2, 70, 7), (2, 100, 2)]), selling(10, average: 10))
+    == [pour_step(2, 1, 10)]
+  expect steps_for(aged([(1, 60, 5), (2, 70, 5)]), selling(10, average: 10))
+    == [pour_step(2, 1, 10)]
+  expect steps_for(aged([(1, 60, 9), (2, 100, 30)]), selling(10, average: 10))
+    == [pour_step(2, 1, 40)]
 }
 
 test "a barrel that will miss the average is refilled last, and covers none of the next sale" {
-  expect steps_for(aged([(1, 50, 5), (1, 90, 12), (2, 80, 20)]), at_ten(0))
+  expect steps_for(aged([(1, 50, 5), (1, 90, 12), (2, 80, 20)]), selling(0, average: 10))
     == [pour_step(3, 2, 10), pour_step(3, 1, 10)]
 
   // If barrel 1 covered the next sale, the empty barrel would come first.
-  targets: List<Target> = [
-    Target { on: today(), litres: 0 },
-    Target { on: next_year(), litres: 20 },
-  ]
+  brief = selling(0, later: [Target { on: next_year(), litres: 20 }], average: 10)
   start = aged([(1, 100, 5), (1, 0, 0), (1, 60, 12), (2, 80, 20)])
-  expect steps_for(start, Brief { ..at_ten(0), targets }) == [pour_step(4, 3, 20)]
+  expect steps_for(start, brief) == [pour_step(4, 3, 20)]
 }
 
 test "an empty barrel takes only vinegar that will meet the average" {
-  expect steps_for(aged([(1, 0, 0), (2, 100, 9)]), at_ten(10)) == [pour_step(2, 1, 40)]
-  expect steps_for(aged([(1, 0, 0), (2, 100, 8)]), at_ten(10)).is_empty()
+  expect steps_for(aged([(1, 0, 0), (2, 100, 9)]), selling(10, average: 10))
+    == [pour_step(2, 1, 40)]
+  expect steps_for(aged([(1, 0, 0), (2, 100, 8)]), selling(10, average: 10)).is_empty()
 }
 
 test "after a pour that the aim shortens, a barrel takes only what meets the average" {
@@ -508,22 +483,20 @@ test "after a pour that the aim shortens, a barrel takes only what meets the ave
   put(edit start, 3, 2, blend([("2007-03-01", 64), ("2026-03-01", 1)]))
   put(edit start, 4, 2, blend([("2018-03-01", 99), ("2026-09-01", 1)]))
   put(edit start, 5, 2, blend([("2017-03-01", 90), ("2027-03-01", 10)]))
-  expect steps_for(start, at_ten(0))
+  expect steps_for(start, selling(0, average: 10))
     == [pour_step(2, 1, 25.592), pour_step(3, 1, 5), pour_step(5, 1, 9.408)]
-  expect steps_for(start, Brief { ..at_ten(0), jug_litres: 5 })
+  expect steps_for(start, selling(0, average: 10, jug_litres: 5))
     == [pour_step(2, 1, 25), pour_step(3, 1, 5), pour_step(5, 1, 10)]
 
   // A pour that's shortened to nothing doesn't count.
   put(edit start, 1, 1, blend([("2018-03-01", 60)]))
-  expect steps_for(start, at_ten(0)) == [pour_step(3, 1, 5), pour_step(4, 1, 35)]
+  expect steps_for(start, selling(0, average: 10)) == [pour_step(3, 1, 5), pour_step(4, 1, 35)]
 }
 
 test "in a cellar of one tier, new stock stops at the aim, and goes to the lowest barrel first" {
-  brief = Brief { ..at_ten(0), targets: [Target { on: today(), litres: 0, new_stock: 30 }] }
-  expect steps_for(aged([(1, 70, 20), (1, 60, 12), (1, 50, 5), (1, 0, 0)]), brief) == [
-    :fill(cellar.Fill { barrel: 2, harvest: today(), litres: 19.911 }),
-    :fill(cellar.Fill { barrel: 1, harvest: today(), litres: 10.089 }),
-  ]
+  brief = selling(0, new_stock: 30, average: 10)
+  expect steps_for(aged([(1, 70, 20), (1, 60, 12), (1, 50, 5), (1, 0, 0)]), brief)
+    == [fill_step(2, 19.911), fill_step(1, 10.089)]
 }
 
 test "a pour is left out only if its rounding would dilute a barrel below the average" {
@@ -532,7 +505,8 @@ test "a pour is left out only if its rounding would dilute a barrel below the av
     var start = aged([(1, Litres(litres), years)])
     contents = blend([("2008-03-01", 30), ("2023-03-01", 60)])
     put(edit start, 2, 2, contents, floor: 80)
-    expect steps_for(start, at_ten(0)) == if is_poured { [pour_step(2, 1, 10)] } else { [] }
+    expect steps_for(start, selling(0, average: 10))
+      == if is_poured { [pour_step(2, 1, 10)] } else { [] }
   }
 }
 
@@ -544,11 +518,8 @@ test "a top-up doesn't start an empty barrel with a pour that rounds below the a
     put(edit start, at + 2, 2, contents, floor: 89.999)
   }
 
-  targets: List<Target> = [
-    Target { on: today(), litres: 1 },
-    Target { on: date("2027-03-02"), litres: 1 },
-  ]
-  expect steps_for(start, Brief { ..at_ten(0), targets }) == [pour_step(2, 1, 0.001)]
+  brief = selling(1, later: [Target { on: date("2027-03-02"), litres: 1 }], average: 10)
+  expect steps_for(start, brief) == [pour_step(2, 1, 0.001)]
 }
 
 test "a source is weighed again once it has been drawn from" {
@@ -556,7 +527,7 @@ test "a source is weighed again once it has been drawn from" {
   var start = aged([(1, 99.999, 20), (1, 99.999, 20), (1, 99.999, 9)])
   contents = blend([("2008-03-01", 0.001), ("2023-03-01", 0.002)])
   put(edit start, 4, 2, contents, floor: 0)
-  expect steps_for(start, at_ten(0)) == [1, 2, 3].map(to => pour_step(4, to, 0.001))
+  expect steps_for(start, selling(0, average: 10)) == [1, 2, 3].map(to => pour_step(4, to, 0.001))
 }
 
 // ## Any cellar, with an average
@@ -598,16 +569,18 @@ test "no plan bottles below its average or dilutes a barrel, even one of millili
   size: Small,
 ) {
   unit = Litres.units(each(1, 7, 1_000))
-  first = Target { on: today(), litres: unit * sold, new_stock: unit * stock }
-  second = Target { ..first, on: in_days(1 + Int(gap)) }
+  second = Target { on: in_days(1 + Int(gap)), litres: unit * sold, new_stock: unit * stock }
   var real = coarse_cellar(tiers, unit)
-  made = make(real, Map(), Brief {
-    ..at_ten(0),
-    targets: [first, second],
+  brief = selling(
+    second.litres,
+    second.new_stock,
+    later: [second],
+    average: 10,
     evaporation_percent: Evaporation(rate),
     more_years: 4,
     jug_litres: any_jug(size % 6, unit),
-  })
+  )
+  made = plan_for(real, brief)
 
   for row in made.projection {
     expect row.bottled == 0 or (row.ages is some(found) and found.average_years >= 10)
@@ -797,7 +770,11 @@ fn Model.bottle(edit self) -> Litres {
 
   draws: List<(Number, barrel.Amount)> =
     shares.filter_map(((number, litres)) => (number, try barrel.Amount.of(litres)))
-  if draws.is_empty() { 0 } else { @perform(sale_at_ten(draws, @years)).litres }
+  if draws.is_empty() {
+    0
+  } else {
+    @perform(sale_step(draws, min_age: @years, average: 10)).litres
+  }
 }
 
 fn Model.refilled(self, sign: Int) -> Model {
@@ -830,7 +807,7 @@ test "an order for an average is what the plain model gives" (
 ) {
   (start, wanted, years) = (coarse_cellar(tiers, 0.3), Litres.units(600 * sold), each(0, 5))
   jug_litres = any_jug(size, 0.1)
-  steps = steps_for(start, Brief { ..at_ten(wanted), min_age_years: years, jug_litres })
+  steps = steps_for(start, selling(wanted, min_age: years, average: 10, jug_litres: jug_litres))
   expect steps == Model { real: start, years, wanted, jug_litres }.order()
 }
 
@@ -845,54 +822,37 @@ test "so it is where a top-up would round an empty barrel below the average" {
     ],
     0.3,
   )
-  expect steps_for(start, at_ten(0.6))
+  expect steps_for(start, selling(0.6, average: 10))
     == Model { real: start, years: 0, wanted: 0.6, jug_litres: none }.order()
 }
 
 // ## A jug
 
-// One sale, today, with no minimums and a jug of five litres.
-fn by_the_jug(litres: Quantity, new_stock: Quantity = 0) -> Brief {
-  Brief {
-    targets: [Target { on: today(), litres, new_stock }],
-    min_age_years: 0,
-    evaporation_percent: 0,
-    more_years: 0,
-    jug_litres: 5,
-  }
-}
-
-fn sale(litres: barrel.Amount, min_age_years: ClaimedYears = 0) -> Action {
-  :bottling(cellar.Bottling { draws: [cellar.Draw { barrel: 1, litres }], min_age_years })
-}
-
-fn fill_step(number: Number, litres: barrel.Amount) -> Action {
-  :fill(cellar.Fill { barrel: number, harvest: today(), litres })
-}
-
 test "a refill is rounded down to whole jugs, and rounding doesn't end the barrel's turn" {
   start = aged([(1, 100, 20), (2, 63, 15), (2, 72, 12), (2, 100, 10)])
-  expect steps_for(start, by_the_jug(30)) == [sale(30), pour_step(3, 1, 10), pour_step(4, 1, 20)]
+  expect steps_for(start, selling(30, jug_litres: 5))
+    == [sale_step([(1, 30)]), pour_step(3, 1, 10), pour_step(4, 1, 20)]
 }
 
 test "every tier is refilled by the jug, but a bottling and new stock aren't rounded" {
   start = aged([(1, 100, 20), (2, 100, 10), (3, 100, 5)])
-  expect steps_for(start, Brief { ..by_the_jug(12.3, 11.8), jug_litres: 0.5 })
-    == [sale(12.3), pour_step(2, 1, 12), pour_step(3, 2, 12), fill_step(3, 11.8)]
+  expect steps_for(start, selling(12.3, new_stock: 11.8, jug_litres: 0.5))
+    == [sale_step([(1, 12.3)]), pour_step(2, 1, 12), pour_step(3, 2, 12), fill_step(3, 11.8)]
 }
 
 test "a refill of less than a jug waits for a later round" {
-  made = make(aged([(1, 100, 20), (2, 100, 10)]), Map(), Brief { ..by_the_jug(4), more_years: 1 })
-  expect made.order.steps == [sale(4)] and made.projection.map(row => row.bottled) == [4, 4]
+  made = plan_for(aged([(1, 100, 20), (2, 100, 10)]), selling(4, more_years: 1, jug_litres: 5))
+  expect made.order.steps == [sale_step([(1, 4)])]
+    and made.projection.map(row => row.bottled) == [4, 4]
   expect made.projection.flat_map(row => row.tiers.map(tier => tier.litres)) == [96, 100, 97, 95]
 }
 
 test "a refill that the aim limits is rounded down too" {
-  expect steps_for(aged([(1, 100, 12), (2, 100, 2)]), Brief { ..at_ten(40), jug_litres: 5 })
-    == [sale_at_ten([(1, 40)]), pour_step(2, 1, 25)]
+  expect steps_for(aged([(1, 100, 12), (2, 100, 2)]), selling(40, average: 10, jug_litres: 5))
+    == [sale_step([(1, 40)], average: 10), pour_step(2, 1, 25)]
 
   // That's so even if one more jug would meet the minimum itself.
-  expect steps_for(aged([(1, 60, 12), (2, 100, 2)]), Brief { ..at_ten(0), jug_litres: 0.1 })
+  expect steps_for(aged([(1, 60, 12), (2, 100, 2)]), selling(0, average: 10, jug_litres: 0.1))
     == [pour_step(2, 1, 25.5)]
 }
 
@@ -900,29 +860,29 @@ test "a pour that the aim shortens to less than a jug rules out no later source"
   // The aim allows 25.592 litres of barrel 2. Barrel 3 comes second for its young portion.
   var start = aged([(1, 60, 12), (2, 100, 2)])
   put(edit start, 3, 2, blend([("2007-03-01", 99), ("2026-03-01", 1)]))
-  expect steps_for(start, Brief { ..at_ten(0), jug_litres: 5 })
+  expect steps_for(start, selling(0, average: 10, jug_litres: 5))
     == [pour_step(2, 1, 25), pour_step(3, 1, 15)]
-  expect steps_for(start, Brief { ..at_ten(0), jug_litres: 30 }) == [pour_step(3, 1, 30)]
+  expect steps_for(start, selling(0, average: 10, jug_litres: 30)) == [pour_step(3, 1, 30)]
 
   // Now barrel 3 misses the average too.
   put(edit start, 3, 2, blend([("2019-03-01", 99), ("2026-03-01", 1)]))
-  expect steps_for(start, Brief { ..at_ten(0), jug_litres: 5 }) == [pour_step(2, 1, 25)]
-  expect steps_for(start, Brief { ..at_ten(0), jug_litres: 30 }) == [pour_step(3, 1, 30)]
+  expect steps_for(start, selling(0, average: 10, jug_litres: 5)) == [pour_step(2, 1, 25)]
+  expect steps_for(start, selling(0, average: 10, jug_litres: 30)) == [pour_step(3, 1, 30)]
 }
 
 test "after a pour that the aim shortens, an older source makes up the sale" {
   start = aged([(1, 60, 11), (2, 100, 5), (3, 100, 30)])
-  expect steps_for(start, Brief { ..at_ten(20), jug_litres: 5 }) == [
+  expect steps_for(start, selling(20, average: 10, jug_litres: 5)) == [
     pour_step(2, 1, 10),
     pour_step(3, 1, 10),
-    sale_at_ten([(1, 20)]),
+    sale_step([(1, 20)], average: 10),
     pour_step(2, 1, 30),
     pour_step(3, 2, 30),
   ]
-  expect steps_for(start, at_ten(20)) == [
+  expect steps_for(start, selling(20, average: 10)) == [
     pour_step(2, 1, 11.856),
     pour_step(3, 1, 8.144),
-    sale_at_ten([(1, 20)]),
+    sale_step([(1, 20)], average: 10),
     pour_step(2, 1, 28.144),
     pour_step(3, 2, 31.856),
   ]
@@ -931,86 +891,90 @@ test "after a pour that the aim shortens, an older source makes up the sale" {
 test "a source that misses the average doesn't, even where a smaller sale would get a jug of it" {
   start = aged([(1, 60, 11), (2, 100, 5), (3, 100, 9)])
   for (wanted, sold) in [(11, 11), (20, 10)] {
-    made = make(start, Map(), Brief { ..at_ten(Litres(wanted)), jug_litres: 5 })
+    made = plan_for(start, selling(Litres(wanted), average: 10, jug_litres: 5))
     expect made.projection[0].bottled == Litres(sold)
   }
 }
 
 test "a top-up's next source brings what the last one left short, rounded up" {
-  expect steps_for(aged([(1, 60, 20), (2, 70, 15), (2, 100, 10)]), by_the_jug(12))
-    == [pour_step(2, 1, 10), pour_step(3, 1, 5), sale(12), pour_step(3, 1, 35)]
+  expect steps_for(aged([(1, 60, 20), (2, 70, 15), (2, 100, 10)]), selling(12, jug_litres: 5))
+    == [pour_step(2, 1, 10), pour_step(3, 1, 5), sale_step([(1, 12)]), pour_step(3, 1, 35)]
 }
 
 test "a top-up ends once its last jug has covered the sale" {
   start = aged([(1, 61, 20), (1, 60, 20), (2, 100, 15), (2, 100, 10)])
-  expect steps_for(start, by_the_jug(2))[..2] == [pour_step(3, 1, 5), sale(2)]
+  expect steps_for(start, selling(2, jug_litres: 5))[..2]
+    == [pour_step(3, 1, 5), sale_step([(1, 2)])]
 }
 
 test "a top-up is rounded down where its last jug would break the source's floor" {
-  expect steps_for(aged([(1, 60, 20), (2, 75, 15)]), by_the_jug(12))
-    == [pour_step(2, 1, 15), sale(12)]
-  expect steps_for(aged([(1, 60, 20), (2, 74.999, 15)]), by_the_jug(12))
-    == [pour_step(2, 1, 10), sale(10)]
-  expect steps_for(aged([(1, 60, 20), (2, 73, 15), (2, 64, 12), (2, 65, 10)]), by_the_jug(12))
-    == [pour_step(2, 1, 10), pour_step(4, 1, 5), sale(12)]
+  expect steps_for(aged([(1, 60, 20), (2, 75, 15)]), selling(12, jug_litres: 5))
+    == [pour_step(2, 1, 15), sale_step([(1, 12)])]
+  expect steps_for(aged([(1, 60, 20), (2, 74.999, 15)]), selling(12, jug_litres: 5))
+    == [pour_step(2, 1, 10), sale_step([(1, 10)])]
+  expect steps_for(
+    aged([(1, 60, 20), (2, 73, 15), (2, 64, 12), (2, 65, 10)]),
+    selling(12, jug_litres: 5),
+  ) == [pour_step(2, 1, 10), pour_step(4, 1, 5), sale_step([(1, 12)])]
 }
 
 test "a top-up is rounded down where its last jug would overfill the barrel" {
-  expect steps_for(aged([(1, 85, 20), (2, 75, 15)]), by_the_jug(37))
-    == [pour_step(2, 1, 15), sale(37)]
-  expect steps_for(aged([(1, 86, 20), (2, 70, 15), (2, 65, 10)]), by_the_jug(37))
-    == [pour_step(2, 1, 10), sale(36), pour_step(3, 1, 5)]
+  expect steps_for(aged([(1, 85, 20), (2, 75, 15)]), selling(37, jug_litres: 5))
+    == [pour_step(2, 1, 15), sale_step([(1, 37)])]
+  expect steps_for(aged([(1, 86, 20), (2, 70, 15), (2, 65, 10)]), selling(37, jug_litres: 5))
+    == [pour_step(2, 1, 10), sale_step([(1, 36)]), pour_step(3, 1, 5)]
 
   // The next barrel makes up the rest.
-  expect steps_for(aged([(1, 86, 20), (1, 60, 20), (2, 100, 15)]), by_the_jug(37))[..2]
+  expect steps_for(aged([(1, 86, 20), (1, 60, 20), (2, 100, 15)]), selling(37, jug_litres: 5))[..2]
     == [pour_step(3, 1, 10), pour_step(3, 2, 5)]
 }
 
 test "a top-up's last jug may pass the aim, but not the minimum average" {
   // The aim allows 14.906 litres, and 15 make the average just ten years.
   start = aged([(1, 60, 12), (2, 100, 2)])
-  expect steps_for(start, Brief { ..at_ten(30), jug_litres: 5 })
-    == [pour_step(2, 1, 15), sale_at_ten([(1, 15)]), pour_step(2, 1, 5)]
+  expect steps_for(start, selling(30, average: 10, jug_litres: 5))
+    == [pour_step(2, 1, 15), sale_step([(1, 15)], average: 10), pour_step(2, 1, 5)]
 
   // Sixteen litres would stop today's sale, and 28 the next one too.
   for (wanted, size, litres) in [(30, 4, 12), (13, 4, 12), (30, 14, 14)] {
-    steps = steps_for(start, Brief { ..at_ten(Litres(wanted)), jug_litres: Litres(size) })
-    expect steps[..2] == [pour_step(2, 1, Litres(litres)), sale_at_ten([(1, Litres(litres))])]
+    steps = steps_for(start, selling(Litres(wanted), average: 10, jug_litres: Litres(size)))
+    expect steps[..2]
+      == [pour_step(2, 1, Litres(litres)), sale_step([(1, Litres(litres))], average: 10)]
   }
 }
 
 test "a last jug that leaves a barrel just at the average can cost the sale its rounding" {
   start = aged([(1, 60, 11), (2, 65, 2), (2, 63, 2), (3, 62, 30)])
-  expect steps_for(start, Brief { ..at_ten(7), jug_litres: 1.5 })[..3]
-    == [pour_step(2, 1, 4.5), pour_step(3, 1, 3), sale_at_ten([(1, 6.993)])]
+  expect steps_for(start, selling(7, average: 10, jug_litres: 1.5))[..3]
+    == [pour_step(2, 1, 4.5), pour_step(3, 1, 3), sale_step([(1, 6.993)], average: 10)]
 }
 
 test "a top-up pours nothing into a barrel that whole jugs can't lift above its floor" {
-  expect steps_for(aged([(1, 50, 20), (2, 74, 15)]), by_the_jug(1)) == [pour_step(2, 1, 10)]
-  expect steps_for(aged([(1, 50, 20), (2, 75, 15)]), by_the_jug(1))
-    == [pour_step(2, 1, 15), sale(1)]
+  expect steps_for(aged([(1, 50, 20), (2, 74, 15)]), selling(1, jug_litres: 5))
+    == [pour_step(2, 1, 10)]
+  expect steps_for(aged([(1, 50, 20), (2, 75, 15)]), selling(1, jug_litres: 5))
+    == [pour_step(2, 1, 15), sale_step([(1, 1)])]
 
   // A second jug would lift it, but there's no room, so the first waits for the refill.
   var start = aged([(1, 0, 0), (2, 100, 15), (1, 61, 20)])
   put(edit start, 1, 1, blend([("2007-03-01", 53)]), capacity: 62)
   put(edit start, 3, 1, blend([("2007-03-01", 61)]), capacity: 62)
-  draws: cellar.Draws = [cellar.Draw { barrel: 3, litres: 1 }]
-  expect steps_for(start, by_the_jug(2))
-    == [:bottling(cellar.Bottling { draws }), pour_step(2, 1, 5)]
+  expect steps_for(start, selling(2, jug_litres: 5)) == [sale_step([(3, 1)]), pour_step(2, 1, 5)]
 }
 
 test "a barrel with less than a jug to spare doesn't rest from new stock" {
-  brief = Brief { ..by_the_jug(30, 20), min_age_years: 6 }
-  filled = make(aged([(1, 100, 20), (2, 92, 10)]), Map(), brief)
-  expect filled.order.steps == [sale(30, 6), pour_step(2, 1, 30), fill_step(2, 20)]
+  brief = selling(30, new_stock: 20, min_age: 6, jug_litres: 5)
+  filled = plan_for(aged([(1, 100, 20), (2, 92, 10)]), brief)
+  expect filled.order.steps
+    == [sale_step([(1, 30)], min_age: 6), pour_step(2, 1, 30), fill_step(2, 20)]
 
-  rested = make(aged([(1, 100, 20), (2, 95, 10)]), Map(), brief)
-  expect rested.order.steps == [sale(30, 6), pour_step(2, 1, 30)]
+  rested = plan_for(aged([(1, 100, 20), (2, 95, 10)]), brief)
+  expect rested.order.steps == [sale_step([(1, 30)], min_age: 6), pour_step(2, 1, 30)]
   expect rested.projection[0].stock_unused == 20
 }
 
 test "nor does it rest from younger vinegar, unless it's a bottling barrel" {
-  brief = Brief { ..by_the_jug(0), min_age_years: 6 }
+  brief = selling(0, min_age: 6, jug_litres: 5)
   expect steps_for(aged([(1, 100, 20), (2, 64.999, 10), (3, 100, 0)]), brief)
     == [pour_step(3, 2, 35)]
   expect steps_for(aged([(1, 100, 20), (2, 65, 10), (3, 100, 0)]), brief).is_empty()
@@ -1018,7 +982,7 @@ test "nor does it rest from younger vinegar, unless it's a bottling barrel" {
 }
 
 test "without a jug, a millilitre to spare is enough for a barrel to rest" {
-  brief = Brief { ..by_the_jug(0, 20), min_age_years: 6, jug_litres: none }
+  brief = selling(0, new_stock: 20, min_age: 6)
   expect steps_for(aged([(1, 100, 20), (2, 60.001, 10)]), brief).is_empty()
   expect steps_for(aged([(1, 100, 20), (2, 60, 10)]), brief) == [fill_step(2, 20)]
 }
@@ -1032,19 +996,16 @@ test "in every round of any plan, steady or not, only whole jugs pass between ti
 ) {
   start = coarse_cellar(tiers, 1)
   jug_litres = Litres.units(301 * (size + 1))
-  brief = Brief {
-    ..by_the_jug(Litres(sold), Litres(stock)),
-    min_age_years: years,
-    min_average_years: if each(false, true) { 10 } else { none },
+  brief = selling(
+    Litres(sold),
+    new_stock: Litres(stock),
+    min_age: years,
+    average: if each(false, true) { 10 } else { none },
     more_years: 5,
-    jug_litres,
-  }
+    jug_litres: jug_litres,
+  )
 
-  made = if each(false, true) {
-    steady.make(start, Map(), brief)
-  } else {
-    make(start, Map(), brief)
-  }
+  made = if each(false, true) { steady.make(start, Map(), brief) } else { plan_for(start, brief) }
 
   for step in made.order.steps {
     if step is :transfer(transfer) { expect transfer.litres.units % jug_litres.units == 0 }
@@ -1074,7 +1035,7 @@ test "a jug leaves a sale short only if no barrel could spare one for a barrel w
       + second_tier.map(((_, litres)) => (Tier(2), Volume(Litres(litres)), 10))
   )
   (wanted, jug_litres) = (Litres(7 * sold), Litres(size + 1))
-  made = make(real, Map(), Brief { ..by_the_jug(wanted), jug_litres })
+  made = plan_for(real, selling(wanted, jug_litres: jug_litres))
   if made.projection[0].shortfall == 0 { return }
 
   for step in made.order.steps {
@@ -1114,7 +1075,7 @@ test "no sale or refill is left short while vinegar that meets the average could
   }
 
   (wanted, jug_litres) = (Litres(7 * sold), any_jug(size, 0.5))
-  for step in steps_for(real, Brief { ..at_ten(wanted), jug_litres }) {
+  for step in steps_for(real, selling(wanted, average: 10, jug_litres: jug_litres)) {
     ready = real.barrels.values().filter(cask => cask.setup.tier == 1).sum(cask => cask.spare())
     if step is :bottling(_) and ready < wanted {
       expect not could_pour_more(real, jug_litres else jug.millilitre)
@@ -1134,7 +1095,7 @@ fn plan_at(percent: Int, start: Cellar, brief: Brief) -> Plan {
     litres: target.litres.mul_div(percent, 100, :down) else panic("it's at most the target"),
   })
 
-  make(start, Map(), Brief { ..brief, targets })
+  plan_for(start, Brief { ..brief, targets })
 }
 
 fn is_short(made: Plan) -> Bool { made.projection.any(row => row.shortfall > 0) }
@@ -1160,60 +1121,50 @@ test "any steady plan is an ordinary one with no shortfall, where one more perce
   percent = made.steady_percent else panic("it's a steady plan")
   expect not is_short(made)
     and Plan { ..made, steady_percent: none } == plan_at(percent, start, brief)
-  expect (percent < 100) == is_short(make(start, Map(), brief))
+  expect (percent < 100) == is_short(plan_for(start, brief))
   expect percent == 100 or is_short(plan_at(percent + 1, start, brief))
 }
 
 // ## A day with no sale
 
-fn at_twelve(targets: Targets) -> Brief {
-  Brief { targets, min_age_years: 12, evaporation_percent: 0, more_years: 0 }
-}
-
 // A sale today and another in a year, with a day for new stock between them.
 fn around_new_stock(litres: Quantity) -> Brief {
-  at_twelve([
-    Target { on: today(), litres },
+  later = [
     Target { on: in_days(200), litres: 0, new_stock: 40 },
     Target { on: next_year(), litres },
-  ])
+  ]
+  selling(litres, later: later, min_age: 12)
 }
 
 test "a day with no sale doesn't bury the next sale's vinegar in a young barrel" {
   (start, brief) = (aged([(1, 100, 20), (1, 60, 2), (2, 100, 11)]), around_new_stock(30))
-  made = make(start, Map(), brief)
-  expect made.order.steps == [sale(30, 12), pour_step(3, 1, 30)]
+  made = plan_for(start, brief)
+  expect made.order.steps == [sale_step([(1, 30)], min_age: 12), pour_step(3, 1, 30)]
   expect made.projection.map(row => row.bottled) == [30, 0, 30]
   expect steady.make(start, Map(), brief).steady_percent == 100
 
   // The next sale is then a repeat, beyond the years that are projected.
-  expect steps_for(start, at_twelve(brief.targets[..2])) == made.order.steps
+  expect steps_for(start, Brief { ..brief, targets: brief.targets[..2] }) == made.order.steps
 }
 
 test "a day with no sale doesn't send the next sale's vinegar below an empty barrel's floor" {
-  made = make(aged([(1, 80, 20), (1, 0, 0), (2, 100, 15)]), Map(), around_new_stock(20))
-  expect made.order.steps == [sale(20, 12), pour_step(3, 1, 40)]
+  made = plan_for(aged([(1, 80, 20), (1, 0, 0), (2, 100, 15)]), around_new_stock(20))
+  expect made.order.steps == [sale_step([(1, 20)], min_age: 12), pour_step(3, 1, 40)]
   expect made.projection.map(row => row.bottled) == [20, 0, 20]
   expect made.projection[1].stock_added == 40
 }
 
 test "a higher tier's vinegar needn't be old enough on a day with no sale" {
-  brief = at_twelve([
-    Target { on: today(), litres: 10 },
-    Target { on: in_days(100), litres: 0 },
-    Target { on: in_days(200), litres: 0 },
-  ])
+  later = [Target { on: in_days(100), litres: 0 }, Target { on: in_days(200), litres: 0 }]
+  brief = selling(10, later: later, min_age: 12)
   expect steps_for(aged([(1, 100, 20), (2, 90, 15), (3, 100, 11)]), brief)
-    == [sale(10, 12), pour_step(2, 1, 10), pour_step(3, 2, 20)]
+    == [sale_step([(1, 10)], min_age: 12), pour_step(2, 1, 10), pour_step(3, 2, 20)]
 }
 
 test "nor need a bottling barrel be, so it takes new stock that's in time for the next sale" {
-  brief = at_twelve([
-    Target { on: today(), litres: 10, new_stock: 10 },
-    Target { on: in_days(1), litres: 0 },
-  ])
-  expect steps_for(aged([(1, 100, 20)]), Brief { ..brief, min_age_years: 1 })
-    == [sale(10, 1), fill_step(1, 10)]
+  brief = selling(10, new_stock: 10, later: [Target { on: in_days(1), litres: 0 }], min_age: 1)
+  expect steps_for(aged([(1, 100, 20)]), brief)
+    == [sale_step([(1, 10)], min_age: 1), fill_step(1, 10)]
 }
 
 // Four sales, 400 days apart. The days with no sale begin `offset` days after each of the first
@@ -1244,10 +1195,11 @@ test "days with no sale change nothing in tier 1 today, and their dates matter t
   start = coarse_cellar(tiers, 1)
   first = Target { on: today(), litres: Litres(sold + 1), new_stock: Litres(stock) }
   brief = Brief {
-    ..at_twelve(with_idle_days(first, [0, 0, 0], 0)),
+    targets: with_idle_days(first, [0, 0, 0], 0),
     min_age_years: years,
     min_average_years: if each(false, true) { 10 } else { none },
     evaporation_percent: 3,
+    more_years: 0,
     jug_litres: any_jug(size, 0.25),
   }
 
@@ -1263,16 +1215,10 @@ fn in_tier_one(steps: [Action], start: Cellar) -> List<Action> {
 
 test "a steady plan looks past a target that it has cut to nothing" {
   start = aged([(1, 100, 20), (1, 60, 2), (2, 100, 11)])
-  made = steady.make(
-    start,
-    Map(),
-    at_twelve([
-      Target { on: today(), litres: 50 },
-      Target { on: in_days(200), litres: 0.001 },
-      Target { on: next_year(), litres: 50 },
-    ]),
-  )
-  expect made.steady_percent == 80 and made.order.steps == [sale(40, 12), pour_step(3, 1, 40)]
+  later = [Target { on: in_days(200), litres: 0.001 }, Target { on: next_year(), litres: 50 }]
+  made = steady.make(start, Map(), selling(50, later: later, min_age: 12))
+  expect made.steady_percent == 80
+    and made.order.steps == [sale_step([(1, 40)], min_age: 12), pour_step(3, 1, 40)]
 }
 
 // ## A sale whose date slips

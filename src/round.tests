@@ -1,4 +1,4 @@
-import ./helpers { aged, date, next_year, today }
+import ./helpers { aged, date, next_year, pour_step, today }
 
 // Today's round, where the next sale is of 30 litres in a year.
 fn draft_of(start: Cellar, min_age_years: age.ClaimedYears) -> Draft {
@@ -44,7 +44,7 @@ test "a refill takes the oldest first, and nothing that would be too young at th
   var work = draft_of(aged([(1, 60, 17), (1, 50, 17), (2, 100, 10), (2, 90, 11), (2, 90, 15)]), 12)
   refill(edit work, 1, 2, work.terms.next_sale)
   expect levels(work) == [70, 100, 100, 60, 60]
-  expect work.steps[0] == :transfer(Transfer { from: 5, to: 2, litres: 30 })
+  expect work.steps[0] == pour_step(5, 2, 30)
 }
 
 test "a bottling barrel that's too young takes only what's also too young, and no younger" {
@@ -57,10 +57,7 @@ test "barrels that are too young still come last when the fullest are served fir
   var work =
     draft_of(aged([(1, 80, 7), (1, 90, 7), (1, 0, 17), (1, 60, 17), (2, 100, 17), (2, 70, 7)]), 12)
   refill(edit work, 1, 2, work.terms.next_sale)
-  expect work.steps == [
-    :transfer(Transfer { from: 5, to: 4, litres: 40 }),
-    :transfer(Transfer { from: 6, to: 2, litres: 10 }),
-  ]
+  expect work.steps == [pour_step(5, 4, 40), pour_step(6, 2, 10)]
 }
 
 test "above tier 1, the lowest barrel comes first even if the next sale isn't covered" {

@@ -1,0 +1,34 @@
+// How the planner's tests ask for a plan.
+import ./age { ClaimedAverage, ClaimedYears }
+import ./cellar { Action, Cellar }
+import ./evaporation { Evaporation }
+import ./helpers { today }
+import ./jug { Jug }
+import ./plan { Brief, MoreYears, Plan }
+import ./schedule { Quantity, Target }
+
+// A brief whose first target is today. It has nothing that the test doesn't name.
+pub fn selling(
+  litres: Quantity,
+  new_stock: Quantity = 0,
+  later: [Target] = [],
+  min_age: ClaimedYears = 0,
+  average: ClaimedAverage? = none,
+  evaporation_percent: Evaporation = 0,
+  more_years: MoreYears = 0,
+  jug_litres: Jug? = none,
+) -> Brief {
+  Brief {
+    targets: [Target { on: today(), litres, new_stock }] + later,
+    min_age_years: min_age,
+    min_average_years: average,
+    evaporation_percent,
+    more_years,
+    jug_litres,
+  }
+}
+
+// Every barrel counts as measured on its `as_of` day.
+pub fn plan_for(start: Cellar, brief: Brief) -> Plan { plan.make(start, Map(), brief) }
+
+pub fn steps_for(start: Cellar, brief: Brief) -> List<Action> { plan_for(start, brief).order.steps }
