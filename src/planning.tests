@@ -1,9 +1,11 @@
 // How the planner's tests ask for a plan.
+import time { Date }
 import ./age { ClaimedAverage, ClaimedYears }
 import ./cellar { Action, Cellar }
 import ./evaporation { Evaporation }
 import ./helpers { today }
 import ./jug { Jug }
+import ./mix { Mix }
 import ./plan { Brief, MoreYears, Plan }
 import ./schedule { Quantity, Target }
 
@@ -32,3 +34,7 @@ pub fn selling(
 pub fn plan_for(start: Cellar, brief: Brief) -> Plan { plan.make(start, Map(), brief) }
 
 pub fn steps_for(start: Cellar, brief: Brief) -> List<Action> { plan_for(start, brief).order.steps }
+
+pub fn averages_ten(contents: Mix, on: Date) -> Bool {
+  age.ages(contents, on) is some(found) and found.average_years >= 10
+}
