@@ -2,10 +2,11 @@
 import time { Date }
 import ./age { ClaimedAverage, ClaimedYears }
 import ./cellar { Action, Cellar }
+import ./draft { Draft, Terms }
 import ./evaporation { Evaporation }
-import ./helpers { today }
+import ./helpers { blend, next_year, today }
 import ./jug { Jug }
-import ./mix { Mix }
+import ./mix { Litres, Mix }
 import ./plan { Brief, MoreYears, Plan }
 import ./schedule { Quantity, Target }
 
@@ -38,3 +39,23 @@ pub fn steps_for(start: Cellar, brief: Brief) -> List<Action> { plan_for(start, 
 pub fn averages_ten(contents: Mix, on: Date) -> Bool {
   age.ages(contents, on) is some(found) and found.average_years >= 10
 }
+
+// Today's round, where the next sale is of 30 litres in a year.
+pub fn draft_of(start: Cellar, min_age_years: ClaimedYears) -> Draft {
+  Draft(start, Terms {
+    on: today(),
+    next_sale: next_year(),
+    next_litres: 30,
+    min_age_years,
+    min_average_years: none,
+    evaporation_percent: 0,
+    jug_litres: jug.millilitre,
+  })
+}
+
+pub fn levels(work: Draft) -> List<Litres> {
+  work.cellar.barrels.map((_, cask) => cask.contents.litres)
+}
+
+// Its average is just ten years, and most draws from it round to less.
+pub fn thirds() -> Mix { blend([("2007-03-01", 30), ("2022-03-01", 60)]) }

@@ -1,36 +1,5 @@
-import ./helpers { aged, date, next_year, pour_step, today }
-
-// Today's round, where the next sale is of 30 litres in a year.
-fn draft_of(start: Cellar, min_age_years: age.ClaimedYears) -> Draft {
-  Draft(start, Terms {
-    on: today(),
-    next_sale: next_year(),
-    next_litres: 30,
-    min_age_years,
-    min_average_years: none,
-    evaporation_percent: 0,
-    jug_litres: jug.millilitre,
-  })
-}
-
-fn levels(work: Draft) -> List<Litres> {
-  work.cellar.barrels.map((_, cask) => cask.contents.litres)
-}
-
-test "a bottling is spread over the barrels that are old enough, and stops at their floors" {
-  start = aged([(1, 90, 12), (1, 70, 17), (1, 100, 11), (1, 50, 27), (2, 100, 27)])
-  var some_of_it = draft_of(start, 12)
-  var all_of_it = draft_of(start, 12)
-  var none_of_it = draft_of(start, 30)
-  expect bottle(edit some_of_it, 20).litres == 20 and levels(some_of_it) == [75, 65, 100, 50, 100]
-  expect bottle(edit all_of_it, 99).litres == 40 and levels(all_of_it) == [60, 60, 100, 50, 100]
-  expect bottle(edit none_of_it, 1).litres == 0 and none_of_it.steps.is_empty()
-}
-
-test "shares that don't divide evenly still reach the total" {
-  var work = draft_of(aged([(1, 70, 17), (1, 70, 17), (1, 70, 17)]), 0)
-  expect bottle(edit work, 10).litres == 10 and bottle(edit work, 0.001).litres == 0.001
-}
+import ./helpers { aged, date, pour_step }
+import ./planning { draft_of, levels }
 
 test "evaporation compounds, and can take a barrel below its floor" {
   var forecast = aged([(1, 100, 17), (2, 60, 7)])
@@ -79,22 +48,4 @@ test "a cellar of one tier takes new stock only if it will be old enough to sell
   var young = draft_of(aged([(1, 60, 17)]), 1), older = draft_of(aged([(1, 60, 17)]), 2)
   expect add_stock(edit young, 25, date("2028-03-01")) == 25
   expect add_stock(edit older, 25, date("2028-03-01")) == 0
-}
-
-test "a top-up brings just what's missing, from any tier that's old enough today" {
-  var work =
-    draft_of(aged([(1, 50, 17), (1, 65, 17), (2, 100, 11), (3, 100, 12), (3, 100, 13)]), 12)
-  top_up(edit work, 45)
-  expect levels(work) == [65, 100, 100, 90, 60]
-  expect bottle(edit work, 45).litres == 45
-}
-
-test "a top-up pours into a barrel only if its sources together can lift it above its floor" {
-  var to_the_floor = draft_of(aged([(1, 40, 17), (2, 70, 17), (2, 70, 17), (2, 100, 7)]), 12)
-  top_up(edit to_the_floor, 10)
-  expect to_the_floor.steps.is_empty()
-
-  var above = draft_of(aged([(1, 40, 17), (2, 70, 17), (2, 70.001, 17), (2, 100, 7)]), 12)
-  top_up(edit above, 10)
-  expect levels(above) == [60.001, 60, 60, 100]
 }
