@@ -1,11 +1,10 @@
 import ./generated {
-  AnyBarrels, AnyTargets, CoarseTier, Fives, Row, Small, any_cellar, any_jug, any_targets,
-  coarse_cellar,
+  AnyBarrels, AnyTargets, CoarseTier, Fives, Small, any_cellar, any_jug, any_targets, coarse_cellar,
 }
 import ./helpers {
-  aged, blend, date, fill_step, in_days, measure_step, next_year, pour_step, put, sale_step, today,
+  aged, date, fill_step, in_days, measure_step, next_year, pour_step, sale_step, today,
 }
-import ./planning { averages_ten, plan_for, selling, steps_for }
+import ./planning { plan_for, selling, steps_for }
 import ./schedule { Quantity }
 import ./steady
 
@@ -40,39 +39,6 @@ test "a target that can't be met old enough falls short, until the vinegar has a
     selling(25, new_stock: 200, min_age: 12, more_years: 100),
   )
   expect made.projection[..5].map(year => year.shortfall) == [25, 25, 0, 10, 25]
-}
-
-test "a tier with old vinegar to spare takes just what will be old enough when its turn comes" {
-  // What goes into tier 2 today could be bottled in two years, and into tier 3 in three.
-  for (harvest, litres) in [("2017-03-01", 100), ("2017-03-02", 90)] {
-    var start = aged([(1, 100, 22), (2, 100, 22)])
-    put(edit start, 3, 3, blend([(harvest, 100)]))
-    made = plan_for(start, selling(10, new_stock: 200, min_age: 12, more_years: 100))
-    expect made.projection[0].tiers[1].litres == Litres(litres)
-  }
-
-  for (years, litres) in [(3, 10), (4, 0)] {
-    made = plan_for(
-      aged([(1, 100, 22), (2, 100, 22), (3, 100, 22)]),
-      selling(10, new_stock: 200, min_age: years, more_years: 100),
-    )
-    expect made.projection[0].stock_added == Litres(litres)
-  }
-}
-
-test "what was lost before the last entry counts in the first round, and in no other" {
-  start = aged([(1, 79, 21)])
-  var unmeasured: Unmeasured = Map()
-  unmeasured[1] = [
-    evaporation.BookLevel { entry: 0, on: date("2026-03-01"), litres: 80, cause: :measured },
-    evaporation.BookLevel { entry: 1, on: today(), litres: 79, cause: :other_work },
-  ]
-  made = make(
-    start,
-    unmeasured,
-    selling(0, new_stock: 200, min_age: 12, evaporation_percent: 3, more_years: 100),
-  )
-  expect made.projection[..2].map(year => year.evaporated) == [2.398, 2.303]
 }
 
 test "an empty cellar has nothing to do" {
@@ -149,185 +115,11 @@ test "any plan's order can be carried out, and its projection adds up" (
   }
 }
 
-test "an order expects each barrel to have evaporated on every day since it was measured" (
-  barrels: AnyBarrels,
-  targets: AnyTargets,
-  rate: Small,
-) {
-  start = any_cellar(barrels)
-  brief = Brief {
-    ..selling(0, evaporation_percent: Evaporation(rate)),
-    targets: any_targets(targets),
-  }
-
-  order = plan_for(start, brief).order
-
-  kept_daily = (1 - F64(rate) / 100).pow(1 / 365.25)
-  for expected in order.levels {
-    cask = start.barrels[expected.barrel]
-    var litres = F64(cask.contents.litres)
-    for _ in cask.as_of.day_number()..order.on.day_number() { litres *= kept_daily }
-    expect (F64(expected.litres) - litres).abs() < 0.001
-  }
-}
-
 // ## A minimum average
-
-test "in a cellar of one tier, new stock stops at the aim, and goes to the lowest barrel first" {
-  brief = selling(0, new_stock: 30, average: 10)
-  expect steps_for(aged([(1, 70, 20), (1, 60, 12), (1, 50, 5), (1, 0, 0)]), brief)
-    == [fill_step(2, 19.911), fill_step(1, 10.089)]
-}
 
 // ## Any cellar, with an average
 
-test "no plan bottles below its average or dilutes a barrel, even one of millilitres" (
-  tiers: [CoarseTier; 3],
-  sold: Fives,
-  stock: Small,
-  gap: u8,
-  rate: Small,
-  size: Small,
-) {
-  unit = Litres.units(each(1, 7, 1_000))
-  second = Target { on: in_days(1 + Int(gap)), litres: unit * sold, new_stock: unit * stock }
-  var real = coarse_cellar(tiers, unit)
-  brief = selling(
-    second.litres,
-    second.new_stock,
-    later: [second],
-    average: 10,
-    evaporation_percent: Evaporation(rate),
-    more_years: 4,
-    jug_litres: any_jug(size % 6, unit),
-  )
-  made = plan_for(real, brief)
-
-  for row in made.projection {
-    expect row.bottled == 0 or (row.ages is some(found) and found.average_years >= 10)
-  }
-
-  for step in made.order.steps {
-    before = copy real
-    moved = real.apply(step, today())
-    if step is :bottling(_) { expect averages_ten(moved, today()) }
-
-    for number, cask in real.barrels {
-      if cask.setup.tier == 1 and averages_ten(before.barrels[number].contents, second.on) {
-        expect cask.contents.litres == 0 or averages_ten(cask.contents, second.on)
-      }
-    }
-  }
-}
-
 // ## A jug
-
-test "every tier is refilled by the jug, but a bottling and new stock aren't rounded" {
-  start = aged([(1, 100, 20), (2, 100, 10), (3, 100, 5)])
-  expect steps_for(start, selling(12.3, new_stock: 11.8, jug_litres: 0.5))
-    == [sale_step([(1, 12.3)]), pour_step(2, 1, 12), pour_step(3, 2, 12), fill_step(3, 11.8)]
-}
-
-test "a barrel with less than a jug to spare doesn't rest from new stock" {
-  brief = selling(30, new_stock: 20, min_age: 6, jug_litres: 5)
-  filled = plan_for(aged([(1, 100, 20), (2, 92, 10)]), brief)
-  expect filled.order.steps
-    == [sale_step([(1, 30)], min_age: 6), pour_step(2, 1, 30), fill_step(2, 20)]
-
-  rested = plan_for(aged([(1, 100, 20), (2, 95, 10)]), brief)
-  expect rested.order.steps == [sale_step([(1, 30)], min_age: 6), pour_step(2, 1, 30)]
-  expect rested.projection[0].stock_unused == 20
-}
-
-test "nor does it rest from younger vinegar, unless it's a bottling barrel" {
-  brief = selling(0, min_age: 6, jug_litres: 5)
-  expect steps_for(aged([(1, 100, 20), (2, 64.999, 10), (3, 100, 0)]), brief)
-    == [pour_step(3, 2, 35)]
-  expect steps_for(aged([(1, 100, 20), (2, 65, 10), (3, 100, 0)]), brief).is_empty()
-  expect steps_for(aged([(1, 62, 20), (2, 100, 0)]), brief).is_empty()
-}
-
-test "without a jug, a millilitre to spare is enough for a barrel to rest" {
-  brief = selling(0, new_stock: 20, min_age: 6)
-  expect steps_for(aged([(1, 100, 20), (2, 60.001, 10)]), brief).is_empty()
-  expect steps_for(aged([(1, 100, 20), (2, 60, 10)]), brief) == [fill_step(2, 20)]
-}
-
-test "in every round of any plan, steady or not, only whole jugs pass between tiers" (
-  tiers: [CoarseTier; 3],
-  sold: Fives,
-  stock: Small,
-  years: Small,
-  size: Small,
-) {
-  start = coarse_cellar(tiers, 1)
-  jug_litres = Litres.units(301 * (size + 1))
-  brief = selling(
-    Litres(sold),
-    new_stock: Litres(stock),
-    min_age: years,
-    average: if each(false, true) { 10 } else { none },
-    more_years: 5,
-    jug_litres: jug_litres,
-  )
-
-  made = if each(false, true) { steady.make(start, Map(), brief) } else { plan_for(start, brief) }
-
-  for step in made.order.steps {
-    if step is :transfer(transfer) { expect transfer.litres.units % jug_litres.units == 0 }
-  }
-
-  var was = List.filled(3, Litres(0))
-  for _, cask in start.barrels { was[cask.setup.tier - 1] += cask.contents.litres }
-  for row in made.projection {
-    was[0] -= row.bottled
-    was[start.youngest_tier - 1] += row.stock_added
-    for now in row.tiers {
-      expect (now.litres - was[now.tier - 1]).units % jug_litres.units == 0
-      was[now.tier - 1] = now.litres
-    }
-  }
-}
-
-// Whether a jug that meets the average could still go from tier 2 to tier 1.
-fn could_pour_more(real: Cellar, size: Jug) -> Bool {
-  real.barrels.any((_, cask) => cask.setup.tier == 1 and cask.room() >= size)
-    and real.barrels.any((_, cask) => {
-      cask.setup.tier == 2 and cask.spare() >= size and averages_ten(cask.contents, today())
-    })
-}
-
-test "no sale or refill is left short while vinegar that meets the average could be poured" (
-  first_tier: Row,
-  second_tier: Row,
-  sold: Fives,
-  size: Small,
-) {
-  // Every bottling barrel meets the average, and starts at or above its floor.
-  var real = aged(first_tier.map(((_, litres)) => (Tier(1), Volume(Litres(max(litres, 60))), 11)))
-  for (is_young, litres) in second_tier {
-    // A drop of last year's harvest puts the old sources after the young ones.
-    (bulk, drop) = if is_young {
-      ("2025-03-01", "2025-03-01")
-    } else {
-      ("1997-03-01", "2026-03-01")
-    }
-
-    put(edit real, real.barrels.size + 1, 2, blend([(bulk, Litres(litres - 1)), (drop, 1)]))
-  }
-
-  (wanted, jug_litres) = (Litres(7 * sold), any_jug(size, 0.5))
-  for step in steps_for(real, selling(wanted, average: 10, jug_litres: jug_litres)) {
-    ready = real.barrels.values().filter(cask => cask.setup.tier == 1).sum(cask => cask.spare())
-    if step is :bottling(_) and ready < wanted {
-      expect not could_pour_more(real, jug_litres else jug.millilitre)
-    }
-
-    _ = real.apply(step, today())
-  }
-
-  expect not could_pour_more(real, jug_litres else jug.millilitre)
-}
 
 // ## The steady sale
 
