@@ -1,4 +1,6 @@
-import ./helpers { date }
+import ./helpers { aged, date }
+import ./plan { Brief, Plan }
+import ./steady
 
 fn days_of(given: [Str], more_years: Size) -> List<Text> {
   schedule = Schedule(given.map(on => Target { on: date(on), litres: 1 }))
@@ -32,6 +34,22 @@ test "a sale and a day with no sale both repeat, however close, if they're withi
 test "a leap day doesn't double a sale" {
   expect days_of(["2028-02-29", "2029-02-28"], 1) == ["2028-02-29", "2029-02-28", "2030-02-28"]
   expect days_of(["2028-02-29"], 4)[3..] == ["2031-02-28", "2032-02-29"]
+}
+
+// A steady plan for 6 litres on 2040-10-02, a second target, and ten more years.
+fn plan_after_slip(on: Str, litres: Quantity) -> Plan {
+  targets: Targets = [Target { on: date("2040-10-02"), litres: 6 }, Target { on: date(on), litres }]
+  brief = Brief { targets, min_age_years: 0, evaporation_percent: 0, more_years: 10 }
+  steady.make(aged([(1, 100, 20), (2, 100, 10)]), Map(), brief)
+}
+
+test "a yearly sale isn't doubled if it comes less than seven days earlier" {
+  made = plan_after_slip("2041-10-01", 6)
+  expect made.steady_percent == 100 and made.projection.size == 12
+  expect made.projection[11].on == date("2051-10-01")
+  expect plan_after_slip("2041-09-26", 6).projection.size == 12
+  expect plan_after_slip("2041-09-25", 6).projection.size == 22
+  expect plan_after_slip("2041-10-01", 0).projection.size == 22
 }
 
 type Sells = List<Bool> where 1 <= it.size <= 6
