@@ -11,32 +11,40 @@ import server/scenarios {
   Reply, TestClient, anonymous, as_user, becomes_true, day, kill, start, wait,
 }
 import server/test_db
-import ./barrel { Barrel, Setup }
-import ./cellar
-import ./helpers { blend, date }
-import ./mix { Litres }
+import ./barrel { Amount }
+import ./cellar { Action, Cellar }
+import ./helpers {
+  aged, blend, date, fill_step, in_days, measure_step, pour_step, put, sale_step, today, years_ago,
+}
+import ./mix { Litres, Volume }
+import ./scenes/api {
+  add_aged, add_barrel, add_bottling_barrels, add_solera, add_worker, admin_token, bottle,
+  expected_levels, from_three, level, levels_in, master, measure, plan_today, record_on, set_floor,
+  transfer, undo, with_token, yearly_brief,
+}
 import ./shares
 
 with scenarios
-
-const admin_token: Str = "the admin's token for tests"
 
 // The test database accepts any client, so its password is empty.
 with Keys, KeyChecks =
   FakeKeys.with_keys([("DATABASE_URL", "".bytes), ("ADMIN_TOKEN", admin_token.bytes)])
 
-fn with_server(scene: fn()) { test_db.run(main, database.Migrations.steps, scene) }
+pub fn with_server(scene: fn()) { test_db.run(main, database.Migrations.steps, scene) }
 
-fn with_token(name: Str, token: Str) -> TestClient {
-  as_user(name).with_header("authorization", "Bearer {token}")
+pub fn with_solera(scene: fn()) {
+  with_server(() => {
+    add_solera()
+    scene()
+  })
 }
 
-fn master() -> TestClient { with_token("master", admin_token) }
+// The first build had the migrations before `add_opening`.
+const first_build_steps = 10
 
-fn add_worker(name: Str) -> TestClient {
-  body = json.object().text("name", name).text("role", "worker").finish()
-  id = master().post("/accounts", body).int_at("id")
-  with_token(name, master().post("/accounts/{id}/token", "").text_at("token"))
+// Starts the server on a database that the first build left, with the rows that `inserts` add.
+pub fn with_upgraded_server(inserts: [Sql], scene: fn()) {
+  test_db.run(main, database.Migrations.steps[..first_build_steps], inserts: inserts, scene)
 }
 
 test "only the master hands out tokens, and a new token ends the last one" {
@@ -61,7 +69,7 @@ test "an upgrade ends a second token that the admin was given, and no other" {
     "insert into account (name, role, token_hash) values ('ann', 'worker', sha256('the token of ann'))",
   ]
 
-  test_db.run(main, database.Migrations.steps[..10], inserts: inserts, () => {
+  with_upgraded_server(inserts, () => {
     expect with_token("admin", "the second admin token").get("/barrels").status() == 401
     expect with_token("ann", "the token of ann").get("/barrels").status() == 200
     expect master().get("/barrels").status() == 200
@@ -103,18 +111,6 @@ test "only the master adds a barrel, under a number of its own" {
   })
 }
 
-// The clock starts on 2027-03-01.
-fn add_barrel(number: Int, tier: Int, harvest: Str, litres: Int) {
-  portion = json.object().text("harvest", harvest).int("litres", litres).finish()
-  reply = master().post(
-    "/barrels",
-    """
-      \{"number":{number},"tier":{tier},"capacity":100,"floor":60,"on":"2027-01-01","portions":[{portion}]}
-      """,
-  )
-  expect reply.status() == 201
-}
-
 test "a barrel opens with the harvests that it already holds" {
   with_server(() => {
     portions = `[{"harvest":"2023-03-01","litres":10},{"harvest":"2007-03-01","litres":30}]`
@@ -138,7 +134,7 @@ test "a barrel opens with the harvests that it already holds" {
 
 test "the database refuses portions that don't add up, and a level above capacity" {
   with_server(() => {
-    add_barrel(1, 1, "2010-10-01", 80)
+    add_barrel(1, 1, [("2010-10-01", 80)])
     with db.Pool = db.new_pool(), db.Db = test_db.of_scene() {
       expect db.transaction(tx => tx.execute("update barrel set capacity = 79")) fails error.Error {
         cause: :constraint("within_capacity"),
@@ -154,33 +150,8 @@ test "the database refuses portions that don't add up, and a level above capacit
 
 // ## Entries
 
-// Barrel 1 is bottled, 2 refills it, and 3 takes new stock.
-fn add_solera() {
-  for at, harvest in ["2012-03-01", "2019-03-01", "2024-03-01"] {
-    add_barrel(at + 1, at + 1, harvest, 80)
-  }
-}
-
-fn transfer(client: TestClient, from: Int, to: Int, litres: Int) -> Reply {
-  body =
-    json.object().text("kind", "transfer").int("from", from).int("to", to).int("litres", litres)
-  client.post("/entries", body.finish())
-}
-
-fn bottle(client: TestClient, litres: Int, min_age_years: Int) -> Reply {
-  client.post(
-    "/entries",
-    """
-      \{"kind":"bottling","draws":[\{"barrel":1,"litres":{litres}}],"min_age_years":{min_age_years}}
-      """,
-  )
-}
-
-fn level(number: Int) -> Text { master().get("/barrels/{number}").json_at("litres") }
-
 test "a worker measures, bottles, refills and adds stock, and it outlasts a kill" {
-  with_server(() => {
-    add_solera()
+  with_solera(() => {
     ann = add_worker("ann")
     measured =
       ann.post("/entries", `{"kind":"measurement","barrel":1,"level":75,"on":"2027-02-01"}`)
@@ -210,7 +181,7 @@ test "a worker measures, bottles, refills and adds stock, and it outlasts a kill
 
 test "a bottling keeps the ages of its own day, while its barrel goes on ageing" {
   with_server(() => {
-    add_barrel(1, 1, "2015-03-01", 80)
+    add_barrel(1, 1, [("2015-03-01", 80)])
     ages = `{"average_years":11.83,"youngest_years":11.83,"youngest_harvest":"2015-03-01"}`
     entry =
       `{"kind":"bottling","on":"2027-01-01","draws":[{"barrel":1,"litres":5}],"min_age_years":11}`
@@ -223,8 +194,7 @@ test "a bottling keeps the ages of its own day, while its barrel goes on ageing"
 }
 
 test "an entry that's refused changes nothing" {
-  with_server(() => {
-    add_solera()
+  with_solera(() => {
     ann = add_worker("ann")
     for (body, status, code) in [
       (`{"kind":"transfer","from":2,"to":1,"litres":21}`, 409, "over_capacity"),
@@ -260,8 +230,7 @@ test "an entry that's refused changes nothing" {
 }
 
 test "workers who pour at once can't overfill a barrel, or lose a litre" {
-  with_server(() => {
-    add_solera()
+  with_solera(() => {
     workers = [add_worker("ann"), add_worker("bo"), add_worker("cy")]
     statuses = tasks.map_index(3, i => transfer(workers[i], 2, 1, 8).status())
     expect statuses.sorted() == [201, 201, 409]
@@ -270,8 +239,7 @@ test "workers who pour at once can't overfill a barrel, or lose a litre" {
 }
 
 test "a retry doesn't pour twice, even if a reply is lost" {
-  with_server(() => {
-    add_solera()
+  with_solera(() => {
     ann = add_worker("ann").with_header("idempotency-key", "k")
     _ = simulate(only: [:lost_reply], () => transfer(ann, 2, 1, 5))
     retried = transfer(ann, 2, 1, 5)
@@ -285,11 +253,8 @@ test "a retry doesn't pour twice, even if a reply is lost" {
   })
 }
 
-fn undo(client: TestClient, id: Int) -> Reply { client.post("/entries/{id}/undo", "") }
-
 test "the master undoes entries, last first, and no trace is left in the barrels" {
-  with_server(() => {
-    add_solera()
+  with_solera(() => {
     (ann, before) =
       (add_worker("ann"), [1, 2].map(number => master().get("/barrels/{number}").body))
     (poured, bottled) = (transfer(ann, 2, 1, 7).int_at("id"), bottle(ann, 11, 0).int_at("id"))
@@ -306,8 +271,7 @@ test "the master undoes entries, last first, and no trace is left in the barrels
 }
 
 test "an undo that races a worker never loses the worker's entry" {
-  with_server(() => {
-    add_solera()
+  with_solera(() => {
     ann = add_worker("ann")
     id = transfer(ann, 2, 1, 7).int_at("id")
     statuses = tasks.map_index(2, i => if i == 0 {
@@ -322,8 +286,7 @@ test "an undo that races a worker never loses the worker's entry" {
 }
 
 test "a measurement that changes nothing keeps its place in the book, if it races a transfer" {
-  with_server(() => {
-    add_solera()
+  with_solera(() => {
     same = `{"kind":"measurement","barrel":1,"level":80,"on":"2027-01-01"}`
     replies = simulate(only: [], () => tasks.map_index(2, i => if i == 0 {
       transfer(master(), 2, 1, 7)
@@ -345,8 +308,7 @@ test "a measurement that changes nothing keeps its place in the book, if it race
 // ## Changing a barrel
 
 test "the master changes a barrel's setup, as far as its contents allow" {
-  with_server(() => {
-    add_solera()
+  with_solera(() => {
     expect add_worker("ann").patch("/barrels/1", `{"floor":0}`).status() == 403
     expect master().patch("/barrels/1", `{"floor":90}`).json_at("floor") == "90.000"
     expect master().patch("/barrels/1", `{"capacity":85}`).text_at("code") == "floor_above_capacity"
@@ -362,8 +324,7 @@ test "the master changes a barrel's setup, as far as its contents allow" {
 }
 
 test "a barrel with entries can't be removed, but once it's retired it isn't the youngest" {
-  with_server(() => {
-    add_solera()
+  with_solera(() => {
     expect master().post("/entries", `{"kind":"measurement","barrel":3,"level":0}`).status() == 201
     expect master().delete("/barrels/3").text_at("code") == "has_entries"
     expect master().patch("/barrels/3", `{"capacity":0,"floor":0}`).status() == 200
@@ -394,7 +355,7 @@ test "a barrel whose entries are all undone can be removed, and its number start
 
     again = `{"number":1,"tier":1,"capacity":100,"floor":60,"on":"2023-03-01","portions":[{"harvest":"2021-03-01","litres":100}]}`
     added = master().post("/barrels", again)
-    expect expected_levels(plan_30_litres(10))[0] == "65.610"
+    expect expected_levels(10)[0] == "65.610"
     expect undo(master(), 1).text_at("code") == "already_undone"
 
     sale =
@@ -433,14 +394,8 @@ test "a removal that races a worker never leaves a standing entry without its ba
 
 // Adds a barrel with that many harvests, all from the 1970s.
 fn add_crowded_barrel(number: Int, harvests: Size) {
-  portions = List.filled_by(harvests, days => {
-    json.object().text("harvest", "{Date.from_day_number(days)}").int("litres", 1).finish()
-  })
-
-  barrel = """
-    \{"number":{number},"tier":1,"capacity":1000,"floor":0,"portions":[{portions.join(",")}]}
-    """
-  expect master().post("/barrels", barrel).status() == 201
+  portions = List.filled_by(harvests, days => ("{Date.from_day_number(days)}", Volume(1)))
+  add_barrel(number, 1, portions, on: today(), capacity: 1_000, floor: 0)
 }
 
 fn fill(number: Int, year: Int) -> Reply {
@@ -553,8 +508,7 @@ fn rule_broken_by(statements: [Sql]) -> Text? {
 }
 
 test "the database refuses a barrel that doesn't hold what the book gives it" {
-  with_server(() => {
-    add_solera()
+  with_solera(() => {
     for _ in 0..3 { expect transfer(master(), 2, 1, 5).status() == 201 }
     expect undo(master(), 3).status() == 200
 
@@ -702,7 +656,7 @@ test "a cellar that was saved before those rules is brought under them" {
       """,
   ]
 
-  test_db.run(main, database.Migrations.steps[..10], inserts: inserts, () => {
+  with_upgraded_server(inserts, () => {
     expect transfer(master(), 2, 1, 1).int_at("id") == 4
     for (id, litres) in [(4, "65.000"), (3, "70.000"), (1, "80.000")] {
       expect master().delete("/barrels/1").text_at("code") == "has_entries"
@@ -728,41 +682,31 @@ type Step =
   | crash
 
 // The entry that a step records, if any.
-fn Step.action(self) -> cellar.Action? {
+fn Step.action(self) -> Action? {
   match self {
-    :fill(number, dose) => :fill(cellar.Fill {
-      barrel: number,
-      harvest: date("{1995 + dose}-03-01"),
-      litres: Litres(dose),
-    })
-    :pour(from, to, dose) => :transfer(cellar.Transfer { from, to, litres: Litres(dose) })
-    :measure(number, dose) =>
-      :measurement(cellar.Measurement { barrel: number, level: Litres(90 - 3 * dose) })
-    :sell(first, second, dose) => {
-      draws = [first, second].map(number => cellar.Draw { barrel: number, litres: Litres(dose) })
-      :bottling(cellar.Bottling { draws })
-    }
+    :fill(number, dose) => fill_step(number, Litres(dose), date("{1995 + dose}-03-01"))
+    :pour(from, to, dose) => pour_step(from, to, Litres(dose))
+    :measure(number, dose) => measure_step(number, Litres(90 - 3 * dose))
+    :sell(first, second, dose) => sale_step([(first, Litres(dose)), (second, Litres(dose))])
     :undo_from_end(_) | :set_floor(_, _) | :crash => none
   }
 }
 
 type Steps = List<Step> where it.size <= 16
-data Line { id: Int, action: cellar.Action }
+data Line { id: Int, action: Action }
 
 // What the opening portions and the entries give, with no database and no undo.
-fn replay(book: [Line]) -> cellar.Cellar {
-  var made = cellar.Cellar { barrels: Map(), youngest_tier: 1 }
+fn replay(book: [Line]) -> Cellar {
+  var made = aged([])
   for number in 1..=3 {
-    setup = Setup { tier: 1, capacity: 100, floor: 60 }
-    made.barrels[number] =
-      Barrel(number, setup, blend([("201{number}-03-01", 70)]), date("2027-01-01"))
+    put(edit made, number, 1, blend([("201{number}-03-01", 70)]), as_of: date("2027-01-01"))
   }
 
-  for line in book { _ = made.apply(line.action, date("2027-03-01")) }
+  for line in book { _ = made.apply(line.action, today()) }
   made
 }
 
-fn record_in_both(edit book: List<Line>, action: cellar.Action) {
+fn record_in_both(edit book: List<Line>, action: Action) {
   reply = master().post("/entries", json.encode(action))
   _ = replay(book + [Line { id: 0, action }]) catch e {
     expect reply.text_at("code") == e.why.name
@@ -779,7 +723,7 @@ fn undo_in_both(edit book: List<Line>, at: Int) {
   if not is_built_on { _ = book.remove(at) }
 }
 
-fn add_as_replayed(number: Int) { add_barrel(number, 1, "201{number}-03-01", 70) }
+fn add_as_replayed(number: Int) { add_barrel(number, 1, [("201{number}-03-01", 70)]) }
 
 fn expect_replay_agrees(take book: List<Line>, steps: [Step]) {
   for step in steps {
@@ -787,10 +731,7 @@ fn expect_replay_agrees(take book: List<Line>, steps: [Step]) {
     match step {
       :fill(_, _) | :pour(_, _, _) | :measure(_, _) | :sell(_, _, _) => {}
       :undo_from_end(back) => if back <= book.size { undo_in_both(edit book, book.size - back) }
-      :set_floor(number, floor) => expect master()
-          .patch("/barrels/{number}", json.object().int("floor", floor).finish())
-          .status()
-        == 200
+      :set_floor(number, floor) => set_floor(number, floor)
       :crash => {
         kill()
         start([])
@@ -824,7 +765,7 @@ test "only a standing entry keeps a barrel, and once it's replaced, nothing show
   with_server(() => {
     others = [1, 2, 3].filter(number => number != mistyped)
     for number in others { add_as_replayed(number) }
-    add_old_barrel(mistyped, 1, 70, days_ago(0))
+    add_barrel(mistyped, 1, [(years_ago(20), 70)], on: today())
 
     var book = List<Line>()
     for action in earlier.filter_map(step => step.action()) { record_in_both(edit book, action) }
@@ -845,18 +786,15 @@ test "only a standing entry keeps a barrel, and once it's replaced, nothing show
 
 // ## Plans
 
-const brief: Str = `{"min_age_years":8,"evaporation_percent":3,"targets":[{"on":"2027-03-01","litres":25,"new_stock":90}]}`
-
 test "a worker carries out the master's plan, and the bottling is as projected" {
-  with_server(() => {
-    add_solera()
+  with_solera(() => {
     ann = add_worker("ann")
     for number in 1..=3 {
       measured = json.object().text("kind", "measurement").int("barrel", number).int("level", 80)
       expect ann.post("/entries", measured.finish()).status() == 201
     }
 
-    made = master().post("/plans", brief)
+    made = master().post("/plans", yearly_brief)
     expect made.status() == 201 and made.int_at("projection.size") == 11
     expect [level(1), level(2), level(3)] == ["80.000", "80.000", "80.000"]
 
@@ -878,9 +816,8 @@ test "a worker carries out the master's plan, and the bottling is as projected" 
 
 test "an order keeps the floor of a barrel that has been evaporating since its last entry" {
   with_server(() => {
-    barrel = `{"number":1,"tier":1,"capacity":100,"floor":60,"on":"2026-03-01","portions":[{"harvest":"2010-10-01","litres":80}]}`
-    expect master().post("/barrels", barrel).status() == 201
-    made = master().post("/plans", brief)
+    add_barrel(1, 1, [("2010-10-01", 80)], on: date("2026-03-01"))
+    made = master().post("/plans", yearly_brief)
 
     // The year has taken just the 3% that the master said it would.
     measured = `{"kind":"measurement","barrel":1,"level":77.602}`
@@ -892,23 +829,27 @@ test "an order keeps the floor of a barrel that has been evaporating since its l
 
 test "only the master gets a plan, and only for targets that make sense" {
   with_server(() => {
-    expect add_worker("ann").post("/plans", brief).status() == 403
+    expect add_worker("ann").post("/plans", yearly_brief).status() == 403
     expect anonymous().get("/plans").status() == 401 and master().get("/plans/1").status() == 404
-    expect master().post("/plans", brief.replace("03-01", "02-28")).text_at("code") == "in_the_past"
+    expect master().post("/plans", yearly_brief.replace("03-01", "02-28")).text_at("code")
+      == "in_the_past"
 
     more = `},{"on":"2027-04-01","litres":1},{"on":"2027-05-01","litres":1}]`
-    expect master().post("/plans", brief.replace("}]", more + `,"more_years":80`)).text_at("code")
+    expect master()
+        .post("/plans", yearly_brief.replace("}]", more + `,"more_years":80`))
+        .text_at("code")
       == "too_many_rounds"
-    expect master().post("/plans", brief.replace("}]", more.replace("05", "04"))).status() == 400
+    expect master().post("/plans", yearly_brief.replace("}]", more.replace("05", "04"))).status()
+      == 400
     expect master()
         .post("/plans", `{"min_age_years":8,"evaporation_percent":3,"targets":[]}`)
         .status()
       == 400
-    expect master().post("/plans", brief.replace(`"min_age_years":8,`, "")).status() == 400
+    expect master().post("/plans", yearly_brief.replace(`"min_age_years":8,`, "")).status() == 400
     expect master().get("/plans").int_at("items.size") == 0
 
     add_solera()
-    far = brief.replace("2027-03-01", "2999-12-31").replace("}]", `}],"more_years":100`)
+    far = yearly_brief.replace("2027-03-01", "2999-12-31").replace("}]", `}],"more_years":100`)
     expect master().post("/plans", far).text_at("code") == "too_far_ahead"
     expect master().post("/plans", far.replace("2999", "2127")).text_at("projection.100.on")
       == "2227-12-31"
@@ -916,13 +857,6 @@ test "only the master gets a plan, and only for targets that make sense" {
 }
 
 // ## Average ages
-
-// Each barrel is its tier, its litres and their age in years. They're numbered from 1.
-fn add_aged(barrels: [(Int, Int, Int)]) {
-  for at, (tier, litres, years) in barrels {
-    add_barrel(at + 1, tier, "{2027 - years}-03-01", litres)
-  }
-}
 
 // Bottles 10 litres from barrel 1, and `second` from barrel 2.
 fn bottle_both(second: Str, fields: Str) -> Reply {
@@ -967,27 +901,17 @@ test "a bottling is refused if its average is below its claim, and the book show
   })
 }
 
-// Asks for one sale today, with no minimum age and no evaporation.
-fn plan_today(litres: Litres, fields: Str) -> Reply {
-  master().post(
-    "/plans",
-    """
-      \{"targets":[\{"on":"2027-03-01","litres":{litres}}],"min_age_years":0,"evaporation_percent":0,{fields}}
-      """,
-  )
-}
-
 test "an order's bottling claims the plan's average, if it has one, and is accepted as an entry" {
   with_server(() => {
     add_aged([(1, 70, 20), (1, 100, 5)])
     for bad in ["10.001", "-0.01", "1000.01"] {
-      expect plan_today(50, `"min_average_years":` + bad).status() == 400
+      expect plan_today(50, [`"min_average_years":` + bad]).status() == 400
     }
 
-    plain = plan_today(50, `"more_years":0`)
+    plain = plan_today(50)
     expect plain.status() == 201 and not plain.contains("min_average_years")
 
-    made = plan_today(50, `"min_average_years":10,"more_years":0`)
+    made = plan_today(50, [`"min_average_years":10`])
     expect made.json_at("brief.min_average_years") == "10.00"
       and made.int_at("order.steps.size") == 1
     expect master().get("/plans/{made.int_at("id")}").body == made.body
@@ -1001,12 +925,13 @@ test "an order's bottling claims the plan's average, if it has one, and is accep
 
 // ## The steady sale
 
-const for_a_year: Str = `"min_average_years":10,"more_years":1`
+const at_ten: Str = `"min_average_years":10`
+const steadily: Str = `"steady":true`
 
 test "a steady plan is the ordinary plan for the cut targets, saved once with the brief as sent" {
   with_server(() => {
     add_aged([(1, 100, 12), (2, 100, 2)])
-    made = plan_today(40, for_a_year + `,"steady":true`)
+    made = plan_today(40, [at_ten, steadily], more_years: 1)
     expect made.int_at("steady_percent") == 85
     expect made.json_at("brief.targets.0.litres") == "40.000"
       and made.json_at("brief.steady") == "true"
@@ -1021,7 +946,7 @@ test "a steady plan is the ordinary plan for the cut targets, saved once with th
     expect master().get("/plans/{made.int_at("id")}").body == made.body
     expect master().get("/plans").int_at("items.size") == 1
 
-    ordinary = plan_today(34, for_a_year)
+    ordinary = plan_today(34, [at_ten], more_years: 1)
     expect not ordinary.contains("steady")
     for part in ["order", "projection"] { expect made.json_at(part) == ordinary.json_at(part) }
   })
@@ -1030,17 +955,18 @@ test "a steady plan is the ordinary plan for the cut targets, saved once with th
 test "the steady percentage runs from 0 to 100, with or without an average, and only on request" {
   with_server(() => {
     add_aged([(1, 100, 12), (2, 100, 2)])
-    steadily = for_a_year + `,"steady":true`
-    expect plan_today(20, steadily).int_at("steady_percent") == 100
-    expect plan_today(40, steadily.replace("10", "13")).int_at("steady_percent") == 0
-    expect plan_today(100, `"more_years":1,"steady":true`).int_at("steady_percent") == 40
-    expect plan_today(100, `"more_years":7,"steady":true`).int_at("steady_percent") == 10
+    expect plan_today(20, [at_ten, steadily], more_years: 1).int_at("steady_percent") == 100
+    expect plan_today(40, [`"min_average_years":13`, steadily], more_years: 1)
+        .int_at("steady_percent")
+      == 0
+    expect plan_today(100, [steadily], more_years: 1).int_at("steady_percent") == 40
+    expect plan_today(100, [steadily], more_years: 7).int_at("steady_percent") == 10
 
-    declined = plan_today(40, steadily.replace("true", "false"))
+    declined = plan_today(40, [at_ten, `"steady":false`], more_years: 1)
     expect declined.json_at("projection.1.shortfall") == "14.408"
       and not declined.contains("steady_percent")
     for bad in ["1", `"true"`] {
-      expect plan_today(40, steadily.replace("true", bad)).status() == 400
+      expect plan_today(40, [at_ten, `"steady":` + bad], more_years: 1).status() == 400
     }
   })
 }
@@ -1060,12 +986,12 @@ test "a steady plan's cut targets say which repeat, and have to fit the quota of
 
 // ## A jug
 
-const by_the_jug: Str = `"more_years":0,"jug_litres":5`
+fn jug_of(litres: Str) -> Text { `"jug_litres":` + litres }
 
 test "a plan with a jug pours whole jugs, steady or not, and is saved with the jug in its brief" {
   with_server(() => {
     add_aged([(1, 100, 20), (2, 100, 10)])
-    made = plan_today(23.4, by_the_jug)
+    made = plan_today(23.4, [jug_of("5")])
     expect made.int_at("order.steps.size") == 2 and made.json_at("brief.jug_litres") == "5.000"
     expect made.json_at("order.steps.0.draws") == `[{"barrel":1,"litres":23.400}]`
     expect made.json_at("order.steps.1") == `{"kind":"transfer","from":2,"to":1,"litres":20.000}`
@@ -1073,9 +999,9 @@ test "a plan with a jug pours whole jugs, steady or not, and is saved with the j
     expect master().get("/plans/{made.int_at("id")}").body == made.body
     expect master().get("/plans").json_at("items.0.brief") == made.json_at("brief")
 
-    steadily = plan_today(23.4, by_the_jug + `,"steady":true`)
-    expect steadily.int_at("steady_percent") == 100
-      and steadily.json_at("order") == made.json_at("order")
+    kept_up = plan_today(23.4, [jug_of("5"), steadily])
+    expect kept_up.int_at("steady_percent") == 100
+      and kept_up.json_at("order") == made.json_at("order")
   })
 }
 
@@ -1083,27 +1009,26 @@ test "a jug is from a millilitre to 1,000 litres, and without one nothing is rou
   with_server(() => {
     add_aged([(1, 100, 20), (2, 100, 10)])
     for bad in ["0", "-1", "0.0005", "5.0005", "1000.001", `"five"`, "true"] {
-      expect plan_today(23.4, by_the_jug.replace("5", bad)).status() == 400
+      expect plan_today(23.4, [jug_of(bad)]).status() == 400
     }
 
     expect master().get("/plans").int_at("items.size") == 0
 
-    for fields in [`"more_years":0`, by_the_jug.replace("5", "null")] {
-      plain = plan_today(23.4, fields)
+    for plain in [plan_today(23.4), plan_today(23.4, [jug_of("null")])] {
       expect plain.json_at("order.steps.1.litres") == "23.400" and not plain.contains("jug")
     }
 
-    smallest = plan_today(23.4, by_the_jug.replace("5", "0.001"))
+    smallest = plan_today(23.4, [jug_of("0.001")])
     expect smallest.json_at("order.steps.1.litres") == "23.400"
       and smallest.json_at("brief.jug_litres") == "0.001"
-    expect plan_today(23.4, by_the_jug.replace("5", "1000")).int_at("order.steps.size") == 1
+    expect plan_today(23.4, [jug_of("1000")]).int_at("order.steps.size") == 1
   })
 }
 
 test "a top-up is rounded up to whole jugs, and what's over stays in the barrel" {
   with_server(() => {
     add_aged([(1, 65, 20), (2, 100, 10)])
-    (exact, made) = (plan_today(15, by_the_jug), plan_today(17, by_the_jug))
+    (exact, made) = (plan_today(15, [jug_of("5")]), plan_today(17, [jug_of("5")]))
     for (reply, topped, sold, refilled) in [(exact, 10, 15, 30), (made, 15, 17, 25)] {
       expect reply.int_at("order.steps.size") == 3
       expect reply.json_at("order.steps.1.draws") == `[{"barrel":1,"litres":` + "{sold}.000}]"
@@ -1125,89 +1050,63 @@ test "a top-up is rounded up to whole jugs, and what's over stays in the barrel"
 test "workers may still record any amount after a plan with a jug" {
   with_server(() => {
     add_aged([(1, 65, 20), (2, 100, 10)])
-    expect plan_today(17, by_the_jug).status() == 201
+    expect plan_today(17, [jug_of("5")]).status() == 201
     expect transfer(add_worker("ann"), 2, 1, 3).status() == 201 and level(1) == "68.000"
   })
 }
 
 // ## Evaporation in a plan
 
-fn days_ago(days: Int) -> Date { Date.from_day_number(date("2027-03-01").day_number() - days) }
-
-// It takes 100 litres, has a floor of 60, and holds a harvest of 20 years ago.
-fn add_old_barrel(number: Int, tier: Int, litres: Int, on: Date) {
-  reply = master().post(
-    "/barrels",
-    """
-      \{"number":{number},"tier":{tier},"capacity":100,"floor":60,"on":"{on}","portions":[\{"harvest":"2007-03-01","litres":{litres}}]}
-      """,
-  )
-  expect reply.status() == 201
-}
-
-fn plan_30_litres(evaporation_percent: Int) -> Reply {
-  master().post(
-    "/plans",
-    """
-      \{"min_age_years":12,"evaporation_percent":{evaporation_percent},"more_years":0,"targets":[\{"on":"2027-03-01","litres":30}]}
-      """,
-  )
-}
-
-fn expected_levels(made: Reply) -> List<Text> {
-  List.filled_by(made.int_at("order.levels.size"), at => made.json_at("order.levels.{at}.litres"))
-}
-
 test "a bottling doesn't hide what a barrel has lost, and only a measurement that stands ends it" {
   with_server(() => {
-    add_old_barrel(1, 1, 80, days_ago(365))
+    add_barrel(1, 1, [(years_ago(20), 80)], on: in_days(-365))
     expect bottle(master(), 1, 0).status() == 201
-    unmeasured = plan_30_litres(3)
-    expect expected_levels(unmeasured) == ["76.602"] and level(1) == "79.000"
+    unmeasured = plan_today(30, min_age: 12, evaporation_percent: 3)
+    expect levels_in(unmeasured) == ["76.602"] and level(1) == "79.000"
     row = ["evaporated", "bottled", "shortfall"].map(
       name => unmeasured.json_at("projection.0.{name}")
     )
     expect row == ["2.398", "16.602", "13.398"]
 
     id = master().post("/entries", `{"kind":"measurement","barrel":1,"level":78}`).int_at("id")
-    measured = plan_30_litres(3)
-    expect expected_levels(measured) == ["78.000"]
+    measured = plan_today(30, min_age: 12, evaporation_percent: 3)
+    expect levels_in(measured) == ["78.000"]
     expect measured.json_at("projection.0.bottled") == "18.000"
     expect master().get("/plans/1").body == unmeasured.body
 
     expect undo(master(), id).status() == 200
-    again = plan_30_litres(3)
+    again = plan_today(30, min_age: 12, evaporation_percent: 3)
     for part in ["order", "projection"] { expect again.json_at(part) == unmeasured.json_at(part) }
   })
 }
 
 test "vinegar that's poured in evaporates only from that day" {
   with_server(() => {
-    add_old_barrel(1, 1, 10, days_ago(365))
-    add_old_barrel(2, 2, 100, days_ago(0))
+    add_barrel(1, 1, [(years_ago(20), 10)], on: in_days(-365))
+    add_barrel(2, 2, [(years_ago(20), 100)], on: today())
     expect transfer(master(), 2, 1, 70).status() == 201
-    expect expected_levels(plan_30_litres(3)) == ["79.700", "30.000"]
+    expect expected_levels(3) == ["79.700", "30.000"]
   })
 }
 
 test "vinegar that's drawn evaporates until that day" {
   with_server(() => {
-    add_old_barrel(1, 1, 100, days_ago(2_922))
+    add_barrel(1, 1, [(years_ago(20), 100)], on: in_days(-2_922))
     entry = """
-      \{"kind":"bottling","on":"{days_ago(1_461)}","draws":[\{"barrel":1,"litres":15.61}]}
+      \{"kind":"bottling","on":"{in_days(-1_461)}","draws":[\{"barrel":1,"litres":15.61}]}
       """
     expect master().post("/entries", entry).status() == 201
-    expect expected_levels(plan_30_litres(10)) == ["32.805"]
+    expect expected_levels(10) == ["32.805"]
   })
 }
 
 test "a draw of more than was expected leaves a millilitre, until the books are empty" {
   with_server(() => {
-    add_old_barrel(1, 1, 80, days_ago(365))
+    add_barrel(1, 1, [(years_ago(20), 80)], on: in_days(-365))
     expect bottle(master(), 79, 0).status() == 201
-    expect expected_levels(plan_30_litres(3)) == ["0.001"]
+    expect expected_levels(3) == ["0.001"]
     expect bottle(master(), 1, 0).status() == 201
-    expect expected_levels(plan_30_litres(3)) == ["0.000"]
+    expect expected_levels(3) == ["0.000"]
   })
 }
 
@@ -1225,59 +1124,46 @@ test "a book that the first build kept is counted in the same way" {
     "insert into snapshot values (1, 1, mix_of(80), '2026-03-01'), (2, 1, mix_of(79), '2027-03-01')",
   ]
 
-  test_db.run(main, database.Migrations.steps[..10], inserts: inserts, () => {
-    expect expected_levels(plan_30_litres(3)) == ["76.602"]
-  })
+  with_upgraded_server(inserts, () => { expect expected_levels(3) == ["76.602"] })
 }
 
 test "moving vinegar to a spare barrel and back doesn't bring back what had evaporated" {
   with_server(() => {
-    add_old_barrel(1, 1, 100, days_ago(1_461))
-    spare = `{"number":2,"tier":1,"capacity":100,"floor":60,"on":"2023-03-01"}`
-    expect master().post("/barrels", spare).status() == 201
+    add_barrel(1, 1, [(years_ago(20), 100)], on: in_days(-1_461))
+    add_barrel(2, 1, [], on: date("2023-03-01"))
     for (from, to) in [(1, 2), (2, 1)] {
       expect transfer(master(), from, to, 100).status() == 201
-      made = plan_30_litres(10)
-      expect expected_levels(made)[from - 1] == "0.000" and level(to) == "100.000"
-      expect expected_levels(made)[to - 1] == "65.610"
+      made = plan_today(30, min_age: 12, evaporation_percent: 10)
+      expect levels_in(made)[from - 1] == "0.000" and level(to) == "100.000"
+      expect levels_in(made)[to - 1] == "65.610"
       expect made.json_at("projection.0.evaporated") == "34.390"
       expect made.json_at("projection.0.bottled") == "5.610"
     }
   })
 }
 
-fn record_on(on: Date, action: cellar.Action) -> Reply {
-  master().post("/entries", `{"on":"` + "{on}\"," + json.encode(action)[1..])
-}
-
-fn measure(number: barrel.Number, litres: barrel.Level) -> Reply {
-  record_on(days_ago(0), :measurement(cellar.Measurement { barrel: number, level: litres }))
-}
-
 // Eight years ago, barrel 1 was full and barrel 2 was empty. The transfer was four years later.
-fn transfer_long_ago(litres: barrel.Amount) {
-  add_old_barrel(1, 1, 100, days_ago(2_922))
-  spare = `{"number":2,"tier":1,"capacity":100,"floor":60,"on":"2019-03-01"}`
-  expect master().post("/barrels", spare).status() == 201
-  poured = cellar.Transfer { from: 1, to: 2, litres }
-  expect record_on(days_ago(1_461), :transfer(poured)).status() == 201
+fn transfer_long_ago(litres: Amount) {
+  add_barrel(1, 1, [(years_ago(20), 100)], on: in_days(-2_922))
+  add_barrel(2, 1, [], on: date("2019-03-01"))
+  expect record_on(in_days(-1_461), pour_step(1, 2, litres)).status() == 201
 }
 
 test "a transfer brings what its source was expected to hold, even if that's been measured since" {
   with_server(() => {
     transfer_long_ago(80)
-    expect expected_levels(plan_30_litres(10)) == ["0.001", "43.047"]
+    expect expected_levels(10) == ["0.001", "43.047"]
     expect measure(1, 5).status() == 201
-    expect expected_levels(plan_30_litres(10)) == ["5.000", "43.047"]
+    expect expected_levels(10) == ["5.000", "43.047"]
     expect measure(2, 70).status() == 201
-    expect expected_levels(plan_30_litres(10)) == ["5.000", "70.000"]
+    expect expected_levels(10) == ["5.000", "70.000"]
   })
 }
 
 test "a transfer of less than its source was expected to hold arrives in full" {
   with_server(() => {
     transfer_long_ago(50)
-    expect expected_levels(plan_30_litres(10)) == ["10.242", "32.805"]
+    expect expected_levels(10) == ["10.242", "32.805"]
   })
 }
 
@@ -1297,40 +1183,38 @@ test "a transfer that the first build recorded brings no more than was expected 
       """,
   ]
 
-  test_db.run(main, database.Migrations.steps[..10], inserts: inserts, () => {
-    expect expected_levels(plan_30_litres(10)) == ["5.000", "75.610"]
-  })
+  with_upgraded_server(inserts, () => { expect expected_levels(10) == ["5.000", "75.610"] })
 }
 
 // Each step comes that many days after the last.
 type Gap = Int where 0 <= it <= 25
 type Diary = List<(Gap, Step)> where it.size <= 16
 type Rate = Int where 0 <= it <= 100
-data Done { id: Int, on: Date, action: cellar.Action }
+data Done { id: Int, on: Date, action: Action }
 
-fn added_on(number: Int) -> Date { days_ago(400 + 50 * number) }
+fn added_on(number: Int) -> Date { in_days(-400 - 50 * number) }
 
 // Works three barrels that open with 60 litres, and returns the entries that stand.
 fn work_through(diary: Diary) -> List<Done> {
-  for number in 1..=3 { add_old_barrel(number, 1, 60, added_on(number)) }
+  for number in 1..=3 {
+    add_barrel(number, 1, [(years_ago(20), 60)], on: added_on(number))
+  }
+
   var book = List<Done>(), ago = diary.sum(((gap, _)) => gap)
   for (gap, step) in diary {
     ago -= gap
     if step.action() is some(action) {
-      reply = record_on(days_ago(ago), action)
+      reply = record_on(in_days(-ago), action)
       expect reply.status() is 201 | 409
       if reply.status() == 201 {
-        book.push(Done { id: reply.int_at("id"), on: days_ago(ago), action })
+        book.push(Done { id: reply.int_at("id"), on: in_days(-ago), action })
       }
     } else if step is :undo_from_end(back) and back <= book.size {
       if undo(master(), book[book.size - back].id).status() == 200 {
         _ = book.remove(book.size - back)
       }
     } else if step is :set_floor(number, floor) {
-      expect master()
-          .patch("/barrels/{number}", json.object().int("floor", floor).finish())
-          .status()
-        == 200
+      set_floor(number, floor)
     }
   }
 
@@ -1338,7 +1222,7 @@ fn work_through(diary: Diary) -> List<Done> {
 }
 
 // What an action records as added to a barrel, or if it's negative, as drawn, one move at a time.
-fn moves_of(action: cellar.Action, number: Int) -> List<Litres> {
+fn moves_of(action: Action, number: Int) -> List<Litres> {
   match action {
     :fill(fill) if fill.barrel == number => [fill.litres]
     :transfer(transfer) if transfer.to == number => [transfer.litres]
@@ -1353,7 +1237,7 @@ fn moves_of(action: cellar.Action, number: Int) -> List<Litres> {
 fn litres_in_the_wood(book: [Done], rate: Rate) -> List<F64> {
   kept_daily = (1 - F64(rate) / 100).pow(1 / 365.25)
   var real = List.filled(3, F64(60)), recorded = List.filled(3, Litres(60))
-  for on in added_on(3).through(days_ago(0)) {
+  for on in added_on(3).through(today()) {
     for at in 0..3 {
       if on > added_on(at + 1) { real[at] *= kept_daily }
     }
@@ -1378,7 +1262,7 @@ fn litres_in_the_wood(book: [Done], rate: Rate) -> List<F64> {
 
 fn expect_model_agrees(diary: Diary, rate: Rate) {
   real = litres_in_the_wood(work_through(diary), rate)
-  for at, shown in expected_levels(plan_30_litres(rate)) {
+  for at, shown in expected_levels(rate) {
     litres = shown.to_float() else panic("a level is a number")
     expect (litres - real[at]).abs() < 0.000_501
   }
@@ -1449,9 +1333,9 @@ test "a plan counts from the last of several measurements, and skips a run of un
 
 // For each barrel, the millilitres that a plan expects, and how many fewer that is than the books'.
 fn expected_and_lost(rate: Rate) -> List<(Int, Int)> {
-  made = plan_30_litres(rate)
+  shown = expected_levels(rate)
   List.filled_by(3, at => {
-    expected = json.decode<Litres>(made.json_at("order.levels.{at}.litres"))
+    expected = json.decode<Litres>(shown[at])
     (expected.units, json.decode<Litres>(level(at + 1)).units - expected.units)
   })
 }
@@ -1496,11 +1380,11 @@ test "no transfer raises the total that a plan expects, beyond the odd millilitr
     _ = work_through(diary)
     to = from % 3 + 1
     most = min(json.decode<Litres>(level(from)), 100 - json.decode<Litres>(level(to)))
-    poured = cellar.Transfer { from, to, litres: barrel.Amount.of(most) else return }
+    poured = pour_step(from, to, Amount.of(most) else return)
 
     // One millilitre may be left in the source, and another may come of rounding.
     before = expected_and_lost(rate).sum(((expected, _)) => expected)
-    expect record_on(days_ago(0), :transfer(poured)).status() == 201
+    expect record_on(today(), poured).status() == 201
     expect expected_and_lost(rate).sum(((expected, _)) => expected) <= before + 2
   })
 }
@@ -1509,8 +1393,7 @@ test "no transfer raises the total that a plan expects, beyond the odd millilitr
 
 test "whatever fails during a transfer, it's saved in full or not at all" {
   set_time_limit(120s)
-  with_server(() => {
-    add_solera()
+  with_solera(() => {
     reply = simulate(() => transfer(master(), 2, 1, 5))
     wait(1m)  // If its client was cut off, it could otherwise commit between these reads.
     entries = master().get("/entries").int_at("items.size")
@@ -1518,16 +1401,6 @@ test "whatever fails during a transfer, it's saved in full or not at all" {
     if reply.end is :status(201) { expect entries == 1 }
   })
 }
-
-fn add_bottling_barrels() {
-  for at, harvest in ["2012-03-01", "2015-03-01", "2019-03-01"] {
-    add_barrel(at + 1, 1, harvest, 80)
-  }
-
-  expect transfer(master(), 3, 1, 20).status() == 201
-}
-
-const from_three: Str = `{"kind":"bottling","draws":[{"barrel":1,"litres":10},{"barrel":2,"litres":5},{"barrel":3,"litres":60}]}`
 
 // Returns whether `from_three` counts, and expects the book and each barrel's portions to agree on
 // that. It's one query, since a write whose client was cut off may still commit between two.
@@ -1573,17 +1446,10 @@ test "whatever fails during an undo, it counts in full or not at all" {
 
 // ## Every route
 
-fn with_solera(scene: fn()) {
-  with_server(() => {
-    add_solera()
-    scene()
-  })
-}
-
 fn set_up_worker(name: Str) -> Customer {
   worker = add_worker(name)
   _ = transfer(worker, 2, 1, 1)
-  _ = master().post("/plans", brief)
+  _ = master().post("/plans", yearly_brief)
   Customer {
     people: [worker],
     staff: [master()],
@@ -1606,7 +1472,7 @@ test "a request does nothing once its token has been replaced, whichever route i
     ("DELETE", "/barrels/3", "        "),
     ("POST", "/entries", `{"kind":"measurement","barrel":1,"level":0}`),
     ("POST", "/entries/1/undo", "        "),
-    ("POST", "/plans", brief),
+    ("POST", "/plans", yearly_brief),
     ("GET", "/entries", "        "),
   )
 
