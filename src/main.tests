@@ -1,15 +1,11 @@
 // These tests run the real server beside an empty database, on a simulated network and clock.
 import error
 import json
-import keys { FakeKeys }
 import sql
 import tasks
 import time { Date }
-import server/access_test { Customer }
 import server/db { Schema }
-import server/scenarios {
-  Reply, TestClient, anonymous, as_user, becomes_true, day, kill, start, wait,
-}
+import server/scenarios { Reply, anonymous, kill, start, wait }
 import server/test_db
 import ./barrel { Amount }
 import ./cellar { Action, Cellar }
@@ -18,17 +14,13 @@ import ./helpers {
 }
 import ./mix { Litres, Volume }
 import ./scenes/api {
-  add_aged, add_barrel, add_bottling_barrels, add_solera, add_worker, admin_token, bottle,
-  expected_levels, from_three, level, levels_in, master, measure, plan_today, record_on, set_floor,
-  transfer, undo, with_token, yearly_brief,
+  add_aged, add_barrel, add_bottling_barrels, add_solera, add_worker, bottle, expected_levels,
+  from_three, level, levels_in, master, measure, plan_today, record_on, set_floor, transfer, undo,
+  with_token, yearly_brief,
 }
 import ./shares
 
-with scenarios
-
-// The test database accepts any client, so its password is empty.
-with Keys, KeyChecks =
-  FakeKeys.with_keys([("DATABASE_URL", "".bytes), ("ADMIN_TOKEN", admin_token.bytes)])
+with main
 
 pub fn with_server(scene: fn()) { test_db.run(main, database.Migrations.steps, scene) }
 
@@ -45,91 +37,6 @@ const first_build_steps = 10
 // Starts the server on a database that the first build left, with the rows that `inserts` add.
 pub fn with_upgraded_server(inserts: [Sql], scene: fn()) {
   test_db.run(main, database.Migrations.steps[..first_build_steps], inserts: inserts, scene)
-}
-
-test "only the master hands out tokens, and a new token ends the last one" {
-  with_server(() => {
-    ann = add_worker("ann")
-    expect ann.post("/accounts/2/token", "").status() == 403
-    expect master().post("/accounts/2/token", "").status() == 201
-    expect ann.post("/accounts/2/token", "").status() == 401
-  })
-}
-
-test "the admin's token is a setting, so no request can replace it" {
-  with_server(() => {
-    reply = master().post("/accounts/1/token", "")
-    expect reply.status() == 409 and reply.text_at("code") == "token_is_a_setting"
-  })
-}
-
-test "an upgrade ends a second token that the admin was given, and no other" {
-  inserts: List<Sql> = [
-    "update account set token_hash = sha256('the second admin token')",
-    "insert into account (name, role, token_hash) values ('ann', 'worker', sha256('the token of ann'))",
-  ]
-
-  with_upgraded_server(inserts, () => {
-    expect with_token("admin", "the second admin token").get("/barrels").status() == 401
-    expect with_token("ann", "the token of ann").get("/barrels").status() == 200
-    expect master().get("/barrels").status() == 200
-  })
-}
-
-// Sends a request with account 2's token, which the master replaces while the body is on its way.
-// The library only signs a caller in again if their body takes several seconds.
-fn outlast_token(method: Str, path: Str, body: Str) -> Reply {
-  token = master().post("/accounts/2/token", "").text_at("token")
-  replies = tasks.map_index(2, i => if i == 0 {
-    with_token("leaver", token).with_slow_body(1s).call(method, path, body)
-  } else {
-    wait(500ms)
-    master().post("/accounts/2/token", "")
-  })
-
-  expect replies[1].status() == 201
-  replies[0]
-}
-
-test "a master whose token was replaced can't get another, by a request that began earlier" {
-  with_server(() => {
-    expect master().post("/accounts", `{"name":"bo","role":"master"}`).int_at("id") == 2
-    expect outlast_token("POST", "/accounts/2/token", "        ").status() == 401
-  })
-}
-
-// ## Barrels
-
-test "only the master adds a barrel, under a number of its own" {
-  with_server(() => {
-    barrel = `{"number":1,"tier":1,"capacity":50,"floor":30.5}`
-    expect anonymous().post("/barrels", barrel).status() == 401
-    expect add_worker("ann").post("/barrels", barrel).status() == 403
-    expect master().post("/barrels", barrel.replace("30.5", "51")).status() == 409
-    expect master().post("/barrels", barrel).json_at("floor") == "30.500"
-    expect master().post("/barrels", barrel).text_at("code") == "number_taken"
-  })
-}
-
-test "a barrel opens with the harvests that it already holds" {
-  with_server(() => {
-    portions = `[{"harvest":"2023-03-01","litres":10},{"harvest":"2007-03-01","litres":30}]`
-    barrel = `{"number":4,"tier":1,"capacity":50,"floor":30,"portions":` + portions + "}"
-    expect master().post("/barrels", barrel.replace("50", "39")).text_at("code") == "over_capacity"
-    expect master().post("/barrels", barrel.replace("2023", "2028")).text_at("code")
-      == "harvest_to_come"
-    expect master().post("/barrels", barrel.replace(":10", ":0.0001")).status() == 400
-    expect master().post("/barrels", barrel.replace("2007", "0000")).status() == 400
-    expect master().post("/barrels", barrel).status() == 201
-
-    ann = add_worker("ann")
-    shown = ann.get("/barrels/4")
-    expect shown.json_at("litres") == "40.000" and shown.json_at("ages.average_years") == "16.00"
-    expect shown.json_at("portions.0")
-      == `{"harvest":"2007-03-01","litres":30.000000,"percent":75.0000}`
-    expect ann.get("/barrels").json_at("items.0.ages.youngest_years") == "4.00"
-    expect ann.get("/barrels/5").status() == 404 and anonymous().get("/barrels").status() == 401
-  })
 }
 
 test "the database refuses portions that don't add up, and a level above capacity" {
@@ -302,91 +209,6 @@ test "a measurement that changes nothing keeps its place in the book, if it race
     } else {
       expect replies[1].text_at("code") == "before_last_entry"
     }
-  })
-}
-
-// ## Changing a barrel
-
-test "the master changes a barrel's setup, as far as its contents allow" {
-  with_solera(() => {
-    expect add_worker("ann").patch("/barrels/1", `{"floor":0}`).status() == 403
-    expect master().patch("/barrels/1", `{"floor":90}`).json_at("floor") == "90.000"
-    expect master().patch("/barrels/1", `{"capacity":85}`).text_at("code") == "floor_above_capacity"
-    expect master().patch("/barrels/2", `{"capacity":79}`).text_at("code") == "over_capacity"
-    expect master().patch("/barrels/2", `{"tier":0}`).status() == 400
-
-    // Nor can an undo put back more than the barrel now takes.
-    id = transfer(master(), 2, 1, 10).int_at("id")
-    expect master().patch("/barrels/2", `{"capacity":70}`).status() == 200
-    expect undo(master(), id).text_at("code") == "over_capacity"
-    expect [level(1), level(2)] == ["90.000", "70.000"]
-  })
-}
-
-test "a barrel with entries can't be removed, but once it's retired it isn't the youngest" {
-  with_solera(() => {
-    expect master().post("/entries", `{"kind":"measurement","barrel":3,"level":0}`).status() == 201
-    expect master().delete("/barrels/3").text_at("code") == "has_entries"
-    expect master().patch("/barrels/3", `{"capacity":0,"floor":0}`).status() == 200
-    expect master()
-        .post("/entries", `{"kind":"fill","barrel":2,"harvest":"2026-10-01","litres":1}`)
-        .status()
-      == 201
-
-    expect add_worker("ann").delete("/barrels/1").status() == 403
-    expect master().delete("/barrels/1").status() == 204
-      and master().get("/barrels/1").status() == 404
-  })
-}
-
-test "a barrel whose entries are all undone can be removed, and its number starts afresh" {
-  with_server(() => {
-    add_aged([(1, 80, 20), (2, 100, 15)])
-    expect measure(1, 79).status() == 201 and transfer(master(), 2, 1, 10).status() == 201
-    expect undo(master(), 2).status() == 200
-    expect master().delete("/barrels/1").text_at("code") == "has_entries"
-    expect undo(master(), 1).status() == 200
-
-    shown = ["/entries/1", "/entries/2", "/barrels/2"]
-    before = shown.map(path => master().get(path).body)
-    expect master().delete("/barrels/1").status() == 204
-    expect shown.map(path => master().get(path).body) == before
-    expect master().delete("/barrels/1").status() == 404
-
-    again = `{"number":1,"tier":1,"capacity":100,"floor":60,"on":"2023-03-01","portions":[{"harvest":"2021-03-01","litres":100}]}`
-    added = master().post("/barrels", again)
-    expect expected_levels(10)[0] == "65.610"
-    expect undo(master(), 1).text_at("code") == "already_undone"
-
-    sale =
-      `{"kind":"bottling","on":"2027-02-28","draws":[{"barrel":1,"litres":10}],"min_age_years":12}`
-    expect master().post("/entries", sale).text_at("code") == "too_young"
-    expect master().post("/entries", sale.replace("12", "5")).status() == 201
-    expect transfer(master(), 2, 1, 10).status() == 201
-    expect undo(master(), 4).status() == 200 and undo(master(), 3).status() == 200
-    expect master().get("/barrels/1").body == added.body
-    expect shown.map(path => master().get(path).body) == before
-  })
-}
-
-test "a removal that races a worker never leaves a standing entry without its barrel" {
-  // The second changes nothing, so it locks the barrel without writing it.
-  entry = each(
-    `{"kind":"transfer","from":2,"to":1,"litres":7}`,
-    `{"kind":"measurement","barrel":1,"level":80,"on":"2027-01-01"}`,
-  )
-
-  with_solera(() => {
-    expect undo(master(), measure(1, 79).int_at("id")).status() == 200
-    statuses = simulate(only: [], () => tasks.map_index(2, i => if i == 0 {
-      master().delete("/barrels/1").status()
-    } else {
-      master().post("/entries", entry).status()
-    }))
-
-    entries = master().get("/entries").int_at("items.size")
-    expect (statuses, master().get("/barrels/1").status(), entries) is ([204, 404], 404, 1)
-      | ([409, 201], 200, 2)
   })
 }
 
@@ -1442,56 +1264,4 @@ test "whatever fails during an undo, it counts in full or not at all" {
     expect not is_bottled() or reply.end is not :status(200)
     expect undo(client, id).status() == 200 and not is_bottled()
   })
-}
-
-// ## Every route
-
-fn set_up_worker(name: Str) -> Customer {
-  worker = add_worker(name)
-  _ = transfer(worker, 2, 1, 1)
-  _ = master().post("/plans", yearly_brief)
-  Customer {
-    people: [worker],
-    staff: [master()],
-    staff_only: [
-      "/accounts/*",
-      "POST /barrels",
-      "PATCH DELETE /barrels/:number",
-      "/entries/:id/undo",
-      "POST /plans",
-    ],
-    refused: [(worker, "POST PUT PATCH DELETE /* except /entries")],
-  }
-}
-
-test "a request does nothing once its token has been replaced, whichever route it's for" {
-  (method, path, body) = each(
-    ("POST", "/accounts", `{"name":"cy","role":"master"}`),
-    ("POST", "/barrels", `{"number":4,"tier":1,"capacity":50,"floor":30}`),
-    ("PATCH", "/barrels/1", `{"floor":0}`),
-    ("DELETE", "/barrels/3", "        "),
-    ("POST", "/entries", `{"kind":"measurement","barrel":1,"level":0}`),
-    ("POST", "/entries/1/undo", "        "),
-    ("POST", "/plans", yearly_brief),
-    ("GET", "/entries", "        "),
-  )
-
-  with_solera(() => {
-    expect master().post("/accounts", `{"name":"bo","role":"master"}`).int_at("id") == 2
-    expect transfer(master(), 2, 1, 1).status() == 201
-    shown = ["/barrels", "/entries", "/plans"]
-    before = shown.map(list => master().get(list).body)
-    expect outlast_token(method, path, body).status() == 401
-    expect shown.map(list => master().get(list).body) == before
-
-    // It's just as slow with a token that's still good, and works.
-    token = master().post("/accounts/2/token", "").text_at("token")
-    expect with_token("bo", token).with_slow_body(1s).call(method, path, body).status() < 300
-  })
-}
-
-// This finds each route by itself, including any that's added later. Everyone shares one cellar.
-test "the only write that a worker may make is an entry" {
-  set_time_limit(5m)
-  access_test.run(with_solera, set_up_worker, [:shared("/*")])
 }

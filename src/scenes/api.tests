@@ -5,11 +5,10 @@ import server/scenarios { Reply, TestClient, as_user }
 import ../barrel { Level, Number }
 import ../cellar { Action }
 import ../helpers { date, measure_step, today, years_ago }
+import ../main { admin_token }
 import ../mix { Litres, Volume }
 
 // ## Callers
-
-pub const admin_token: Str = "the admin's token for tests"
 
 pub fn with_token(name: Str, token: Str) -> TestClient {
   as_user(name).with_header("authorization", "Bearer {token}")
