@@ -1,22 +1,19 @@
 // These tests run the real server beside an empty database, on a simulated network and clock.
-import error
 import json
 import sql
-import tasks
 import time { Date }
 import server/db { Schema }
-import server/scenarios { Reply, anonymous, kill, start }
+import server/scenarios { anonymous, kill, start }
 import server/test_db
 import ./barrel { Amount }
 import ./cellar { Action, Cellar }
 import ./helpers {
   aged, blend, date, fill_step, in_days, measure_step, pour_step, put, sale_step, today, years_ago,
 }
-import ./mix { Litres, Volume }
+import ./mix { Litres }
 import ./scenes/api {
-  add_aged, add_barrel, add_bottling_barrels, add_solera, add_worker, bottle, expected_levels,
-  from_three, level, levels_in, master, measure, plan_today, record_on, set_floor, transfer, undo,
-  yearly_brief,
+  add_aged, add_barrel, add_solera, add_worker, bottle, expected_levels, level, levels_in, master,
+  measure, plan_today, record_on, set_floor, transfer, undo, yearly_brief,
 }
 import ./shares
 
@@ -31,305 +28,19 @@ pub fn with_solera(scene: fn()) {
   })
 }
 
+// An SQL function for `inserts`, which gives that many litres of one harvest.
+pub const mix_of: Sql = """
+  create function mix_of(litres int) returns jsonb language sql return jsonb_build_object(
+    'litres', round(litres, 3),
+    'portions', jsonb_build_array(jsonb_build_object('harvest', '2010-10-01', 'litres', round(litres, 6))))
+  """
+
 // The first build had the migrations before `add_opening`.
 const first_build_steps = 10
 
 // Starts the server on a database that the first build left, with the rows that `inserts` add.
 pub fn with_upgraded_server(inserts: [Sql], scene: fn()) {
   test_db.run(main, database.Migrations.steps[..first_build_steps], inserts: inserts, scene)
-}
-
-test "the database refuses portions that don't add up, and a level above capacity" {
-  with_server(() => {
-    add_barrel(1, 1, [("2010-10-01", 80)])
-    with db.Pool = db.new_pool(), db.Db = test_db.of_scene() {
-      expect db.transaction(tx => tx.execute("update barrel set capacity = 79")) fails error.Error {
-        cause: :constraint("within_capacity"),
-        ..,
-      }
-
-      expect db.transaction(tx => {
-        tx.execute("update barrel set contents = jsonb_set(contents, array['litres'], '79')")
-      }) fails error.Error { cause: :rejected, code: "23R01", .. }  // That code is a broken rule.
-    }
-  })
-}
-
-// ## The quota of 1,000 harvests
-
-// Adds a barrel with that many harvests, all from the 1970s.
-fn add_crowded_barrel(number: Int, harvests: Size) {
-  portions = List.filled_by(harvests, days => ("{Date.from_day_number(days)}", Volume(1)))
-  add_barrel(number, 1, portions, on: today(), capacity: 1_000, floor: 0)
-}
-
-fn fill(number: Int, year: Int) -> Reply {
-  body = json.object().text("kind", "fill").int("barrel", number).text("harvest", "{year}-03-01")
-  master().post("/entries", body.int("litres", 1).finish())
-}
-
-test "a fill that's undone gives back its place in the quota" {
-  with_server(() => {
-    add_crowded_barrel(1, 999)
-    add_crowded_barrel(2, 0)
-    mistake = fill(2, 2016).int_at("id")
-    expect fill(2, 2026).text_at("code") == "too_many_harvests"
-    expect undo(master(), mistake).status() == 200
-    expect fill(2, 2026).status() == 201
-  })
-}
-
-// Barrel 2 is filled, emptied and has its last entry undone. Barrel 3 is added, or else removed.
-type Year = Int where 2025 <= it <= 2026
-type Change = fill(Year) | empty | undo_last | add_or_remove(Year)
-type Changes = List<Change> where it.size <= 12
-
-// There's room for one harvest. Returns whether the request was accepted.
-fn expect_quota(reply: Reply, years_after: [Int]) -> Bool {
-  fits = Set.of(years_after).size <= 1
-  expect if fits { reply.status() < 300 } else { reply.text_at("code") == "too_many_harvests" }
-  fits
-}
-
-fn expect_quota_follows_barrels(changes: [Change]) {
-  add_crowded_barrel(1, 999)
-  add_crowded_barrel(2, 0)
-
-  // The years in barrels 2 and 3, and for each entry, its id and those that were in 2 before it.
-  var second = List<Int>(), third = List<Int>(), book = List<(Int, List<Int>)>()
-  for change in changes {
-    match change {
-      :fill(year) => {
-        reply = fill(2, year)
-        if expect_quota(reply, second + third + [year]) {
-          book.push((reply.int_at("id"), second))
-          second.push(year)
-        }
-      }
-      :empty => {
-        reply = master().post("/entries", `{"kind":"measurement","barrel":2,"level":0}`)
-        book.push((reply.int_at("id"), second))
-        second.clear()
-      }
-      :undo_last => {
-        (id, before) = book.last() else continue
-        if expect_quota(undo(master(), id), before + third) {
-          second = before
-          _ = book.pop()
-        }
-      }
-      :add_or_remove(year) if third.is_empty() => {
-        barrel = """
-          \{"number":3,"tier":1,"capacity":1,"floor":0,"portions":[\{"harvest":"{year}-03-01","litres":1}]}
-          """
-        if expect_quota(master().post("/barrels", barrel), second + [year]) { third.push(year) }
-      }
-      :add_or_remove(_) => {
-        expect master().delete("/barrels/3").status() == 204
-        third.clear()
-      }
-    }
-  }
-}
-
-test "the quota refuses just what would leave too many harvests in the barrels" (changes: Changes) {
-  set_time_limit(120s)
-  with_server(() => expect_quota_follows_barrels(changes))
-}
-
-test "workers who race for the last place in the quota don't both get it" {
-  with_server(() => {
-    for (number, harvests) in [(1, 999), (2, 0), (3, 0)] { add_crowded_barrel(number, harvests) }
-    expect undo(master(), fill(2, 2016).int_at("id")).status() == 200
-    expect tasks.map_index(2, i => fill(2 + i, 2025 + i).status()).sorted() == [201, 409]
-  })
-}
-
-test "an undo brings back a harvest only if there's room for it" {
-  with_server(() => expect_quota_follows_barrels([
-    :fill(2025),
-    :empty,
-    :add_or_remove(2026),
-    :undo_last,
-    :add_or_remove(2026),
-    :undo_last,
-  ]))
-}
-
-// ## The barrels and the book
-
-// Sends one transaction straight to the database, as a faulty route might, and returns the rule
-// that it broke.
-fn rule_broken_by(statements: [Sql]) -> Text? {
-  with db.Pool = db.new_pool(), db.Db = test_db.of_scene() {
-    db.transaction(
-      tx => for statement in statements { tx.execute(db.unchecked(statement)) }
-    ) catch e {
-      return "{e}".replace("it broke the rule ", "")
-    }
-  }
-
-  none
-}
-
-test "the database refuses a barrel that doesn't hold what the book gives it" {
-  with_solera(() => {
-    for _ in 0..3 { expect transfer(master(), 2, 1, 5).status() == 201 }
-    expect undo(master(), 3).status() == 200
-
-    cases: List<(Sql, Str)> = [
-      ("update barrel set contents = opening where number = 1", "barrel_follows_book"),
-      (
-        "update barrel set contents = replace(contents::text, '2024', '2004')::jsonb",
-        "barrel_follows_book",
-      ),
-      ("update entry set is_undone = true where id = 2", "entry_is_undone_whole"),
-      ("update barrel set opening = contents", "opening_is_final"),
-      ("update snapshot set digest_after = null where entry_id = 1", "only_the_last_is_undone"),
-      ("update snapshot set as_of = as_of - 1 where entry_id = 3", "only_the_last_is_undone"),
-      ("delete from snapshot where entry_id = 1", "snapshot_goes_with_barrel"),
-      ("delete from snapshot where entry_id = 3", "snapshot_goes_with_barrel"),
-      ("update entry set is_undone = false where id = 3", "entry_is_undone_whole"),
-      (
-        "update entry set action = jsonb_set(action, array['litres'], '6') where id = 3",
-        "entry_is_undone_whole",
-      ),
-    ]
-
-    for (statement, rule) in cases { expect rule_broken_by([statement]) == rule }
-
-    removal: List<Sql> = [
-      "delete from snapshot where barrel = 1",
-      "delete from barrel where number = 1",
-    ]
-    expect rule_broken_by(removal) == "snapshot_goes_with_barrel"
-
-    // An undo has to be of the last entry, and to put the barrels back.
-    for (id, rule) in [(1, "only_the_last_is_undone"), (2, "barrel_follows_book")] {
-      broken = rule_broken_by([
-        "update entry set is_undone = true where id = {id}",
-        "update snapshot set digest_after = null where entry_id = {id}",
-      ])
-      expect broken == rule
-    }
-
-    unrecorded: List<Sql> = [
-      "update snapshot set digest_after = null where entry_id <= 2",
-      "update barrel set contents = opening",
-    ]
-    expect rule_broken_by(unrecorded) == "undo_is_in_the_book"
-
-    // A measurement that finds a barrel as it opened fits only one that has no other entries.
-    for (id, number) in [(0, 1), (99, 1), (99, 3)] {
-      broken = rule_broken_by([
-        """
-          insert into entry values ({id}, '2027-03-01', 1,
-            jsonb_build_object('kind', 'measurement', 'barrel', {number}, 'level', 80),
-            jsonb_build_object('litres', 0, 'portions', jsonb_build_array()))
-          """,
-        """
-          insert into snapshot (entry_id, barrel, contents, as_of, digest_after)
-          select {id}, number, opening, as_of, opening_digest from barrel where number = {number}
-          """,
-        "update barrel set contents = opening where number = {number} and {id} = (select max(id) from entry)",
-      ])
-      expect broken == if number == 1 { "entry_follows_last" } else { none }
-    }
-  })
-}
-
-// Records the one undone entry again. `mistake` may change it, as `redo`, or the barrels.
-fn rule_broken_by_redo(mistake: Sql) -> Text? {
-  rule_broken_by([
-    "create temp table redo on commit drop as select * from entry where is_undone",
-    "update barrel set contents = done.contents from done where done.number = barrel.number",
-    mistake,
-    "insert into entry select 99, done_on, recorded_by, action, moved from redo",
-    """
-      insert into snapshot (entry_id, barrel, contents, as_of, digest_after)
-      select 99, number, snapshot.contents, snapshot.as_of, barrel.digest
-      from redo join snapshot on entry_id = redo.id join barrel on number = snapshot.barrel
-      """,
-  ])
-}
-
-test "the database refuses an entry that doesn't say what happened to its barrels" {
-  entry = each(
-    `{"kind":"fill","barrel":3,"harvest":"2019-03-01","litres":10}`,
-    `{"kind":"transfer","from":1,"to":2,"litres":10}`,
-    `{"kind":"measurement","barrel":1,"level":10}`,
-    from_three,
-  )
-
-  with_server(() => {
-    add_bottling_barrels()
-    id = master().post("/entries", entry).int_at("id")
-    expect rule_broken_by(["create table done as select * from barrel"]) is none
-    expect undo(master(), id).status() == 200
-
-    cases: List<(Sql, Str)> = [
-      (
-        "update redo set action = replace(action::text, '10.000', '10.001')::jsonb",
-        "entry_moves_its_litres",
-      ),
-      (
-        "update redo set moved = replace(moved::text, '2019', '2018')::jsonb",
-        "entry_moves_its_harvests",
-      ),
-      (
-        """
-          update redo set moved = jsonb_insert(moved, array['portions', '9'],
-            jsonb_build_object('harvest', '2026-03-01', 'litres', 0))
-          """,
-        "entry_moves_its_harvests",
-      ),
-    ]
-
-    for (mistake, rule) in cases { expect rule_broken_by_redo(mistake) == rule }
-    expect rule_broken_by_redo(
-      "update redo set moved = jsonb_set(moved, array['portions', '0', 'litres'], '1')"
-    ) == "entry_moves_its_harvests"
-
-    // This one changes no barrel at all.
-    expect rule_broken_by([
-      "insert into entry select 99, done_on, recorded_by, action, moved from entry where is_undone",
-    ]) == "entry_moves_its_litres"
-    expect rule_broken_by_redo("update redo set id = id") is none
-  })
-}
-
-const mix_of: Sql = """
-  create function mix_of(litres int) returns jsonb language sql return jsonb_build_object(
-    'litres', round(litres, 3),
-    'portions', jsonb_build_array(jsonb_build_object('harvest', '2010-10-01', 'litres', round(litres, 6))))
-  """
-
-test "a cellar that was saved before those rules is brought under them" {
-  // Barrel 1 opened with 80 litres, and was measured at 70, by mistake at 7, and then at 65.
-  inserts: List<Sql> = [
-    mix_of,
-    "insert into barrel values (1, 1, 100, 0, mix_of(65), '2027-01-01'), (2, 1, 100, 0, mix_of(50), '2027-01-01')",
-    """
-      insert into entry (done_on, recorded_by, action, moved, is_undone)
-      select '2027-01-01', 1, jsonb_build_object('kind', 'measurement', 'barrel', 1, 'level', level),
-        mix_of(lost), level = 7
-      from (values (70, 10), (7, 63), (65, 5)) measured (level, lost)
-      """,
-    """
-      insert into snapshot
-      select id, 1, mix_of((action->>'level')::int + (moved->'litres')::int), done_on from entry
-      """,
-  ]
-
-  with_upgraded_server(inserts, () => {
-    expect transfer(master(), 2, 1, 1).int_at("id") == 4
-    for (id, litres) in [(4, "65.000"), (3, "70.000"), (1, "80.000")] {
-      expect master().delete("/barrels/1").text_at("code") == "has_entries"
-      expect undo(master(), id).status() == 200 and level(1) == litres
-    }
-
-    expect master().delete("/barrels/1").status() == 204
-  })
 }
 
 // ## The server against a replay of its book
