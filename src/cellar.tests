@@ -25,7 +25,7 @@ test "a bottling may draw from one barrel twice" {
   expect cellar.barrels[1].contents == blend([("2010-03-01", 64), ("2020-03-01", 16)])
 }
 
-test "what a cellar refuses" {
+test "a cellar refuses an action with its reason, and names the barrel at fault" {
   cases: List<(Action, Int, barrel.Refusal)> = [
     (fill_step(3, 10, date("2026-10-01")), 3, :not_youngest_tier),
     (fill_step(4, 10, date("2027-03-02")), 4, :harvest_to_come),
@@ -76,7 +76,9 @@ fn expect_alike(contents: Mix, model: Model, steps: Int) {
 type Place = Int where 1 <= it <= 4
 type Step = stock(u8) | pour(Place, Place) | dry(Place) | sell(Place)
 
-test "any run of actions agrees with the model" (steps: List<(Step, u16)>) {
+test "after any run of actions, each barrel has the harvests that the plain model gives" (
+  steps: List<(Step, u16)>,
+) {
   var cellar = solera(), models = Map<Int, Model>()
   for number in 1..=4 { models[number] = Map.of_pairs([(2005 + 5 * number, 80.0)]) }
 

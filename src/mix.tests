@@ -6,7 +6,7 @@ test "a draw takes each harvest in proportion" {
   expect mix == blend([("2010-10-01", 19), ("2015-10-01", 57), ("2020-10-01", 19)])
 }
 
-test "thirds add up" {
+test "a draw's shares add up, even if each is a third" {
   var mix = blend([("2010-10-01", 1), ("2011-10-01", 1), ("2012-10-01", 1)])
   expect mix.draw(1).portions.map(portion => portion.litres.units) == [333_333, 333_333, 333_334]
 }

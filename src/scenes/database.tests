@@ -3,7 +3,6 @@ import error
 import sql
 import server/db
 import server/test_db
-import ../barrel
 import ../main { mix_of, with_server, with_solera, with_upgraded_server }
 import ./api { add_barrel, add_bottling_barrels, from_three, level, master, transfer, undo }
 
