@@ -1,9 +1,10 @@
 // What a plan expects to evaporate.
 import ./barrel { Setup }
 import ./generated { AnyBarrels, AnyTargets, Small, any_cellar, any_targets }
-import ./helpers { aged, blend, date, today }
+import ./helpers { aged, blend, date, next_year, pour_step, sale_step, today }
 import ./plan { Brief }
 import ./planning { plan_for, selling }
+import ./schedule { Target }
 
 test "a small barrel that's worked every day loses as much as one that's left alone" {
   // It loses less than half a millilitre a day, and each day has a litre drawn and put back.
@@ -26,6 +27,19 @@ test "evaporation compounds, and can take a barrel below its floor" {
   expect evaporate(edit forecast, Map(), 10, date("2031-03-01")) == 55.024
   expect forecast.barrels[1].contents.litres == 65.61
     and forecast.barrels[2].contents.litres == 39.366
+}
+
+test "once everything has evaporated, a round bottles nothing and shows no ages for it" {
+  later = [Target { on: next_year(), litres: 10, new_stock: 30 }]
+  made = plan_for(
+    aged([(1, 100, 20), (2, 100, 10)]),
+    selling(10, later: later, evaporation_percent: 100),
+  )
+  expect made.order.steps == [sale_step([(1, 10)]), pour_step(2, 1, 10)]
+
+  row = made.projection[1]
+  expect [row.evaporated, row.bottled, row.shortfall, row.stock_added] == [190, 0, 10, 30]
+  expect row.ages is none and row.tiers[0].tier == 1 and row.tiers[0].ages is none
 }
 
 test "what was lost before the last entry counts in the first round, and in no other" {

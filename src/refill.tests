@@ -3,7 +3,7 @@ import ./age
 import ./barrel { Barrel }
 import ./evaporation { Evaporation }
 import ./generated { Fives, Fullness, Row, Small }
-import ./helpers { aged, blend, in_days, next_year, pour_step, put, sale_step, today }
+import ./helpers { aged, blend, in_days, next_year, pour_step, put, sale_step, today, years_ago }
 import ./mix { Litres, Mix, Volume }
 import ./plan { Plan }
 import ./planning { draft_of, levels, plan_for, selling, steps_for }
@@ -83,6 +83,14 @@ test "a bottling barrel that's too young never gets old vinegar" (
 }
 
 // ## Which barrel comes first
+
+test "sources go by their youngest harvest, then by their average, and then by number" {
+  var start = aged([(1, 60, 20), (2, 70, 8)])
+  put(edit start, 3, 2, blend([(years_ago(10), 69), (years_ago(5), 1)]))
+  put(edit start, 4, 2, blend([(years_ago(12), 69), (years_ago(5), 1)]))
+  put(edit start, 5, 2, blend([(years_ago(8), 70)]))
+  expect steps_for(start, selling(0)) == [2, 5, 4, 3].map(from => pour_step(from, 1, 10))
+}
 
 // Barrel 2 is empty, and tier 2 can spare 40 litres of that age.
 fn plan_with_empty_barrel(first: Volume, years: Int, litres: Quantity) -> Plan {

@@ -19,6 +19,18 @@ test "only the master hands out tokens, and a new token ends the last one" {
   })
 }
 
+test "a request for a token makes another when it's repeated, even under the same key" {
+  with_server(() => {
+    _ = add_worker("ann")
+    client = master().with_header("idempotency-key", "k")
+    replies = [1, 2].map(_ => client.post("/accounts/2/token", ""))
+    expect replies.map(reply => reply.status()) == [201, 201]
+    expect replies.map(reply => with_token("ann", reply.text_at("token")).get("/barrels").status())
+      == [401, 200]
+    expect master().post("/accounts/99/token", "").status() == 404
+  })
+}
+
 test "the admin's token is a setting, so no request can replace it" {
   with_server(() => {
     reply = master().post("/accounts/1/token", "")

@@ -22,6 +22,16 @@ pub fn add_worker(name: Str) -> TestClient {
   with_token(name, master().post("/accounts/{id}/token", "").text_at("token"))
 }
 
+// Follows a list to its last page, and returns that field of each page's items.
+pub fn pages_of(path: Str, field: Str) -> List<List<Int>> {
+  var pages = List<List<Int>>(), page = master().get(path)
+  loop {
+    pages.push(List.filled_by(page.int_at("items.size"), at => page.int_at("items.{at}.{field}")))
+    next = json.parse(page.body).at("next").opt_text() else return pages
+    page = master().get("{path}&after={next}")
+  }
+}
+
 // ## Barrels
 
 // Each portion is its harvest and its litres.
@@ -113,6 +123,10 @@ pub fn plan_today(
       "evaporation_percent":{evaporation_percent},"more_years":{more_years}{more}}
     """
   master().post("/plans", brief)
+}
+
+pub fn steps_in(made: Reply) -> List<Action> {
+  json.decode<List<Action>>(made.json_at("order.steps"))
 }
 
 pub fn levels_in(made: Reply) -> List<Text> {

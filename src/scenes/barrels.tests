@@ -2,8 +2,13 @@
 import tasks
 import server/scenarios { anonymous }
 import ../barrel
+import ../helpers { fill_step, pour_step, sale_step, today, years_ago }
 import ../main { with_server, with_solera }
-import ./api { add_aged, add_worker, expected_levels, level, master, measure, transfer, undo }
+import ../mix { Volume }
+import ./api {
+  add_aged, add_barrel, add_worker, expected_levels, level, master, measure, pages_of, plan_today,
+  record_on, steps_in, transfer, undo,
+}
 
 with main
 
@@ -39,7 +44,58 @@ test "a barrel opens with the harvests that it already holds" {
   })
 }
 
+test "a barrel shows each harvest once, oldest first, however its portions were listed" {
+  with_server(() => {
+    portions: List<(Text, Volume)> = [(years_ago(10), 15), (years_ago(20), 60), (years_ago(10), 5)]
+    add_barrel(1, 1, portions, on: today())
+    shown = master().get("/barrels/1")
+    expect shown.int_at("portions.size") == 2
+    expect shown.json_at("portions.0")
+      == `{"harvest":"2007-03-01","litres":60.000000,"percent":75.0000}`
+    expect shown.json_at("portions.1")
+      == `{"harvest":"2017-03-01","litres":20.000000,"percent":25.0000}`
+    expect shown.json_at("ages.average_years") == "17.50"
+      and shown.json_at("ages.youngest_years") == "10.00"
+  })
+}
+
+test "a trace is shown as a portion of 0 litres, and sets the barrel's youngest age" {
+  with_server(() => {
+    add_barrel(1, 1, [(years_ago(20), 1_000)], on: today(), capacity: 2_000)
+    expect record_on(today(), fill_step(1, 0.001)).status() == 201
+    expect measure(1, 0.5).status() == 201
+
+    shown = master().get("/barrels/1")
+    expect shown.json_at("portions.1")
+      == `{"harvest":"2027-03-01","litres":0.000000,"percent":0.0000}`
+    expect shown.json_at("ages.youngest_years") == "0.00"
+    expect record_on(today(), sale_step([(1, 0.1)], min_age: 1)).text_at("code") == "too_young"
+  })
+}
+
+test "the barrels are listed by number, a page at a time" {
+  with_server(() => {
+    for number in [7, 3, 5] { add_barrel(number, 1, [(years_ago(20), 100)], on: today()) }
+    expect pages_of("/barrels?limit=2", "number") == [[3, 5], [7]]
+  })
+}
+
 // ## Changing a barrel
+
+test "a barrel that's moved to another tier is filled, poured and planned as part of that tier" {
+  with_server(() => {
+    add_aged([(1, 80, 20), (2, 80, 10)])
+    expect master().patch("/barrels/1", `{"tier":3}`).status() == 200
+    expect record_on(today(), fill_step(2, 5)).text_at("code") == "not_youngest_tier"
+    expect record_on(today(), fill_step(1, 5)).status() == 201
+    expect transfer(master(), 2, 1, 5).text_at("code") == "wrong_direction"
+    expect transfer(master(), 1, 2, 5).status() == 201
+
+    made = plan_today(10)
+    expect made.json_at("projection.0.shortfall") == "10.000"
+    expect steps_in(made) == [pour_step(1, 2, 15)]
+  })
+}
 
 test "the master changes a barrel's setup, as far as its contents allow" {
   with_solera(() => {

@@ -1,11 +1,14 @@
 // Recording entries, reading the book, and undoing them.
+import json
 import tasks
 import server/scenarios { Reply, anonymous, kill, start, wait }
 import server/test_db
+import ../helpers { fill_step }
 import ../main { with_server, with_solera }
+import ../mix { Litres }
 import ./api {
   add_aged, add_barrel, add_bottling_barrels, add_worker, bottle, from_three, level, master,
-  transfer, undo, with_token,
+  measure, pages_of, transfer, undo, with_token,
 }
 
 with main
@@ -132,6 +135,18 @@ test "a bottling is refused if its average is below its claim, and the book show
   })
 }
 
+test "the book is listed newest first, a page at a time, and can be filtered by kind" {
+  with_server(() => {
+    add_aged([(1, 100, 20)])
+    for id in 1..=5 {
+      reply = if id % 2 == 1 { bottle(master(), 1, 0) } else { measure(1, Litres(100 - id)) }
+      expect reply.int_at("id") == id
+    }
+
+    expect pages_of("/entries?kind=bottling&limit=2", "id") == [[5, 3], [1]]
+  })
+}
+
 // ## Undo
 
 test "the master undoes entries, last first, and no trace is left in the barrels" {
@@ -197,7 +212,7 @@ test "a measurement that changes nothing keeps its place in the book, if it race
   })
 }
 
-// ## Faults
+// ## Retries and faults
 
 test "a retry doesn't pour twice, even if a reply is lost" {
   with_solera(() => {
@@ -211,6 +226,23 @@ test "a retry doesn't pour twice, even if a reply is lost" {
     again = with_token("ann", master().post("/accounts/2/token", "").text_at("token"))
     expect transfer(again.with_header("idempotency-key", "k"), 2, 1, 5).body == retried.body
     expect level(1) == "85.000"
+  })
+}
+
+test "a key can't be used for another request, until a day has passed" {
+  with_server(() => {
+    add_aged([(1, 80, 10)])
+    client = master().with_header("idempotency-key", "k")
+    expect client.post("/entries", json.encode(fill_step(1, 5))).status() == 201
+
+    other = json.encode(fill_step(1, 6))
+    reply = client.post("/entries", other)
+    expect reply.status() == 409 and reply.text_at("code") == "key_reused" and level(1) == "85.000"
+
+    wait(23h)
+    expect client.post("/entries", other).text_at("code") == "key_reused"
+    wait(2h)
+    expect client.post("/entries", other).status() == 201 and level(1) == "91.000"
   })
 }
 

@@ -1,8 +1,13 @@
 // Asking for plans, reading them and carrying them out.
 import json
 import server/scenarios { anonymous }
+import ../helpers { fill_step, pour_step, sale_step, today, years_ago }
 import ../main { with_server, with_solera }
-import ./api { add_aged, add_solera, add_worker, level, master, plan_today, transfer, yearly_brief }
+import ../planning { selling }
+import ./api {
+  add_aged, add_barrel, add_solera, add_worker, level, levels_in, master, plan_today, steps_in,
+  transfer, yearly_brief,
+}
 
 with main
 
@@ -31,6 +36,25 @@ test "a worker carries out the master's plan, and the bottling is as projected" 
     for at in 0..3 {
       expect level(at + 1) == shown.json_at("projection.0.tiers.{at}.litres")
     }
+  })
+}
+
+test "a plan passes over a retired barrel, and over tiers that have no barrel" {
+  with_server(() => {
+    add_barrel(1, 1, [(years_ago(20), 100)], on: today())
+    add_barrel(2, 2, [], on: today(), capacity: 0, floor: 0)
+    add_barrel(3, 5, [(years_ago(10), 100)], on: today())
+    made = master().post("/plans", json.encode(selling(20, new_stock: 50)))
+    expect levels_in(made) == ["100.000", "0.000", "100.000"]
+    expect steps_in(made) == [sale_step([(1, 20)]), pour_step(3, 1, 20), fill_step(3, 20)]
+
+    expect made.int_at("projection.0.tiers.size") == 2
+    for at, tier in [1, 5] {
+      expect made.int_at("projection.0.tiers.{at}.tier") == tier
+      expect made.json_at("projection.0.tiers.{at}.litres") == "100.000"
+    }
+
+    expect made.json_at("projection.0.stock_unused") == "30.000"
   })
 }
 
