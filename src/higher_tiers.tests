@@ -6,14 +6,14 @@ import ./round
 
 test "above tier 1, the lowest barrel comes first even if the next sale isn't covered" {
   var work = draft_of(aged([(2, 60, 17), (2, 0, 17), (3, 100, 17)]), 12)
-  round.refill(edit work, 2, 3, date("2029-03-01"))
+  round.refill_higher_tier(edit work, 2, 3, date("2029-03-01"))
   expect levels(work) == [60, 40, 60]
 }
 
 test "young vinegar only goes where it spoils nothing" {
   // Barrel 1 has old vinegar to spare, 2 has none, and 3 is already as young as the source.
   var work = draft_of(aged([(2, 61, 17), (2, 60, 17), (2, 95, 2), (3, 100, 2), (3, 100, 2)]), 12)
-  round.refill(edit work, 2, 3, date("2029-03-01"))
+  round.refill_higher_tier(edit work, 2, 3, date("2029-03-01"))
   expect levels(work) == [61, 100, 100, 60, 95]
   expect round.add_stock(edit work, 99, date("2030-03-01")) == 40
   expect levels(work) == [61, 100, 100, 100, 95]

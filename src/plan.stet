@@ -2,7 +2,7 @@
 import json { Json }
 import time { Date }
 import ./age { Ages, ClaimedAverage, ClaimedYears }
-import ./barrel { Number, Tier }
+import ./barrel { Number, Tier, bottling_tier }
 import ./cellar { Action, Cellar }
 import ./draft { Draft, Terms }
 import ./evaporation { Evaporation, Unmeasured }
@@ -232,7 +232,12 @@ fn play(edit work: Draft, sales: Schedule, at: Size) -> (Mix, Litres) {
   // keeps it from moving faster.
   tiers = round.tiers(work.cellar)
   for depth in 0..tiers.size - 1 {
-    round.refill(edit work, tiers[depth], tiers[depth + 1], sales.sale_from(at + depth + 1).on)
+    (tier, younger) = (tiers[depth], tiers[depth + 1])
+    if tier == bottling_tier {
+      round.refill_bottling_tier(edit work, younger)
+    } else {
+      round.refill_higher_tier(edit work, tier, younger, sales.sale_from(at + depth + 1).on)
+    }
   }
 
   (bottled, round.add_stock(edit work, target.new_stock, sales.sale_from(at + tiers.size).on))

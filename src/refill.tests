@@ -14,14 +14,14 @@ import ./schedule { Quantity, Target }
 
 test "a refill takes the oldest first, and nothing that would be too young at the next sale" {
   var work = draft_of(aged([(1, 60, 17), (1, 50, 17), (2, 100, 10), (2, 90, 11), (2, 90, 15)]), 12)
-  round.refill(edit work, 1, 2, work.terms.next_sale)
+  round.refill_bottling_tier(edit work, 2)
   expect levels(work) == [70, 100, 100, 60, 60]
   expect work.steps[0] == pour_step(5, 2, 30)
 }
 
 test "a bottling barrel that's too young takes only what's also too young, and no younger" {
   var work = draft_of(aged([(1, 10, 7), (2, 100, 11), (2, 70, 10), (2, 80, 7), (2, 100, 6)]), 12)
-  round.refill(edit work, 1, 2, work.terms.next_sale)
+  round.refill_bottling_tier(edit work, 2)
   expect levels(work) == [40, 100, 60, 60, 100]
 }
 
@@ -119,7 +119,7 @@ test "an empty bottling barrel comes first if the next sale is covered either wa
 test "barrels that are too young still come last when the fullest are served first" {
   var work =
     draft_of(aged([(1, 80, 7), (1, 90, 7), (1, 0, 17), (1, 60, 17), (2, 100, 17), (2, 70, 7)]), 12)
-  round.refill(edit work, 1, 2, work.terms.next_sale)
+  round.refill_bottling_tier(edit work, 2)
   expect work.steps == [pour_step(5, 4, 40), pour_step(6, 2, 10)]
 }
 

@@ -81,19 +81,26 @@ fn mean_harvest_day(contents: Mix) -> i128 {
   weighted / (i128(contents.litres.units) * 1000)
 }
 
-// Whether a barrel may be given vinegar whose youngest harvest is `harvest`, if what's poured into
-// its tier today could be bottled as soon as `due`.
+fn is_no_younger(harvest: Date, cask: Barrel) -> Bool {
+  cask.contents.youngest() is some(youngest) and harvest <= youngest
+}
+
+// Whether a bottling barrel may be given vinegar whose youngest harvest is `harvest`. What's old
+// enough for the next sale and what isn't are kept apart.
+fn suits_next_sale(work: Draft, cask: Barrel, harvest: Date) -> Bool {
+  is_ready = age.has_aged(harvest, work.terms.min_age_years, work.terms.next_sale)
+  if is_too_young(work, cask) { is_no_younger(harvest, cask) and not is_ready } else { is_ready }
+}
+
+// The same for a barrel in any tier. Above tier 1, `due` is the first day on which what's poured in
+// today could be bottled.
 fn may_take(work: Draft, cask: Barrel, harvest: Date, due: Date) -> Bool {
-  is_no_younger = cask.contents.youngest() is some(youngest) and harvest <= youngest
-  years = work.terms.min_age_years
-  if cask.setup.tier == bottling_tier {
-    // What's old enough for the next sale and what isn't are kept apart.
-    is_ready = age.has_aged(harvest, years, work.terms.next_sale)
-    return if is_too_young(work, cask) { is_no_younger and not is_ready } else { is_ready }
-  }
+  if cask.setup.tier == bottling_tier { return suits_next_sale(work, cask, harvest) }
 
   // A barrel without a jug to spare has nothing to spoil, so it's where young vinegar can wait.
-  is_no_younger or age.has_aged(harvest, years, due) or cask.spare() < work.terms.jug_litres
+  is_no_younger(harvest, cask)
+    or age.has_aged(harvest, work.terms.min_age_years, due)
+    or cask.spare() < work.terms.jug_litres
 }
 
 // Pours as many jugs as the floor and the capacity allow, up to `most` litres, unless the source is
@@ -161,7 +168,7 @@ fn Supply.pours_into(edit self, work: Draft, to: Number, most: Volume) -> List<T
     if offered == 0 { continue }
 
     harvest = source.contents.youngest() else panic("it has something to spare")
-    if not may_take(work, target, harvest, work.terms.next_sale) { continue }
+    if not suits_next_sale(work, target, harvest) { continue }
 
     // Once the aim has shortened a pour, the barrel takes only what meets the average.
     given = @weigh(source, source.contents.litres)
@@ -192,18 +199,18 @@ pub fn top_up(edit work: Draft, wanted: Volume) {
   claim identical(work.start, old work.start) and work.terms == old work.terms
 
   // With no average to hold, whatever is lifted above a floor adds to the bottling.
-  if work.terms.min_average_years is none { return lift(edit work, wanted) }
+  if work.terms.min_average_years is none { return top_up_in_turn(edit work, wanted) }
   if ready_to_bottle(work) >= wanted { return }
 
   var topped = copy work
-  lift(edit topped, wanted)
+  top_up_in_turn(edit topped, wanted)
   if batch.choose(topped, wanted).lot.litres > batch.choose(work, wanted).lot.litres {
     work = topped
   }
 }
 
 // If the bottling barrels can't spare `wanted`, makes it up from whatever else is old enough today.
-fn lift(edit work: Draft, wanted: Volume) {
+fn top_up_in_turn(edit work: Draft, wanted: Volume) {
   claim bottled_by(work.steps) == bottled_by(old work.steps)
 
   var short = wanted - ready_to_bottle(work)
@@ -244,43 +251,45 @@ fn next_sale_covered(work: Draft) -> Volume {
   min(spares.sum(), next_litres)
 }
 
-// Fills each bottling barrel of `queue` in turn. Those that miss the next sale are served last.
-fn serve(edit work: Draft, queue: [Int], younger: Tier, due: Date) {
+// Refills each bottling barrel of `queue`. Those that miss the next sale come last.
+fn refill_in_turn(edit work: Draft, queue: [Int], younger: Tier) {
   claim bottled_by(work.steps) == bottled_by(old work.steps)
 
   var supply = Supply { sources: oldest_first(work, younger), gauge: work.at_next_sale }
   ranked = queue.map(number => (misses_next_sale(work, work.cellar.barrels[number]), number))
   for (_, to) in ranked.sorted_by(((is_last, _)) => is_last) {
     for each in supply.pours_into(work, to, work.cellar.barrels[to].room()) {
-      pour(edit work, each.from, to, each.litres, due)
+      pour(edit work, each.from, to, each.litres, work.terms.next_sale)
     }
   }
 }
 
-// Refills one tier from a younger one.
-pub fn refill(edit work: Draft, tier: Tier, younger: Tier, due: Date) {
+// Refills the bottling barrels from a younger tier.
+pub fn refill_bottling_tier(edit work: Draft, younger: Tier) {
   claim bottled_by(work.steps) == bottled_by(old work.steps)
   claim identical(work.start, old work.start) and work.terms == old work.terms
 
-  if tier != bottling_tier {
-    sources = oldest_first(work, younger)
-    for to in lowest_first(work, tier) {
-      for from in sources {
-        pour(edit work, from, to, work.cellar.barrels[to].room(), due)
-      }
-    }
-
-    return
-  }
-
-  // What it takes to reach a floor can't be bottled, so serving the fullest first may sell more.
+  // What it takes to reach a floor can't be bottled, so refilling the fullest first may sell more.
   var other = copy work
-  serve(edit work, lowest_first(work, tier), younger, due)
+  refill_in_turn(edit work, lowest_first(work, bottling_tier), younger)
   covered = next_sale_covered(work)
   if covered == work.terms.next_litres { return }
 
-  serve(edit other, fullest_first(other, tier), younger, due)
+  refill_in_turn(edit other, fullest_first(other, bottling_tier), younger)
   if next_sale_covered(other) > covered { work = other }
+}
+
+// Refills a tier above tier 1 from a younger one.
+pub fn refill_higher_tier(edit work: Draft, tier: Tier, younger: Tier, due: Date) {
+  claim bottled_by(work.steps) == bottled_by(old work.steps)
+  claim identical(work.start, old work.start) and work.terms == old work.terms
+
+  sources = oldest_first(work, younger)
+  for to in lowest_first(work, tier) {
+    for from in sources {
+      pour(edit work, from, to, work.cellar.barrels[to].room(), due)
+    }
+  }
 }
 
 // Adds what it can of today's harvest to the youngest tier, and returns how much.
