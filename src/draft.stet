@@ -3,8 +3,8 @@
 import time { Date }
 import ./age { ClaimedAverage, ClaimedYears }
 import ./average { Gauge }
-import ./barrel { Barrel, Setup, bottling_tier }
-import ./cellar { Action, Cellar, drawn_from, poured_into }
+import ./barrel { Amount, Barrel, Number, Setup, bottling_tier }
+import ./cellar { Action, Cellar, Transfer, drawn_from, poured_into }
 import ./evaporation { Evaporation }
 import ./jug { Jug }
 import ./mix { Mix, Volume }
@@ -212,6 +212,17 @@ pub fn Draft.perform(edit self, action: Action) -> Mix {
         <= before.setup.capacity
   }
 
+  // A transfer changes just its two barrels.
+  claim if action is :transfer(_) {
+    every number, before in old @cellar.barrels {
+      @cellar.barrels.get(number) is some(after)
+        and after.setup == before.setup
+        and after.contents.litres.units
+          == before.contents.litres.units + poured_into(action, number) - drawn_from(action, number)
+        and cellar.has_effect(action, result, number, before.contents, after.contents)
+    }
+  }
+
   // No step dilutes a barrel below the average. This holds because it's tested below.
   claim every number, before in old @cellar.barrels {
     if before.contents.litres > 0 and holds_average(before, @at_next_sale) {
@@ -247,4 +258,57 @@ pub fn Draft.perform(edit self, action: Action) -> Mix {
   proof stays_protected(action, moved, old @cellar, @cellar, @terms)
   @steps.push(action)
   moved
+}
+
+// What each source gives to one barrel, in the order that it's poured.
+pub type Pours = Map<Int, Amount>
+
+pub spec fn poured_by(pours: Pours) -> Int { pours.values().sum(litres => litres.units) }
+
+spec fn can_give(source: Barrel?, litres: Amount, target: Barrel, terms: Terms) -> Bool {
+  source is some(found)
+    and litres <= found.spare()
+    and jug.is_whole(litres, terms.jug_litres)
+    and (target.setup.tier != bottling_tier
+      or is_ready(found.contents, terms) == is_ready(target.contents, terms))
+}
+
+// Whether `perform` would take each of those pours, one after another.
+pub spec fn can_pour(pours: Pours, to: Int, barrels: Map<Int, Barrel>, terms: Terms) -> Bool {
+  barrels.get(to) is some(target)
+    and poured_by(pours) <= target.room().units
+    and every from, litres in pours { can_give(barrels.get(from), litres, target, terms) }
+}
+
+proof fn ready_after_pour(source: Mix, moved: Mix, held: Mix, blend: Mix, terms: Terms) {
+  claim if moved.litres > 0 and mix.is_sample(moved, source) and mix.is_blend(blend, held, moved) {
+    is_ready(blend, terms) == (is_ready(held, terms) and is_ready(source, terms))
+  }
+
+  ready_by_harvest(source, terms)
+  ready_by_harvest(held, terms)
+  ready_by_harvest(blend, terms)
+}
+
+pub fn Draft.pour_all(edit self, pours: Pours, to: Number) {
+  proved require can_pour(pours, to, @cellar.barrels, @terms)
+  claim bottled_by(@steps) == bottled_by(old @steps)
+
+  for from, litres in pours {
+    invariant @cellar.barrels.get(to) is some(target)
+      and _rest.entry_list().sum(each => each.value.units) <= target.room().units
+      and every later, amount in _rest {
+        can_give(@cellar.barrels.get(later), amount, target, @terms)
+      }
+
+    spec before = @cellar.barrels
+    moved = @perform(:transfer(Transfer { from, to, litres }))
+    proof ready_after_pour(
+      before[from].contents,
+      moved,
+      before[to].contents,
+      @cellar.barrels[to].contents,
+      @terms,
+    )
+  }
 }

@@ -8,7 +8,7 @@ import ./average { Gauge, Lot }
 import ./barrel { Barrel, Number, Setup, Tier, bottling_tier }
 import ./batch { can_be_bottled, ready_to_bottle }
 import ./cellar { Bottling, Cellar, Draw, Fill, Transfer }
-import ./draft { Draft, Terms, bottled_by }
+import ./draft { Draft, Pours, Terms, bottled_by }
 import ./evaporation
 import ./jug { Jug }
 import ./mix { Litres, Mix, Volume }
@@ -103,21 +103,6 @@ fn may_take(work: Draft, cask: Barrel, harvest: Date, due: Date) -> Bool {
     or cask.spare() < work.terms.jug_litres
 }
 
-// Pours as many jugs as the floor and the capacity allow, up to `most` litres, unless the source is
-// too young.
-fn pour(edit work: Draft, from: Number, to: Number, most: Volume, due: Date) {
-  claim bottled_by(work.steps) == bottled_by(old work.steps)
-
-  (source, target) = (work.cellar.barrels[from], work.cellar.barrels[to])
-  litres = jug.round_down(min(most, min(source.spare(), target.room())), work.terms.jug_litres)
-  if litres == 0 { return }
-
-  harvest = source.contents.youngest() else panic("it has something to spare")
-  if may_take(work, target, harvest, due) {
-    _ = work.perform(:transfer(Transfer { from, to, litres }))
-  }
-}
-
 // The barrels that one top-up or refill draws on, in order, and the gauge for the sale that it
 // serves. Every bottling barrel may try every source, so each draw is weighed just once, and kept
 // by its barrel's number and level and its own litres. A source is only drawn from, so its level
@@ -128,8 +113,11 @@ type Supply {
   is_top_up: Bool = false,
   weighed: Map<(Int, Litres, Litres), Lot> = Map(),
 }
+  claim every key, lot in @weighed { lot.litres == key.2 }
 
 fn Supply.weigh(edit self, source: Barrel, litres: Volume) -> Lot {
+  claim result.litres == litres
+
   key = (source.number, source.contents.litres, litres)
   @weighed.get_or_insert_by(key, () => @gauge.weigh_draw(source.contents, litres))
 }
@@ -152,14 +140,24 @@ fn Supply.in_jugs(
   if fits and held.plus(@weigh(source, up)).meets_average() { up } else { down }
 }
 
-// The pours that a bottling barrel may take, up to `most` in all, but for a top-up's last jug.
-fn Supply.pours_into(edit self, work: Draft, to: Number, most: Volume) -> List<Transfer> {
+// Decides what a bottling barrel takes from each source, up to `most` in all, but for a top-up's
+// last jug. It pours nothing, since a top-up drops pours that wouldn't lift the barrel above its
+// floor.
+fn Supply.pours_into(edit self, work: Draft, to: Number, most: Volume) -> Pours {
+  claim draft.can_pour(result, to, work.cellar.barrels, work.terms)
+
   target = work.cellar.barrels[to]
-  var pours = List<Transfer>()
+  var pours = Pours()
   var held = @gauge.weigh(target.contents)
   var left = min(most, target.room())
   var was_shortened = false
   for at in 0..@sources.size {
+    invariant draft.can_pour(pours, to, work.cellar.barrels, work.terms)
+    invariant held.litres + left <= target.setup.capacity
+    invariant target.contents.litres.units + draft.poured_by(pours)
+      <= held.litres.units
+      <= target.setup.capacity.units
+
     if left <= 0 { break }
 
     from = @sources[at]
@@ -184,7 +182,7 @@ fn Supply.pours_into(edit self, work: Draft, to: Number, most: Volume) -> List<T
     drops_below = held.meets_average() and not blended.meets_average()
     if drops_below and (held.litres > 0 or @is_top_up) { continue }
 
-    pours.push(Transfer { from, to, litres })
+    pours[from] = litres
     if allowed < offered { was_shortened = true }
     held = blended
     left -= litres
@@ -232,9 +230,9 @@ fn top_up_in_turn(edit work: Draft, wanted: Volume) {
     held = work.cellar.barrels[to].contents.litres
     goal = max(held, floor) + short
     pours = supply.pours_into(work, to, goal - held)
-    if held + pours.sum(each => each.litres) <= floor { continue }
+    if held + pours.values().sum() <= floor { continue }
 
-    for each in pours { pour(edit work, each.from, to, each.litres, on) }
+    work.pour_all(pours, to)
     short = goal - max(work.cellar.barrels[to].contents.litres, floor)
     if short <= 0 { return }
   }
@@ -258,9 +256,8 @@ fn refill_in_turn(edit work: Draft, queue: [Int], younger: Tier) {
   var supply = Supply { sources: oldest_first(work, younger), gauge: work.at_next_sale }
   ranked = queue.map(number => (misses_next_sale(work, work.cellar.barrels[number]), number))
   for (_, to) in ranked.sorted_by(((is_last, _)) => is_last) {
-    for each in supply.pours_into(work, to, work.cellar.barrels[to].room()) {
-      pour(edit work, each.from, to, each.litres, work.terms.next_sale)
-    }
+    pours = supply.pours_into(work, to, work.cellar.barrels[to].room())
+    work.pour_all(pours, to)
   }
 }
 
@@ -287,7 +284,14 @@ pub fn refill_higher_tier(edit work: Draft, tier: Tier, younger: Tier, due: Date
   sources = oldest_first(work, younger)
   for to in lowest_first(work, tier) {
     for from in sources {
-      pour(edit work, from, to, work.cellar.barrels[to].room(), due)
+      (source, target) = (work.cellar.barrels[from], work.cellar.barrels[to])
+      litres = jug.round_down(min(source.spare(), target.room()), work.terms.jug_litres)
+      if litres == 0 { continue }
+
+      harvest = source.contents.youngest() else panic("it has something to spare")
+      if may_take(work, target, harvest, due) {
+        _ = work.perform(:transfer(Transfer { from, to, litres }))
+      }
     }
   }
 }
