@@ -1,22 +1,12 @@
 // What the barrels are expected to lose to the air.
 import time { Date }
-import ./barrel { Barrel, Level, Number }
+import ./barrel { Barrel, Level }
 import ./cellar { Cellar, Measurement }
+import ./history { BookLevel, History }
 import ./mix { Litres, Volume }
 
 // The percentage of a barrel's contents that evaporates in a year.
 pub type Evaporation = Decimal(2) where 0 <= it <= 100
-
-// How a barrel came by a level. The one that it was added with counts as measured.
-pub type Cause = measured | transfer_from(Number) | other_work
-
-// What the books gave a barrel after an entry, or when it was added, which counts as entry 0.
-pub data BookLevel { entry: Int, on: Date, litres: Level, cause: Cause }
-
-// Each barrel's levels since it was last measured, that one included. For each transfer among them,
-// it also has the source's levels, from its last measurement before that transfer, and so on back.
-// A barrel that's left out counts as measured on its `as_of` day.
-pub type Unmeasured = Map<Int, List<BookLevel>>
 
 // What a barrel is expected to hold on a day, beside what the books give it. That's only rounded at
 // the end, or a barrel that's worked daily might never lose anything.
@@ -38,20 +28,11 @@ fn Estimate.level(self, rate: Evaporation, until: Date) -> Level {
 }
 
 // Takes off what evaporated before and between the entries, up to each barrel's last.
-fn follow_book(unmeasured: Unmeasured, rate: Evaporation) -> Map<Int, Estimate> {
-  // A transfer's receiver comes first, while its source is still as it was just before.
-  var turns = List<(Int, Bool, Int, Int)>()
-  for number, levels in unmeasured {
-    for at, level in levels {
-      turns.push((level.entry, level.cause is not :transfer_from(_), number, at))
-    }
-  }
-
-  turns.sort()
-
+fn follow_book(past: History, rate: Evaporation) -> Map<Int, Estimate> {
   var estimates = Map<Int, Estimate>()
-  for (_, _, number, at) in turns {
-    BookLevel { on, litres, cause, .. } = unmeasured[number][at]
+  for turn in history.turns(past) {
+    number = turn.barrel
+    BookLevel { on, litres, cause, .. } = past[number][turn.at]
     if cause is :measured {
       estimates[number] = Estimate.measured(on, litres)
       continue
@@ -87,12 +68,7 @@ spec fn has_dried(before: Barrel, after: Barrel?) -> Bool {
 }
 
 // Lowers each level to what's expected on that day, and returns the total that was lost.
-pub fn evaporate(
-  edit forecast: Cellar,
-  unmeasured: Unmeasured,
-  rate: Evaporation,
-  until: Date,
-) -> Litres {
+pub fn evaporate(edit forecast: Cellar, past: History, rate: Evaporation, until: Date) -> Litres {
   require every _, cask in forecast.barrels { cask.as_of <= until }
   claim every number, before in old forecast.barrels {
     has_dried(before, forecast.barrels.get(number))
@@ -101,7 +77,7 @@ pub fn evaporate(
   // So the next round doesn't count those days again.
   claim every _, cask in forecast.barrels { cask.as_of == until }
 
-  estimates = follow_book(unmeasured, rate)
+  estimates = follow_book(past, rate)
   var lost = Litres(0)
   numbers = forecast.barrels.keys()
   for at, number in numbers {

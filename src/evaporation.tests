@@ -44,14 +44,14 @@ test "once everything has evaporated, a round bottles nothing and shows no ages 
 
 test "what was lost before the last entry counts in the first round, and in no other" {
   start = aged([(1, 79, 21)])
-  var unmeasured: Unmeasured = Map()
-  unmeasured[1] = [
+  var past: History = Map()
+  past[1] = [
     BookLevel { entry: 0, on: date("2026-03-01"), litres: 80, cause: :measured },
     BookLevel { entry: 1, on: today(), litres: 79, cause: :other_work },
   ]
   made = plan.make(
     start,
-    unmeasured,
+    past,
     selling(0, new_stock: 200, min_age: 12, evaporation_percent: 3, more_years: 100),
   )
   expect made.projection[..2].map(year => year.evaporated) == [2.398, 2.303]

@@ -5,7 +5,8 @@ import ./age { Ages, ClaimedAverage, ClaimedYears }
 import ./barrel { Number, Tier, bottling_tier }
 import ./cellar { Action, Cellar }
 import ./draft { Draft, Terms }
-import ./evaporation { Evaporation, Unmeasured }
+import ./evaporation { Evaporation }
+import ./history { History }
 import ./jug { Jug }
 import ./mix { Litres, Mix, Volume }
 import ./round
@@ -91,7 +92,7 @@ spec fn protects_next_sale(terms: Terms, targets: [Target], at: Int) -> Bool {
 }
 
 // `start` is the cellar as the books have it.
-pub fn make(take start: Cellar, unmeasured: Unmeasured, brief: Brief) -> Plan {
+pub fn make(take start: Cellar, past: History, brief: Brief) -> Plan {
   require every _, cask in start.barrels { cask.as_of <= brief.targets[0].on }
   claim result.order.on == brief.targets[0].on
   claim is_safe(result.order, start)
@@ -165,7 +166,7 @@ pub fn make(take start: Cellar, unmeasured: Unmeasured, brief: Brief) -> Plan {
     target = sales.target(at)
 
     // Each round leaves the forecast as if every barrel had been measured.
-    earlier = if at == 0 { unmeasured } else { Map() }
+    earlier = if at == 0 { past } else { Map() }
     evaporated = evaporation.evaporate(edit forecast, earlier, brief.evaporation_percent, target.on)
     levels = levels_of(forecast)
     next = sales.sale_from(at + 1)
