@@ -64,6 +64,14 @@ spec fn is_safe(order: Order, recorded: Cellar) -> Bool {
   }
 }
 
+// Whether the order's bottling claims the brief's minimums, and its transfers are whole jugs.
+spec fn follows(order: Order, brief: Brief) -> Bool {
+  every step in order.steps {
+    draft.is_planned(step, brief.min_age_years, brief.min_average_years)
+      and if brief.jug_litres is some(size) { draft.is_in_jugs(step, size) } else { true }
+  }
+}
+
 // Whether all that's bottled in a round has ages, and its youngest portion has that many years.
 spec fn meets_age(outlook: Outlook, years: Int) -> Bool {
   found = outlook.ages else return outlook.bottled == 0
@@ -78,6 +86,15 @@ spec fn accounts_for(outlook: Outlook, target: Target) -> Bool {
     and outlook.stock_added + outlook.stock_unused == target.new_stock
     and outlook.shortfall >= 0
     and outlook.stock_unused >= 0
+}
+
+// Whether the row of round `at` meets both minimums, and accounts for its target if that's one of
+// the brief's. If nothing is wanted, no round falls short, even a repeated one.
+spec fn fits(outlook: Outlook, brief: Brief, at: Int) -> Bool {
+  meets_age(outlook, brief.min_age_years)
+    and age.meets_average(outlook.ages, brief.min_average_years)
+    and (if brief.targets.get(at) is some(target) { accounts_for(outlook, target) } else { true })
+    and (outlook.shortfall == 0 or any target in brief.targets { target.litres > 0 })
 }
 
 // Whether the terms of round `at` protect the first later target that has litres to sell, if any.
@@ -95,16 +112,16 @@ spec fn protects_next_sale(terms: Terms, targets: [Target], at: Int) -> Bool {
 pub fn make(take start: Cellar, past: History, brief: Brief) -> Plan {
   require every _, cask in start.barrels { cask.as_of <= brief.targets[0].on }
   claim result.order.on == brief.targets[0].on
-  claim is_safe(result.order, start)
-  claim every step in result.order.steps {
-    draft.is_planned(step, brief.min_age_years, brief.min_average_years)
-  }
+  claim is_safe(result.order, start) and follows(result.order, brief)
 
-  // The order's transfers are whole jugs. So are every later round's, by `Draft`'s claim.
-  claim if brief.jug_litres is some(size) {
-    every step in result.order.steps { draft.is_in_jugs(step, size) }
-  }
+  // There's a row for every round, including those after the last target.
+  claim brief.targets.size <= result.projection.size == brief.rounds()
+  claim every at, outlook in result.projection { fits(outlook, brief, at) }
 
+  // The order bottles as much as the projection says.
+  claim result.projection[0].bottled.units == draft.bottled_by(result.order.steps)
+
+  // Every round has the jug, so by `Draft`'s claim, its transfers are whole jugs.
   claim before play(work, _, _) {
     if brief.jug_litres is some(size) { work.terms.jug_litres == size }
   }
@@ -112,93 +129,57 @@ pub fn make(take start: Cellar, past: History, brief: Brief) -> Plan {
   // No day without a sale takes the protection that `Draft` gives the next one.
   claim before play(work, _, at) { protects_next_sale(work.terms, brief.targets, at) }
 
-  // Every projected bottling is old enough, including those after the last target.
-  claim result.projection.size == brief.rounds()
-  claim every outlook in result.projection { meets_age(outlook, brief.min_age_years) }
-  claim every outlook in result.projection {
-    age.meets_average(outlook.ages, brief.min_average_years)
-  }
-
-  claim every i, target in brief.targets {
-    result.projection.get(i) is some(outlook) and accounts_for(outlook, target)
-  }
-
-  // If nothing is wanted, no round falls short, even a repeated one.
-  claim if every target in brief.targets { target.litres == 0 } {
-    every outlook in result.projection { outlook.shortfall == 0 }
-  }
-
-  // The order bottles as much as the projection says.
-  claim result.projection[0].bottled.units == draft.bottled_by(result.order.steps)
-
   sales = Schedule(brief.targets)
-  var forecast = start, order: Order? = none, projection = List<Outlook>()
-  for at in 0..brief.rounds() {
-    invariant if at == 0 { identical(forecast, old start) and order is none }
-    invariant if order is some(first) {
-      first.on == brief.targets[0].on and is_safe(first, old start) and every step in first.steps {
-        draft.is_planned(step, brief.min_age_years, brief.min_average_years)
-      }
-    }
-
-    invariant if order is some(first) and brief.jug_litres is some(size) {
-      every step in first.steps { draft.is_in_jugs(step, size) }
-    }
-
+  Round { order, outlook: first, left } = take plan_round(start, past, brief, sales, 0)
+  var forecast = left, projection: List<Outlook> = [first]
+  for at in 1..brief.rounds() {
     invariant projection.size == at
-    invariant if order is some(first) {
-      projection[0].bottled.units == draft.bottled_by(first.steps)
-    }
+    invariant projection[0].bottled.units == draft.bottled_by(order.steps)
+    invariant every i, outlook in projection { fits(outlook, brief, i) }
 
-    invariant every outlook in projection { meets_age(outlook, brief.min_age_years) }
-    invariant every outlook in projection {
-      age.meets_average(outlook.ages, brief.min_average_years)
-    }
-
-    invariant every i, outlook in projection {
-      if brief.targets.get(i) is some(given) { accounts_for(outlook, given) }
-    }
-
-    invariant if every given in brief.targets { given.litres == 0 } {
-      every outlook in projection { outlook.shortfall == 0 }
-    }
-
-    target = sales.target(at)
-
-    // Each round leaves the forecast as if every barrel had been measured.
-    earlier = if at == 0 { past } else { Map() }
-    evaporated = evaporation.evaporate(edit forecast, earlier, brief.evaporation_percent, target.on)
-    levels = levels_of(forecast)
-    next = sales.sale_from(at + 1)
-    terms = Terms {
-      on: target.on,
-      next_sale: next.on,
-      next_litres: next.litres,
-      min_age_years: brief.min_age_years,
-      min_average_years: brief.min_average_years,
-      evaporation_percent: brief.evaporation_percent,
-      jug_litres: brief.jug_litres else jug.millilitre,
-    }
-
-    var work = Draft(forecast, terms)
-    (bottled, stock_added) = play(edit work, sales, at)
-
-    if at == 0 { order = Order { on: target.on, levels, steps: work.steps } }
-    projection.push(Outlook {
-      on: target.on,
-      evaporated,
-      bottled: bottled.litres,
-      shortfall: target.litres - bottled.litres,
-      ages: age.ages(bottled, target.on),
-      stock_added,
-      stock_unused: target.new_stock - stock_added,
-      tiers: round.tiers(work.cellar).map(tier => tier_outlook(work, tier)),
-    })
-
-    forecast = work.cellar
+    // Each round leaves the forecast as if every barrel had been measured, so it needs no history.
+    next = plan_round(forecast, Map(), brief, sales, at)
+    projection.push(next.outlook)
+    forecast = next.left
   }
 
-  Plan { order: order else panic("there's a first target"), projection }
+  Plan { order, projection }
+}
+
+// One round's work, its row of the projection, and the cellar that it leaves.
+data Round { order: Order, outlook: Outlook, left: Cellar }
+
+fn plan_round(take start: Cellar, past: History, brief: Brief, sales: Schedule, at: Size) -> Round {
+  proved require sales.targets == brief.targets
+  claim result.order.on == result.outlook.on
+  claim is_safe(result.order, start) and follows(result.order, brief)
+  claim fits(result.outlook, brief, at)
+  claim result.outlook.bottled.units == draft.bottled_by(result.order.steps)
+
+  target = sales.target(at)
+  var forecast = start
+  evaporated = evaporation.evaporate(edit forecast, past, brief.evaporation_percent, target.on)
+  levels = levels_of(forecast)
+
+  var work = Draft(forecast, terms_of(brief, sales, at))
+  (bottled, stock_added) = play(edit work, sales, at)
+  outlook = outlook_of(work, target, evaporated, bottled, stock_added)
+  Round { order: Order { on: target.on, levels, steps: work.steps }, outlook, left: work.cellar }
+}
+
+fn terms_of(brief: Brief, sales: Schedule, at: Size) -> Terms {
+  claim protects_next_sale(result, sales.targets, at)
+
+  next = sales.sale_from(at + 1)
+  Terms {
+    on: sales.target(at).on,
+    next_sale: next.on,
+    next_litres: next.litres,
+    min_age_years: brief.min_age_years,
+    min_average_years: brief.min_average_years,
+    evaporation_percent: brief.evaporation_percent,
+    jug_litres: brief.jug_litres else jug.millilitre,
+  }
 }
 
 fn levels_of(forecast: Cellar) -> List<ExpectedLevel> {
@@ -242,6 +223,29 @@ fn play(edit work: Draft, sales: Schedule, at: Size) -> (Mix, Litres) {
   }
 
   (bottled, round.add_stock(edit work, target.new_stock, sales.sale_from(at + tiers.size).on))
+}
+
+fn outlook_of(
+  work: Draft,
+  target: Target,
+  evaporated: Litres,
+  bottled: Mix,
+  stock_added: Litres,
+) -> Outlook {
+  claim every years: Int {
+    if age.has_all_turned(bottled, years, target.on) { meets_age(result, years) }
+  }
+
+  Outlook {
+    on: target.on,
+    evaporated,
+    bottled: bottled.litres,
+    shortfall: target.litres - bottled.litres,
+    ages: age.ages(bottled, target.on),
+    stock_added,
+    stock_unused: target.new_stock - stock_added,
+    tiers: round.tiers(work.cellar).map(tier => tier_outlook(work, tier)),
+  }
 }
 
 fn tier_outlook(work: Draft, tier: Tier) -> TierOutlook {

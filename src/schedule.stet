@@ -15,7 +15,8 @@ pub type Targets = List<Target>
     "needs one or more, each later than the last"
 
 // After the last target, those of the twelve months up to it come round again each year.
-pub type Schedule { targets: Targets, yearly: Targets }
+pub type Schedule { pub readonly targets: Targets, yearly: Targets }
+  claim every repeated in @yearly { @targets.has(repeated) }
 
 pub fn Schedule.new(targets: Targets) -> Schedule {
   last = targets[targets.size - 1]
