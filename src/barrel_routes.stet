@@ -15,6 +15,7 @@ import ./mix { Mix, Volume }
 import ./quotas
 import ./refusals
 import ./shares { Share }
+import ./snapshot_rows
 
 pub fn add_routes(edit router: http.Router<Bearer>) {
   router.change("POST /barrels", add_barrel)
@@ -117,19 +118,13 @@ fn change_setup(
 
 // This is for a barrel that was added by mistake. One with an entry that isn't undone has to stay.
 fn remove_barrel(master: Master, edit tx: Tx, number: Number) {
-  (entries, snapshots) = (access.entries_for_master(master), access.snapshots_for_master(master))
-  standing = tx.one<Int>("""
-    select entry.id from {snapshots} join {entries} on entry.id = snapshot.entry_id
-    where snapshot.barrel = {number} and not entry.is_undone limit 1
-    """)
-  if standing is not none {
+  if snapshot_rows.has_standing_entry(edit tx, master, number) {
     fail error.conflict(
       "That barrel has entries. To retire it, set its capacity to 0.",
       "has_entries",
     )
   }
 
-  // Only its snapshots tie a barrel to its entries, so the next one with this number has no past.
-  tx.execute("delete from {snapshots} where barrel = {number}")
+  snapshot_rows.forget_barrel(edit tx, master, number)
   tx.must_change("delete from {access.barrels_for_master(master)} where number = {number}")
 }

@@ -182,14 +182,14 @@ pub Migrations is db.Schema {
         """,
     ),
 
-    // As part of the last rule, this would make every entry wait for every other.
+    // As part of `only_the_last_is_undone`, this would make every entry wait for every other.
     db_rules.on_update(
       "undo_is_in_the_book",
       "snapshot",
       "exists (select 1 from entry where entry.id = new.entry_id and is_undone)",
     ),
 
-    // The last two rules check each link of the chain as it's added, by comparing an entry's
+    // This rule and the next check each link of the chain as it's added, by comparing an entry's
     // snapshots with its barrels. So a transaction can record only one entry for a barrel.
     db_rules.on_insert(
       "entry_moves_its_litres",

@@ -11,13 +11,14 @@ import server/row
 import server/verbs { Verbs }
 import ./access { Bearer, Master, Worker }
 import ./age { Ages }
-import ./barrel { Barrel, Day, Number }
+import ./barrel { Day, Refused }
 import ./barrel_rows { BarrelRow }
 import ./cellar { Action }
 import ./mix { Mix, Volume }
 import ./quotas
 import ./refusals
 import ./shares { Share }
+import ./snapshot_rows
 
 pub fn add_routes(edit router: http.Router<Bearer>) {
   // At the quotas, a bottling from every barrel rewrites 20 MB of portions.
@@ -68,12 +69,6 @@ fn Entry.view(self, has_portions: Bool) -> EntryView {
   }
 }
 
-data Snapshot is Row { entry_id: Int, barrel: Number, contents: json.AsText<Mix>, as_of: Date }
-
-// Only the database's rules read `digest_after`.
-data NewSnapshot is Row { before: Snapshot, digest_after: Text }
-data Digest is Row { number: Int, digest: Text }
-
 data NewEntry is Json { on: Day? = none, action: Flat<Action> }
 
 fn record(worker: Worker, edit tx: Tx, new: NewEntry) -> Created<EntryView> {
@@ -98,62 +93,32 @@ fn record(worker: Worker, edit tx: Tx, new: NewEntry) -> Created<EntryView> {
     insert into {access.entries_to_add(worker)} (done_on, recorded_by, action, moved)
     values ({on}, {worker.account}, {json.AsText(action)}, {json.AsText(moved)}) returning *
     """))
-  saved =
-    tx.all<Digest>("select number, digest from {barrels} where number = any({action.barrels()})")
-  digests = Map.of(saved, each => (each.number, each.digest))
-  snapshots = loaded.map(before => NewSnapshot {
-    before: Snapshot {
-      entry_id: entry.id,
-      barrel: before.number,
-      contents: before.contents,
-      as_of: before.as_of,
-    },
-    digest_after: digests[before.number],
-  })
-
-  _ = tx.insert_all(access.snapshots(worker), snapshots)
+  snapshot_rows.keep(edit tx, worker, entry.id, loaded)
   Created(entry.view(has_portions: true))
 }
 
 // Puts the barrels back as they were before a mistaken entry. It stays in the book, marked as
 // undone.
 fn undo(master: Master, edit tx: Tx, id: Int) -> EntryView {
-  (entries, snapshots) = (access.entries_for_master(master), access.snapshots_for_master(master))
+  entries = access.entries_for_master(master)
   entry = error.found(tx.find<Entry>(entries, id))
   if entry.is_undone {
     fail error.conflict("That entry is already undone.", "already_undone")
   }
 
-  later = tx.one<Int>("""
-    select entry.id from {snapshots} join {entries} on entry.id = snapshot.entry_id
-    where snapshot.barrel = any({entry.action.value.barrels()}) and snapshot.entry_id > {id} and not entry.is_undone
-    order by entry.id desc limit 1
-    """)
+  later = snapshot_rows.last_standing_after(edit tx, master, id, entry.action.value.barrels())
   if later is some(later_id) {
     fail error.conflict("Entry {later_id} builds on that one, so undo it first.", "has_later_entry")
   }
 
-  barrels = access.barrels_for_master(master)
-  for snapshot in tx.all<Snapshot>(
-    "select * from {snapshots} where entry_id = {id} order by barrel"
-  ) {
-    stored = row.required(tx.find<BarrelRow>(barrels, snapshot.barrel))
-    restored = Barrel(
-      stored.number,
-      stored.setup(),
-      snapshot.contents.value,
-      snapshot.as_of,
-    ) catch e {
-      fail refusals.as_error(e)
-    }
-
-    tx.save(barrels, stored, BarrelRow.of(restored))
+  // A barrel's capacity may have been lowered since.
+  snapshot_rows.restore(edit tx, master, id) catch Refused(refused) {
+    fail refusals.as_error(refused)
   }
 
   // The entry may have taken the last of a harvest out of the cellar.
-  quotas.check_harvests(edit tx, barrels.read_only(), entry.moved.value)
+  quotas.check_harvests(edit tx, access.barrels_for_master(master).read_only(), entry.moved.value)
 
-  tx.execute("update {snapshots} set digest_after = null where entry_id = {id}")
   undone = Entry { ..entry, is_undone: true }
   tx.save(entries, entry, undone)
   undone.view(has_portions: true)

@@ -6,6 +6,7 @@ import server/db { Tx }
 import ./access { Master }
 import ./barrel { Level }
 import ./history { BookLevel, Cause, History }
+import ./snapshot_rows
 
 // One barrel's `BookLevel`s, with a list for each field. A row for each would take several times
 // the memory, and nothing limits the book.
@@ -32,13 +33,12 @@ fn Columns.book_levels(self) -> List<BookLevel> {
 // `source` is null unless it's a transfer to that barrel.
 //
 // A snapshot is of a barrel just before an entry. So what one entry left is in the next one's
-// snapshot, or else in the barrel itself. An undone entry's snapshots have no `digest_after`.
-// Asking the entry instead, by a join, can make Postgres scan the book at every step.
+// snapshot, or else in the barrel itself.
 pub fn load(edit tx: Tx, master: Master) -> History {
   // Postgres overrates a recursive query, and would spend 300 ms compiling this one for any cellar.
   _ = tx.one<Text>("select set_config('jit', 'off', true)")
 
-  (entries, snapshots) = (access.entries_for_master(master), access.snapshots_for_master(master))
+  (entries, standing) = (access.entries_for_master(master), snapshot_rows.standing(master))
   (barrels, end_of_book) = (access.barrels_for_master(master), Int.max_value())
   loaded = tx.all<Columns>("""
     with recursive needed (number, id, next_id, is_measured, source) as (
@@ -51,8 +51,8 @@ pub fn load(edit tx: Tx, master: Master) -> History {
         cross join lateral (values (needed.number), (needed.source)) named (number)
         left join lateral (
           select entry_id as id, (select action from {entries} where entry.id = snapshot.entry_id)
-          from {snapshots}
-          where snapshot.barrel = named.number and entry_id < needed.id and digest_after is not null
+          from {standing}
+          where snapshot.barrel = named.number and entry_id < needed.id
           order by entry_id desc limit 1) last on true
       where not needed.is_measured and named.number is not null)
     select needed.number, array_agg(needed.id) as entries, array_agg(after.as_of) as days,
@@ -62,7 +62,7 @@ pub fn load(edit tx: Tx, master: Master) -> History {
         when needed.source is null then '"other_work"'
         else '\{"transfer_from":' || needed.source || '}' end) as causes
     from needed, lateral (
-      select as_of, contents from {snapshots}
+      select as_of, contents from {standing}
       where snapshot.barrel = needed.number and snapshot.entry_id = needed.next_id
       union all
       select as_of, contents from {barrels}
