@@ -16,6 +16,7 @@ import ./quotas
 import ./refusals
 import ./shares { Share }
 import ./snapshot_rows
+import ./days
 
 pub fn add_routes(edit router: http.Router<Bearer>) {
   router.change("POST /barrels", add_barrel)
@@ -45,7 +46,7 @@ fn summary(stored: BarrelRow) -> BarrelView {
     floor: stored.floor,
     litres: stored.contents.value.litres,
     as_of: stored.as_of,
-    ages: age.ages(stored.contents.value, refusals.today()),
+    ages: age.ages(stored.contents.value, days.today()),
   }
 }
 
@@ -74,7 +75,7 @@ fn add_barrel(master: Master, edit tx: Tx, new: NewBarrel) -> Created<BarrelView
   }
 
   setup = Setup { tier: new.tier, capacity: new.capacity, floor: new.floor }
-  on = refusals.day_done(new.on)
+  on = days.day_done(new.on)
   added = Barrel(new.number, setup, contents, on) catch e { fail refusals.as_error(e) }
 
   barrels = access.barrels_for_master(master)

@@ -19,6 +19,7 @@ import ./quotas
 import ./refusals
 import ./shares { Share }
 import ./snapshot_rows
+import ./days
 
 pub fn add_routes(edit router: http.Router<Bearer>) {
   // At the quotas, a bottling from every barrel rewrites 20 MB of portions.
@@ -72,7 +73,7 @@ fn Entry.view(self, has_portions: Bool) -> EntryView {
 data NewEntry is Json { on: Day? = none, action: Flat<Action> }
 
 fn record(worker: Worker, edit tx: Tx, new: NewEntry) -> Created<EntryView> {
-  (action, on) = (new.action.value, refusals.day_done(new.on))
+  (action, on) = (new.action.value, days.day_done(new.on))
   barrels = access.barrels_to_work(worker)
 
   // Undo relies on a barrel's entries being numbered in the order that they took effect. Being

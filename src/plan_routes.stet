@@ -15,6 +15,7 @@ import ./history_rows
 import ./plan { Brief, Plan }
 import ./refusals
 import ./steady
+import ./days
 
 pub fn add_routes(edit router: http.Router<Bearer>) {
   // At the quotas, a plan loads 20 MB of portions and takes several seconds, and a steady one
@@ -51,7 +52,7 @@ fn make_plan(master: Master, take _: http.CallKey, request: http.Request, brief:
     (barrel_rows.cellar_of(edit tx, barrels, loaded), history_rows.load(edit tx, master))
   })
 
-  today = refusals.today()
+  today = days.today()
   if brief.targets[0].on < today {
     fail error.bad_request("The first target's day has passed.", "in_the_past")
   }

@@ -1,6 +1,5 @@
 // How a caller is told that the cellar refuses something.
 import error
-import time { Date }
 import ./barrel { Day, Refused }
 
 pub fn as_error(refused: Refused) -> error.Error {
@@ -28,16 +27,4 @@ pub fn as_error(refused: Refused) -> error.Error {
     :average_too_young =>
       error.conflict("The bottling's average age is below its claim.", "average_too_young")
   }
-}
-
-pub fn today() -> Date { time.date(Clock.now()) }
-
-// The day that something was done, which is today unless the caller says otherwise.
-pub fn day_done(given: Day?) -> Date {
-  on = given else return today()
-  if on > today() {
-    fail error.bad_request("That day hasn't come yet.", "in_the_future")
-  }
-
-  on
 }
