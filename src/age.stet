@@ -37,7 +37,7 @@ pub fn has_aged(harvest: Date, years: ClaimedYears, on: Date) -> Bool {
 }
 
 pub fn is_old_enough(contents: Mix, years: ClaimedYears, on: Date) -> Bool {
-  claim result == every portion in contents.portions { has_turned(portion.harvest, years, on) }
+  claim result == has_all_turned(contents, years, on)
 
   youngest = contents.youngest() else return true
   has_aged(youngest, years, on)
@@ -81,9 +81,7 @@ pub fn ages(contents: Mix, on: Date) -> Ages? {
 
   // No portion is short of the years that are given as the youngest age.
   claim if result is some(found) {
-    every portion in contents.portions {
-      has_turned(portion.harvest, found.youngest_years.units.floor_div(100), on)
-    }
+    has_all_turned(contents, found.youngest_years.units.floor_div(100), on)
   }
 
   // Nor is it understated by a year, and the harvest that's named is the youngest.

@@ -23,14 +23,15 @@ fn Batch.add(edit self, number: Int, drawn: Lot) {
   @lot = @lot.plus(drawn)
 }
 
-fn meets_age(work: Draft, cask: Barrel) -> Bool {
+// Whether it's a bottling barrel that meets the minimum age today.
+fn is_of_bottling_age(work: Draft, cask: Barrel) -> Bool {
   cask.setup.tier == bottling_tier
     and age.is_old_enough(cask.contents, work.terms.min_age_years, work.terms.on)
 }
 
 // Whether it meets both minimums today.
 pub fn can_be_bottled(work: Draft, cask: Barrel) -> Bool {
-  meets_age(work, cask) and work.today.weigh(cask.contents).meets_average()
+  is_of_bottling_age(work, cask) and work.today.weigh(cask.contents).meets_average()
 }
 
 pub fn ready_to_bottle(work: Draft) -> Volume {
@@ -82,7 +83,7 @@ fn Batch.add_or_cut(edit self, work: Draft, number: Int, litres: Volume) {
 // The barrels that miss only the average, highest average first and then by number.
 fn to_blend(work: Draft) -> List<(Int, Lot)> {
   var found = work.cellar.barrels.filter_map((number, cask) => {
-    if not meets_age(work, cask) { return none }
+    if not is_of_bottling_age(work, cask) { return none }
     held = work.today.weigh(cask.contents)
     if held.meets_average() { none } else { (number, held) }
   })
@@ -98,7 +99,8 @@ pub fn choose(work: Draft, wanted: Volume) -> Batch {
 
   var chosen = spread(work, wanted)
 
-  // Rounding can do that to barrels that only just meet it.
+  // A draw's portions are rounded to microlitres, which can make it a little younger than its
+  // barrel. So the batch can miss the average if its barrels only just meet it.
   if not chosen.lot.meets_average() {
     uncut = replace(edit chosen, Batch {})
     for number, litres in uncut.shares {

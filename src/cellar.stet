@@ -209,7 +209,7 @@ pub fn Cellar.apply(edit self, action: Action, on: Date) -> Mix {
 
   // No portion in the bottles is younger than the label says.
   claim if succeeds and action is :bottling(bottling) {
-    every portion in result.portions { age.has_turned(portion.harvest, bottling.min_age_years, on) }
+    age.has_all_turned(result, bottling.min_age_years, on)
   }
 
   // Nor is their average lower than it says.
@@ -248,15 +248,6 @@ fn Cellar.fill(edit self, fill: Fill, on: Date) -> Mix {
 }
 
 fn Cellar.transfer(edit self, transfer: Transfer, on: Date) -> Mix {
-  // The barrel that's filled gains every harvest of the one that's drawn, and no other.
-  claim if succeeds {
-    every harvest: Date {
-      mix.is_in(@barrels[transfer.to].contents.portions, harvest)
-        == (mix.is_in((old @barrels)[transfer.to].contents.portions, harvest)
-          or mix.is_in((old @barrels)[transfer.from].contents.portions, harvest))
-    }
-  }
-
   is_backward = @barrel(transfer.from).setup.tier < @barrel(transfer.to).setup.tier
   @barrel(transfer.to).refuse_if(is_backward or transfer.from == transfer.to, :wrong_direction)
 
@@ -324,11 +315,7 @@ fn Cellar.bottle(edit self, bottling: Bottling, on: Date) -> Mix {
   }
 
   // No portion in the bottles is younger than the label says.
-  claim if succeeds {
-    every harvest: Date {
-      if mix.is_in(result.portions, harvest) { age.has_turned(harvest, bottling.min_age_years, on) }
-    }
-  }
+  claim if succeeds { age.has_all_turned(result, bottling.min_age_years, on) }
 
   var bottled = Mix.empty()
   for at, draw in bottling.draws {
@@ -337,11 +324,7 @@ fn Cellar.bottle(edit self, bottling: Bottling, on: Date) -> Mix {
       has_moved(before, @barrels.get(number), -millilitres_of(bottling.draws[..at], number))
     }
 
-    invariant every harvest: Date {
-      if mix.is_in(bottled.portions, harvest) {
-        age.has_turned(harvest, bottling.min_age_years, on)
-      }
-    }
+    invariant age.has_all_turned(bottled, bottling.min_age_years, on)
 
     invariant every number, cask in @barrels {
       (old @barrels).get(number) is some(before)

@@ -107,10 +107,9 @@ pub spec fn is_in_jugs(step: Action, size: Jug) -> Bool {
   if step is :transfer(transfer) { jug.is_whole(transfer.litres, size) } else { true }
 }
 
+// Whether it's old enough for the next sale.
 pub spec fn is_ready(contents: Mix, terms: Terms) -> Bool {
-  every portion in contents.portions {
-    age.has_turned(portion.harvest, terms.min_age_years, terms.next_sale)
-  }
+  age.has_all_turned(contents, terms.min_age_years, terms.next_sale)
 }
 
 // Whether it's a bottling barrel that could be bottled at the next sale. An empty one counts.

@@ -73,7 +73,7 @@ spec fn follows(order: Order, brief: Brief) -> Bool {
 }
 
 // Whether all that's bottled in a round has ages, and its youngest portion has that many years.
-spec fn meets_age(outlook: Outlook, years: Int) -> Bool {
+spec fn shows_old_enough(outlook: Outlook, years: Int) -> Bool {
   found = outlook.ages else return outlook.bottled == 0
   age.has_turned(found.youngest_harvest, years, outlook.on)
     and found.youngest_years.units >= 100 * years
@@ -91,7 +91,7 @@ spec fn accounts_for(outlook: Outlook, target: Target) -> Bool {
 // Whether the row of round `at` meets both minimums, and accounts for its target if that's one of
 // the brief's. If nothing is wanted, no round falls short, even a repeated one.
 spec fn fits(outlook: Outlook, brief: Brief, at: Int) -> Bool {
-  meets_age(outlook, brief.min_age_years)
+  shows_old_enough(outlook, brief.min_age_years)
     and age.meets_average(outlook.ages, brief.min_average_years)
     and (if brief.targets.get(at) is some(target) { accounts_for(outlook, target) } else { true })
     and (outlook.shortfall == 0 or any target in brief.targets { target.litres > 0 })
@@ -233,7 +233,7 @@ fn outlook_of(
   stock_added: Litres,
 ) -> Outlook {
   claim every years: Int {
-    if age.has_all_turned(bottled, years, target.on) { meets_age(result, years) }
+    if age.has_all_turned(bottled, years, target.on) { shows_old_enough(result, years) }
   }
 
   Outlook {
