@@ -284,9 +284,7 @@ proof fn ready_after_pour(source: Mix, moved: Mix, held: Mix, blend: Mix, terms:
     is_ready(blend, terms) == (is_ready(held, terms) and is_ready(source, terms))
   }
 
-  ready_by_harvest(source, terms)
   ready_by_harvest(held, terms)
-  ready_by_harvest(blend, terms)
 }
 
 pub fn Draft.pour_all(edit self, pours: Pours, to: Number) {

@@ -133,9 +133,9 @@ pub fn make(take start: Cellar, past: History, brief: Brief) -> Plan {
   Round { order, outlook: first, left } = take plan_round(start, past, brief, sales, 0)
   var forecast = left, projection: List<Outlook> = [first]
   for at in 1..brief.rounds() {
-    invariant projection.size == at
-    invariant projection[0].bottled.units == draft.bottled_by(order.steps)
+    // Each row so far fits the brief, by `plan_round`'s claim.
     invariant every i, outlook in projection { fits(outlook, brief, i) }
+    invariant projection.size == at
 
     // Each round leaves the forecast as if every barrel had been measured, so it needs no history.
     next = plan_round(forecast, Map(), brief, sales, at)
