@@ -60,10 +60,10 @@ README.md explains the words that these use.
 
 ### A plan's pours
 - Within a tier, sources are drawn in order of their youngest harvest, the earliest first. Ties go to the earlier average harvest date, by volume and in whole days, and then to the lower number.
-- A top-up draws on any barrel above tier 1 that's old enough today, a tier at a time from the oldest. It goes only to the barrels that meet both minimums, and brings what they're short of, without counting on what blending will add.
+- A top-up draws on any barrel above tier 1 that's old enough today, a tier at a time from the oldest. It goes only to the barrels that meet both minimums, fullest first, and brings what they're short of, without counting on what blending will add.
 - A top-up pours nothing into a barrel that it can't lift above its floor. A round's whole top-up is left out if the bottling would be at least as large without it.
 - Refills and new stock go first to the barrel that's furthest below its floor, and barrels that tie go by the lower number. But the bottling barrels that miss either minimum at the next sale are refilled after the rest, as one group.
-- Tier 1 is refilled fullest first instead, by level less floor, if that would cover more of the next sale. What's covered is what the barrels that meet both minimums can spare on that day, after evaporation, up to its target.
+- Tier 1 is refilled fullest first instead, by level less floor and then lower number, if that would cover more of the next sale. What's covered is what the barrels that meet both minimums can spare on that day, after evaporation, up to its target.
 - A bottling barrel that's too young for the next sale takes nothing younger than what it holds, and one that misses the average takes nothing with a lower average than its own.
 - A pour into tier 1 is judged by the averages on the day of its sale: this round's for a top-up, and the next for a refill or new stock.
 - Vinegar that misses the average never goes into an empty bottling barrel. After a pour that the aim shortens, the barrel takes only from sources that meet the average, for the rest of that top-up or refill. A pour that's shortened or rounded to nothing doesn't count.

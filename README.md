@@ -3,7 +3,7 @@
 This is an HTTP service for a vinegar cellar whose barrels are topped up from one another. Workers record what they pour, measure and bottle. The service tracks each harvest's share of each barrel, and gives each bottling its average and youngest age. The cellar master enters sales targets, and gets back an order of work and a projection of the ages over the years. The data is kept in Postgres.
 
 ## How the cellar works
-- A **harvest** is named by its date, and its age counts from that day. A barrel holds a **portion** of each harvest that has reached it, and every draw takes those in proportion.
+- A **harvest** is named by its date, and its age counts from that day. A barrel holds a **portion** of each harvest that has reached it, and every draw takes those in proportion. A portion that's too small to count is a **trace**, and is still present.
 - A **tier** is a group of barrels at one stage of ageing. Tier 1 is the oldest, and only its barrels, the **bottling barrels**, are bottled. A higher tier is younger, and **new stock** goes only into the highest. Vinegar may be transferred to an older tier or within a tier, but never to a younger one.
 - A barrel's **floor** is the level that a plan never draws it below. What it holds above that is what it can **spare**.
 - An **entry** records one piece of work in the cellar **book**. It's a `fill` with new stock, a `transfer`, a `measurement` of a level, or a `bottling`.
@@ -108,7 +108,7 @@ The planner holds a refill back if it would make the product too young, or put o
 
 You may also ask for any of these:
 - With `min_average_years`, every bottling meets and claims that average. The planner blends younger vinegar into a bottling or a bottling barrel only down to its **aim**, which is 0.01 years above it.
-- With `"steady": true`, every target's `litres` is cut to one whole percentage that has no shortfall, and rounded down to a millilitre. That's 100 if no round then falls short, and otherwise one more would. The reply has that `steady_percent`, your brief as you sent it, and the order and projection for the cut targets.
+- With `"steady": true`, every target's `litres` is cut to one whole percentage that has no shortfall, and rounded down to a millilitre. It's 100 if the full targets can be met. Otherwise, one percent more would fall short. The reply has that `steady_percent`, your brief as you sent it, and the order and projection for the cut targets.
 - With `jug_litres`, from 0.001 to 1,000, every transfer in every round is a whole number of jugs. Steps still give `litres`. Bottlings and new stock aren't rounded, and workers may record any amount.
   - A refill is rounded down. A transfer that comes to nothing is left out, and the next source is tried.
   - A top-up is rounded up, even past the aim, and what's over stays in the barrel. But if its last jug would break a floor, a capacity or the minimum average, it's rounded down, and the sale may be short.
